@@ -1,0 +1,26 @@
+// The rulebook and the family that the tests share.
+import json
+import ./rulebook { Rulebook }
+
+pub const rulebook_json = """
+  \{
+    "title": "Italian descent",
+    "languages": ["it"],
+    "appointment_wait_days": 100,
+    "papers": [
+      \{"kind": "birth", "of": ["emigrant"], "wait_days": 120, "correction_days": 200},
+      \{"kind": "birth", "of": ["applicant", "between"], "valid_days": 365, "wait_days": 20,
+        "correction_days": 90, "translation_days": 10},
+      \{"kind": "marriage", "of": ["applicant", "between", "emigrant"], "required": "if_married",
+        "wait_days": 30, "correction_days": 90, "translation_days": 10},
+      \{"kind": "death", "of": ["between", "emigrant"], "required": "if_dead", "wait_days": 15,
+        "correction_days": 60, "translation_days": 10},
+      \{"kind": "no_naturalization", "of": ["emigrant"], "valid_days": 180, "wait_days": 60,
+        "correction_days": 60, "translation_days": 10},
+      \{"kind": "baptism", "of": ["emigrant"], "required": "optional", "wait_days": 45,
+        "correction_days": 45}
+    ]
+  }
+  """
+
+pub fn italian_rules() -> Rulebook { json.decode<Rulebook>(rulebook_json) }
