@@ -1,5 +1,6 @@
 // An adviser's rules for one kind of application, such as Italian descent from Buenos Aires.
 import json { Json }
+import ./names
 
 pub type Label = Text where 1 <= it.char_count() <= 200
 pub type Days = Int where 0 <= it <= 36_500
@@ -33,10 +34,14 @@ pub data PaperRule {
   translation_days: Days = 0,
 } where 1 <= of.size <= 3, "`of` must list 1 to 3 places"
 
+pub type Groups = List<names.Group> where it.size <= 500, "may have at most 500 groups"
+
 pub data Rulebook {
   title: Label,
   languages: List<Language>,  // A paper in any other language needs a translation.
   papers: List<PaperRule>,    // Each person's papers go in the dossier in this order.
+  given_names: Groups = [],
+  surnames: Groups = [],
   appointment_wait_days: Days = 0,
 }
   where 1 <= languages.size <= 20, "must accept 1 to 20 languages",

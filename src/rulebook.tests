@@ -28,3 +28,8 @@ test "periods, kinds and languages are checked" {
   expect refusal(`["it"]`, `["Italian"]`).contains("lower-case")
   expect refusal(`["it"]`, `[]`).contains("languages")
 }
+
+test "a group of equivalents has at least two names" {
+  expect refusal(`["Bianchi", "Blanco"]`, `["Bianchi"]`).contains("2 to 10 names")
+  expect refusal(`"Blanco"`, `" "`).contains("1 to 10 words")
+}

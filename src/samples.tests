@@ -6,6 +6,8 @@ pub const rulebook_json = """
   \{
     "title": "Italian descent",
     "languages": ["it"],
+    "given_names": [["Giuseppe", "José"], ["Maria", "María"]],
+    "surnames": [["Bianchi", "Blanco"]],
     "appointment_wait_days": 100,
     "papers": [
       \{"kind": "birth", "of": ["emigrant"], "wait_days": 120, "correction_days": 200},
