@@ -42,6 +42,7 @@ pub data Rulebook {
   papers: List<PaperRule>,    // Each person's papers go in the dossier in this order.
   given_names: Groups = [],
   surnames: Groups = [],
+  date_tolerance_days: Days = 0,
   appointment_wait_days: Days = 0,
 }
   where 1 <= languages.size <= 20, "must accept 1 to 20 languages",

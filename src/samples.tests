@@ -8,6 +8,7 @@ pub const rulebook_json = """
     "languages": ["it"],
     "given_names": [["Giuseppe", "José"], ["Maria", "María"]],
     "surnames": [["Bianchi", "Blanco"]],
+    "date_tolerance_days": 3,
     "appointment_wait_days": 100,
     "papers": [
       \{"kind": "birth", "of": ["emigrant"], "wait_days": 120, "correction_days": 200},

@@ -1,0 +1,50 @@
+// Dates as they're written on papers, and the days of the applicant's calendar.
+import time
+import ./names { Verdict }
+
+pub type Day = time.Date where 1500 <= it.year <= 2999, "must be in the years 1500 to 2999"
+
+// Old records often give only a year, or a year and a month. So this stands for each day from
+// `first` to `last`.
+pub type WrittenDate {
+  written: Text,
+  pub readonly first: time.DayNumber,
+  pub readonly last: time.DayNumber,
+}
+
+pub WrittenDate is Equal
+
+pub WrittenDate is Shown {
+  fn text(self) -> Text { @written }
+}
+
+pub WrittenDate is FromText {
+  misfit = "must be a date in the years 1500 to 2999, such as 1880, 1880-03 or 1880-03-04"
+
+  fn read(text: Str) -> WrittenDate? {
+    (first, last) = try span(text)
+    if Day.of(first) is none { return none }
+    WrittenDate { written: text, first: first.day_number(), last: last.day_number() }
+  }
+}
+
+fn span(text: Str) -> (time.Date, time.Date)? {
+  if time.Date.parse(text) is some(day) { return (day, day) }
+  if time.YearMonth.parse(text) is some(month) { return (month.first_day(), month.last_day()) }
+  (try time.Date.parse("{text}-01-01"), try time.Date.parse("{text}-12-31"))
+}
+
+// The fewest days that can lie between the two.
+pub fn days_apart(a: WrittenDate, b: WrittenDate) -> Int {
+  max(max(a.first - b.last, b.first - a.last), 0)
+}
+
+// 1880 and 1880-03-04 are the same, since both may be true.
+pub fn compare(a: WrittenDate, b: WrittenDate, tolerance_days: Size) -> Verdict {
+  claim (result is :same) == (a.first <= b.last and b.first <= a.last)
+  claim (result is :different)
+    == (a.last + tolerance_days < b.first or b.last + tolerance_days < a.first)
+
+  days = days_apart(a, b)
+  if days == 0 { :same } else if days <= tolerance_days { :excused } else { :different }
+}

@@ -1,0 +1,28 @@
+fn verdict(a: Str, b: Str, tolerance_days: Size = 0) -> Verdict {
+  (first, second) =
+    (WrittenDate.read(a) else panic("no date"), WrittenDate.read(b) else panic("no date"))
+  compare(first, second, tolerance_days)
+}
+
+test "a date is a year, a month or a day, and prints as it was written" {
+  text = each("1880", "1880-02", "1880-02-29", "1500", "2999-12-31")
+  expect WrittenDate.read(text).map(date => "{date}") == text
+}
+
+test "nothing else is a date" {
+  expect WrittenDate.read(each("", "80", "1881-02-29", "1880-13", "1499", "3000", "4/3/1880"))
+    is none
+}
+
+test "a vaguer date differs only if it rules the other out" {
+  expect verdict("1880", "1880-12-31") == :same
+  expect verdict("1880-02", "1880-02-29") == :same
+  expect verdict("1880", "1881-01-01") == :different
+  expect verdict("1880-03", "1880-02-29") == :different
+}
+
+test "the adviser's tolerance excuses that many days, and no more" {
+  expect verdict("1880-03-04", "1880-03-05") == :different
+  expect verdict("1880-03-04", "1880-03-07", 3) == :excused
+  expect verdict("1880-03-08", "1880-03-04", 3) == :different
+}
