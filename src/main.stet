@@ -8,14 +8,22 @@ import server/auth
 import server/config
 import server/http
 import server/members
+import server/private_rows
 import server/saved_state
+import ./access
 import ./accounts
+import ./application_routes
 import ./rulebook_routes
 import ./state { database }
+
+// A saved application can only be read for its applicant, once they've signed in or in a change
+// that's made for them. That takes this claim and the three in src/access.stet.
+claim never uses private_rows.read_as except [access.viewer_for, access.writer_for]
 
 fn add_routes(edit router: http.Router<Text>) {
   accounts.add_routes(edit router)
   rulebook_routes.add_routes(edit router)
+  application_routes.add_routes(edit router)
   router.health("/healthz", () => true)
 }
 

@@ -2,7 +2,7 @@
 import server/access_test { Customer }
 import server/request_search
 import server/scenarios { TestClient, anonymous, as_user, day, wait }
-import ./samples { rulebook_json }
+import ./samples { details_json, rulebook_json }
 
 fn with_server(scenario: fn()) { scenarios.run(main, scenario) }
 
@@ -22,12 +22,18 @@ fn set_up_customer(name: Str) -> Customer {
   rules = rulebook_json.replace("Italian", name)
   rulebook = owner.post("/rulebooks", rules).text_at("id")
   _ = owner.patch("/rulebooks/{rulebook}", rules.replace("120", "150"))
+  details = details_json(rulebook).replace("Ana", name)
+  path = "/applications/{owner.post("/applications", details).text_at("id")}"
+  _ = owner.patch(path, details.replace("07-01", "07-02").replace("father", "mother"))
   Customer { people: [owner], leavers: [(spare, spare.new_request("POST", "/logout", ""))] }
 }
 
 test "each route keeps customers apart" with scenarios {
   set_time_limit(5m)
-  access_test.run(with_server, set_up_customer, [:shared_input("GET /rulebooks/:id", "id")])
+  access_test.run(with_server, set_up_customer, [
+    :shared_input("GET /rulebooks/:id", "id"),
+    :shared_input("/applications/*", "rulebook"),
+  ])
 }
 
 // This sends thousands of generated requests, and fails if one breaks a rule in state.stet, causes
@@ -74,5 +80,59 @@ test "whoever has a rulebook's id can read it, and only its adviser can change i
 
     expect ada.delete(path).status() == 204
     expect ana.get(path).status() == 404
+  })
+}
+
+// Has the adviser enter the sample rulebook, and returns the paths of that and of the client's
+// application.
+fn apply(client: TestClient, adviser: TestClient) -> (Text, Text) {
+  rulebook = adviser.post("/rulebooks", rulebook_json).text_at("id")
+  application = client.post("/applications", details_json(rulebook)).text_at("id")
+  ("/rulebooks/{rulebook}", "/applications/{application}")
+}
+
+test "an applicant enters their line, moves the appointment and withdraws" with scenarios {
+  with_server(() => {
+    (ana, ada) = (sign_up("ana"), sign_up("ada"))
+    (rulebook, path) = apply(ana, ada)
+    expect ana.get("/applications").text_at("applications.0.applicant") == "Ana Rossi"
+    expect ada.get(path).status() == 404
+
+    expect ana.patch(path, `{"appointment":"2027-09-15"}`).status() == 200
+    expect ana.patch(path, `{"rulebook":"missing"}`).text_at("error") == "no_such_rulebook"
+    expect ana.get(path).text_at("appointment") == "2027-09-15"
+    expect ana.get(path).text_at("line.2.born") == "1910"
+
+    expect ada.delete(rulebook).text_at("error") == "rulebook_in_use"
+    expect ana.delete(path).status() == 204
+    expect ada.delete(rulebook).status() == 204
+  })
+}
+
+test "a line has to run from the applicant toward the emigrant" with scenarios {
+  with_server(() => {
+    ana = sign_up("ana")
+    details = details_json(ana.post("/rulebooks", rulebook_json).text_at("id"))
+    for (from, to, why) in [
+      (`"applicant"`, `"mother"`, "start with the applicant"),
+      (`"father"`, `"applicant"`, "start with the applicant"),
+      (`"Carlos"`, `"Carlos", "emigrant": true`, "last ancestor"),
+      (`"1910"`, `"about 1910"`, "must be a date"),
+      (`"2027-07-01"`, `"9999-12-31"`, "1500 to 2999"),
+    ] {
+      refused = ana.post("/applications", details.replace(from, to))
+      expect refused.status() == 400 and refused.contains(why)
+    }
+  })
+}
+
+test "an application goes on after its adviser leaves" with scenarios {
+  with_server(() => {
+    (ana, ada) = (sign_up("ana"), sign_up("ada"))
+    (rulebook, _) = apply(ana, ada)
+    expect ada.delete("/me").status() == 204
+    wait(day)
+    expect ana.get(rulebook).text_at("rules.title") == "Italian descent"
+    expect not ana.get(rulebook).body.contains(`"adviser"`)
   })
 }

@@ -60,6 +60,10 @@ fn amend(
 fn delete(caller: SignedIn<Text>, request: Request, id: Str) -> Response {
   database.write(request, caller, (state, tx) => {
     _ = own_rulebook(state, tx, id)
+    if state.is_rulebook_in_use(id) {
+      fail error.conflict("An application follows this rulebook.", code: "rulebook_in_use")
+    }
+
     state.rulebooks.remove(id)
     http.empty(204)
   })

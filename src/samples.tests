@@ -1,5 +1,6 @@
 // The rulebook and the family that the tests share.
 import json
+import ./application { Application, Details }
 import ./rulebook { Rulebook }
 
 pub const rulebook_json = """
@@ -27,3 +28,22 @@ pub const rulebook_json = """
   """
 
 pub fn italian_rules() -> Rulebook { json.decode<Rulebook>(rulebook_json) }
+
+pub const line_json = """
+  [
+    \{"relation": "applicant", "given": "Ana", "surname": "Rossi", "born": "1975-06-01",
+      "married": false, "dead": false},
+    \{"relation": "father", "given": "Carlos", "surname": "Rossi", "married": false, "dead": false},
+    \{"relation": "father", "given": "Giuseppe", "surname": "Rossi", "born": "1910",
+      "married": true, "dead": false, "emigrant": true}
+  ]
+  """
+
+pub fn details_json(rulebook: Str) -> Text {
+  "\{\"rulebook\": \"{rulebook}\", \"appointment\": \"2027-07-01\", \"line\": {line_json}}"
+}
+
+// Ana Rossi's application, before she has any papers.
+pub fn new_application(rulebook: Str = "italy") -> Application {
+  Application { details: json.decode<Details>(details_json(rulebook)) }
+}

@@ -1,10 +1,14 @@
 // The stored data, and the rules that it follows. Rows are kept in memory, and each change is
 // synced to a log on disk before its response is sent.
+import server/private_rows { Private }
 import server/saved_state { Tx }
 import server/store
+import ./access
+import ./application { Application }
 import ./rulebook { Rulebook }
 
 pub const max_rulebooks = 20
+pub const max_applications = 20
 
 // Any member who has a rulebook's id may read it, so these rows aren't `Private`.
 pub data Published { adviser: Text, rulebook: Rulebook }
@@ -15,18 +19,40 @@ pub RulebookIndexes is store.Indexes<Text, Published> {
   fn add_keys(edit self, _id: Text, row: Published) { @adviser.add(row.adviser) }
 }
 
+pub data ApplicationIndexes { rulebook: store.Index<Text> }
+
+pub ApplicationIndexes is store.Indexes<(Text, Text), Private<Application>> {
+  fn add_keys(edit self, _key: (Text, Text), stored: Private<Application>) {
+    @rulebook.add(stored.read_for_index(@rulebook).details.rulebook)
+  }
+}
+
 pub type State {
   pub rulebooks: store.Table<Text, Published, store.InMemory, RulebookIndexes> = store.Table(),
+  // By applicant and id.
+  pub applications: store.Table<(
+    Text,
+    Text,
+  ), Private<Application>, store.InMemory, ApplicationIndexes> = store.Table(),
 }
 
 pub State is store.Tables
 
 pub const database = saved_state.Database<State>.new()
 
-// Deletes a removed member's rows. The library calls it as that member.
+pub fn State.is_rulebook_in_use(self, id: Str) -> Bool {
+  @applications.count_by(it => it.rulebook, id) > 0
+}
+
+// Deletes a removed member's rows, apart from rulebooks that others rely on. The library calls it
+// as that member.
 pub fn State.remove_member(edit self, edit tx: Tx, _member_id: Str) {
-  State { rulebooks: _ } = self  // A new table won't compile until it's listed here.
-  for id in @rulebooks.all_with_key(it => it.adviser, tx.user_id).keys() { @rulebooks.remove(id) }
+  // A new table won't compile until it's listed here.
+  State { rulebooks: _, applications: _ } = self
+  _ = @applications.remove_range(:under(tx.user_id))
+  for id in @rulebooks.all_with_key(it => it.adviser, tx.user_id).keys() {
+    if not @is_rulebook_in_use(id) { @rulebooks.remove(id) }
+  }
 }
 
 pub State is saved_state.Stored {
@@ -34,11 +60,36 @@ pub State is saved_state.Stored {
 
   // This runs after every change, whichever route made it. If a rule is broken, nothing is saved.
   fn rules(before: State, after: State, edit tx: Tx) {
-    State { rulebooks } = after  // A new table won't compile until it's listed here.
+    State { rulebooks, applications } = after  // A new table won't compile until it's listed here.
 
     only_adviser = rulebooks.all_old_rows(before.rulebooks, row => row.adviser == tx.user_id)
       and rulebooks.all_new_values(before.rulebooks, row => row.adviser, id => id == tx.user_id)
     tx.guard_rule("only its adviser changes a rulebook", only_adviser)
+
+    only_applicant = applications.all_changes(
+      before.applications,
+      ((owner, _), _, _) => owner == tx.user_id,
+    ) and applications.all_new_values(before.applications, row => row.owner, id => id == tx.user_id)
+    tx.guard_rule("only its applicant changes an application", only_applicant)
+
+    viewer = access.writer_for(tx)
+    has_rulebook = applications.all_changes(before.applications, (_, _, row) => {
+      stored = row else return true
+      access.read_application(viewer, stored) is some(saved)
+        and rulebooks.has(saved.details.rulebook)
+    })
+
+    keeps_rulebook = rulebooks.all_changes(before.rulebooks, (id, _, _) => {
+      rulebooks.has(id) or not after.is_rulebook_in_use(id)
+    })
+
+    tx.guard_rule("an application's rulebook exists", has_rulebook and keeps_rulebook)
+
+    tx.guard_rule(
+      "a member has at most 20 applications",
+      applications.count_under(tx.user_id) <= max_applications,
+      message: "You have too many applications.",
+    )
 
     tx.guard_rule(
       "a member has at most 20 rulebooks",

@@ -1,11 +1,13 @@
 // These tests break each rule in `State.rules` on purpose. The routes never do, so nothing else
 // would notice if a rule were weakened or removed.
-import ./samples { italian_rules }
+import ./samples { italian_rules, new_application }
 
-// Ann has the rulebook "ann 0".
+// Ann has the rulebook "ann 0", and Cy has an application that follows her "ann used".
 fn sample_state() -> State {
   var state = State {}
   add_rulebook(edit state, "ann", 0)
+  state.rulebooks.put("ann used", Published { adviser: "ann", rulebook: italian_rules() })
+  add_application(edit state, "cy", 0)
   state
 }
 
@@ -22,6 +24,29 @@ fn add_rulebook(edit state: State, adviser: Str, number: Int) {
   state.rulebooks.put("{adviser} {number}", Published { adviser, rulebook: italian_rules() })
 }
 
+fn add_application(edit state: State, owner: Str, number: Int, rulebook: Str = "ann used") {
+  state.applications.put((owner, "{number}"), Private(owner, new_application(rulebook)))
+}
+
+test "only its applicant changes an application" {
+  expect is_allowed("cy", state => state.applications.remove(("cy", "0")))
+  expect not is_allowed("ann", state => state.applications.remove(("cy", "0")))
+  expect not is_allowed("bo", state => add_application(edit state, "cy", 1))
+  expect not is_allowed("bo", state => {
+    state.applications.put(("bo", "0"), Private("cy", new_application("ann used")))
+  })
+}
+
+test "an application's rulebook exists" {
+  expect not is_allowed("cy", state => add_application(edit state, "cy", 0, "missing"))
+  expect not is_allowed("ann", state => state.rulebooks.remove("ann used"))
+}
+
+test "a member has at most 20 applications" {
+  expect is_allowed("cy", state => for i in 1..20 { add_application(edit state, "cy", i) })
+  expect not is_allowed("cy", state => for i in 1..21 { add_application(edit state, "cy", i) })
+}
+
 test "only its adviser changes a rulebook" {
   expect is_allowed("ann", state => state.rulebooks.remove("ann 0"))
   expect not is_allowed("bo", state => state.rulebooks.remove("ann 0"))
@@ -32,13 +57,15 @@ test "only its adviser changes a rulebook" {
 }
 
 test "a member has at most 20 rulebooks" {
-  expect is_allowed("ann", state => for i in 1..20 { add_rulebook(edit state, "ann", i) })
-  expect not is_allowed("ann", state => for i in 1..21 { add_rulebook(edit state, "ann", i) })
+  expect is_allowed("ann", state => for i in 2..20 { add_rulebook(edit state, "ann", i) })
+  expect not is_allowed("ann", state => for i in 2..21 { add_rulebook(edit state, "ann", i) })
 }
 
-test "a removed member's rulebooks are deleted, and nobody else's are" {
+test "a removed member's rows are deleted, apart from a rulebook that's in use" {
   var state = sample_state(), tx = saved_state.fake_tx("ann", Moment.epoch())
   add_rulebook(edit state, "bo", 0)
+  add_application(edit state, "ann", 0, "ann 0")
   state.remove_member(edit tx, "ann")
-  expect state.rulebooks.all().keys() == ["bo 0"]
+  expect state.rulebooks.all().keys() == ["ann used", "bo 0"]
+  expect state.applications.all().keys() == [("cy", "0")]
 }

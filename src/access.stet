@@ -1,0 +1,44 @@
+// An application is its applicant's alone. Handlers look inside one only through these functions.
+import error
+import server/http
+import server/private_rows { Private, Reader }
+import server/saved_state { Tx }
+import ./application { Application }
+import ./state { State }
+
+// Who is asking. The field is private, so that handlers can't read a row themselves.
+pub check Viewer { reader: Reader }
+
+pub fn viewer_for(caller: http.SignedIn<Text>) -> Viewer {
+  claim result.reader.owner == caller.id
+
+  Viewer { reader: private_rows.read_as(caller.id) }
+}
+
+// Who a change is for, which a handler can't set.
+pub fn writer_for(tx: Tx) -> Viewer {
+  claim result.reader.owner == tx.user_id
+
+  Viewer { reader: private_rows.read_as(tx.user_id) }
+}
+
+pub fn Viewer.applicant(self) -> Str { @reader.owner }
+
+pub fn Viewer.key(self, id: Str) -> (Text, Text) { (@applicant(), id) }
+
+// Returns none if it's someone else's.
+pub fn read_application(viewer: Viewer, stored: Private<Application>) -> Application? {
+  claim if result is not none { stored.owner == viewer.reader.owner }
+
+  stored.read(viewer.reader)
+}
+
+// Someone else's application gets 404, as if it didn't exist.
+pub fn find_application(state: State, viewer: Viewer, id: Str) -> Application {
+  stored = error.found(state.applications.get(viewer.key(id)))
+  error.found(read_application(viewer, stored))
+}
+
+pub fn save_application(edit state: State, viewer: Viewer, id: Str, take application: Application) {
+  state.applications.put(viewer.key(id), Private(viewer.applicant(), application))
+}

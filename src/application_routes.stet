@@ -1,0 +1,89 @@
+// The routes by which an applicant keeps their family line and their appointment.
+import error
+import json { Json }
+import server/http { Created, Reply, Request, Response, SignedIn }
+import server/verbs { Verbs }
+import ./access
+import ./application { Application, Details }
+import ./dates { Day }
+import ./family { Person }
+import ./state { database, State }
+
+pub fn add_routes(edit router: http.Router<Text>) {
+  router.read("GET /applications", list)
+  router.write("POST /applications", create)
+  router.read("GET /applications/:id", show)
+  router.write("PATCH /applications/:id", amend)
+  router.write("DELETE /applications/:id", delete)
+}
+
+data Summary is Json { id: Text, applicant: Text, appointment: Day? }
+data Summaries is Json { applications: List<Summary> }
+data ApplicationReply is Json { id: Text, rulebook: Text, appointment: Day?, line: List<Person> }
+
+fn reply(id: Str, details: Details) -> ApplicationReply {
+  Details { rulebook, appointment, line } = details
+  ApplicationReply { id, rulebook, appointment, line }
+}
+
+fn list(caller: SignedIn<Text>, request: Request) -> Summaries {
+  database.read(request, state => {
+    viewer = access.viewer_for(caller)
+    rows = state.applications.all().under(viewer.applicant()).to_list()
+    applications = rows.filter_map((((_, id), stored)) => {
+      details = (try access.read_application(viewer, stored)).details
+      Summary { id, applicant: details.line[0].full_name(), appointment: details.appointment }
+    })
+
+    Summaries { applications }
+  })
+}
+
+fn create(caller: SignedIn<Text>, request: Request, details: Details) -> Response {
+  database.write(request, caller, (state, tx) => {
+    check_rulebook(state, details)
+    id = tx.new_id()
+    access.save_application(edit state, access.writer_for(tx), id, Application { details })
+    Created(reply(id, details)).respond()
+  })
+}
+
+fn show(caller: SignedIn<Text>, request: Request, id: Str) -> ApplicationReply {
+  database.read(request, state => {
+    reply(id, access.find_application(state, access.viewer_for(caller), id).details)
+  })
+}
+
+fn amend(
+  caller: SignedIn<Text>,
+  request: Request,
+  id: Str,
+  patch: http.Patch<Details>,
+) -> Response {
+  database.write(request, caller, (state, tx) => {
+    viewer = access.writer_for(tx)
+    var application = access.find_application(state, viewer, id)
+    details = patch.applied_to(application.details)
+    check_rulebook(state, details)
+    application.details = details
+    access.save_application(edit state, viewer, id, application)
+    http.json_of(200, reply(id, details))
+  })
+}
+
+fn delete(caller: SignedIn<Text>, request: Request, id: Str) -> Response {
+  database.write(request, caller, (state, tx) => {
+    viewer = access.writer_for(tx)
+    _ = access.find_application(state, viewer, id)
+    state.applications.remove(viewer.key(id))
+    http.empty(204)
+  })
+}
+
+fn check_rulebook(state: State, details: Details) {
+  error.check(
+    state.rulebooks.has(details.rulebook),
+    "There's no such rulebook.",
+    code: "no_such_rulebook",
+  )
+}
