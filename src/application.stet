@@ -1,7 +1,11 @@
 // One applicant's case.
+import error
 import json { Json }
+import ./certificate { Certificate }
 import ./dates { Day }
-import ./family { Line }
+import ./family { Generation, Line }
+
+pub const max_certificates = 100
 
 // What the applicant enters at the start, and may change later.
 pub data Details {
@@ -12,4 +16,36 @@ pub data Details {
 
 pub Details is Json
 
-pub data Application { details: Details }
+pub data Application { details: Details, certificates: List<Certificate> = [] }
+  where every paper in certificates { paper.generation < details.line.size }
+
+pub fn Application.set_details(edit self, take details: Details) {
+  if @certificates.any(paper => paper.generation >= details.line.size) {
+    fail error.conflict(
+      "Move or remove a person's papers before you remove them.",
+      code: "person_has_papers",
+    )
+  }
+
+  @details = details
+}
+
+pub fn Application.add(edit self, take paper: Certificate) {
+  @check_generation(paper.generation)
+  if @certificates.size >= max_certificates {
+    fail error.conflict(
+      "An application has at most {max_certificates} papers.",
+      code: "too_many_papers",
+    )
+  }
+
+  @certificates.push(paper)
+}
+
+fn Application.check_generation(self, generation: Generation) {
+  error.check(
+    generation < @details.line.size,
+    "The line has no such generation.",
+    code: "no_such_generation",
+  )
+}

@@ -65,7 +65,7 @@ fn amend(
     var application = access.find_application(state, viewer, id)
     details = patch.applied_to(application.details)
     check_rulebook(state, details)
-    application.details = details
+    application.set_details(details)
     access.save_application(edit state, viewer, id, application)
     http.json_of(200, reply(id, details))
   })

@@ -13,6 +13,7 @@ import server/saved_state
 import ./access
 import ./accounts
 import ./application_routes
+import ./certificate_routes
 import ./rulebook_routes
 import ./state { database }
 
@@ -24,6 +25,7 @@ fn add_routes(edit router: http.Router<Text>) {
   accounts.add_routes(edit router)
   rulebook_routes.add_routes(edit router)
   application_routes.add_routes(edit router)
+  certificate_routes.add_routes(edit router)
   router.health("/healthz", () => true)
 }
 

@@ -2,7 +2,9 @@
 import server/access_test { Customer }
 import server/request_search
 import server/scenarios { TestClient, anonymous, as_user, day, wait }
-import ./samples { details_json, rulebook_json }
+import ./samples {
+  ana_birth, carlos_birth, details_json, giuseppe_birth, giuseppe_marriage, rulebook_json,
+}
 
 fn with_server(scenario: fn()) { scenarios.run(main, scenario) }
 
@@ -24,7 +26,12 @@ fn set_up_customer(name: Str) -> Customer {
   _ = owner.patch("/rulebooks/{rulebook}", rules.replace("120", "150"))
   details = details_json(rulebook).replace("Ana", name)
   path = "/applications/{owner.post("/applications", details).text_at("id")}"
-  _ = owner.patch(path, details.replace("07-01", "07-02").replace("father", "mother"))
+  _ = owner.patch(
+    path,
+    details.replace("07-01", "07-02").replace(`"father", "given": "C`, `"mother", "given": "C`),
+  )
+  _ = owner.post("{path}/certificates", carlos_birth.replace("José", name))
+  _ = owner.post("{path}/certificates?generation=2", giuseppe_marriage.replace("Maria", name))
   Customer { people: [owner], leavers: [(spare, spare.new_request("POST", "/logout", ""))] }
 }
 
@@ -134,5 +141,42 @@ test "an application goes on after its adviser leaves" with scenarios {
     wait(day)
     expect ana.get(rulebook).text_at("rules.title") == "Italian descent"
     expect not ana.get(rulebook).body.contains(`"adviser"`)
+  })
+}
+
+test "a transcribed certificate is linked to its person, or the applicant is asked" with scenarios {
+  with_server(() => {
+    ana = sign_up("ana")
+    (_, path) = apply(ana, sign_up("ada"))
+    papers = "{path}/certificates"
+    expect ana.post(papers, ana_birth).int_at("generation") == 0
+    expect ana.post(papers, giuseppe_marriage).text_at("person") == "Giuseppe Rossi"
+
+    stranger = carlos_birth.replace("Carlos", "Ernesto")
+    expect ana.post(papers, stranger).text_at("error") == "whose_paper"
+    expect ana.post("{papers}?generation=3", stranger).text_at("error") == "no_such_generation"
+    expect ana.post("{papers}?generation=1", stranger).text_at("person") == "Carlos Rossi"
+
+    expect ana.get(papers).int_at("certificates.size") == 3
+    expect ana.get(papers).text_at("certificates.2.transcript.subject.given") == "Ernesto"
+
+    alone =
+      `{"line":[{"relation":"applicant","given":"A","surname":"R","married":false,"dead":false}]}`
+    expect ana.patch(path, alone).text_at("error") == "person_has_papers"
+  })
+}
+
+test "a transcript that can't be right is refused" with scenarios {
+  with_server(() => {
+    ana = sign_up("ana")
+    (_, path) = apply(ana, sign_up("ada"))
+    for (from, to, why) in [
+      ("2026-01-15", "2027-03-02", "future"),
+      (`, "born": "1910-03-04"`, "", "date of birth"),
+      (`, "surname": "Rossi"`, "", "surname"),
+    ] {
+      refused = ana.post("{path}/certificates", giuseppe_birth.replace(from, to))
+      expect refused.status() == 400 and refused.contains(why)
+    }
   })
 }

@@ -1,6 +1,6 @@
 // An adviser's rules for one kind of application, such as Italian descent from Buenos Aires.
 import json { Json }
-import ./names
+import ./names { Equivalents }
 
 pub type Label = Text where 1 <= it.char_count() <= 200
 pub type Days = Int where 0 <= it <= 36_500
@@ -69,4 +69,15 @@ fn has_overlap(papers: [PaperRule]) -> Bool {
 // Returns none if the adviser doesn't accept such a paper.
 pub fn Rulebook.rule_for(self, kind: Str, place: Place) -> read PaperRule? {
   @papers.first_where(rule => rule.covers(kind, place))
+}
+
+// The differences that a rulebook excuses, in a form that's quick to look up.
+pub data Excuses { given_names: Equivalents, surnames: Equivalents, tolerance_days: Days }
+
+pub fn Rulebook.excuses(self) -> Excuses {
+  Excuses {
+    given_names: Equivalents(@given_names),
+    surnames: Equivalents(@surnames),
+    tolerance_days: @date_tolerance_days,
+  }
 }

@@ -47,3 +47,34 @@ pub fn details_json(rulebook: Str) -> Text {
 pub fn new_application(rulebook: Str = "italy") -> Application {
   Application { details: json.decode<Details>(details_json(rulebook)) }
 }
+
+// The five papers that her application needs. Giuseppe is José in Argentina.
+pub const ana_birth = """
+  \{"kind": "birth", "language": "es", "issued": "2027-02-01",
+    "subject": \{"given": "Ana", "surname": "Rossi", "born": "1975-06-01"},
+    "father": \{"given": "Carlos", "surname": "Rossi"}}
+  """
+
+pub const carlos_birth = """
+  \{"kind": "birth", "language": "es", "issued": "2027-02-01",
+    "subject": \{"given": "Carlos", "surname": "Rossi", "born": "1945-09-20"},
+    "father": \{"given": "José", "surname": "Rossi"},
+    "mother": \{"given": "María", "surname": "Blanco"}}
+  """
+
+pub const giuseppe_birth = """
+  \{"kind": "birth", "language": "it", "issued": "2026-01-15",
+    "subject": \{"given": "Giuseppe", "surname": "Rossi", "born": "1910-03-04"},
+    "father": \{"given": "Luigi"}}
+  """
+
+pub const giuseppe_marriage = """
+  \{"kind": "marriage", "language": "es", "issued": "2026-11-01", "married": "1940-05-11",
+    "subject": \{"given": "José", "surname": "Rossi", "born": "1910"},
+    "spouse": \{"given": "Maria", "surname": "Bianchi"}}
+  """
+
+pub const giuseppe_no_naturalization = """
+  \{"kind": "no_naturalization", "language": "es", "issued": "2027-02-01",
+    "subject": \{"given": "Giuseppe", "surname": "Rossi", "born": "1910-03-04"}}
+  """

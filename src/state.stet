@@ -40,6 +40,11 @@ pub State is store.Tables
 
 pub const database = saved_state.Database<State>.new()
 
+pub fn State.rulebook_of(self, application: Application) -> Rulebook {
+  (@rulebooks.get(application.details.rulebook)
+    else panic("an application's rulebook exists")).rulebook
+}
+
 pub fn State.is_rulebook_in_use(self, id: Str) -> Bool {
   @applications.count_by(it => it.rulebook, id) > 0
 }
