@@ -42,6 +42,26 @@ pub fn Application.add(edit self, take paper: Certificate) {
   @certificates.push(paper)
 }
 
+// Changes a paper, and returns it as it now is.
+pub fn Application.change(
+  edit self,
+  id: Str,
+  change: fn(edit Certificate) fails error.Error,
+) -> Certificate {
+  at = @position_of(id)
+  var paper = @certificates[at]
+  change(edit paper)
+  @check_generation(paper.generation)
+  @certificates[at] = paper
+  paper
+}
+
+pub fn Application.remove(edit self, id: Str) { _ = @certificates.remove(@position_of(id)) }
+
+fn Application.position_of(self, id: Str) -> Size {
+  error.found(@certificates.find_where(paper => paper.id == id))
+}
+
 fn Application.check_generation(self, generation: Generation) {
   error.check(
     generation < @details.line.size,

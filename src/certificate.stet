@@ -1,4 +1,5 @@
 // A paper that the applicant has in hand.
+import error
 import json { Json }
 import server/store
 import ./dates { Day, WrittenDate }
@@ -32,11 +33,21 @@ pub data Transcript {
 
 pub Transcript is Json
 
+// `version` is that of the transcript which was translated.
+pub data Translation is Json { version: Int, translator: Label, date: Day }
+
 pub type Certificate {
   pub readonly id: Text,
-  pub generation: Generation,
+  pub readonly generation: Generation,
   pub readonly transcript: Transcript,
+  pub readonly version: Int = 1,  // Each correction adds 1.
+  pub readonly translation: Translation? = none,
 }
+  claim if @translation is some(translation) { translation.version <= @version }
+  // Whatever changes the transcript reopens the translation.
+  claim every method {
+    if @transcript != old @transcript { not @is_translated() }
+  }
 
 pub Certificate is store.Row
 pub Certificate is Equal
@@ -46,5 +57,44 @@ pub fn Certificate.new(
   generation: Generation,
   take transcript: Transcript,
 ) -> Certificate {
+  claim not result.is_translated()
+
   Certificate { id, generation, transcript }
+}
+
+pub fn Certificate.is_translated(self) -> Bool { @translation?.version == @version }
+
+pub fn Certificate.move_to(edit self, generation: Generation) { @generation = generation }
+
+// This is also how a fresh copy replaces an old one.
+pub fn Certificate.correct(edit self, transcript: Transcript) {
+  claim @transcript == transcript
+  claim if transcript == old @transcript { self == old self } else { @version == old @version + 1 }
+
+  if transcript == @transcript { return }
+  @version += 1
+  @transcript = transcript
+}
+
+pub fn Certificate.translate(edit self, translation: Translation) {
+  claim succeeds == (translation.version == @version and translation.date >= @transcript.issued)
+  claim if succeeds { @is_translated() and @translation == translation } else { self == old self }
+
+  // The paper may have been corrected while the translator had it.
+  if translation.version != @version {
+    fail error.conflict("The paper is now at version {@version}.", code: "wrong_version")
+  }
+
+  if translation.date < @transcript.issued {
+    fail error.bad_request("A translation can't be older than its paper.", code: "older_than_paper")
+  }
+
+  @translation = translation
+}
+
+pub type TranslationStatus = not_needed | missing | reopened | done
+
+pub fn Certificate.translation_status(self, accepted: [Language]) -> TranslationStatus {
+  if accepted.has(@transcript.language) { return :not_needed }
+  if @translation is none { :missing } else if @is_translated() { :done } else { :reopened }
 }

@@ -7,40 +7,52 @@ import server/saved_state { Tx }
 import server/verbs { Verbs }
 import ./access
 import ./application { Application }
-import ./certificate { Certificate, Transcript }
+import ./certificate { Certificate, Transcript, Translation, TranslationStatus }
 import ./dates { Day }
 import ./family { Generation }
 import ./matching
-import ./state { database }
+import ./rulebook { Rulebook }
+import ./state { database, State }
 
 pub fn add_routes(edit router: http.Router<Text>) {
   router.read("GET /applications/:id/certificates", list)
   router.write("POST /applications/:id/certificates", transcribe)
+  router.write("PATCH /applications/:id/certificates/:paper_id", correct)
+  router.write("PUT /applications/:id/certificates/:paper_id/translation", translate)
+  router.write("PUT /applications/:id/certificates/:paper_id/person", move)
+  router.write("DELETE /applications/:id/certificates/:paper_id", remove)
 }
 
 data CertificateReply is Json {
   id: Text,
   generation: Generation,
   person: Text,
+  version: Int,
   transcript: Transcript,
+  translation_status: TranslationStatus,
+  translation: Translation?,
 }
 
 data CertificatesReply is Json { certificates: List<CertificateReply> }
 
-fn reply(application: Application, paper: Certificate) -> CertificateReply {
+fn reply(application: Application, rules: Rulebook, paper: Certificate) -> CertificateReply {
   CertificateReply {
     id: paper.id,
     generation: paper.generation,
     person: application.details.line[paper.generation].full_name(),
+    version: paper.version,
     transcript: paper.transcript,
+    translation_status: paper.translation_status(rules.languages),
+    translation: paper.translation,
   }
 }
 
 fn list(caller: SignedIn<Text>, request: Request, id: Str) -> CertificatesReply {
   database.read(request, state => {
     application = access.find_application(state, access.viewer_for(caller), id)
+    rules = state.rulebook_of(application)
     CertificatesReply {
-      certificates: application.certificates.map(paper => reply(application, paper)),
+      certificates: application.certificates.map(paper => reply(application, rules, paper)),
     }
   })
 }
@@ -58,13 +70,10 @@ fn transcribe(
   database.write(request, caller, (state, tx) => {
     viewer = access.writer_for(tx)
     var application = access.find_application(state, viewer, id)
+    rules = state.rulebook_of(application)
     check_not_future(transcript.issued, tx)
     generation = whose.generation
-      else matching.whose(
-        transcript.subject,
-        application.details.line,
-        state.rulebook_of(application).excuses(),
-      )
+      else matching.whose(transcript.subject, application.details.line, rules.excuses())
       else fail error.conflict(
         "It isn't clear whose paper this is. Send it again with ?generation=N.",
         code: "whose_paper",
@@ -73,8 +82,71 @@ fn transcribe(
     paper = Certificate(tx.new_id(), generation, transcript)
     application.add(paper)
     access.save_application(edit state, viewer, id, application)
-    Created(reply(application, paper)).respond()
+    Created(reply(application, rules, paper)).respond()
   })
+}
+
+fn correct(
+  caller: SignedIn<Text>,
+  request: Request,
+  id: Str,
+  paper_id: Str,
+  patch: http.Patch<Transcript>,
+) -> Response {
+  database.write(request, caller, (state, tx) => {
+    change_paper(edit state, tx, id, paper_id, paper => {
+      transcript = patch.applied_to(paper.transcript)
+      check_not_future(transcript.issued, tx)
+      paper.correct(transcript)
+    })
+  })
+}
+
+fn translate(
+  caller: SignedIn<Text>,
+  request: Request,
+  id: Str,
+  paper_id: Str,
+  translation: Translation,
+) -> Response {
+  database.write(request, caller, (state, tx) => {
+    change_paper(edit state, tx, id, paper_id, paper => {
+      check_not_future(translation.date, tx)
+      paper.translate(translation)
+    })
+  })
+}
+
+data Move is Json { generation: Generation }
+
+fn move(caller: SignedIn<Text>, request: Request, id: Str, paper_id: Str, to: Move) -> Response {
+  database.write(request, caller, (state, tx) => {
+    change_paper(edit state, tx, id, paper_id, paper => paper.move_to(to.generation))
+  })
+}
+
+fn remove(caller: SignedIn<Text>, request: Request, id: Str, paper_id: Str) -> Response {
+  database.write(request, caller, (state, tx) => {
+    viewer = access.writer_for(tx)
+    var application = access.find_application(state, viewer, id)
+    application.remove(paper_id)
+    access.save_application(edit state, viewer, id, application)
+    http.empty(204)
+  })
+}
+
+fn change_paper(
+  edit state: State,
+  tx: Tx,
+  id: Str,
+  paper_id: Str,
+  change: fn(edit Certificate) fails error.Error,
+) -> Response {
+  viewer = access.writer_for(tx)
+  var application = access.find_application(state, viewer, id)
+  paper = application.change(paper_id, change)
+  access.save_application(edit state, viewer, id, application)
+  http.json_of(200, reply(application, state.rulebook_of(application), paper))
 }
 
 fn check_not_future(day: Day, tx: Tx) {

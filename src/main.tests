@@ -1,7 +1,10 @@
 // These tests run the real server on a simulated network, disk and clock.
+import json
+import tasks
 import server/access_test { Customer }
 import server/request_search
-import server/scenarios { TestClient, anonymous, as_user, day, wait }
+import server/scenarios { Reply, TestClient, anonymous, as_user, day, kill, start, wait }
+import server/two_worlds
 import ./samples {
   ana_birth, carlos_birth, details_json, giuseppe_birth, giuseppe_marriage, rulebook_json,
 }
@@ -17,6 +20,17 @@ fn log_in(name: Str) -> TestClient {
     .with_login(anonymous().post("/login", "name={name}&password={name}+password", :form))
 }
 
+// Returns the new certificate's path.
+fn transcribe(client: TestClient, application: Str, transcript: Str) -> Text {
+  id = client.post("{application}/certificates", transcript).text_at("id")
+  "{application}/certificates/{id}"
+}
+
+fn translate(client: TestClient, paper: Str, version: Int, date: Str = "2027-03-01") -> Reply {
+  body = json.object().put("version", version).put("translator", "T. Ferro").put("date", date)
+  client.put("{paper}/translation", body.finish())
+}
+
 // The next two tests find each route by themselves. If one of them can't make a request work, send
 // that route one here.
 fn set_up_customer(name: Str) -> Customer {
@@ -30,7 +44,10 @@ fn set_up_customer(name: Str) -> Customer {
     path,
     details.replace("07-01", "07-02").replace(`"father", "given": "C`, `"mother", "given": "C`),
   )
-  _ = owner.post("{path}/certificates", carlos_birth.replace("José", name))
+  paper = transcribe(owner, path, carlos_birth.replace("José", name))
+  _ = translate(owner, paper, 1)
+  _ = owner.patch(paper, `{"issued":"2027-02-02","reference":"Book 12"}`)
+  _ = owner.put("{paper}/person", `{"generation":0}`)
   _ = owner.post("{path}/certificates?generation=2", giuseppe_marriage.replace("Maria", name))
   Customer { people: [owner], leavers: [(spare, spare.new_request("POST", "/logout", ""))] }
 }
@@ -178,5 +195,106 @@ test "a transcript that can't be right is refused" with scenarios {
       refused = ana.post("{path}/certificates", giuseppe_birth.replace(from, to))
       expect refused.status() == 400 and refused.contains(why)
     }
+  })
+}
+
+test "correcting a certificate reopens its translation" with scenarios {
+  with_server(() => {
+    ana = sign_up("ana")
+    (_, path) = apply(ana, sign_up("ada"))
+    paper = transcribe(ana, path, carlos_birth)
+    expect translate(ana, paper, 1, "2027-01-31").text_at("error") == "older_than_paper"
+    expect translate(ana, paper, 1, "2027-03-02").text_at("error") == "future_date"
+    expect translate(ana, paper, 1).text_at("translation_status") == "done"
+
+    // Sending what it already says corrects nothing, and neither does filing it elsewhere.
+    expect ana.patch(paper, carlos_birth).text_at("translation_status") == "done"
+    expect ana.put("{paper}/person", `{"generation":2}`).text_at("translation_status") == "done"
+
+    corrected = ana.patch(paper, `{"father":{"given":"Giuseppe"}}`)
+    expect corrected.text_at("translation_status") == "reopened"
+    expect corrected.text_at("transcript.father.surname") == "Rossi"
+    expect translate(ana, paper, 1).text_at("error") == "wrong_version"
+
+    // Undoing the correction is a correction too.
+    expect ana.patch(paper, carlos_birth).text_at("translation_status") == "reopened"
+    kill()
+    start([])
+    expect ana.get("{path}/certificates").text_at("certificates.0.translation_status") == "reopened"
+    expect translate(ana, paper, 3).text_at("translation_status") == "done"
+  })
+}
+
+test "a translation that races with a correction never counts for the new text" with scenarios {
+  with_server(() => {
+    ana = sign_up("ana")
+    (_, path) = apply(ana, sign_up("ada"))
+    paper = transcribe(ana, path, carlos_birth)
+    statuses = simulate(only: [], () => tasks.map_index(3, i => match i {
+      0 => translate(ana, paper, 1).status()
+      1 => ana.patch(paper, `{"father":{"given":"Giuseppe"}}`).status()
+      else => ana.patch(paper, `{"reference":"Book 12"}`).status()
+    }))
+
+    saved = ana.get("{path}/certificates")
+    expect statuses == [200, 200, 200] or statuses == [409, 200, 200]
+    expect saved.int_at("certificates.0.version") == 3
+    expect saved.contains("Giuseppe") and saved.contains("Book 12")
+    expect saved.text_at("certificates.0.translation_status")
+      == if statuses[0] == 200 { "reopened" } else { "missing" }
+  })
+}
+
+test "a misfiled certificate can be moved or removed" with scenarios {
+  with_server(() => {
+    ana = sign_up("ana")
+    (_, path) = apply(ana, sign_up("ada"))
+    paper = transcribe(ana, path, giuseppe_birth)
+    expect ana.put("{paper}/person", `{"generation":3}`).text_at("error") == "no_such_generation"
+    moved = ana.put("{paper}/person", `{"generation":1}`)
+    expect moved.text_at("person") == "Carlos Rossi"
+    expect moved.text_at("translation_status") == "not_needed"
+
+    expect ana.delete(paper).status() == 204
+    expect ana.delete(paper).status() == 404
+  })
+}
+
+fn send_copy(client: TestClient, application: Str, i: Int) -> Reply {
+  client.with_header("idempotency-key", "key-{i}").post("{application}/certificates", ana_birth)
+}
+
+// This runs many times, each with a different fault inside `simulate`: a crash, a power loss, a
+// full disk or a failed sync.
+test "whatever fails, an acknowledged paper is kept and a retry doesn't save it twice"
+    with scenarios {
+  with_server(() => {
+    ana = sign_up("ana")
+    (_, path) = apply(ana, ana)
+    replies = simulate(() => tasks.map_index(3, i => send_copy(ana, path, i)))
+
+    saved = ana.get("{path}/certificates")
+    for reply in replies {
+      if reply.end is :status(201) { expect saved.contains(reply.text_at("id")) }
+    }
+
+    retries = tasks.map_index(3, i => send_copy(ana, path, i))
+    expect retries.all(reply => reply.status() == 201)
+    expect ana.get("{path}/certificates").int_at("certificates.size") == 3
+  })
+}
+
+// This runs in two worlds, and Ana adds a paper in only one. Then Bo and a guest try every route,
+// and the test fails if they're sent anything different.
+test "nobody else can tell that Ana has a paper" with scenarios {
+  set_time_limit(5m)
+  two_worlds.run(with_server, worlds => {
+    (ana, bo) = (set_up_customer("ana").people[0], set_up_customer("bo").people[0])
+    path = "/applications/{ana.get("/applications").text_at("applications.0.id")}"
+    _ = worlds.secretly(
+      owner: ana,
+      outsiders: [bo, anonymous()],
+      () => ana.post("{path}/certificates", giuseppe_birth),
+    )
   })
 }
