@@ -39,12 +39,15 @@ pub fn days_apart(a: WrittenDate, b: WrittenDate) -> Int {
   max(max(a.first - b.last, b.first - a.last), 0)
 }
 
-// 1880 and 1880-03-04 are the same, since both may be true.
+// 1880 and 1880-03-04 are the same, since both may be true. The tolerance has to cover the most
+// that two dates can differ by, or one day of it would excuse 1880 for 1881.
 pub fn compare(a: WrittenDate, b: WrittenDate, tolerance_days: Size) -> Verdict {
   claim (result is :same) == (a.first <= b.last and b.first <= a.last)
-  claim (result is :different)
-    == (a.last + tolerance_days < b.first or b.last + tolerance_days < a.first)
+  claim if result is not :same {
+    (result is :excused)
+      == (a.last <= b.first + tolerance_days and b.last <= a.first + tolerance_days)
+  }
 
-  days = days_apart(a, b)
-  if days == 0 { :same } else if days <= tolerance_days { :excused } else { :different }
+  if days_apart(a, b) == 0 { return :same }
+  if max(a.last - b.first, b.last - a.first) <= tolerance_days { :excused } else { :different }
 }

@@ -26,3 +26,9 @@ test "the adviser's tolerance excuses that many days, and no more" {
   expect verdict("1880-03-04", "1880-03-07", 3) == :excused
   expect verdict("1880-03-08", "1880-03-04", 3) == :different
 }
+
+test "a few days' tolerance doesn't excuse another year" {
+  expect verdict("1930", "1931", 3) == :different
+  expect verdict("1930", "1931-01-01", 3) == :different
+  expect verdict("1930", "1931", 730) == :excused
+}
