@@ -1,6 +1,10 @@
 // The rulebook and the family that the tests share.
 import json
+import time
 import ./application { Application, Details }
+import ./certificate { Certificate, Transcript, Translation }
+import ./dates { Day }
+import ./family { Generation }
 import ./rulebook { Rulebook }
 
 pub const rulebook_json = """
@@ -78,3 +82,41 @@ pub const giuseppe_no_naturalization = """
   \{"kind": "no_naturalization", "language": "es", "issued": "2027-02-01",
     "subject": \{"given": "Giuseppe", "surname": "Rossi", "born": "1910-03-04"}}
   """
+
+pub fn date(text: Str) -> Day { time.Date.parse(text) else panic("that's no date") }
+
+// Adds a paper under this id.
+pub fn file(edit application: Application, id: Str, generation: Generation, transcript: Str) {
+  application.add(Certificate(id, generation, json.decode<Transcript>(transcript)))
+}
+
+// Corrects a paper, by replacing a piece of its JSON.
+pub fn rewrite(edit application: Application, id: Str, from: Str, to: Str) {
+  _ = application.change(id, paper => {
+    corrected = json.try_decode<Transcript>(json.encode(paper.transcript).replace(from, to))
+    expect corrected != paper.transcript
+    paper.correct(corrected else panic("that's no transcript"))
+  })
+}
+
+pub fn translate(edit application: Application, id: Str) {
+  _ = application.change(id, paper => {
+    paper.translate(Translation {
+      version: paper.version,
+      translator: "T. Ferro",
+      date: paper.transcript.issued,
+    })
+  })
+}
+
+// Ana's application, with every paper in hand and translated.
+pub fn full_application() -> Application {
+  var application = new_application()
+  file(edit application, "ana", 0, ana_birth)
+  file(edit application, "carlos", 1, carlos_birth)
+  file(edit application, "marriage", 2, giuseppe_marriage)
+  file(edit application, "giuseppe", 2, giuseppe_birth)
+  file(edit application, "electoral", 2, giuseppe_no_naturalization)
+  for id in ["ana", "carlos", "marriage", "electoral"] { translate(edit application, id) }
+  application
+}

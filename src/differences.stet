@@ -1,0 +1,92 @@
+// The table of discrepancies.
+import ./names { Verdict }
+import ./readings { compare, Reading, Topic }
+import ./rulebook { Excuses }
+
+// Everything that's written about one name or date, when it isn't all the same.
+pub data Difference { topic: Topic, readings: List<Reading>, is_excused: Bool }
+
+pub spec fn clash(a: Reading, b: Reading, excuses: Excuses) -> Bool {
+  a.topic == b.topic and compare(a.value, b.value, excuses) is :different
+}
+
+// The oldest generation comes first, as in the dossier.
+pub fn find(all: [Reading], excuses: Excuses) -> List<Difference> {
+  // Whatever clashes is listed, together and unexcused.
+  claim every a in all {
+    every b in all {
+      if clash(a, b, excuses) {
+        any row in result {
+          not row.is_excused
+            and row.topic == a.topic
+            and row.readings.has(a)
+            and row.readings.has(b)
+        }
+      }
+    }
+  }
+
+  // Nothing else is.
+  claim every row in result {
+    row.is_excused or any a in all {
+      any b in all { a.topic == row.topic and clash(a, b, excuses) }
+    }
+  }
+
+  var topics = List<Topic>()
+  for at, reading in all {
+    invariant every done in all[..at] { topics.has(done.topic) }
+
+    topics.push_unique(reading.topic)
+  }
+
+  topics.sort_by(topic => (-topic.who.generation, Int(topic.who.role), Int(topic.field)))
+  topics.filter_map(topic => difference_in(topic, all, excuses))
+}
+
+fn difference_in(topic: Topic, all: [Reading], excuses: Excuses) -> Difference? {
+  claim if result is some(row) {
+    row.topic == topic and row.readings == all.filter(reading => reading.topic == topic)
+  }
+
+  claim every a in all {
+    every b in all {
+      if a.topic == topic and clash(a, b, excuses) {
+        result is some(row) and not row.is_excused and row.readings.has(a) and row.readings.has(b)
+      }
+    }
+  }
+
+  claim if result is some(row) and not row.is_excused {
+    any a in all {
+      any b in all { a.topic == topic and clash(a, b, excuses) }
+    }
+  }
+
+  readings = all.filter(reading => reading.topic == topic)
+  match worst_verdict(readings, excuses) {
+    :same => none
+    :excused => Difference { topic, readings, is_excused: true }
+    :different => Difference { topic, readings, is_excused: false }
+  }
+}
+
+// Every pair is compared, since two readings may each agree with a third and not with one another.
+fn worst_verdict(readings: [Reading], excuses: Excuses) -> Verdict {
+  claim (result is :different) == any a in readings {
+    any b in readings { compare(a.value, b.value, excuses) is :different }
+  }
+
+  var worst = Verdict.same
+  for a in readings {
+    for b in readings {
+      match compare(a.value, b.value, excuses) {
+        :same => {}
+        :excused => worst = :excused
+        :different => return :different
+      }
+    }
+  }
+
+  worst
+}

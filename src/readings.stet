@@ -1,0 +1,99 @@
+// Gathers every name and date in an application, and says whom each is about. The father on one
+// paper is the subject of another, and this is where the two meet.
+import ./application { Application }
+import ./certificate { Certificate, Mention }
+import ./dates { WrittenDate }
+import ./family { Generation, Line, Relation }
+import ./names { Spelling, Verdict }
+import ./rulebook { Excuses }
+
+// What someone is to a person in the line. An ancestor's `spouse` is the other parent of their
+// child in the line, so only the oldest generation has a `father` and a `mother`.
+pub type Role = subject | spouse | other_spouse | father | mother
+
+pub data Who { generation: Generation, role: Role }
+
+// The date of a marriage is kept under the spouse, since a person may marry twice.
+pub type Field = given | surname | born | married | died
+
+pub data Topic { who: Who, field: Field }
+
+pub type Value = given(Spelling) | surname(Spelling) | date(WrittenDate)
+
+// `paper` is a certificate's id, or none for the line as the applicant entered it.
+pub data Reading { topic: Topic, paper: Text?, written: Text, value: Value }
+
+pub fn compare(a: Value, b: Value, excuses: Excuses) -> Verdict {
+  match (a, b) {
+    (:given(x), :given(y)) => excuses.given_names.compare(x, y)
+    (:surname(x), :surname(y)) => excuses.surnames.compare(x, y)
+    (:date(x), :date(y)) => dates.compare(x, y, excuses.tolerance_days)
+    else => :different
+  }
+}
+
+pub fn all_readings(application: Application) -> List<Reading> {
+  claim every paper in application.certificates {
+    every reading in readings_on(paper, application.details.line) { result.has(reading) }
+  }
+
+  line = application.details.line
+  application.certificates.flat_map(paper => readings_on(paper, line)) + entered_readings(line)
+}
+
+fn entered_readings(line: Line) -> List<Reading> {
+  var found = List<Reading>()
+  for generation, person in line {
+    entered = Mention { given: person.given, surname: person.surname, born: person.born }
+    found.append(readings_in(entered, Who { generation, role: :subject }, none))
+  }
+
+  found
+}
+
+pub fn readings_on(paper: Certificate, line: Line) -> List<Reading> {
+  (generation, says) = (paper.generation, paper.transcript)
+  spouse = Who { generation, role: if says.other_marriage { :other_spouse } else { :spouse } }
+  readings_in(says.subject, Who { generation, role: :subject }, paper.id)
+    + readings_in(says.father, parent_of(generation, :father, line), paper.id)
+    + readings_in(says.mother, parent_of(generation, :mother, line), paper.id)
+    + readings_in(says.spouse, spouse, paper.id)
+    + date_readings(says.married, Topic { who: spouse, field: :married }, paper.id)
+}
+
+fn parent_of(child: Generation, parent: Relation, line: Line) -> Who {
+  next = line.get(child + 1)
+    else return Who { generation: child, role: if parent is :father { :father } else { :mother } }
+
+  Who { generation: child + 1, role: if next.relation == parent { :subject } else { :spouse } }
+}
+
+fn readings_in(mention: Mention?, who: Who, paper: Text?) -> List<Reading> {
+  Mention { given, surname, born, died } = mention else return []
+  var found: List<Reading> = [
+    Reading {
+      topic: Topic { who, field: :given },
+      paper,
+      written: given,
+      value: :given(names.spelling(given)),
+    },
+  ]
+
+  if surname is some(written) {
+    found.push(Reading {
+      topic: Topic { who, field: :surname },
+      paper,
+      written,
+      value: :surname(names.spelling(written)),
+    })
+  }
+
+  found
+    + date_readings(born, Topic { who, field: :born }, paper)
+    + date_readings(died, Topic { who, field: :died }, paper)
+}
+
+fn date_readings(given: WrittenDate?, topic: Topic, paper: Text?) -> List<Reading> {
+  date = given else return []
+  [Reading { topic, paper, written: "{date}", value: :date(date) }]
+}
