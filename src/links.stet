@@ -1,0 +1,91 @@
+// Whether each generation is tied to the one before it.
+import ./application { Application }
+import ./certificate { Certificate, Mention }
+import ./differences { Difference }
+import ./family { Generation, Relation }
+import ./readings { Who }
+import ./rulebook { birth }
+
+pub table Link        | is_doubtful: Bool {
+  linked              | false
+  birth_missing       | false
+  child_birth_missing | false
+  disputed            | true  // The papers disagree about this person.
+  not_named           | true  // The child's birth record doesn't name this parent in full.
+  born_too_late       | true  // This parent wasn't born before the child, so one is a namesake.
+}
+
+pub spec fn is_birth_of(paper: Certificate, generation: Int) -> Bool {
+  paper.generation == generation and paper.transcript.kind == birth
+}
+
+pub fn births_of(application: Application, generation: Generation) -> List<Certificate> {
+  application.certificates.filter(
+    paper => paper.generation == generation and paper.transcript.kind == birth
+  )
+}
+
+// A generation is linked if we have its birth record and its child's, which names it.
+pub fn link_of(application: Application, generation: Generation, found: [Difference]) -> Link {
+  require generation < application.details.line.size
+  claim if result is :linked {
+    any paper in application.certificates { is_birth_of(paper, generation) }
+  }
+
+  claim if result is :linked and generation > 0 {
+    any paper in application.certificates {
+      is_birth_of(paper, generation - 1)
+        and names_parent(paper, application.details.line[generation].relation)
+    }
+  }
+
+  claim if result is :linked {
+    every parent in application.certificates {
+      every child in application.certificates {
+        if is_birth_of(parent, generation) and is_birth_of(child, generation - 1) {
+          is_older(parent, child)
+        }
+      }
+    }
+  }
+
+  who = Who { generation, role: :subject }
+  own = births_of(application, generation)
+  if generation > 0 {
+    child_births = births_of(application, generation - 1)
+    relation = application.details.line[generation].relation
+    if own.any(parent => child_births.any(child => not is_older(parent, child))) {
+      return :born_too_late
+    }
+
+    if not child_births.is_empty()
+        and not child_births.any(child => names_parent(child, relation)) {
+      return :not_named
+    }
+  }
+
+  if found.any(row => row.topic.who == who and not row.is_excused) { return :disputed }
+  if own.is_empty() { return :birth_missing }
+  if generation > 0 and births_of(application, generation - 1).is_empty() {
+    return :child_birth_missing
+  }
+
+  :linked
+}
+
+pub fn parent_on(paper: Certificate, relation: Relation) -> Mention? {
+  match relation {
+    :father => paper.transcript.father
+    :mother => paper.transcript.mother
+    :applicant => none
+  }
+}
+
+pub fn names_parent(paper: Certificate, relation: Relation) -> Bool {
+  parent_on(paper, relation) is some(parent) and parent.surname is not none
+}
+
+pub fn is_older(parent: Certificate, child: Certificate) -> Bool {
+  (parent.transcript.subject.born, child.transcript.subject.born) is (some(earlier), some(later))
+    and earlier.last < later.first
+}

@@ -1,0 +1,37 @@
+import ./samples { full_application, italian_rules, new_application, rewrite }
+
+fn links(application: Application) -> List<Link> {
+  found = differences.find(readings.all_readings(application), italian_rules().excuses())
+  [0, 1, 2].map(generation => link_of(application, generation, found))
+}
+
+fn links_after(id: Str, from: Str, to: Str) -> List<Link> {
+  var application = full_application()
+  rewrite(edit application, id, from, to)
+  links(application)
+}
+
+test "a link takes the birth records at both of its ends" {
+  expect links(new_application()) == [:birth_missing, :birth_missing, :birth_missing]
+
+  var application = full_application()
+  expect links(application) == [:linked, :linked, :linked]
+  application.remove("carlos")
+  expect links(application) == [:linked, :birth_missing, :child_birth_missing]
+}
+
+test "the child's record has to name the right parent, in full" {
+  expect links_after("ana", `"father"`, `"mother"`) == [:linked, :not_named, :linked]
+  expect links_after("ana", `"Carlos","surname":"Rossi"`, `"Carlos"`)
+    == [:linked, :not_named, :linked]
+}
+
+test "a difference about a person puts their link in doubt, but one about their spouse doesn't" {
+  expect links_after("carlos", "José", "Josué") == [:linked, :linked, :disputed]
+  expect links_after("carlos", "María", "Rosa") == [:linked, :linked, :linked]
+}
+
+test "a parent has to be older than their child" {
+  expect links_after("carlos", "1945-09-20", each("1975-06-01", "1975", "2001"))
+    == [:linked, :born_too_late, :linked]
+}
