@@ -1,5 +1,6 @@
 // An adviser's rules for one kind of application, such as Italian descent from Buenos Aires.
 import json { Json }
+import time
 import ./names { Equivalents }
 
 pub type Label = Text where 1 <= it.char_count() <= 200
@@ -54,6 +55,12 @@ pub data Rulebook {
 pub Rulebook is Json
 
 pub fn PaperRule.covers(self, kind: Str, place: Place) -> Bool { @kind == kind and @of.has(place) }
+
+// The day of issue is the first of the valid days.
+pub fn PaperRule.is_valid_on(self, issued: time.Date, day: time.Date) -> Bool {
+  age = day.day_number() - issued.day_number()
+  age >= 0 and (@valid_days.map(days => age < days) else true)
+}
 
 // Birth records are what link one generation to the next.
 fn requires_birth(papers: [PaperRule], place: Place) -> Bool {

@@ -1,0 +1,216 @@
+// Puts an application's papers in order, and decides whether it's ready. Nothing here is stored, so
+// it always follows the rulebook, the appointment and the papers as they are now.
+import time
+import ./application { Application }
+import ./certificate { Certificate }
+import ./differences { clash, Difference }
+import ./family { Generation, Person }
+import ./links { is_birth_of, Link }
+import ./readings { Reading, Topic, Who }
+import ./rulebook { PaperRule, Place, Rulebook }
+
+pub type Status = valid | not_accepted | out_of_date | untranslated
+
+// `rule` is none if the rulebook doesn't accept such a paper.
+pub data Entry { paper: Certificate, rule: PaperRule?, status: Status }
+
+pub data Section {
+  generation: Generation,
+  person: Person,
+  link: Link,
+  entries: List<Entry>,
+  missing: List<PaperRule>,
+}
+
+pub data Dossier {
+  appointment: time.Date?,  // It's none once the day has passed.
+  sections: List<Section>,  // From the emigrant down to the applicant.
+  differences: List<Difference>,
+  is_ready: Bool,
+}
+
+pub fn assemble(application: Application, rules: Rulebook, today: time.Date) -> Dossier {
+  spec line = application.details.line
+  spec papers = application.certificates
+
+  // Every generation is linked, up to the emigrant.
+  claim if result.is_ready {
+    line[line.size - 1].emigrant
+      and every generation in 0..line.size { is_linked(application, generation) }
+  }
+
+  // The appointment is still to come, and every paper is good on that day.
+  claim if result.is_ready {
+    application.details.appointment is some(day)
+      and today <= day
+      and every paper in papers { is_good(paper, line[paper.generation].place(), rules, day) }
+  }
+
+  // No required paper is missing.
+  claim if result.is_ready {
+    every generation in 0..line.size {
+      every rule in rules.papers {
+        if is_asked_of(line[generation], rule) {
+          any paper in papers {
+            paper.generation == generation and paper.transcript.kind == rule.kind
+          }
+        }
+      }
+    }
+  }
+
+  // Every clash is in the table, and holds the dossier back.
+  claim every a in readings.all_readings(application) {
+    every b in readings.all_readings(application) {
+      if clash(a, b, rules.excuses()) {
+        not result.is_ready and any row in result.differences {
+          not row.is_excused and row.readings.has(a) and row.readings.has(b)
+        }
+      }
+    }
+  }
+
+  all = readings.all_readings(application)
+  found = differences.find(all, rules.excuses())
+  appointment = upcoming(application.details.appointment, today)
+  oldest = application.details.line.size - 1
+  sections = List.filled_by(oldest + 1, at => {
+    section_for(application, oldest - at, rules, appointment else today, all, found)
+  })
+
+  is_ready = appointment is not none
+    and application.details.line[oldest].emigrant
+    and sections.all(section => section.is_complete())
+    and found.all(row => row.is_excused)
+  Dossier { appointment, sections, differences: found, is_ready }
+}
+
+spec fn is_linked(application: Application, generation: Int) -> Bool {
+  (any paper in application.certificates { is_birth_of(paper, generation) })
+    and (generation == 0 or any paper in application.certificates {
+      is_birth_of(paper, generation - 1)
+        and links.names_parent(paper, application.details.line[generation].relation)
+    })
+}
+
+spec fn is_good(paper: Certificate, place: Place, rules: Rulebook, day: time.Date) -> Bool {
+  age = day.day_number() - paper.transcript.issued.day_number()
+  (rules.languages.has(paper.transcript.language) or paper.translation?.version == paper.version)
+    and any rule in rules.papers {
+      rule.kind == paper.transcript.kind
+        and rule.of.has(place)
+        and age >= 0
+        and if rule.valid_days is some(days) { age < days }
+    }
+}
+
+spec fn is_asked_of(person: Person, rule: PaperRule) -> Bool {
+  rule.of.has(person.place())
+    and (rule.required is :always
+      or (rule.required is :if_married and person.married)
+      or (rule.required is :if_dead and person.dead))
+}
+
+fn upcoming(appointment: time.Date?, today: time.Date) -> time.Date? {
+  if appointment is some(day) and today <= day { day } else { none }
+}
+
+fn Section.is_complete(self) -> Bool {
+  @link is :linked and @missing.is_empty() and @entries.all(entry => entry.status is :valid)
+}
+
+fn section_for(
+  application: Application,
+  generation: Generation,
+  rules: Rulebook,
+  day: time.Date,
+  all: [Reading],
+  found: [Difference],
+) -> Section {
+  require generation < application.details.line.size
+  spec entered = application.details.line[generation]
+  claim if result.is_complete() { is_linked(application, generation) }
+  claim if result.is_complete() {
+    every paper in application.certificates {
+      if paper.generation == generation { is_good(paper, entered.place(), rules, day) }
+    }
+  }
+
+  claim if result.is_complete() {
+    every rule in rules.papers {
+      if is_asked_of(entered, rule) {
+        any paper in application.certificates {
+          paper.generation == generation and paper.transcript.kind == rule.kind
+        }
+      }
+    }
+  }
+
+  var papers = application.certificates.filter(paper => paper.generation == generation)
+  person = as_papers_show(application.details.line[generation], generation, papers, all)
+  place = person.place()
+  papers.sort_by(paper => {
+    rules.papers.find_where(rule => rule.covers(paper.transcript.kind, place))
+      else rules.papers.size
+  })
+
+  Section {
+    generation,
+    person,
+    link: links.link_of(application, generation, found),
+    entries: papers.map(paper => entry_for(paper, place, rules, day)),
+    missing: rules.papers.filter(
+      rule => is_required(rule, person) and not papers.any(paper => meets(paper, rule))
+    ),
+  }
+}
+
+// A marriage or a death that a paper shows needs its record, whatever the applicant entered.
+fn as_papers_show(
+  person: Person,
+  generation: Generation,
+  own: [Certificate],
+  all: [Reading],
+) -> Person {
+  death = Topic { who: Who { generation, role: :subject }, field: :died }
+  Person {
+    ..person,
+    married: person.married or own.any(paper => shows_marriage(paper)),
+    dead: person.dead or all.any(reading => reading.topic == death),
+  }
+}
+
+fn shows_marriage(paper: Certificate) -> Bool {
+  says = paper.transcript
+  not says.other_marriage and (says.spouse is not none or says.married is not none)
+}
+
+fn is_required(rule: PaperRule, person: Person) -> Bool {
+  rule.of.has(person.place()) and match rule.required {
+    :always => true
+    :if_married => person.married
+    :if_dead => person.dead
+    :optional => false
+  }
+}
+
+fn meets(paper: Certificate, rule: PaperRule) -> Bool {
+  paper.transcript.kind == rule.kind
+    and not (rule.required is :if_married and paper.transcript.other_marriage)
+}
+
+fn entry_for(paper: Certificate, place: Place, rules: Rulebook, day: time.Date) -> Entry {
+  claim if result.status is :valid { is_good(paper, place, rules, day) }
+
+  rule = rules.rule_for(paper.transcript.kind, place)
+    else return Entry { paper, rule: none, status: :not_accepted }
+  status = if not rule.is_valid_on(paper.transcript.issued, day) {
+    Status.out_of_date
+  } else if paper.translation_status(rules.languages) is :missing | :reopened {
+    :untranslated
+  } else {
+    :valid
+  }
+
+  Entry { paper, rule, status }
+}
