@@ -42,6 +42,10 @@ pub fn Application.add(edit self, take paper: Certificate) {
   @certificates.push(paper)
 }
 
+pub fn Application.paper(self, id: Str) -> read Certificate {
+  @certificates.first_where(paper => paper.id == id) else panic("the id came from this application")
+}
+
 // Changes a paper, and returns it as it now is.
 pub fn Application.change(
   edit self,

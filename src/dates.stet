@@ -4,6 +4,10 @@ import ./names { Verdict }
 
 pub type Day = time.Date where 1500 <= it.year <= 2999, "must be in the years 1500 to 2999"
 
+pub fn add_days(day: Day, days: Int) -> time.Date {
+  day.plus_days(days) else panic("a rulebook's periods can't take a Day off the calendar")
+}
+
 // Old records often give only a year, or a year and a month. So this stands for each day from
 // `first` to `last`.
 pub type WrittenDate {

@@ -14,6 +14,7 @@ import ./access
 import ./accounts
 import ./application_routes
 import ./certificate_routes
+import ./guide_routes
 import ./rulebook_routes
 import ./state { database }
 
@@ -26,6 +27,7 @@ fn add_routes(edit router: http.Router<Text>) {
   rulebook_routes.add_routes(edit router)
   application_routes.add_routes(edit router)
   certificate_routes.add_routes(edit router)
+  guide_routes.add_routes(edit router)
   router.health("/healthz", () => true)
 }
 

@@ -6,7 +6,8 @@ import server/request_search
 import server/scenarios { Reply, TestClient, anonymous, as_user, day, kill, start, wait }
 import server/two_worlds
 import ./samples {
-  ana_birth, carlos_birth, details_json, giuseppe_birth, giuseppe_marriage, rulebook_json,
+  ana_birth, carlos_birth, details_json, giuseppe_birth, giuseppe_marriage,
+  giuseppe_no_naturalization, rulebook_json,
 }
 
 fn with_server(scenario: fn()) { scenarios.run(main, scenario) }
@@ -296,5 +297,40 @@ test "nobody else can tell that Ana has a paper" with scenarios {
       outsiders: [bo, anonymous()],
       () => ana.post("{path}/certificates", giuseppe_birth),
     )
+  })
+}
+
+// Transcribes and translates every paper that the sample needs.
+fn gather_papers(client: TestClient, application: Str) {
+  _ = transcribe(client, application, giuseppe_birth)
+  for transcript in [ana_birth, carlos_birth, giuseppe_marriage, giuseppe_no_naturalization] {
+    expect translate(client, transcribe(client, application, transcript), 1).status() == 200
+  }
+}
+
+test "the dossier follows the adviser's rules and the calendar as they are now" with scenarios {
+  with_server(() => {
+    (ana, ada) = (sign_up("ana"), sign_up("ada"))
+    (rulebook, path) = apply(ana, ada)
+    gather_papers(ana, path)
+    full = ana.get("{path}/dossier")
+    expect full.json_at("ready") == "true"
+    expect full.int_at("discrepancies.size") == 0 and full.int_at("excused.size") == 3
+    expect full.text_at("generations.0.person") == "Giuseppe Rossi"
+    expect full.text_at("generations.0.papers.2.valid_until") == "2027-07-30"
+
+    _ = ada.patch(rulebook, `{"given_names":[["Maria","María"]]}`)
+    strict = ana.get("{path}/dossier")
+    expect strict.json_at("ready") == "false" and strict.text_at("generations.0.link") == "disputed"
+    expect strict.int_at("discrepancies.size") == 1
+    expect strict.text_at("discrepancies.0.field") == "given"
+    expect strict.text_at("discrepancies.0.readings.1.value") == "José"
+    expect strict.text_at("discrepancies.0.readings.1.source") == "the birth record of Carlos Rossi"
+
+    _ = ada.patch(rulebook, rulebook_json)
+    _ = ana.patch(path, `{"appointment":"2027-03-01"}`)
+    expect ana.get("{path}/dossier").json_at("ready") == "true"
+    wait(day)
+    expect ana.get("{path}/dossier").json_at("ready") == "false"
   })
 }
