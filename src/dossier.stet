@@ -115,6 +115,10 @@ fn upcoming(appointment: time.Date?, today: time.Date) -> time.Date? {
   if appointment is some(day) and today <= day { day } else { none }
 }
 
+pub fn Dossier.section(self, generation: Generation) -> read Section {
+  @sections[@sections.size - 1 - generation]
+}
+
 fn Section.is_complete(self) -> Bool {
   @link is :linked and @missing.is_empty() and @entries.all(entry => entry.status is :valid)
 }

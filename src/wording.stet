@@ -20,6 +20,14 @@ table role_prefix(role: Role) -> Str {
   :mother       => "the mother of "
 }
 
+pub table field(which: Field) -> Str {
+  :given   => "given name"
+  :surname => "surname"
+  :born    => "date of birth"
+  :married => "date of marriage"
+  :died    => "date of death"
+}
+
 pub fn record(application: Application, kind: Str, generation: Generation) -> Text {
   "the {kind.replace("_", " ")} record of {name_at(application, generation)}"
 }

@@ -1,0 +1,61 @@
+import ./samples { date, file, full_application, giuseppe_birth, italian_rules, rewrite }
+
+fn corrections_of(application: Application) -> List<Correction> {
+  rules = italian_rules()
+  needed(dossier.assemble(application, rules, date("2027-03-01")), application, rules.excuses())
+}
+
+fn targets(application: Application) -> List<Target> {
+  corrections_of(application).map(correction => correction.target)
+}
+
+fn targets_after(id: Str, from: Str, to: Str) -> List<Target> {
+  var application = full_application()
+  rewrite(edit application, id, from, to)
+  targets(application)
+}
+
+test "a person's own birth record decides their name, even against the rest" {
+  expect targets(full_application()).is_empty()
+  expect targets_after("ana", "Carlos", "Carlo") == [:paper("ana")]
+  expect targets_after("giuseppe", "Rossi", "Rosso")
+    == [:paper("marriage"), :paper("electoral"), :paper("carlos"), :line(2)]
+}
+
+test "the marriage record decides the spouse's name, and the reason quotes both" {
+  var application = full_application()
+  rewrite(edit application, "marriage", "Maria", "Rosa")
+  expect corrections_of(application).map(correction => correction.reason) == [
+    "It gives the given name of the spouse of Giuseppe Rossi as María, but the marriage record of Giuseppe Rossi has Rosa.",
+  ]
+}
+
+test "nothing is corrected until the deciding record has come" {
+  var application = full_application()
+  rewrite(edit application, "carlos", "José", "Josué")
+  application.remove("giuseppe")
+  expect targets(application).is_empty()
+}
+
+test "when two papers agree with the record and not with each other, one is corrected" {
+  var application = full_application()
+  rewrite(edit application, "marriage", `"1910"`, `"1910-03-01"`)
+  rewrite(edit application, "electoral", "1910-03-04", "1910-03-07")
+  expect targets(application) == [:paper("electoral")]
+}
+
+test "a paper that's to be removed isn't corrected" {
+  var application = full_application()
+  file(
+    edit application,
+    "census",
+    2,
+    giuseppe_birth.replace(`"birth"`, `"census"`).replace("Rossi", "Rosi"),
+  )
+  expect targets(application).is_empty()
+}
+
+test "a broken link is blamed on the birth record that breaks it" {
+  expect targets_after("ana", `"father"`, `"mother"`) == [:paper("ana")]
+  expect targets_after("carlos", "1945", "2001") == [:paper("carlos")]
+}
