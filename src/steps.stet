@@ -1,0 +1,212 @@
+// What the applicant should do next.
+import json { Json }
+import time
+import ./application { Application }
+import ./certificate { Certificate }
+import ./corrections { Correction }
+import ./dates
+import ./dossier { Dossier, Entry, Section }
+import ./family { Generation, Relation }
+import ./links
+import ./rulebook { birth, PaperRule, Rulebook }
+import ./wording
+
+pub type Action =
+  | request
+  | correct
+  | renew
+  | translate
+  | remove
+  | fix_line
+  | extend_line
+  | book_appointment
+
+pub data Step {
+  action: Action,
+  text: Text,
+  reasons: List<Text> = [],
+  generation: Generation? = none,
+  kind: Text? = none,
+  certificate: Text? = none,
+  doubtful: Bool = false,
+  days: Int = 0,                  // How long it usually takes, with the translation that follows.
+  start_by: time.Date? = none,    // The last day to start and be in time for the appointment.
+  late: Bool = false,             // That day has passed.
+  wait_until: time.Date? = none,  // A copy that's ordered sooner may expire too.
+}
+
+pub Step is Json
+
+data Planner {
+  application: read Application,
+  rules: read Rulebook,
+  assembled: Dossier,
+  fixes: List<Correction>,
+  today: time.Date,
+}
+
+pub fn plan(application: Application, rules: Rulebook, today: time.Date) -> List<Step> {
+  claim is_in_order(result)
+
+  assembled = dossier.assemble(application, rules, today)
+  fixes = corrections.needed(assembled, application, rules.excuses())
+  planner = Planner { application, rules, assembled, fixes, today }
+  var found = planner.assembled.sections.flat_map(section => planner.steps_for(section))
+  if planner.assembled.appointment is none {
+    found.push(Step {
+      action: :book_appointment,
+      text: "Book an appointment, and enter its day.",
+      days: rules.appointment_wait_days,
+    })
+  }
+
+  found.sort_by(step => (step.wait_until is not none, not step.doubtful, -step.days))
+  found
+}
+
+// What can start now comes first. Within that, the doubtful comes first, and then the slowest.
+spec fn is_in_order(steps: [Step]) -> Bool {
+  every i in 0..steps.size {
+    every j in i + 1..steps.size {
+      (a, b) = (steps[i], steps[j])
+      if (a.wait_until is none) != (b.wait_until is none) {
+        a.wait_until is none
+      } else if a.doubtful != b.doubtful {
+        a.doubtful
+      } else {
+        a.days >= b.days
+      }
+    }
+  }
+}
+
+fn Planner.steps_for(self, section: Section) -> List<Step> {
+  @line_steps(section)
+    + section.missing.map(rule => @timed(@request(section, rule)))
+    + section.entries.filter_map(entry => @timed(try @paper_step(entry)))
+}
+
+fn Planner.timed(self, take step: Step) -> Step {
+  start_by = dates.add_days(@assembled.appointment else return step, -step.days)
+  Step { ..step, start_by, late: start_by < @today }
+}
+
+fn Planner.line_steps(self, section: Section) -> List<Step> {
+  (generation, name) = (section.generation, section.person.full_name())
+  var found = List<Step>()
+  reasons = @reasons_to_change(:line(generation))
+  if not reasons.is_empty() {
+    found.push(Step {
+      action: :fix_line,
+      text: "Check what you entered for {name}.",
+      reasons,
+      generation,
+      doubtful: true,
+    })
+  }
+
+  if @is_open_end(section) and links.births_of(@application, generation).first() is some(record) {
+    found.push(Step {
+      action: :extend_line,
+      text: "Add the parent of {name} whom the line goes through, or mark the emigrant.",
+      reasons: [Relation.father, Relation.mother].filter_map(relation => {
+        parent = try links.parent_on(record, relation)
+        "The birth record gives the {relation} as {"{parent.given} {parent.surname else ""}".trim()}."
+      }),
+      generation,
+      doubtful: true,
+    })
+  }
+
+  found
+}
+
+// Whether the line stops here, short of the emigrant.
+fn Planner.is_open_end(self, section: Section) -> Bool {
+  section.generation == @application.details.line.size - 1 and not section.person.emigrant
+}
+
+fn Planner.request(self, section: Section, rule: PaperRule) -> Step {
+  settles_difference = @assembled.differences.any(row => {
+    not row.is_excused
+      and row.topic.who.generation == section.generation
+      and corrections.deciding_kind(row.topic) == rule.kind
+  })
+
+  Step {
+    action: :request,
+    text: "Request {wording.record(@application, rule.kind, section.generation)}.",
+    generation: section.generation,
+    kind: rule.kind,
+    doubtful: settles_difference
+      or (rule.kind == birth and (section.link.is_doubtful or @is_open_end(section))),
+    days: rule.wait_days + rule.translation_days,
+  }
+}
+
+// A paper has one step at a time, so that nobody pays to translate a copy that will be replaced.
+fn Planner.paper_step(self, entry: Entry) -> Step? {
+  paper = entry.paper
+  title = wording.paper(@application, paper)
+  rule = entry.rule else return step_on(
+    paper,
+    :remove,
+    "Remove {title}, or check its kind. The rulebook doesn't accept it.",
+    0,
+  )
+
+  translation = paper.translation_status(@rules.languages)
+  translation_days = if translation is :not_needed { 0 } else { rule.translation_days }
+  reasons = @reasons_to_change(:paper(paper.id))
+  if not reasons.is_empty() {
+    text = "Check your transcript of {title}, and if it's faithful, have the record corrected."
+    return Step {
+      ..step_on(paper, :correct, text, rule.correction_days + translation_days),
+      reasons,
+      doubtful: true,
+    }
+  }
+
+  if entry.status is :out_of_date {
+    text = "Request a fresh copy of {title}."
+    return @put_off(step_on(paper, :renew, text, rule.wait_days + translation_days), rule)
+  }
+
+  if entry.status is :valid or @may_need_correction(paper.id) { return none }
+  again = if translation is :reopened { " again, since it has changed" } else { "" }
+  step_on(paper, :translate, "Have {title} translated{again}.", translation_days)
+}
+
+fn step_on(paper: Certificate, action: Action, text: Str, days: Int) -> Step {
+  Step {
+    action,
+    text,
+    generation: paper.generation,
+    kind: paper.transcript.kind,
+    certificate: paper.id,
+    days,
+  }
+}
+
+// A renewal waits until a new copy would last to the appointment, or until it has to start.
+fn Planner.put_off(self, take renewal: Step, rule: PaperRule) -> Step {
+  (some(appointment), some(valid_days)) =
+    (@assembled.appointment, rule.valid_days) else return renewal
+  fresh_from = dates.add_days(appointment, 1 - valid_days)
+  order_on = min(fresh_from, dates.add_days(appointment, -renewal.days))
+  Step {
+    ..renewal,
+    reasons: ["To be valid at the appointment, it has to be issued on {fresh_from} or later."],
+    wait_until: if order_on > @today { order_on } else { none },
+  }
+}
+
+fn Planner.reasons_to_change(self, target: corrections.Target) -> List<Text> {
+  @fixes.filter(fix => fix.target == target).map(fix => fix.reason)
+}
+
+fn Planner.may_need_correction(self, id: Str) -> Bool {
+  @assembled.differences.any(row => {
+    corrections.awaits_record(row, @assembled) and row.readings.any(reading => reading.paper == id)
+  })
+}

@@ -1,0 +1,142 @@
+import ./samples {
+  ana_birth, date, file, full_application, italian_rules, new_application, rewrite,
+}
+
+fn plan_of(application: Application, today: Str = "2027-03-01") -> List<Step> {
+  plan(application, italian_rules(), date(today))
+}
+
+fn outline(application: Application) -> List<Text> {
+  plan_of(application).map(step => {
+    about = if step.kind is some(kind) { " {kind}" } else { "" }
+    whose = if step.generation is some(generation) { " {generation}" } else { "" }
+    "{step.action}{about}{whose}: {step.days}{if step.doubtful { "?" } else { "" }}"
+  })
+}
+
+test "the slowest record is asked for first, and among equals the oldest" {
+  var application = new_application()
+  application.details.appointment = none
+  expect outline(application) == [
+    "request birth 2: 120",
+    "book_appointment: 100",
+    "request no_naturalization 2: 70",
+    "request marriage 2: 40",
+    "request birth 1: 30",
+    "request birth 0: 30",
+  ]
+}
+
+test "a doubtful link comes before a slower record" {
+  var application = full_application()
+  application.remove("giuseppe")
+  rewrite(edit application, "ana", "Carlos", "Carlo")
+  expect outline(application) == ["correct birth 0: 100?", "request birth 2: 120"]
+}
+
+test "the record that would settle a difference is doubtful, and translations wait for it" {
+  var application = full_application()
+  application.remove("giuseppe")
+  application.remove("carlos")
+  rewrite(edit application, "ana", "Carlos", "Carlo")
+  expect outline(application) == ["request birth 1: 30?", "request birth 2: 120"]
+}
+
+test "a corrected paper is to be translated again" {
+  var application = full_application()
+  rewrite(edit application, "carlos", "José", "Giuseppe")
+  expect plan_of(application).map(step => step.text)
+    == ["Have the birth record of Carlos Rossi translated again, since it has changed."]
+}
+
+test "a line that stops short is followed by its last birth record" {
+  var application = new_application()
+  application.details.line = [application.details.line[0]]
+  expect outline(application) == ["request birth 0: 30?"]
+
+  file(edit application, "ana", 0, ana_birth)
+  expect outline(application) == ["extend_line 0: 0?", "translate birth 0: 10"]
+  expect plan_of(application)[0].reasons == ["The birth record gives the father as Carlos Rossi."]
+}
+
+test "a step says when it has to start, and whether that has passed" {
+  expect plan_of(new_application(), "2027-03-03")[0].start_by == date("2027-03-03")
+  expect not plan_of(new_application(), "2027-03-03")[0].late
+  expect plan_of(new_application(), "2027-03-04")[0].late
+}
+
+test "a renewal waits until the new copy would last" {
+  var application = full_application()
+  application.details.appointment = date("2027-12-01")
+  rewrite(edit application, "ana", `"subject"`, `"reference":"Book 3","subject"`)
+  expect outline(application) == ["translate birth 0: 10", "renew no_naturalization 2: 70"]
+  expect plan_of(application)[1].wait_until == date("2027-06-05")
+  expect plan_of(application, "2027-06-05")[0].action == :renew
+
+  rewrite(edit application, "electoral", "2027-02-01", "2027-06-05")
+  expect plan_of(application, "2027-06-05").all(step => step.action is :translate)
+}
+
+type Which = Int where 0 <= it <= 7
+type Rewording = misspell | redate | age | swap_parent | rekind | remarry | bury
+
+type Mishap =
+  | lose(Which)
+  | duplicate(Which)
+  | misfile(Which, Which)
+  | reword(Which, Rewording)
+  | translate(Which)
+  | misremember(Which)
+  | forget_emigrant
+  | reschedule(dates.Day?)
+
+table replacement(rewording: Rewording) -> (Str, Str) {
+  :misspell    => ("Rossi", "Rosi")
+  :redate      => (`"born":"19`, `"born":"20`)
+  :age         => (`"issued":"202`, `"issued":"201`)
+  :swap_parent => (`"father"`, `"mother"`)
+  :rekind      => (`"kind":"`, `"kind":"x`)
+  :remarry     => (`"other_marriage":false`, `"other_marriage":true`)
+  :bury        => (`"subject":{`, `"subject":{"died":"1999",`)
+}
+
+fn suffer(edit application: Application, mishap: Mishap, new_id: Str) {
+  papers = copy application.certificates
+  if papers.is_empty() { return }
+  match mishap {
+    :lose(at) => application.remove(papers[at % papers.size].id)
+    :duplicate(at) => if papers.size < 8 {
+      paper = papers[at % papers.size]
+      application.add(Certificate(new_id, paper.generation, paper.transcript))
+    }
+    :misfile(at, to) => {
+      _ = application.change(papers[at % papers.size].id, paper => paper.move_to(to % 3))
+    }
+    :reword(at, rewording) => {
+      (from, to) = replacement(rewording)
+      _ = application.change(papers[at % papers.size].id, paper => {
+        reworded = json.encode(paper.transcript).replace(from, to)
+        if json.try_decode<certificate.Transcript>(reworded) is some(says) { paper.correct(says) }
+      })
+    }
+    :translate(at) => samples.translate(edit application, papers[at % papers.size].id)
+    :misremember(at) => application.details.line[at % 3].given = "Pedro"
+    :forget_emigrant => application.details.line[2].emigrant = false
+    :reschedule(day) => application.details.appointment = day
+  }
+}
+
+test "there's a next step exactly when the dossier isn't ready" (mishaps: List<Mishap>) {
+  var application = full_application()
+  for at, mishap in mishaps {
+    suffer(edit application, mishap, "copy {at}")
+    assembled = dossier.assemble(application, italian_rules(), date("2027-03-01"))
+    expect plan_of(application).is_empty() == assembled.is_ready
+
+    // Whatever has gone wrong, each paper is in the dossier once.
+    expect assembled.sections
+        .flat_map(section => section.entries.map(entry => entry.paper.id))
+        .sorted()
+      == application.certificates.map(paper => paper.id).sorted()
+  }
+}
