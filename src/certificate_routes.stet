@@ -13,6 +13,7 @@ import ./family { Generation }
 import ./matching
 import ./rulebook { Rulebook }
 import ./state { database, State }
+import ./steps { Step }
 
 pub fn add_routes(edit router: http.Router<Text>) {
   router.read("GET /applications/:id/certificates", list)
@@ -31,6 +32,7 @@ data CertificateReply is Json {
   transcript: Transcript,
   translation_status: TranslationStatus,
   translation: Translation?,
+  next: Step? = none,  // After a change, the first step that's left in the whole application.
 }
 
 data CertificatesReply is Json { certificates: List<CertificateReply> }
@@ -45,6 +47,16 @@ fn reply(application: Application, rules: Rulebook, paper: Certificate) -> Certi
     translation_status: paper.translation_status(rules.languages),
     translation: paper.translation,
   }
+}
+
+fn reply_to_change(
+  application: Application,
+  rules: Rulebook,
+  paper: Certificate,
+  tx: Tx,
+) -> CertificateReply {
+  left = steps.plan(application, rules, time.date(tx.now))
+  CertificateReply { ..reply(application, rules, paper), next: left.first() }
 }
 
 fn list(caller: SignedIn<Text>, request: Request, id: Str) -> CertificatesReply {
@@ -82,7 +94,7 @@ fn transcribe(
     paper = Certificate(tx.new_id(), generation, transcript)
     application.add(paper)
     access.save_application(edit state, viewer, id, application)
-    Created(reply(application, rules, paper)).respond()
+    Created(reply_to_change(application, rules, paper, tx)).respond()
   })
 }
 
@@ -146,7 +158,7 @@ fn change_paper(
   var application = access.find_application(state, viewer, id)
   paper = application.change(paper_id, change)
   access.save_application(edit state, viewer, id, application)
-  http.json_of(200, reply(application, state.rulebook_of(application), paper))
+  http.json_of(200, reply_to_change(application, state.rulebook_of(application), paper, tx))
 }
 
 fn check_not_future(day: Day, tx: Tx) {

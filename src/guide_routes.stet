@@ -14,10 +14,22 @@ import ./links { Link }
 import ./readings { Field, Role }
 import ./rulebook { Place, Rulebook }
 import ./state { database }
+import ./steps { Step }
 import ./wording
 
 pub fn add_routes(edit router: http.Router<Text>) {
   router.read("GET /applications/:id/dossier", show_dossier)
+  router.read("GET /applications/:id/steps", show_steps)
+}
+
+data StepsReply is Json { steps: List<Step> }
+
+fn show_steps(caller: SignedIn<Text>, request: Request, id: Str) -> StepsReply {
+  today = time.date(Clock.now())
+  database.read(request, state => {
+    application = access.find_application(state, access.viewer_for(caller), id)
+    StepsReply { steps: steps.plan(application, state.rulebook_of(application), today) }
+  })
 }
 
 data DossierReply is Json {

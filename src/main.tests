@@ -334,3 +334,40 @@ test "the dossier follows the adviser's rules and the calendar as they are now" 
     expect ana.get("{path}/dossier").json_at("ready") == "false"
   })
 }
+
+test "an applicant who does each next step ends with a ready dossier" with scenarios {
+  with_server(() => {
+    ana = sign_up("ana")
+    (_, path) = apply(ana, sign_up("ada"))
+    papers = "{path}/certificates"
+    first = ana.get("{path}/steps")
+    expect first.int_at("steps.size") == 5
+    expect first.text_at("steps.0.text") == "Request the birth record of Giuseppe Rossi."
+    expect first.text_at("steps.0.start_by") == "2027-03-03"
+
+    for (transcript, next) in [
+      (giuseppe_birth, "Request the no naturalization record of Giuseppe Rossi."),
+      (giuseppe_no_naturalization, "Request the marriage record of Giuseppe Rossi."),
+      (giuseppe_marriage, "Request the birth record of Carlos Rossi."),
+      (carlos_birth, "Request the birth record of Ana Rossi."),
+    ] {
+      expect ana.post(papers, transcript).text_at("next.text") == next
+    }
+
+    var last = ana.post(papers, ana_birth.replace("Carlos", "Carlo"))
+    expect last.text_at("next.action") == "correct"
+    expect last.text_at("next.reasons.0")
+      == "It gives the given name of Carlos Rossi as Carlo, but the birth record of Carlos Rossi has Carlos."
+
+    last = ana.patch("{papers}/{last.text_at("next.certificate")}", ana_birth)
+    for version in [1, 1, 1, 2] {
+      expect ana.get("{path}/dossier").json_at("ready") == "false"
+      expect last.text_at("next.action") == "translate"
+      last = translate(ana, "{papers}/{last.text_at("next.certificate")}", version)
+    }
+
+    expect not last.body.contains(`"next"`)
+    expect ana.get("{path}/steps").int_at("steps.size") == 0
+    expect ana.get("{path}/dossier").json_at("ready") == "true"
+  })
+}
