@@ -26,8 +26,13 @@ fn add_routes(edit router: http.Router<Text>) {
   accounts.add_routes(edit router)
   rulebook_routes.add_routes(edit router)
   application_routes.add_routes(edit router)
-  certificate_routes.add_routes(edit router)
-  guide_routes.add_routes(edit router)
+
+  // These compare the papers pair by pair, which takes about 0.1 s for the largest application.
+  router.with(http.Options { cpu: 1s }, group => {
+    certificate_routes.add_routes(edit group)
+    guide_routes.add_routes(edit group)
+  })
+
   router.health("/healthz", () => true)
 }
 

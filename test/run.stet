@@ -1,4 +1,5 @@
-// A check of the built server, for what a simulation can't show: real sockets and files.
+// Runs the largest rulebook and application that the limits allow through the built server, on real
+// sockets and files.
 //
 // It runs in an empty folder, with the program's path in PROGRAM, a free port in PORT, and its
 // address in URL.
@@ -12,8 +13,78 @@ data Login is Json { name: Text, password: Text }
 data Joined is Json { token: Text }
 data Saved is Json { id: Text }
 
-const rulebook = `{"title":"Small","languages":["it"],"papers":[{"kind":"birth",`
-  + `"of":["applicant","between","emigrant"],"wait_days":1,"correction_days":1}]}`
+data PaperRule { kind: Text, of: List<Text>, wait_days: Int = 30, correction_days: Int = 90 }
+
+data Rulebook is Json {
+  title: Text = "Largest",
+  languages: List<Text> = ["it"],
+  papers: List<PaperRule>,
+  given_names: List<List<Text>>,
+  surnames: List<List<Text>>,
+}
+
+data Person {
+  relation: Text,
+  given: Text,
+  surname: Text,
+  married: Bool = true,
+  dead: Bool = true,
+  emigrant: Bool,
+}
+
+data Details is Json { rulebook: Text, appointment: Text = "2999-12-31", line: List<Person> }
+data Mention { given: Text, surname: Text, born: Text = "1900", died: Text = "1990" }
+
+data Transcript is Json {
+  kind: Text = "birth",
+  language: Text = "es",
+  issued: Text = "2020-01-01",
+  subject: Mention,
+  father: Mention,
+  mother: Mention,
+  spouse: Mention,
+}
+
+data Row { field: Text }
+data Dossier is Json { discrepancies: List<Row>, excused: List<Row> }
+data Step { action: Text }
+data Steps is Json { steps: List<Step> }
+
+const max_papers = 100
+
+fn word(group: Int, member: Int) -> Text { "name{group.zero_pad(3)}-{member}" }
+
+// No two of these are the same, and each excuses the others word by word, so that no comparison can
+// stop early.
+fn name(number: Int) -> Text {
+  List
+    .filled_by(10, group => word(group, if group % 2 == 0 { number % 10 } else { number / 10 }))
+    .join(" ")
+}
+
+fn largest_rulebook() -> Rulebook {
+  groups = List.filled_by(500, group => List.filled_by(10, member => word(group, member)))
+  papers = List.filled_by(50, at => PaperRule {
+    kind: if at == 0 { "birth" } else { "kind_{at}" },
+    of: ["applicant", "between", "emigrant"],
+  })
+
+  Rulebook { papers, given_names: groups, surnames: groups }
+}
+
+fn longest_line() -> List<Person> {
+  List.filled_by(12, generation => Person {
+    relation: if generation == 0 { "applicant" } else { "father" },
+    given: name(generation),
+    surname: name(generation),
+    emigrant: generation == 11,
+  })
+}
+
+fn transcript(number: Int) -> Transcript {
+  mention = Mention { given: name(number), surname: name(number) }
+  Transcript { subject: mention, father: mention, mother: mention, spouse: mention }
+}
 
 // Starts the server, and waits until it says that it's ready.
 fn start() -> exec.Child {
@@ -27,14 +98,59 @@ fn start() -> exec.Child {
 fn main() {
   url = settings.url("URL") else panic("URL isn't set")
   var api = web.Client { site: web.site(url) }, server = start()
-  login = Login { name: "ann", password: "a long password" }
+  login = Login { name: "ana", password: "a long password" }
   token = api.post_json<Joined>("/join", json.encode(login)).token
   api.auth = web.bearer_from_secret(copy token, url)
-  _ = api.post_json<Saved>("/rulebooks", rulebook)
+
+  rulebook = api.post_json<Saved>("/rulebooks", json.encode(largest_rulebook())).id
+  id = api.post_json<Saved>("/applications", json.encode(Details {
+    rulebook,
+    line: longest_line(),
+  })).id
+
+  expect_refusal(api, "/applications/{id}/certificates", "nobody fits best")
+
+  // They're all one person's, so each is compared with every other.
+  var slowest = 0s
+  for number in 0..max_papers {
+    began = Clock.monotonic()
+    _ = api.post_json<Saved>(
+      "/applications/{id}/certificates?generation=5",
+      json.encode(transcript(number)),
+    )
+    slowest = max(slowest, Clock.monotonic() - began)
+  }
+
+  Console.print("The slowest paper took {slowest}.")
+  expect_refusal(api, "/applications/{id}/certificates?generation=5", "the application is full")
+
+  // The papers are really on the disk.
+  _ = exec.stop(server, :kill, 0s)
+  server = start()
+  dossier = api.get_json<Dossier>("/applications/{id}/dossier")
+  if not dossier.discrepancies.is_empty() or dossier.excused.size != 8 {
+    panic("the table is wrong")
+  }
+
+  // That's every paper of 12 people but one birth record, and a translation of each copy of that.
+  steps = api.get_json<Steps>("/applications/{id}/steps").steps
+  if steps.count(step => step.action == "request") != 12 * 50 - 1
+      or steps.count(step => step.action == "translate") != max_papers {
+    panic("the steps are wrong")
+  }
 
   // On Windows, :term is a kill.
   stopped = exec.stop(server, :term, 10s)
   if stopped is not :exited(0) and Process.system() is not :windows {
     panic("the server didn't stop cleanly")
   }
+}
+
+fn expect_refusal(api: web.Client, path: Url, why: Str) {
+  _ = api.post_json<Saved>(path, json.encode(transcript(0))) catch e {
+    if e.code == "409" { return }
+    fail e
+  }
+
+  panic("a paper was taken, though {why}")
 }
