@@ -34,7 +34,7 @@ pub data Transcript {
 pub Transcript is Json
 
 // `version` is that of the transcript which was translated.
-pub data Translation is Json { version: Int, translator: Label, date: Day }
+pub data Translation is Json { version: Int, language: Language, translator: Label, date: Day }
 
 pub type Certificate {
   pub readonly id: Text,
@@ -94,7 +94,12 @@ pub fn Certificate.translate(edit self, translation: Translation) {
 
 pub type TranslationStatus = not_needed | missing | reopened | done
 
+// The adviser, or the languages that they accept, may have changed since it was translated.
 pub fn Certificate.translation_status(self, accepted: [Language]) -> TranslationStatus {
   if accepted.has(@transcript.language) { return :not_needed }
-  if @translation is none { :missing } else if @is_translated() { :done } else { :reopened }
+  if not (@translation is some(translation) and accepted.has(translation.language)) {
+    return :missing
+  }
+
+  if @is_translated() { :done } else { :reopened }
 }

@@ -95,7 +95,10 @@ spec fn is_linked(application: Application, generation: Int) -> Bool {
 
 spec fn is_good(paper: Certificate, place: Place, rules: Rulebook, day: time.Date) -> Bool {
   age = day.day_number() - paper.transcript.issued.day_number()
-  (rules.languages.has(paper.transcript.language) or paper.translation?.version == paper.version)
+  (rules.languages.has(paper.transcript.language)
+      or (paper.translation is some(done)
+        and done.version == paper.version
+        and rules.languages.has(done.language)))
     and any rule in rules.papers {
       rule.kind == paper.transcript.kind
         and rule.of.has(place)

@@ -103,3 +103,12 @@ test "the record of another marriage won't do" {
   translate(edit application, "marriage")
   expect faults(application) == ["2 lacks marriage"]
 }
+
+test "a translation counts only while its language is accepted" {
+  rules = Rulebook { ..italian_rules(), languages: ["de"] }
+  dossier = assemble(full_application(), rules, date("2027-03-01"))
+  expect not dossier.is_ready
+  expect dossier.sections.all(
+    section => section.entries.all(entry => entry.status is :untranslated)
+  )
+}

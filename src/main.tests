@@ -28,7 +28,11 @@ fn transcribe(client: TestClient, application: Str, transcript: Str) -> Text {
 }
 
 fn translate(client: TestClient, paper: Str, version: Int, date: Str = "2027-03-01") -> Reply {
-  body = json.object().put("version", version).put("translator", "T. Ferro").put("date", date)
+  body = json.object()
+    .put("version", version)
+    .put("language", "it")
+    .put("translator", "T. Ferro")
+    .put("date", date)
   client.put("{paper}/translation", body.finish())
 }
 

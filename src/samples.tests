@@ -103,6 +103,7 @@ pub fn translate(edit application: Application, id: Str) {
   _ = application.change(id, paper => {
     paper.translate(Translation {
       version: paper.version,
+      language: "it",
       translator: "T. Ferro",
       date: paper.transcript.issued,
     })
