@@ -3,7 +3,7 @@
 import ./application { Application }
 import ./certificate { Certificate, Mention }
 import ./dates { WrittenDate }
-import ./family { Generation, Line, Relation }
+import ./family { Generation, Line, Person, Relation }
 import ./names { Spelling, Verdict }
 import ./rulebook { Excuses }
 
@@ -34,7 +34,7 @@ pub fn compare(a: Value, b: Value, excuses: Excuses) -> Verdict {
 
 pub fn all_readings(application: Application) -> List<Reading> {
   claim every paper in application.certificates {
-    every reading in readings_on(paper, application.details.line) { result.has(reading) }
+    has_paper(result, paper, application.details.line)
   }
 
   line = application.details.line
@@ -51,14 +51,23 @@ fn entered_readings(line: Line) -> List<Reading> {
   found
 }
 
-pub fn readings_on(paper: Certificate, line: Line) -> List<Reading> {
+fn readings_on(paper: Certificate, line: Line) -> List<Reading> {
+  claim has_paper(result, paper, line)
+
   (generation, says) = (paper.generation, paper.transcript)
   spouse = Who { generation, role: if says.other_marriage { :other_spouse } else { :spouse } }
-  readings_in(says.subject, Who { generation, role: :subject }, paper.id)
-    + readings_in(says.father, parent_of(generation, :father, line), paper.id)
-    + readings_in(says.mother, parent_of(generation, :mother, line), paper.id)
+  (father, mother) = (parent_of(generation, :father, line), parent_of(generation, :mother, line))
+  found = readings_in(says.subject, Who { generation, role: :subject }, paper.id)
+    + readings_in(says.father, father, paper.id)
+    + readings_in(says.mother, mother, paper.id)
     + readings_in(says.spouse, spouse, paper.id)
     + date_readings(says.married, Topic { who: spouse, field: :married }, paper.id)
+
+  prove has_mention(found, Who { generation, role: :subject }, says.subject)
+  prove if says.father is some(named) { has_mention(found, father, named) }
+  prove if says.mother is some(named) { has_mention(found, mother, named) }
+  prove if says.spouse is some(named) { has_mention(found, spouse, named) }
+  found
 }
 
 fn parent_of(child: Generation, parent: Relation, line: Line) -> Who {
@@ -69,6 +78,8 @@ fn parent_of(child: Generation, parent: Relation, line: Line) -> Who {
 }
 
 fn readings_in(mention: Mention?, who: Who, paper: Text?) -> List<Reading> {
+  claim if mention is some(said) { has_mention(result, who, said) }
+
   Mention { given, surname, born, died } = mention else return []
   var found: List<Reading> = [
     Reading {
@@ -96,4 +107,44 @@ fn readings_in(mention: Mention?, who: Who, paper: Text?) -> List<Reading> {
 fn date_readings(given: WrittenDate?, topic: Topic, paper: Text?) -> List<Reading> {
   date = given else return []
   [Reading { topic, paper, written: "{date}", value: :date(date) }]
+}
+
+// Nothing on the paper is left out, or put under the wrong person.
+spec fn has_paper(all: [Reading], paper: Certificate, line: [Person]) -> Bool {
+  (generation, says) = (paper.generation, paper.transcript)
+  spouse = Who { generation, role: if says.other_marriage { :other_spouse } else { :spouse } }
+  (father, mother) = if generation + 1 >= line.size {
+    (Who { generation, role: :father }, Who { generation, role: :mother })
+  } else if line[generation + 1].relation is :father {
+    (
+      Who { generation: generation + 1, role: :subject },
+      Who { generation: generation + 1, role: :spouse },
+    )
+  } else {
+    (
+      Who { generation: generation + 1, role: :spouse },
+      Who { generation: generation + 1, role: :subject },
+    )
+  }
+
+  has_mention(all, Who { generation, role: :subject }, says.subject)
+    and (if says.father is some(named) { has_mention(all, father, named) })
+    and (if says.mother is some(named) { has_mention(all, mother, named) })
+    and (if says.spouse is some(named) { has_mention(all, spouse, named) })
+    and (if says.married is some(date) { has_reading(all, spouse, :married, :date(date)) })
+}
+
+spec fn has_reading(all: [Reading], who: Who, field: Field, value: Value) -> Bool {
+  any reading in all {
+    reading.topic == Topic { who, field } and reading.value == value
+  }
+}
+
+spec fn has_mention(all: [Reading], who: Who, mention: Mention) -> Bool {
+  has_reading(all, who, :given, :given(names.spelling(mention.given)))
+    and (if mention.surname is some(name) {
+      has_reading(all, who, :surname, :surname(names.spelling(name)))
+    })
+    and (if mention.born is some(date) { has_reading(all, who, :born, :date(date)) })
+    and (if mention.died is some(date) { has_reading(all, who, :died, :date(date)) })
 }
