@@ -64,9 +64,6 @@ fn readings_on(paper: Certificate, line: Line) -> List<Reading> {
     + date_readings(says.married, Topic { who: spouse, field: :married }, paper.id)
 
   prove has_mention(found, Who { generation, role: :subject }, says.subject)
-  prove if says.father is some(named) { has_mention(found, father, named) }
-  prove if says.mother is some(named) { has_mention(found, mother, named) }
-  prove if says.spouse is some(named) { has_mention(found, spouse, named) }
   found
 }
 
