@@ -14,7 +14,7 @@ pub type WrittenDate {
   written: Text,
   pub readonly first: time.DayNumber,
   pub readonly last: time.DayNumber,
-}
+} where first <= last
 
 pub WrittenDate is Equal
 

@@ -31,6 +31,9 @@ pub type Line = List<Person>
     "can have the emigrant only as its last ancestor"
 
 pub fn Person.place(self) -> Place {
+  claim (result is :applicant) == (@relation is :applicant)
+  claim (result is :emigrant) == (@emigrant and @relation is not :applicant)
+
   if @relation is :applicant { :applicant } else if @emigrant { :emigrant } else { :between }
 }
 

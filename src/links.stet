@@ -82,6 +82,9 @@ pub fn parent_on(paper: Certificate, relation: Relation) -> Mention? {
 }
 
 pub fn names_parent(paper: Certificate, relation: Relation) -> Bool {
+  claim if result and relation is :father { paper.transcript.father?.surname is not none }
+  claim if result and relation is :mother { paper.transcript.mother?.surname is not none }
+
   parent_on(paper, relation) is some(parent) and parent.surname is not none
 }
 

@@ -78,7 +78,7 @@ pub fn Equivalents.compare(self, a: Spelling, b: Spelling) -> Verdict {
   :excused
 }
 
-spec fn is_excused(groups: [List<Text>], a: Spelling, b: Spelling) -> Bool {
+pub spec fn is_excused(groups: [List<Text>], a: Spelling, b: Spelling) -> Bool {
   share_group(groups, a.whole, b.whole)
     or (a.words.size == b.words.size and every i in 0..a.words.size {
       a.words[i] == b.words[i] or share_group(groups, a.words[i], b.words[i])

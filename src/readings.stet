@@ -24,6 +24,18 @@ pub type Value = given(Spelling) | surname(Spelling) | date(WrittenDate)
 pub data Reading { topic: Topic, paper: Text?, written: Text, value: Value }
 
 pub fn compare(a: Value, b: Value, excuses: Excuses) -> Verdict {
+  claim if result is not :different {
+    match (a, b) {
+      (:given(x), :given(y)) =>
+        x.whole == y.whole or names.is_excused(excuses.given_names.groups, x, y)
+      (:surname(x), :surname(y)) =>
+        x.whole == y.whole or names.is_excused(excuses.surnames.groups, x, y)
+      (:date(x), :date(y)) =>
+        x.first <= y.last + excuses.tolerance_days and y.first <= x.last + excuses.tolerance_days
+      else => false
+    }
+  }
+
   match (a, b) {
     (:given(x), :given(y)) => excuses.given_names.compare(x, y)
     (:surname(x), :surname(y)) => excuses.surnames.compare(x, y)
