@@ -14,3 +14,37 @@
 5. Until it's ready I'm always told what to do next, with doubtful and slow links first.
 6. Nobody else sees or changes my family's papers, and only its adviser changes a rulebook.
 7. What the service said it saved is never lost.
+
+## Other rules
+Names and dates
+- Capitals and spacing aren't differences. An accent, a missing second name and another order are.
+- Equivalents apply to a whole name or word for word. Two groups that share a name aren't merged.
+- A year or a month agrees with any day inside it. The tolerance has to cover the most that two dates could differ by.
+- What a paper leaves out isn't a difference.
+- The line as it was entered is compared with the papers too.
+- An ancestor's spouse is taken to be the other parent of their child in the line, unless the paper says `other_marriage`. All of one person's other marriages are compared as one.
+
+Papers
+- A certificate goes to the one person who fits on two of given name, surname and date of birth, and whose birth isn't over five years off. Only a date of birth decides between several. Otherwise it's refused until the applicant says whose it is.
+- A paper stays with its generation when it's corrected or the line is edited. A person who has papers can't be dropped from the line.
+- A birth record needs its date of birth, and every paper its subject's surname.
+- A paper or a translation can't be dated in the future, nor a translation before its paper. Today is the day in UTC.
+- A PATCH that changes nothing doesn't reopen a translation. Any other does, including a fresh copy's date.
+- A new translation replaces the last, and counts only while the rulebook accepts its language. Translations don't expire by themselves.
+
+The dossier
+- A link needs both birth records, the parent's given name and surname on the child's, the parent born first, and no discrepancy about the parent.
+- A marriage or a death that any paper shows makes its record required, whatever the line says.
+- A paper that the rulebook doesn't accept, or a spare copy that has expired, holds the dossier back until it's removed or renewed.
+- An appointment that has passed counts as none. With none, papers are judged as of today, and the dossier isn't ready.
+- A change to a rulebook applies at once to every application that follows it.
+
+Steps
+- A person's own `birth` or `death` record, or for a spouse the `marriage` record, is the one that others are corrected to. After it come the older generations' papers, and last the line. While that record is required and missing, the papers that disagree are neither corrected nor translated.
+- A step is doubtful if it mends or settles a discrepancy or a broken link, or leads further back along an unfinished line.
+- A paper has one step at a time: remove, correct, renew or translate, in that order.
+- A missing record is asked for at once, even if it will need renewing, so that its differences show early. A renewal goes last until a new copy would last to the appointment, or it has to start.
+
+Limits
+- A member may have 20 rulebooks and 20 applications. An application has up to 12 generations and 100 papers. A rulebook has up to 50 rules for papers, and 500 groups each of given names and surnames, with up to 10 names in a group. A name has up to 10 words and 100 characters. Dates are in the years 1500 to 2999.
+- A rulebook that an application follows can't be deleted, and outlasts its adviser's account.
