@@ -5,7 +5,7 @@ import ./application { Application }
 import ./certificate { Certificate }
 import ./differences { clash, Difference }
 import ./family { Generation, Person }
-import ./links { is_birth_of, Link }
+import ./links { is_linked, Link }
 import ./readings { Reading, Topic, Who }
 import ./rulebook { PaperRule, Place, Rulebook }
 
@@ -83,14 +83,6 @@ pub fn assemble(application: Application, rules: Rulebook, today: time.Date) -> 
     and sections.all(section => section.is_complete())
     and found.all(row => row.is_excused)
   Dossier { appointment, sections, differences: found, is_ready }
-}
-
-spec fn is_linked(application: Application, generation: Int) -> Bool {
-  (any paper in application.certificates { is_birth_of(paper, generation) })
-    and (generation == 0 or any paper in application.certificates {
-      is_birth_of(paper, generation - 1)
-        and links.names_parent(paper, application.details.line[generation].relation)
-    })
 }
 
 spec fn is_good(paper: Certificate, place: Place, rules: Rulebook, day: time.Date) -> Bool {

@@ -19,6 +19,37 @@ pub spec fn is_birth_of(paper: Certificate, generation: Int) -> Bool {
   paper.generation == generation and paper.transcript.kind == birth
 }
 
+// Both birth records are there, the child's names this parent in full, and the parent was born
+// first by every copy of either.
+pub spec fn is_linked(application: Application, generation: Generation) -> Bool {
+  papers = application.certificates
+  (any paper in papers { is_birth_of(paper, generation) })
+    and (generation == 0 or any child in papers {
+      is_birth_of(child, generation - 1)
+        and application.details.line.get(generation) is some(parent)
+        and is_named_on(child, parent.relation)
+    })
+    and every parent in papers {
+      every child in papers {
+        if is_birth_of(parent, generation) and is_birth_of(child, generation - 1) {
+          is_born_first(parent, child)
+        }
+      }
+    }
+}
+
+spec fn is_named_on(child: Certificate, parent: Relation) -> Bool {
+  (parent is :father and child.transcript.father?.surname is not none)
+    or (parent is :mother and child.transcript.mother?.surname is not none)
+}
+
+// The last day that the parent's date may stand for comes before the child's first.
+spec fn is_born_first(parent: Certificate, child: Certificate) -> Bool {
+  parent.transcript.subject.born is some(earlier)
+    and child.transcript.subject.born is some(later)
+    and earlier.last < later.first
+}
+
 pub fn births_of(application: Application, generation: Generation) -> List<Certificate> {
   application.certificates.filter(
     paper => paper.generation == generation and paper.transcript.kind == birth
@@ -28,26 +59,11 @@ pub fn births_of(application: Application, generation: Generation) -> List<Certi
 // A generation is linked if we have its birth record and its child's, which names it.
 pub fn link_of(application: Application, generation: Generation, found: [Difference]) -> Link {
   require generation < application.details.line.size
-  claim if result is :linked {
-    any paper in application.certificates { is_birth_of(paper, generation) }
+  spec is_disputed = any row in found {
+    row.topic.who.generation == generation and row.topic.who.role is :subject and not row.is_excused
   }
 
-  claim if result is :linked and generation > 0 {
-    any paper in application.certificates {
-      is_birth_of(paper, generation - 1)
-        and names_parent(paper, application.details.line[generation].relation)
-    }
-  }
-
-  claim if result is :linked {
-    every parent in application.certificates {
-      every child in application.certificates {
-        if is_birth_of(parent, generation) and is_birth_of(child, generation - 1) {
-          is_older(parent, child)
-        }
-      }
-    }
-  }
+  claim (result is :linked) == (is_linked(application, generation) and not is_disputed)
 
   who = Who { generation, role: :subject }
   own = births_of(application, generation)
@@ -82,13 +98,23 @@ pub fn parent_on(paper: Certificate, relation: Relation) -> Mention? {
 }
 
 pub fn names_parent(paper: Certificate, relation: Relation) -> Bool {
-  claim if result and relation is :father { paper.transcript.father?.surname is not none }
-  claim if result and relation is :mother { paper.transcript.mother?.surname is not none }
+  claim result == is_named_on(paper, relation)
 
   parent_on(paper, relation) is some(parent) and parent.surname is not none
 }
 
 pub fn is_older(parent: Certificate, child: Certificate) -> Bool {
+  claim result == is_born_first(parent, child)
+
+  // Whichever days the two dates stand for, the child is never as old as the parent.
+  claim if result {
+    parent.transcript.subject.born is some(earlier)
+      and child.transcript.subject.born is some(later)
+      and every a in earlier.first..=earlier.last {
+        every b in later.first..=later.last { a < b }
+      }
+  }
+
   (parent.transcript.subject.born, child.transcript.subject.born) is (some(earlier), some(later))
     and earlier.last < later.first
 }

@@ -1,4 +1,4 @@
-import ./samples { full_application, italian_rules, new_application, rewrite }
+import ./samples { carlos_birth, file, full_application, italian_rules, new_application, rewrite }
 
 fn links(application: Application) -> List<Link> {
   found = differences.find(readings.all_readings(application), italian_rules().excuses())
@@ -34,4 +34,20 @@ test "a difference about a person puts their link in doubt, but one about their 
 test "a parent has to be older than their child" {
   expect links_after("carlos", "1945-09-20", each("1975-06-01", "1975", "2001"))
     == [:linked, :born_too_late, :linked]
+}
+
+test "the day before is early enough, but not a month that has the child's birthday in it" {
+  for (born, link) in [
+    ("1975-05-31", Link.linked),
+    ("1975-05", :linked),
+    ("1975-06", :born_too_late),
+  ] {
+    expect links_after("carlos", "1945-09-20", born)[1] == link
+  }
+}
+
+test "one copy that has the parent born too late breaks the link, whatever the others say" {
+  var application = full_application()
+  file(edit application, "namesake", 1, carlos_birth.replace("1945-09-20", "2001"))
+  expect links(application)[1] == :born_too_late
 }
