@@ -35,6 +35,7 @@ Papers
 The dossier
 - A link needs both birth records, the parent's given name and surname on the child's, the parent born first, and no discrepancy about the parent.
 - A marriage or a death that any paper shows makes its record required, whatever the line says.
+- A paper that says `other_marriage` doesn't meet a rule for a `marriage` record, or one that's required `if_married`.
 - A paper that the rulebook doesn't accept, or a spare copy that has expired, holds the dossier back until it's removed or renewed.
 - An appointment that has passed counts as none. With none, papers are judged as of today, and the dossier isn't ready.
 - A change to a rulebook applies at once to every application that follows it.

@@ -5,7 +5,7 @@ import ./dossier { Dossier, Section }
 import ./family { Generation }
 import ./links
 import ./readings { Reading, Topic }
-import ./rulebook { birth, Excuses }
+import ./rulebook { birth, Excuses, marriage }
 import ./wording
 
 // What has to change: a certificate, by its id, or a person as the applicant entered them.
@@ -17,7 +17,7 @@ pub data Correction { target: Target, reason: Text }
 pub fn deciding_kind(topic: Topic) -> Str {
   match topic.who.role {
     :subject => if topic.field is :died { "death" } else { birth }
-    :spouse | :other_spouse => "marriage"
+    :spouse | :other_spouse => marriage
     :father | :mother => birth
   }
 }

@@ -7,7 +7,7 @@ import ./differences { clash, Difference }
 import ./family { Generation, Person }
 import ./links { is_linked, Link }
 import ./readings { Reading, Topic, Who }
-import ./rulebook { PaperRule, Place, Rulebook }
+import ./rulebook { marriage, PaperRule, Place, Rulebook }
 
 pub type Status = valid | not_accepted | out_of_date | untranslated
 
@@ -193,9 +193,10 @@ fn is_required(rule: PaperRule, person: Person) -> Bool {
   }
 }
 
+// The record of another marriage doesn't stand in for that of the line's.
 fn meets(paper: Certificate, rule: PaperRule) -> Bool {
-  paper.transcript.kind == rule.kind
-    and not (rule.required is :if_married and paper.transcript.other_marriage)
+  is_for_marriage = rule.kind == marriage or rule.required is :if_married
+  paper.transcript.kind == rule.kind and not (is_for_marriage and paper.transcript.other_marriage)
 }
 
 fn entry_for(paper: Certificate, place: Place, rules: Rulebook, day: time.Date) -> Entry {

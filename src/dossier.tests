@@ -104,6 +104,29 @@ test "the record of another marriage won't do" {
   expect faults(application) == ["2 lacks marriage"]
 }
 
+test "nor will it where the adviser always asks for a marriage record" {
+  var application = full_application(), rules = italian_rules()
+  rules.papers[2] = PaperRule { ..rules.papers[2], of: [:emigrant], required: :always }
+  expect assemble(application, rules, date("2027-03-01")).is_ready
+
+  rewrite(edit application, "marriage", `"other_marriage":false`, `"other_marriage":true`)
+  translate(edit application, "marriage")
+  dossier = assemble(application, rules, date("2027-03-01"))
+  expect dossier.section(2).missing.map(rule => rule.kind) == ["marriage"] and not dossier.is_ready
+}
+
+test "any other record will do, even if it names a second spouse" {
+  var application = full_application()
+  rewrite(
+    edit application,
+    "electoral",
+    `"other_marriage":false`,
+    `"spouse":{"given":"Rosa"},"other_marriage":true`,
+  )
+  translate(edit application, "electoral")
+  expect faults(application).is_empty()
+}
+
 test "a translation counts only while its language is accepted" {
   rules = Rulebook { ..italian_rules(), languages: ["de"] }
   dossier = assemble(full_application(), rules, date("2027-03-01"))

@@ -18,6 +18,7 @@ pub type Kind = Text
     "must be 1 to 40 lower-case letters, digits or underscores"
 
 pub const birth = "birth"
+pub const marriage = "marriage"
 
 // Where someone stands in the family line.
 pub type Place = applicant | between | emigrant
