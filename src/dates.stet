@@ -52,6 +52,13 @@ pub fn compare(a: WrittenDate, b: WrittenDate, tolerance_days: Size) -> Verdict 
       == (a.last <= b.first + tolerance_days and b.last <= a.first + tolerance_days)
   }
 
+  // Whichever days two excused dates stand for, they're within the tolerance.
+  claim if result is :excused {
+    every x in a.first..=a.last {
+      every y in b.first..=b.last { (x - y).abs() <= tolerance_days }
+    }
+  }
+
   if days_apart(a, b) == 0 { return :same }
   if max(a.last - b.first, b.last - a.first) <= tolerance_days { :excused } else { :different }
 }

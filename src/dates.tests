@@ -32,3 +32,23 @@ test "a few days' tolerance doesn't excuse another year" {
   expect verdict("1930", "1931-01-01", 3) == :different
   expect verdict("1930", "1931", 730) == :excused
 }
+
+type Year = Int where 1500 <= it <= 2999
+type Month = Int where 1 <= it <= 12
+
+fn days_of(text: Str) -> (Int, Int) {
+  date = WrittenDate.read(text) else panic("no date")
+  (date.first, date.last)
+}
+
+test "a year or a month stands for each of its days, and no other" (year: Year, month: Month) {
+  is_leap = year % 4 == 0 and (year % 100 != 0 or year % 400 == 0)
+  lengths = [31, if is_leap { 29 } else { 28 }, 31, 30, 31, 30, 31, 31, 30, 31, 30, 31]
+  (new_year, same_day) = days_of("{year}-01-01")
+  expect new_year == same_day
+  expect days_of("{year}") == (new_year, new_year + lengths.sum() - 1)
+
+  first = new_year + lengths[..month - 1].sum()
+  expect days_of("{year}-{month.zero_pad(2)}") == (first, first + lengths[month - 1] - 1)
+  expect days_of("{year}-{month.zero_pad(2)}-28") == (first + 27, first + 27)
+}

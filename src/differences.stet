@@ -6,8 +6,11 @@ import ./rulebook { Excuses }
 // Everything that's written about one name or date, when it isn't all the same.
 pub data Difference { topic: Topic, readings: List<Reading>, is_excused: Bool }
 
+// They're about the same thing, they differ, and the adviser doesn't excuse it.
 pub spec fn clash(a: Reading, b: Reading, excuses: Excuses) -> Bool {
-  a.topic == b.topic and compare(a.value, b.value, excuses) is :different
+  a.topic == b.topic
+    and not readings.are_alike(a.value, b.value)
+    and not readings.is_excused(a.value, b.value, excuses)
 }
 
 // The oldest generation comes first, as in the dossier.

@@ -36,3 +36,26 @@ test "groups that share a name aren't merged" {
 }
 
 expect Name.of(" \t") is none
+
+type Letter = a | b | accented | space | hyphen
+type Letters = List<Letter> where it.size <= 4
+
+// The second way is in capitals, with wider spaces, and with the accent as a character of its own.
+table Letter.ways(self) -> (Str, Str) {
+  :a        => ("a", "A")
+  :b        => ("b", "B")
+  :accented => ("á", "A\u{301}")
+  :space    => (" ", "\u{a0}\t")
+  :hyphen   => ("-", "-")
+}
+
+test "two names are the same exactly when their words have the same letters" (
+  first: Letters,
+  second: Letters,
+) {
+  plain =
+    (first.map(letter => letter.ways().0).join(""), second.map(letter => letter.ways().0).join(""))
+  expect verdict(plain.0, first.map(letter => letter.ways().1).join("")) == :same
+  expect (verdict(plain.0, second.map(letter => letter.ways().1).join("")) == :same)
+    == (plain.0.words().list() == plain.1.words().list())
+}

@@ -24,17 +24,8 @@ pub type Value = given(Spelling) | surname(Spelling) | date(WrittenDate)
 pub data Reading { topic: Topic, paper: Text?, written: Text, value: Value }
 
 pub fn compare(a: Value, b: Value, excuses: Excuses) -> Verdict {
-  claim if result is not :different {
-    match (a, b) {
-      (:given(x), :given(y)) =>
-        x.whole == y.whole or names.is_excused(excuses.given_names.groups, x, y)
-      (:surname(x), :surname(y)) =>
-        x.whole == y.whole or names.is_excused(excuses.surnames.groups, x, y)
-      (:date(x), :date(y)) =>
-        x.first <= y.last + excuses.tolerance_days and y.first <= x.last + excuses.tolerance_days
-      else => false
-    }
-  }
+  claim (result is :same) == are_alike(a, b)
+  claim (result is :different) == not (are_alike(a, b) or is_excused(a, b, excuses))
 
   match (a, b) {
     (:given(x), :given(y)) => excuses.given_names.compare(x, y)
@@ -42,6 +33,32 @@ pub fn compare(a: Value, b: Value, excuses: Excuses) -> Verdict {
     (:date(x), :date(y)) => dates.compare(x, y, excuses.tolerance_days)
     else => :different
   }
+}
+
+// A year or a month is like any day inside it.
+pub spec fn are_alike(a: Value, b: Value) -> Bool {
+  match (a, b) {
+    (:given(x), :given(y)) | (:surname(x), :surname(y)) => x.whole == y.whole
+    (:date(x), :date(y)) => x.first <= y.last and y.first <= x.last
+    else => false
+  }
+}
+
+// Each kind of name has its own groups, and the tolerance covers the most that two dates could
+// differ by.
+pub spec fn is_excused(a: Value, b: Value, excuses: Excuses) -> Bool {
+  match (a, b) {
+    (:given(x), :given(y)) => names.is_excused(excuses.given_names.groups, x, y)
+    (:surname(x), :surname(y)) => names.is_excused(excuses.surnames.groups, x, y)
+    (:date(x), :date(y)) => max(x.last - y.first, y.last - x.first) <= excuses.tolerance_days
+    else => false
+  }
+}
+
+// It doesn't matter which of two papers was transcribed first, and a reading agrees with itself.
+pub proof fn order_is_ignored(a: Value, b: Value, excuses: Excuses) {
+  claim compare(a, b, excuses) == compare(b, a, excuses)
+  claim compare(a, a, excuses) is :same
 }
 
 pub fn all_readings(application: Application) -> List<Reading> {

@@ -1,7 +1,7 @@
 // An adviser's rules for one kind of application, such as Italian descent from Buenos Aires.
 import json { Json }
 import time
-import ./names { Equivalents }
+import ./names { Equivalents, spelling }
 
 pub type Label = Text where 1 <= it.char_count() <= 200
 pub type Days = Int where 0 <= it <= 36_500
@@ -83,6 +83,11 @@ pub fn Rulebook.rule_for(self, kind: Str, place: Place) -> read PaperRule? {
 pub data Excuses { given_names: Equivalents, surnames: Equivalents, tolerance_days: Days }
 
 pub fn Rulebook.excuses(self) -> Excuses {
+  claim result.given_names.groups
+    == @given_names.map(group => group.map(name => spelling(name).whole))
+  claim result.surnames.groups == @surnames.map(group => group.map(name => spelling(name).whole))
+  claim result.tolerance_days == @date_tolerance_days
+
   Excuses {
     given_names: Equivalents(@given_names),
     surnames: Equivalents(@surnames),
