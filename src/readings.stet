@@ -62,17 +62,31 @@ pub proof fn order_is_ignored(a: Value, b: Value, excuses: Excuses) {
 }
 
 pub fn all_readings(application: Application) -> List<Reading> {
+  // Nothing on a paper or in the line is left out, or put under the wrong person.
   claim every paper in application.certificates {
     has_paper(result, paper, application.details.line)
   }
+
+  claim every generation, person in application.details.line {
+    has_person(result, generation, person)
+  }
+
+  // Nothing is made up, reworded or put down to another paper.
+  claim every reading in result { is_faithful(reading, application) }
 
   line = application.details.line
   application.certificates.flat_map(paper => readings_on(paper, line)) + entered_readings(line)
 }
 
 fn entered_readings(line: Line) -> List<Reading> {
+  claim every generation, person in line { has_person(result, generation, person) }
+  claim every reading in result { is_in_line(reading, line) }
+
   var found = List<Reading>()
   for generation, person in line {
+    invariant every done in 0..generation { has_person(found, done, line[done]) }
+    invariant every reading in found { is_in_line(reading, line) }
+
     entered = Mention { given: person.given, surname: person.surname, born: person.born }
     found.append(readings_in(entered, Who { generation, role: :subject }, none))
   }
@@ -82,6 +96,7 @@ fn entered_readings(line: Line) -> List<Reading> {
 
 fn readings_on(paper: Certificate, line: Line) -> List<Reading> {
   claim has_paper(result, paper, line)
+  claim every reading in result { is_on_paper(reading, paper, line) }
 
   (generation, says) = (paper.generation, paper.transcript)
   spouse = Who { generation, role: if says.other_marriage { :other_spouse } else { :spouse } }
@@ -92,7 +107,7 @@ fn readings_on(paper: Certificate, line: Line) -> List<Reading> {
     + readings_in(says.spouse, spouse, paper.id)
     + date_readings(says.married, Topic { who: spouse, field: :married }, paper.id)
 
-  prove has_mention(found, Who { generation, role: :subject }, says.subject)
+  prove has_mention(found, paper.id, Who { generation, role: :subject }, says.subject)
   found
 }
 
@@ -104,7 +119,8 @@ fn parent_of(child: Generation, parent: Relation, line: Line) -> Who {
 }
 
 fn readings_in(mention: Mention?, who: Who, paper: Text?) -> List<Reading> {
-  claim if mention is some(said) { has_mention(result, who, said) }
+  claim has_mention(result, paper, who, mention)
+  claim every reading in result { reading.paper == paper and quotes(reading, who, mention) }
 
   Mention { given, surname, born, died } = mention else return []
   var found: List<Reading> = [
@@ -135,10 +151,11 @@ fn date_readings(given: WrittenDate?, topic: Topic, paper: Text?) -> List<Readin
   [Reading { topic, paper, written: "{date}", value: :date(date) }]
 }
 
-// Nothing on the paper is left out, or put under the wrong person.
-spec fn has_paper(all: [Reading], paper: Certificate, line: [Person]) -> Bool {
-  (generation, says) = (paper.generation, paper.transcript)
-  spouse = Who { generation, role: if says.other_marriage { :other_spouse } else { :spouse } }
+// Whom the people on a paper are taken to be.
+spec data Cast { subject: Who, father: Who, mother: Who, spouse: Who }
+
+spec fn cast_of(paper: Certificate, line: [Person]) -> Cast {
+  generation = paper.generation
   (father, mother) = if generation + 1 >= line.size {
     (Who { generation, role: :father }, Who { generation, role: :mother })
   } else if line[generation + 1].relation is :father {
@@ -153,24 +170,102 @@ spec fn has_paper(all: [Reading], paper: Certificate, line: [Person]) -> Bool {
     )
   }
 
-  has_mention(all, Who { generation, role: :subject }, says.subject)
-    and (if says.father is some(named) { has_mention(all, father, named) })
-    and (if says.mother is some(named) { has_mention(all, mother, named) })
-    and (if says.spouse is some(named) { has_mention(all, spouse, named) })
-    and (if says.married is some(date) { has_reading(all, spouse, :married, :date(date)) })
+  spouse = Who {
+    generation,
+    role: if paper.transcript.other_marriage { :other_spouse } else { :spouse },
+  }
+
+  Cast { subject: Who { generation, role: :subject }, father, mother, spouse }
 }
 
-spec fn has_reading(all: [Reading], who: Who, field: Field, value: Value) -> Bool {
-  any reading in all {
-    reading.topic == Topic { who, field } and reading.value == value
+spec fn has_paper(all: [Reading], paper: Certificate, line: [Person]) -> Bool {
+  (cast, says) = (cast_of(paper, line), paper.transcript)
+  has_mention(all, paper.id, cast.subject, says.subject)
+    and has_mention(all, paper.id, cast.father, says.father)
+    and has_mention(all, paper.id, cast.mother, says.mother)
+    and has_mention(all, paper.id, cast.spouse, says.spouse)
+    and has_date(all, paper.id, cast.spouse, :married, says.married)
+}
+
+spec fn has_person(all: [Reading], generation: Generation, person: Person) -> Bool {
+  has_mention(all, none, Who { generation, role: :subject }, as_entered(person))
+}
+
+spec fn as_entered(person: Person) -> Mention {
+  Mention { given: person.given, surname: person.surname, born: person.born }
+}
+
+spec fn has_mention(all: [Reading], paper: Text?, who: Who, mention: Mention?) -> Bool {
+  if mention is some(said) {
+    has_reading(all, paper, who, :given, said.given, :given(names.spelling(said.given)))
+      and (if said.surname is some(name) {
+        has_reading(all, paper, who, :surname, name, :surname(names.spelling(name)))
+      })
+      and has_date(all, paper, who, :born, said.born)
+      and has_date(all, paper, who, :died, said.died)
   }
 }
 
-spec fn has_mention(all: [Reading], who: Who, mention: Mention) -> Bool {
-  has_reading(all, who, :given, :given(names.spelling(mention.given)))
-    and (if mention.surname is some(name) {
-      has_reading(all, who, :surname, :surname(names.spelling(name)))
-    })
-    and (if mention.born is some(date) { has_reading(all, who, :born, :date(date)) })
-    and (if mention.died is some(date) { has_reading(all, who, :died, :date(date)) })
+spec fn has_date(all: [Reading], paper: Text?, who: Who, field: Field, date: WrittenDate?) -> Bool {
+  if date is some(said) {
+    has_reading(all, paper, who, field, said.text(), :date(said))
+  }
+}
+
+spec fn has_reading(
+  all: [Reading],
+  paper: Text?,
+  who: Who,
+  field: Field,
+  written: Text,
+  value: Value,
+) -> Bool {
+  any reading in all {
+    reading.topic == Topic { who, field }
+      and reading.paper == paper
+      and reading.written == written
+      and reading.value == value
+  }
+}
+
+// The paper that it names, or else the line, says just that about that person.
+pub spec fn is_faithful(reading: Reading, application: Application) -> Bool {
+  line = application.details.line
+  is_in_line(reading, line)
+    or any paper in application.certificates { is_on_paper(reading, paper, line) }
+}
+
+spec fn is_in_line(reading: Reading, line: [Person]) -> Bool {
+  who = reading.topic.who
+  reading.paper is none
+    and who.role is :subject
+    and line.get(who.generation) is some(person)
+    and quotes(reading, who, as_entered(person))
+}
+
+spec fn is_on_paper(reading: Reading, paper: Certificate, line: [Person]) -> Bool {
+  (cast, says) = (cast_of(paper, line), paper.transcript)
+  reading.paper == paper.id
+    and (quotes(reading, cast.subject, says.subject)
+      or quotes(reading, cast.father, says.father)
+      or quotes(reading, cast.mother, says.mother)
+      or quotes(reading, cast.spouse, says.spouse)
+      or (reading.topic == Topic { who: cast.spouse, field: :married }
+        and quotes_date(reading, says.married)))
+}
+
+spec fn quotes(reading: Reading, who: Who, mention: Mention?) -> Bool {
+  reading.topic.who == who and mention is some(said) and match reading.topic.field {
+    :given => reading.written == said.given and reading.value == :given(names.spelling(said.given))
+    :surname => said.surname is some(name)
+      and reading.written == name
+      and reading.value == :surname(names.spelling(name))
+    :born => quotes_date(reading, said.born)
+    :died => quotes_date(reading, said.died)
+    :married => false
+  }
+}
+
+spec fn quotes_date(reading: Reading, date: WrittenDate?) -> Bool {
+  date is some(said) and reading.written == said.text() and reading.value == :date(said)
 }
