@@ -4,6 +4,7 @@
 - **Does a listed difference hold a dossier back?** The spec only says when a dossier is *not* ready. Here any difference that the rules don't excuse holds it back, even one about a spouse, since a wasted appointment costs more than a question to the adviser.
 - **Who is an adviser?** Here any member may write a rulebook, and is its adviser. They give its id to their clients. Nobody vets them, and they can't see their clients' applications.
 - **Which comes first, slow or doubtful?** Here doubtful does, since its answer can make other papers useless. Then the slowest goes first.
+- **Is the record of a second marriage required?** Here it isn't. "Married" means to the other parent of the child in the line, so a paper that says `other_marriage` adds no record to ask for. Some consulates want every marriage.
 - **Does a validity period count the day of issue?** Here it does, which is the safer reading: a paper issued on 1 March and valid for 30 days is last valid on 30 March.
 
 ## Rules that must always hold
@@ -34,7 +35,7 @@ Papers
 
 The dossier
 - A link needs both birth records, the parent's given name and surname on the child's, the parent born first, and no discrepancy about the parent.
-- A marriage or a death that any paper shows makes its record required, whatever the line says.
+- A marriage or a death that any paper shows makes its record required, whatever the line says. That's a death on the person's own paper or their child's, and a marriage on their own paper that isn't an `other_marriage`.
 - A paper that says `other_marriage` doesn't meet a rule for a `marriage` record, or one that's required `if_married`.
 - A paper that the rulebook doesn't accept, or a spare copy that has expired, holds the dossier back until it's removed or renewed.
 - An appointment that has passed counts as none. With none, papers are judged as of today, and the dossier isn't ready.

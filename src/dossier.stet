@@ -48,15 +48,7 @@ pub fn assemble(application: Application, rules: Rulebook, today: time.Date) -> 
 
   // No required paper is missing.
   claim if result.is_ready {
-    every generation in 0..line.size {
-      every rule in rules.papers {
-        if is_asked_of(line[generation], rule) {
-          any paper in papers {
-            paper.generation == generation and paper.transcript.kind == rule.kind
-          }
-        }
-      }
-    }
+    every generation in 0..line.size { has_required(application, generation, rules) }
   }
 
   // Every clash is in the table, and holds the dossier back.
@@ -99,11 +91,40 @@ spec fn is_good(paper: Certificate, place: Place, rules: Rulebook, day: time.Dat
     }
 }
 
-spec fn is_asked_of(person: Person, rule: PaperRule) -> Bool {
-  rule.of.has(person.place())
-    and (rule.required is :always
-      or (rule.required is :if_married and person.married)
-      or (rule.required is :if_dead and person.dead))
+spec fn has_required(application: Application, generation: Generation, rules: Rulebook) -> Bool {
+  opaque
+  every rule in rules.papers { not lacks(application, generation, rule) }
+}
+
+pub spec fn lacks(application: Application, generation: Generation, rule: PaperRule) -> Bool {
+  opaque
+  is_asked_of(application, generation, rule) and not any paper in application.certificates {
+    paper.generation == generation
+      and paper.transcript.kind == rule.kind
+      and if rule.kind == "marriage" or rule.required is :if_married {
+        not paper.transcript.other_marriage
+      }
+  }
+}
+
+spec fn is_asked_of(application: Application, generation: Generation, rule: PaperRule) -> Bool {
+  application.details.line.get(generation) is some(person)
+    and rule.of.has(person.place())
+    and match rule.required {
+      :always => true
+      :if_married => person.married
+        or any paper in application.certificates { tells_of_marriage(paper, generation) }
+      :if_dead => person.dead or any paper in application.certificates {
+        readings.tells_of_death(paper, generation, person.relation)
+      }
+      :optional => false
+    }
+}
+
+spec fn tells_of_marriage(paper: Certificate, generation: Generation) -> Bool {
+  paper.generation == generation
+    and not paper.transcript.other_marriage
+    and not (paper.transcript.spouse is none and paper.transcript.married is none)
 }
 
 fn upcoming(appointment: time.Date?, today: time.Date) -> time.Date? {
@@ -127,6 +148,7 @@ fn section_for(
   found: [Difference],
 ) -> Section {
   require generation < application.details.line.size
+  proved require readings.has_deaths(all, application)
   spec entered = application.details.line[generation]
   claim if result.is_complete() { is_linked(application, generation) }
   claim if result.is_complete() {
@@ -135,15 +157,11 @@ fn section_for(
     }
   }
 
-  claim if result.is_complete() {
-    every rule in rules.papers {
-      if is_asked_of(entered, rule) {
-        any paper in application.certificates {
-          paper.generation == generation and paper.transcript.kind == rule.kind
-        }
-      }
-    }
+  claim every rule in rules.papers {
+    result.missing.has(rule) == lacks(application, generation, rule)
   }
+
+  claim result.missing.is_empty() == has_required(application, generation, rules)
 
   var papers = application.certificates.filter(paper => paper.generation == generation)
   person = as_papers_show(application.details.line[generation], generation, papers, all)

@@ -73,6 +73,7 @@ pub fn all_readings(application: Application) -> List<Reading> {
 
   // Nothing is made up, reworded or put down to another paper.
   claim every reading in result { is_faithful(reading, application) }
+  claim has_deaths(result, application)
 
   line = application.details.line
   application.certificates.flat_map(paper => readings_on(paper, line)) + entered_readings(line)
@@ -268,4 +269,32 @@ spec fn quotes(reading: Reading, who: Who, mention: Mention?) -> Bool {
 
 spec fn quotes_date(reading: Reading, date: WrittenDate?) -> Bool {
   date is some(said) and reading.written == said.text() and reading.value == :date(said)
+}
+
+// Someone in the line has a date of death among the readings just if a paper gives one.
+pub spec fn has_deaths(all: [Reading], application: Application) -> Bool {
+  every generation, person in application.details.line {
+    (any reading in all { is_death_of(reading, generation) })
+      == any paper in application.certificates {
+        tells_of_death(paper, generation, person.relation)
+      }
+  }
+}
+
+spec fn is_death_of(reading: Reading, generation: Int) -> Bool {
+  reading.topic.who.generation == generation
+    and reading.topic.who.role is :subject
+    and reading.topic.field is :died
+}
+
+// It's on a paper of their own, or of their child's.
+pub spec fn tells_of_death(paper: Certificate, generation: Generation, relation: Relation) -> Bool {
+  says = paper.transcript
+  (paper.generation == generation and says.subject.died is not none)
+    or (paper.generation == generation - 1
+      and relation is :father
+      and says.father?.died is not none)
+    or (paper.generation == generation - 1
+      and relation is :mother
+      and says.mother?.died is not none)
 }
