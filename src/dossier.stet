@@ -62,6 +62,25 @@ pub fn assemble(application: Application, rules: Rulebook, today: time.Date) -> 
     }
   }
 
+  // Nothing else holds it back.
+  claim result.is_ready
+    or not (line[line.size - 1].emigrant
+      and (every generation in 0..line.size {
+        is_linked(application, generation) and has_required(application, generation, rules)
+      })
+      and application.details.appointment is some(day)
+      and today <= day
+      and (every paper in papers { is_good(paper, line[paper.generation].place(), rules, day) })
+      and every a in readings.all_readings(application) {
+        every b in readings.all_readings(application) { not clash(a, b, rules.excuses()) }
+      })
+
+  // It runs from the oldest generation down, and each person has all of their own papers, once.
+  claim result.sections.size == line.size
+  claim every at, section in result.sections {
+    section.generation == line.size - 1 - at and holds_own_papers(section, application)
+  }
+
   all = readings.all_readings(application)
   found = differences.find(all, rules.excuses())
   appointment = upcoming(application.details.appointment, today)
@@ -75,6 +94,13 @@ pub fn assemble(application: Application, rules: Rulebook, today: time.Date) -> 
     and sections.all(section => section.is_complete())
     and found.all(row => row.is_excused)
   Dossier { appointment, sections, differences: found, is_ready }
+}
+
+spec fn holds_own_papers(section: Section, application: Application) -> Bool {
+  is_permutation(
+    section.entries.map(entry => entry.paper),
+    application.certificates.filter(paper => paper.generation == section.generation),
+  )
 }
 
 spec fn is_good(paper: Certificate, place: Place, rules: Rulebook, day: time.Date) -> Bool {
@@ -150,12 +176,16 @@ fn section_for(
   require generation < application.details.line.size
   proved require readings.has_deaths(all, application)
   spec entered = application.details.line[generation]
-  claim if result.is_complete() { is_linked(application, generation) }
-  claim if result.is_complete() {
-    every paper in application.certificates {
+  claim result.generation == generation and holds_own_papers(result, application)
+  claim if result.link is :linked { is_linked(application, generation) }
+  claim if is_linked(application, generation) and every row in found { row.is_excused } {
+    result.link is :linked
+  }
+
+  claim (every entry in result.entries { entry.status is :valid })
+    == every paper in application.certificates {
       if paper.generation == generation { is_good(paper, entered.place(), rules, day) }
     }
-  }
 
   claim every rule in rules.papers {
     result.missing.has(rule) == lacks(application, generation, rule)
@@ -218,7 +248,8 @@ fn meets(paper: Certificate, rule: PaperRule) -> Bool {
 }
 
 fn entry_for(paper: Certificate, place: Place, rules: Rulebook, day: time.Date) -> Entry {
-  claim if result.status is :valid { is_good(paper, place, rules, day) }
+  claim result.paper == paper
+  claim (result.status is :valid) == is_good(paper, place, rules, day)
 
   rule = rules.rule_for(paper.transcript.kind, place)
     else return Entry { paper, rule: none, status: :not_accepted }

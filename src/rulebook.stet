@@ -76,6 +76,14 @@ fn has_overlap(papers: [PaperRule]) -> Bool {
 
 // Returns none if the adviser doesn't accept such a paper.
 pub fn Rulebook.rule_for(self, kind: Str, place: Place) -> read PaperRule? {
+  claim if result is some(found) {
+    @papers.has(found) and found.kind == kind and found.of.has(place)
+  }
+
+  claim every rule in @papers {
+    if rule.kind == kind and rule.of.has(place) { result == rule }
+  }
+
   @papers.first_where(rule => rule.covers(kind, place))
 }
 
