@@ -1,4 +1,5 @@
 // The table of discrepancies.
+import ./application { Application }
 import ./names { Verdict }
 import ./readings { compare, Reading, Topic }
 import ./rulebook { Excuses }
@@ -11,6 +12,14 @@ pub spec fn clash(a: Reading, b: Reading, excuses: Excuses) -> Bool {
   a.topic == b.topic
     and not readings.are_alike(a.value, b.value)
     and not readings.is_excused(a.value, b.value, excuses)
+}
+
+// The row only quotes what's really written about its name or date.
+pub spec fn is_faithful(row: Difference, application: Application) -> Bool {
+  opaque
+  every reading in row.readings {
+    reading.topic == row.topic and readings.is_faithful(reading, application)
+  }
 }
 
 // The oldest generation comes first, as in the dossier.
@@ -34,6 +43,11 @@ pub fn find(all: [Reading], excuses: Excuses) -> List<Difference> {
     row.is_excused or any a in all {
       any b in all { a.topic == row.topic and clash(a, b, excuses) }
     }
+  }
+
+  // A row has all that's written about its name or date, and nothing about another.
+  claim every row in result {
+    row.readings == all.filter(reading => reading.topic == row.topic)
   }
 
   var topics = List<Topic>()

@@ -1,4 +1,3 @@
-import ./application { Application }
 import ./samples { file, full_application, giuseppe_marriage, italian_rules, rewrite }
 
 fn rows(application: Application, is_excused: Bool = false) -> List<Text> {

@@ -62,6 +62,8 @@ pub fn assemble(application: Application, rules: Rulebook, today: time.Date) -> 
     }
   }
 
+  claim every row in result.differences { differences.is_faithful(row, application) }
+
   // Nothing else holds it back.
   claim result.is_ready
     or not (line[line.size - 1].emigrant
@@ -83,6 +85,7 @@ pub fn assemble(application: Application, rules: Rulebook, today: time.Date) -> 
 
   all = readings.all_readings(application)
   found = differences.find(all, rules.excuses())
+  prove every row in found { differences.is_faithful(row, application) }
   appointment = upcoming(application.details.appointment, today)
   oldest = application.details.line.size - 1
   sections = List.filled_by(oldest + 1, at => {

@@ -7,11 +7,11 @@ import ./access
 import ./application { Application }
 import ./certificate { TranslationStatus }
 import ./dates
-import ./differences { Difference }
+import ./differences { clash, Difference }
 import ./dossier { Dossier, Entry, Status }
 import ./family { Generation }
 import ./links { Link }
-import ./readings { Field, Role }
+import ./readings { Field, Reading, Role }
 import ./rulebook { Place, Rulebook }
 import ./state { database }
 import ./steps { Step }
@@ -74,15 +74,29 @@ fn show_dossier(caller: SignedIn<Text>, request: Request, id: Str) -> DossierRep
   today = time.date(Clock.now())
   database.read(request, state => {
     application = access.find_application(state, access.viewer_for(caller), id)
-    rules = state.rulebook_of(application)
-    dossier_reply(dossier.assemble(application, rules, today), application, rules)
+    dossier_reply(application, state.rulebook_of(application), today)
   })
 }
 
-fn dossier_reply(assembled: Dossier, application: Application, rules: Rulebook) -> DossierReply {
-  claim result.ready == assembled.is_ready
-  claim result.discrepancies.size == assembled.differences.count(row => not row.is_excused)
+fn dossier_reply(application: Application, rules: Rulebook, today: time.Date) -> DossierReply {
+  claim result.ready == dossier.assemble(application, rules, today).is_ready
+  claim result.discrepancies.size
+    == dossier.assemble(application, rules, today).differences.count(row => not row.is_excused)
 
+  // Both sides of every clash are shown, in one row.
+  claim every a in readings.all_readings(application) {
+    every b in readings.all_readings(application) {
+      if clash(a, b, rules.excuses()) {
+        any row in result.discrepancies { shows(row, a) and shows(row, b) }
+      }
+    }
+  }
+
+  // No row blames a paper, or the line, for what it doesn't say.
+  claim every row in result.discrepancies { is_fair(row, application) }
+  claim every row in result.excused { is_fair(row, application) }
+
+  assembled = dossier.assemble(application, rules, today)
   DossierReply {
     ready: assembled.is_ready,
     rulebook: rules.title,
@@ -95,12 +109,30 @@ fn dossier_reply(assembled: Dossier, application: Application, rules: Rulebook) 
       papers: section.entries.map(entry => paper_reply(entry, rules)),
       missing: section.missing.map(rule => rule.kind),
     }),
-    discrepancies: assembled.differences
-      .filter(row => not row.is_excused)
-      .map(row => difference_reply(row, application)),
-    excused: assembled.differences
-      .filter(row => row.is_excused)
-      .map(row => difference_reply(row, application)),
+    discrepancies: table_of(assembled.differences, application, is_excused: false),
+    excused: table_of(assembled.differences, application, is_excused: true),
+  }
+}
+
+spec fn is_shown_as(reading: Reading, row: DifferenceReply, cell: ReadingReply) -> Bool {
+  row.generation == reading.topic.who.generation
+    and row.role == reading.topic.who.role
+    and row.field == reading.topic.field
+    and cell.value == reading.written
+    and cell.certificate == reading.paper
+}
+
+spec fn shows(row: DifferenceReply, reading: Reading) -> Bool {
+  opaque
+  any cell in row.readings { is_shown_as(reading, row, cell) }
+}
+
+spec fn is_fair(row: DifferenceReply, application: Application) -> Bool {
+  opaque
+  every cell in row.readings {
+    any reading: Reading {
+      is_shown_as(reading, row, cell) and readings.is_faithful(reading, application)
+    }
   }
 }
 
@@ -117,7 +149,33 @@ fn paper_reply(entry: Entry, rules: Rulebook) -> PaperReply {
   }
 }
 
+fn table_of(
+  rows: [Difference],
+  application: Application,
+  is_excused: Bool,
+) -> List<DifferenceReply> {
+  proved require every row in rows { differences.is_faithful(row, application) }
+  claim result.size == rows.count(row => row.is_excused == is_excused)
+  claim every shown in result { is_fair(shown, application) }
+  claim every row in rows {
+    if row.is_excused == is_excused {
+      any shown in result {
+        every reading in row.readings { shows(shown, reading) }
+      }
+    }
+  }
+
+  rows.filter(row => row.is_excused == is_excused).map(row => difference_reply(row, application))
+}
+
 fn difference_reply(row: Difference, application: Application) -> DifferenceReply {
+  proved require differences.is_faithful(row, application)
+  claim is_fair(result, application) and every reading in row.readings { shows(result, reading) }
+  claim result.readings.size == row.readings.size
+  claim every at, cell in result.readings {
+    cell.source == wording.source(application, row.readings[at])
+  }
+
   DifferenceReply {
     generation: row.topic.who.generation,
     role: row.topic.who.role,

@@ -340,6 +340,22 @@ test "the dossier follows the adviser's rules and the calendar as they are now" 
   })
 }
 
+test "a row of the table quotes each paper's own words, beside its id" with scenarios {
+  with_server(() => {
+    ana = sign_up("ana")
+    (_, path) = apply(ana, sign_up("ada"))
+    own = ana.post("{path}/certificates", carlos_birth.replace("Carlos", "CARLOS")).text_at("id")
+    childs = ana.post("{path}/certificates", ana_birth.replace("Carlos", "Carlo")).text_at("id")
+    row = """
+      \{"generation":1,"role":"subject","person":"Carlos Rossi","field":"given","readings":[
+      \{"value":"CARLOS","source":"the birth record of Carlos Rossi","certificate":"{own}"},
+      \{"value":"Carlo","source":"the birth record of Ana Rossi","certificate":"{childs}"},
+      \{"value":"Carlos","source":"the line that you entered"}]}
+      """
+    expect ana.get("{path}/dossier").json_at("discrepancies") == "[{row.replace("\n", "")}]"
+  })
+}
+
 test "an applicant who does each next step ends with a ready dossier" with scenarios {
   with_server(() => {
     ana = sign_up("ana")

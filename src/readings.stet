@@ -231,6 +231,7 @@ spec fn has_reading(
 
 // The paper that it names, or else the line, says just that about that person.
 pub spec fn is_faithful(reading: Reading, application: Application) -> Bool {
+  opaque
   line = application.details.line
   is_in_line(reading, line)
     or any paper in application.certificates { is_on_paper(reading, paper, line) }

@@ -37,6 +37,14 @@ pub fn paper(application: Application, certificate: Certificate) -> Text {
 }
 
 pub fn source(application: Application, reading: Reading) -> Text {
+  claim if reading.paper is some(id) {
+    any named in application.certificates {
+      named.id == id and result == record(application, named.transcript.kind, named.generation)
+    }
+  } else {
+    result == "the line that you entered"
+  }
+
   id = reading.paper else return "the line that you entered"
   paper(application, application.paper(id))
 }
