@@ -8,7 +8,8 @@ import ./dates
 import ./dossier { Dossier, Entry, Section }
 import ./family { Generation, Relation }
 import ./links
-import ./rulebook { birth, PaperRule, Rulebook }
+import ./readings
+import ./rulebook { birth, Excuses, PaperRule, Rulebook }
 import ./wording
 
 pub type Action =
@@ -40,6 +41,7 @@ pub Step is Json
 data Planner {
   application: read Application,
   rules: read Rulebook,
+  excuses: Excuses,
   assembled: Dossier,
   fixes: List<Correction>,
   today: time.Date,
@@ -49,8 +51,9 @@ pub fn plan(application: Application, rules: Rulebook, today: time.Date) -> List
   claim is_in_order(result)
 
   assembled = dossier.assemble(application, rules, today)
-  fixes = corrections.needed(assembled, application, rules.excuses())
-  planner = Planner { application, rules, assembled, fixes, today }
+  excuses = rules.excuses()
+  fixes = corrections.needed(assembled, application, excuses)
+  planner = Planner { application, rules, excuses, assembled, fixes, today }
   var found = planner.assembled.sections.flat_map(section => planner.steps_for(section))
   if planner.assembled.appointment is none {
     found.push(Step {
@@ -148,12 +151,10 @@ fn Planner.request(self, section: Section, rule: PaperRule) -> Step {
 fn Planner.paper_step(self, entry: Entry) -> Step? {
   paper = entry.paper
   title = wording.paper(@application, paper)
-  rule = entry.rule else return step_on(
-    paper,
-    :remove,
-    "Remove {title}, or check its kind. The rulebook doesn't accept it.",
-    0,
-  )
+  rule = entry.rule else {
+    text = "Remove {title}, or check its kind. The rulebook doesn't accept it."
+    return Step { ..step_on(paper, :remove, text, 0), doubtful: @disagrees(paper.id) }
+  }
 
   translation = paper.translation_status(@rules.languages)
   translation_days = if translation is :not_needed { 0 } else { rule.translation_days }
@@ -208,5 +209,17 @@ fn Planner.reasons_to_change(self, target: corrections.Target) -> List<Text> {
 fn Planner.may_need_correction(self, id: Str) -> Bool {
   @assembled.differences.any(row => {
     corrections.awaits_record(row, @assembled) and row.readings.any(reading => reading.paper == id)
+  })
+}
+
+// Whether this paper is one side of a discrepancy.
+fn Planner.disagrees(self, id: Str) -> Bool {
+  @assembled.differences.any(row => {
+    not row.is_excused and row.readings.any(own => {
+      own.paper == id
+        and row.readings.any(
+          other => readings.compare(own.value, other.value, @excuses) is :different
+        )
+    })
   })
 }

@@ -42,6 +42,15 @@ test "the record that would settle a difference is doubtful, and translations wa
   expect outline(application) == ["request birth 1: 30?", "request birth 2: 120"]
 }
 
+test "removing a paper is doubtful if that settles a difference" {
+  var application = full_application()
+  application.remove("giuseppe")
+  file(edit application, "census", 0, ana_birth.replace(`"birth"`, `"census"`))
+  expect outline(application) == ["request birth 2: 120", "remove census 0: 0"]
+  rewrite(edit application, "census", "Carlos", "Carlo")
+  expect outline(application) == ["remove census 0: 0?", "request birth 2: 120"]
+}
+
 test "a corrected paper is to be translated again" {
   var application = full_application()
   rewrite(edit application, "carlos", "José", "Giuseppe")
