@@ -30,25 +30,123 @@ pub fn awaits_record(row: Difference, assembled: Dossier) -> Bool {
 }
 
 pub fn needed(assembled: Dossier, application: Application, excuses: Excuses) -> List<Correction> {
-  // These are to be removed, so they neither need a correction nor call for one.
-  unaccepted = Set.of(assembled.sections.flat_map(section => {
-    section.entries.filter(entry => entry.status is :not_accepted).map(entry => entry.paper.id)
-  }))
+  // Nothing is corrected without cause.
+  claim every fix in result {
+    (any section in assembled.sections { mends_link(fix.target, section, application) })
+      or any row in assembled.differences {
+        mends_row(fix.target, row, assembled, application, excuses)
+      }
+  }
 
-  var found = assembled.sections.flat_map(section => for_link(section, application))
-  for row in assembled.differences {
-    if row.is_excused or awaits_record(row, assembled) { continue }
-    kept = row.readings.filter(reading => not (reading.paper is some(id) and unaccepted.has(id)))
-    found.append(for_readings(kept, application, excuses))
+  // Each broken link gets a correction, and so does each discrepancy that can be settled now.
+  claim every section in assembled.sections {
+    if is_broken(section, application) {
+      any fix in result { mends_link(fix.target, section, application) }
+    }
+  }
+
+  claim every row in assembled.differences {
+    if can_settle(row, assembled, excuses) {
+      any fix in result { mends_row(fix.target, row, assembled, application, excuses) }
+    }
+  }
+
+  for_links(assembled, application) + for_rows(assembled, application, excuses)
+}
+
+fn for_rows(assembled: Dossier, application: Application, excuses: Excuses) -> List<Correction> {
+  claim every fix in result {
+    any row in assembled.differences { mends_row(fix.target, row, assembled, application, excuses) }
+  }
+
+  claim every row in assembled.differences {
+    if can_settle(row, assembled, excuses) {
+      any fix in result { mends_row(fix.target, row, assembled, application, excuses) }
+    }
+  }
+
+  unaccepted = unaccepted_in(assembled)
+  var found = List<Correction>()
+  for at, row in assembled.differences {
+    invariant every fix in found {
+      any done in assembled.differences {
+        mends_row(fix.target, done, assembled, application, excuses)
+      }
+    }
+
+    invariant every done in assembled.differences[..at] {
+      if can_settle(done, assembled, excuses) {
+        any fix in found { mends_row(fix.target, done, assembled, application, excuses) }
+      }
+    }
+
+    found.append(for_row(row, assembled, unaccepted, application, excuses))
   }
 
   found
 }
 
+// These are to be removed, so they neither need a correction nor call for one.
+fn unaccepted_in(assembled: Dossier) -> Set<Text> {
+  claim every id: Text { result.has(id) == is_unaccepted(id, assembled) }
+
+  var ids = Set<Text>()
+  for section in assembled.sections {
+    for entry in section.entries {
+      if entry.status is :not_accepted { ids.add(entry.paper.id) }
+    }
+  }
+
+  ids
+}
+
+fn for_row(
+  row: Difference,
+  assembled: Dossier,
+  unaccepted: Set<Text>,
+  application: Application,
+  excuses: Excuses,
+) -> List<Correction> {
+  proved require every id: Text { unaccepted.has(id) == is_unaccepted(id, assembled) }
+  claim every fix in result { mends_row(fix.target, row, assembled, application, excuses) }
+  claim if can_settle(row, assembled, excuses) { not result.is_empty() }
+
+  if row.is_excused or awaits_record(row, assembled) { return [] }
+  kept = row.readings.filter(reading => not (reading.paper is some(id) and unaccepted.has(id)))
+  for_readings(kept, application, excuses)
+}
+
 // Goes from the most trusted reading down, and keeps each that agrees with all those kept so far.
 fn for_readings(all: [Reading], application: Application, excuses: Excuses) -> List<Correction> {
+  claim every fix in result {
+    any worse in all {
+      is_source(fix.target, worse)
+        and any better in all { overrules(better, worse, application, excuses) }
+    }
+  }
+
+  claim if result.is_empty() {
+    every a in all {
+      every b in all { not differ(a, b, excuses) }
+    }
+  }
+
   var trusted = List<Reading>(), found = List<Correction>()
-  for reading in all.sorted_by(each => distrust(each, application)) {
+  ranked = all.sorted_by(each => distrust(each, application))
+  for at, reading in ranked {
+    invariant every each in trusted { ranked[..at].has(each) }
+    invariant if found.is_empty() { trusted == ranked[..at] }
+    invariant every a in trusted {
+      every b in trusted { not differ(a, b, excuses) }
+    }
+
+    invariant every fix in found {
+      any worse in all {
+        is_source(fix.target, worse)
+          and any other in all { overrules(other, worse, application, excuses) }
+      }
+    }
+
     better = trusted.first_where(
       each => readings.compare(each.value, reading.value, excuses) is :different
     ) else {
@@ -69,13 +167,32 @@ fn for_readings(all: [Reading], application: Application, excuses: Excuses) -> L
 // The deciding record comes first, then the other papers from the oldest generation down, and then
 // the applicant's memory.
 fn distrust(reading: Reading, application: Application) -> (Int, Int) {
+  claim result.0 == standing(reading, application)
+
   paper = application.paper(reading.paper else return (2, 0))
   decides = paper.generation == reading.topic.who.generation
     and paper.transcript.kind == deciding_kind(reading.topic)
   (if decides { 0 } else { 1 }, -paper.generation)
 }
 
+fn for_links(assembled: Dossier, application: Application) -> List<Correction> {
+  claim every fix in result {
+    any section in assembled.sections { mends_link(fix.target, section, application) }
+  }
+
+  claim every section in assembled.sections {
+    if is_broken(section, application) {
+      any fix in result { mends_link(fix.target, section, application) }
+    }
+  }
+
+  assembled.sections.flat_map(section => for_link(section, application))
+}
+
 fn for_link(section: Section, application: Application) -> List<Correction> {
+  claim every fix in result { mends_link(fix.target, section, application) }
+  claim if is_broken(section, application) { not result.is_empty() }
+
   if section.link is not :not_named | :born_too_late { return [] }
   child_births = links.births_of(application, section.generation - 1)
   if section.link is :not_named {
@@ -88,4 +205,92 @@ fn for_link(section: Section, application: Application) -> List<Correction> {
   links.births_of(application, section.generation)
     .filter(parent => child_births.any(each => not links.is_older(parent, each)))
     .map(parent => Correction { target: :paper(parent.id), reason })
+}
+
+pub spec fn is_broken(section: Section, application: Application) -> Bool {
+  section.link is :not_named | :born_too_late
+    and links.is_borne_out(section.link, application, section.generation)
+}
+
+// It's the child's birth record that doesn't name the parent, or the parent's that comes too late.
+pub spec fn mends_link(target: Target, section: Section, application: Application) -> Bool {
+  opaque
+  target is :paper(id) and any paper in application.certificates {
+    paper.id == id
+      and ((section.link is :not_named and links.is_birth_of(paper, section.generation - 1))
+        or (section.link is :born_too_late and links.is_birth_of(paper, section.generation)))
+  }
+}
+
+pub spec fn can_settle(row: Difference, assembled: Dossier, excuses: Excuses) -> Bool {
+  opaque
+  not row.is_excused and not awaits_record(row, assembled) and any a in row.readings {
+    any b in row.readings {
+      stays(a, assembled) and stays(b, assembled) and differ(a, b, excuses)
+    }
+  }
+}
+
+// The target is overruled by another side of the discrepancy, and neither is about to be removed.
+pub spec fn mends_row(
+  target: Target,
+  row: Difference,
+  assembled: Dossier,
+  application: Application,
+  excuses: Excuses,
+) -> Bool {
+  opaque
+  not row.is_excused and not awaits_record(row, assembled) and any worse in row.readings {
+    is_source(target, worse) and stays(worse, assembled) and any better in row.readings {
+      stays(better, assembled) and overrules(better, worse, application, excuses)
+    }
+  }
+}
+
+pub spec fn is_source(target: Target, reading: Reading) -> Bool {
+  match target {
+    :paper(id) => reading.paper == id
+    :line(generation) => reading.paper is none and reading.topic.who.generation == generation
+  }
+}
+
+spec fn overrules(
+  better: Reading,
+  worse: Reading,
+  application: Application,
+  excuses: Excuses,
+) -> Bool {
+  differ(better, worse, excuses) and standing(better, application) <= standing(worse, application)
+}
+
+pub spec fn differ(a: Reading, b: Reading, excuses: Excuses) -> Bool {
+  readings.compare(a.value, b.value, excuses) is :different
+}
+
+// The deciding record is 0, another paper is 1, and the applicant's memory is 2.
+spec fn standing(reading: Reading, application: Application) -> Int {
+  opaque
+  paper = application.certificates.first_where(each => reading.paper == each.id) else return 2
+  Topic { who, field } = reading.topic
+  kind = paper.transcript.kind
+  decides = if who.role is :spouse | :other_spouse {
+    kind == "marriage"
+  } else if who.role is :subject and field is :died {
+    kind == "death"
+  } else {
+    kind == "birth"
+  }
+
+  if decides and paper.generation == who.generation { 0 } else { 1 }
+}
+
+pub spec fn stays(reading: Reading, assembled: Dossier) -> Bool {
+  not (reading.paper is some(id) and is_unaccepted(id, assembled))
+}
+
+pub spec fn is_unaccepted(id: Str, assembled: Dossier) -> Bool {
+  opaque
+  any section in assembled.sections {
+    any entry in section.entries { entry.paper.id == id and entry.status is :not_accepted }
+  }
 }

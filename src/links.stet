@@ -23,7 +23,7 @@ pub spec fn is_birth_of(paper: Certificate, generation: Int) -> Bool {
 // first by every copy of either.
 pub spec fn is_linked(application: Application, generation: Generation) -> Bool {
   papers = application.certificates
-  (any paper in papers { is_birth_of(paper, generation) })
+  has_birth(application, generation)
     and (generation == 0 or any child in papers {
       is_birth_of(child, generation - 1)
         and application.details.line.get(generation) is some(parent)
@@ -36,6 +36,32 @@ pub spec fn is_linked(application: Application, generation: Generation) -> Bool 
         }
       }
     }
+}
+
+// The birth records really have the fault that the link gives.
+pub spec fn is_borne_out(link: Link, application: Application, generation: Generation) -> Bool {
+  papers = application.certificates
+  match link {
+    :linked | :disputed => true
+    :birth_missing => not has_birth(application, generation)
+    :child_birth_missing => generation > 0 and not has_birth(application, generation - 1)
+    :not_named => has_birth(application, generation - 1)
+      and application.details.line.get(generation) is some(parent)
+      and every child in papers {
+        not (is_birth_of(child, generation - 1) and is_named_on(child, parent.relation))
+      }
+    :born_too_late => any parent in papers {
+      any child in papers {
+        is_birth_of(parent, generation)
+          and is_birth_of(child, generation - 1)
+          and not is_born_first(parent, child)
+      }
+    }
+  }
+}
+
+pub spec fn has_birth(application: Application, generation: Int) -> Bool {
+  any paper in application.certificates { is_birth_of(paper, generation) }
 }
 
 spec fn is_named_on(child: Certificate, parent: Relation) -> Bool {
@@ -64,6 +90,8 @@ pub fn link_of(application: Application, generation: Generation, found: [Differe
   }
 
   claim (result is :linked) == (is_linked(application, generation) and not is_disputed)
+  claim if result is :disputed { is_disputed }
+  claim is_borne_out(result, application, generation)
 
   who = Who { generation, role: :subject }
   own = births_of(application, generation)
