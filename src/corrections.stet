@@ -30,28 +30,35 @@ pub fn awaits_record(row: Difference, assembled: Dossier) -> Bool {
 }
 
 pub fn needed(assembled: Dossier, application: Application, excuses: Excuses) -> List<Correction> {
-  // Nothing is corrected without cause.
-  claim every fix in result {
+  claim are_needed(result, assembled, application, excuses)
+
+  for_links(assembled, application) + for_rows(assembled, application, excuses)
+}
+
+// Nothing is corrected without cause. Each broken link gets a correction, and so does each
+// discrepancy that can be settled now.
+pub spec fn are_needed(
+  fixes: [Correction],
+  assembled: Dossier,
+  application: Application,
+  excuses: Excuses,
+) -> Bool {
+  (every fix in fixes {
     (any section in assembled.sections { mends_link(fix.target, section, application) })
       or any row in assembled.differences {
         mends_row(fix.target, row, assembled, application, excuses)
       }
-  }
-
-  // Each broken link gets a correction, and so does each discrepancy that can be settled now.
-  claim every section in assembled.sections {
-    if is_broken(section, application) {
-      any fix in result { mends_link(fix.target, section, application) }
+  })
+    and (every section in assembled.sections {
+      if is_broken(section, application) {
+        any fix in fixes { mends_link(fix.target, section, application) }
+      }
+    })
+    and every row in assembled.differences {
+      if can_settle(row, assembled, excuses) {
+        any fix in fixes { mends_row(fix.target, row, assembled, application, excuses) }
+      }
     }
-  }
-
-  claim every row in assembled.differences {
-    if can_settle(row, assembled, excuses) {
-      any fix in result { mends_row(fix.target, row, assembled, application, excuses) }
-    }
-  }
-
-  for_links(assembled, application) + for_rows(assembled, application, excuses)
 }
 
 fn for_rows(assembled: Dossier, application: Application, excuses: Excuses) -> List<Correction> {

@@ -22,6 +22,13 @@ pub spec fn is_faithful(row: Difference, application: Application) -> Bool {
   }
 }
 
+pub spec fn has_clash(row: Difference, excuses: Excuses) -> Bool {
+  opaque
+  any a in row.readings {
+    any b in row.readings { clash(a, b, excuses) }
+  }
+}
+
 // The oldest generation comes first, as in the dossier.
 pub fn find(all: [Reading], excuses: Excuses) -> List<Difference> {
   // Whatever clashes is listed, together and unexcused.
@@ -49,6 +56,8 @@ pub fn find(all: [Reading], excuses: Excuses) -> List<Difference> {
   claim every row in result {
     row.readings == all.filter(reading => reading.topic == row.topic)
   }
+
+  claim every row in result { row.is_excused or has_clash(row, excuses) }
 
   var topics = List<Topic>()
   for at, reading in all {

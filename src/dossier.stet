@@ -7,7 +7,7 @@ import ./differences { clash, Difference }
 import ./family { Generation, Person }
 import ./links { is_linked, Link }
 import ./readings { Reading, Topic, Who }
-import ./rulebook { marriage, PaperRule, Place, Rulebook }
+import ./rulebook { birth, Excuses, marriage, PaperRule, Place, Rulebook }
 
 pub type Status = valid | not_accepted | out_of_date | untranslated
 
@@ -83,23 +83,70 @@ pub fn assemble(application: Application, rules: Rulebook, today: time.Date) -> 
     section.generation == line.size - 1 - at and holds_own_papers(section, application)
   }
 
+  // What the steps are planned from.
+  claim result.accounts_for(application, rules.excuses())
+  claim result.is_ready
+    == (result.appointment is not none
+      and not result.is_in_doubt(application)
+      and every section in result.sections { section.is_in_hand() })
+
   all = readings.all_readings(application)
   found = differences.find(all, rules.excuses())
   prove every row in found { differences.is_faithful(row, application) }
   appointment = upcoming(application.details.appointment, today)
-  oldest = application.details.line.size - 1
-  sections = List.filled_by(oldest + 1, at => {
-    section_for(application, oldest - at, rules, appointment else today, all, found)
-  })
-
+  sections = sections_for(application, rules, appointment else today, all, found)
   is_ready = appointment is not none
-    and application.details.line[oldest].emigrant
+    and application.details.line[sections.size - 1].emigrant
     and sections.all(section => section.is_complete())
     and found.all(row => row.is_excused)
   Dossier { appointment, sections, differences: found, is_ready }
 }
 
+// There's a discrepancy or a broken link, or the line stops short of the emigrant.
+pub spec fn Dossier.is_in_doubt(self, application: Application) -> Bool {
+  line = application.details.line
+  not line[line.size - 1].emigrant
+    or (any row in @differences { not row.is_excused })
+    or any section in @sections { section.link is :not_named | :born_too_late }
+}
+
+pub spec fn Section.is_in_hand(self) -> Bool {
+  @missing.is_empty() and every entry in @entries { entry.status is :valid }
+}
+
+// Each person and paper is there, and each fault that it gives is real.
+pub spec fn Dossier.accounts_for(self, application: Application, excuses: Excuses) -> Bool {
+  @sections.size == application.details.line.size
+    and (every at, section in @sections {
+      section.generation == @sections.size - 1 - at and section.accounts_for(application)
+    })
+    and every row in @differences {
+      differences.is_faithful(row, application)
+        and (row.is_excused or differences.has_clash(row, excuses))
+    }
+}
+
+pub spec fn Section.accounts_for(self, application: Application) -> Bool {
+  opaque
+  application.details.line.get(@generation)?.emigrant == @person.emigrant
+    and links.is_borne_out(@link, application, @generation)
+    and (links.has_birth(application, @generation) or any rule in @missing { rule.kind == birth })
+    and (every paper in application.certificates {
+      if paper.generation == @generation {
+        any entry in @entries { entry.paper == paper }
+      }
+    })
+    and every entry in @entries { entry.is_sound() }
+}
+
+// A birth record is always accepted.
+pub spec fn Entry.is_sound(self) -> Bool {
+  (@rule is none) == (@status is :not_accepted)
+    and (@rule is not none or @paper.transcript.kind != birth)
+}
+
 spec fn holds_own_papers(section: Section, application: Application) -> Bool {
+  opaque
   is_permutation(
     section.entries.map(entry => entry.paper),
     application.certificates.filter(paper => paper.generation == section.generation),
@@ -107,6 +154,7 @@ spec fn holds_own_papers(section: Section, application: Application) -> Bool {
 }
 
 spec fn is_good(paper: Certificate, place: Place, rules: Rulebook, day: time.Date) -> Bool {
+  opaque
   age = day.day_number() - paper.transcript.issued.day_number()
   (rules.languages.has(paper.transcript.language)
       or (paper.translation is some(done)
@@ -168,6 +216,68 @@ fn Section.is_complete(self) -> Bool {
   @link is :linked and @missing.is_empty() and @entries.all(entry => entry.status is :valid)
 }
 
+fn sections_for(
+  application: Application,
+  rules: Rulebook,
+  day: time.Date,
+  all: [Reading],
+  found: [Difference],
+) -> List<Section> {
+  proved require readings.has_deaths(all, application)
+  spec line = application.details.line
+  spec is_complete = every section in result { section.is_complete() }
+  claim result.size == line.size
+  claim every at, section in result {
+    section.generation == line.size - 1 - at
+      and holds_own_papers(section, application)
+      and section.accounts_for(application)
+  }
+
+  claim if every row in found { row.is_excused } {
+    is_complete == every generation in 0..line.size { is_done(application, generation, rules, day) }
+  }
+
+  claim if every row in found { row.is_excused } {
+    is_complete == every section in result {
+      section.is_in_hand() and section.link is not :not_named | :born_too_late
+    }
+  }
+
+  oldest = application.details.line.size - 1
+  sections =
+    List.filled_by(oldest + 1, at => section_for(application, oldest - at, rules, day, all, found))
+  prove every generation in 0..line.size { sections[oldest - generation].generation == generation }
+  prove every section in sections {
+    if section.is_in_hand() { links.has_birth(application, section.generation) }
+  }
+
+  prove every section in sections {
+    if section.link is :birth_missing { not section.is_in_hand() }
+  }
+
+  prove every section in sections {
+    if section.link is :child_birth_missing {
+      section.generation > 0 and not sections[oldest - section.generation + 1].is_in_hand()
+    }
+  }
+
+  sections
+}
+
+spec fn is_done(
+  application: Application,
+  generation: Generation,
+  rules: Rulebook,
+  day: time.Date,
+) -> Bool {
+  is_linked(application, generation)
+    and has_required(application, generation, rules)
+    and application.details.line.get(generation) is some(person)
+    and every paper in application.certificates {
+      if paper.generation == generation { is_good(paper, person.place(), rules, day) }
+    }
+}
+
 fn section_for(
   application: Application,
   generation: Generation,
@@ -178,41 +288,68 @@ fn section_for(
 ) -> Section {
   require generation < application.details.line.size
   proved require readings.has_deaths(all, application)
-  spec entered = application.details.line[generation]
   claim result.generation == generation and holds_own_papers(result, application)
-  claim if result.link is :linked { is_linked(application, generation) }
-  claim if is_linked(application, generation) and every row in found { row.is_excused } {
-    result.link is :linked
+  claim result.accounts_for(application)
+  claim if every row in found { row.is_excused } {
+    result.link is not :disputed
+      and result.is_complete() == is_done(application, generation, rules, day)
   }
 
-  claim (every entry in result.entries { entry.status is :valid })
-    == every paper in application.certificates {
-      if paper.generation == generation { is_good(paper, entered.place(), rules, day) }
-    }
-
-  claim every rule in rules.papers {
-    result.missing.has(rule) == lacks(application, generation, rule)
-  }
-
-  claim result.missing.is_empty() == has_required(application, generation, rules)
-
-  var papers = application.certificates.filter(paper => paper.generation == generation)
+  papers = application.certificates.filter(paper => paper.generation == generation)
   person = as_papers_show(application.details.line[generation], generation, papers, all)
-  place = person.place()
+  Section {
+    generation,
+    person,
+    link: links.link_of(application, generation, found),
+    missing: missing_for(application, generation, person, rules),
+    entries: entries_for(papers, person.place(), rules, day),
+  }
+}
+
+fn entries_for(
+  take papers: List<Certificate>,
+  place: Place,
+  rules: Rulebook,
+  day: time.Date,
+) -> List<Entry> {
+  claim is_permutation(result.map(entry => entry.paper), old papers)
+  claim every paper in old papers {
+    any entry in result { entry.paper == paper }
+  }
+
+  claim every entry in result { entry.is_sound() }
+  claim (every entry in result { entry.status is :valid })
+    == every paper in old papers { is_good(paper, place, rules, day) }
+
   papers.sort_by(paper => {
     rules.papers.find_where(rule => rule.covers(paper.transcript.kind, place))
       else rules.papers.size
   })
 
-  Section {
-    generation,
-    person,
-    link: links.link_of(application, generation, found),
-    entries: papers.map(paper => entry_for(paper, place, rules, day)),
-    missing: rules.papers.filter(
-      rule => is_required(rule, person) and not papers.any(paper => meets(paper, rule))
-    ),
+  papers.map(paper => entry_for(paper, place, rules, day))
+}
+
+fn missing_for(
+  application: Application,
+  generation: Generation,
+  person: Person,
+  rules: Rulebook,
+) -> List<PaperRule> {
+  proved require every rule in rules.papers {
+    is_required(rule, person) == is_asked_of(application, generation, rule)
   }
+
+  claim every rule in rules.papers { result.has(rule) == lacks(application, generation, rule) }
+  claim result.is_empty() == has_required(application, generation, rules)
+  claim links.has_birth(application, generation) or any rule in result { rule.kind == birth }
+
+  proof rulebook.birth_is_required(rules, person.place())
+  rules.papers.filter(rule => {
+    is_required(rule, person)
+      and not application.certificates.any(
+        paper => paper.generation == generation and meets(paper, rule)
+      )
+  })
 }
 
 // A marriage or a death that a paper shows needs its record, whatever the applicant entered.
@@ -251,7 +388,7 @@ fn meets(paper: Certificate, rule: PaperRule) -> Bool {
 }
 
 fn entry_for(paper: Certificate, place: Place, rules: Rulebook, day: time.Date) -> Entry {
-  claim result.paper == paper
+  claim result.paper == paper and result.is_sound()
   claim (result.status is :valid) == is_good(paper, place, rules, day)
 
   rule = rules.rule_for(paper.transcript.kind, place)

@@ -22,6 +22,7 @@ pub spec fn is_birth_of(paper: Certificate, generation: Int) -> Bool {
 // Both birth records are there, the child's names this parent in full, and the parent was born
 // first by every copy of either.
 pub spec fn is_linked(application: Application, generation: Generation) -> Bool {
+  opaque
   papers = application.certificates
   has_birth(application, generation)
     and (generation == 0 or any child in papers {

@@ -1,14 +1,17 @@
 // What the applicant should do next.
+part proofs/steps
+
 import json { Json }
 import time
 import ./application { Application }
 import ./certificate { Certificate }
 import ./corrections { Correction }
 import ./dates
+import ./differences { Difference }
 import ./dossier { Dossier, Entry, Section }
 import ./family { Generation, Relation }
 import ./links
-import ./readings
+import ./readings { Reading }
 import ./rulebook { birth, Excuses, PaperRule, Rulebook }
 import ./wording
 
@@ -48,13 +51,19 @@ data Planner {
 }
 
 pub fn plan(application: Application, rules: Rulebook, today: time.Date) -> List<Step> {
+  spec papers = dossier.assemble(application, rules, today)
   claim is_in_order(result)
+  claim result.is_empty() == papers.is_ready
+  claim if papers.is_in_doubt(application) { result.first()?.doubtful == true }
+  claim every section in papers.sections {
+    every rule in section.missing { asks_for(result, section.generation, rule) }
+  }
 
   assembled = dossier.assemble(application, rules, today)
   excuses = rules.excuses()
   fixes = corrections.needed(assembled, application, excuses)
   planner = Planner { application, rules, excuses, assembled, fixes, today }
-  var found = planner.assembled.sections.flat_map(section => planner.steps_for(section))
+  var found = planner.paperwork()
   if planner.assembled.appointment is none {
     found.push(Step {
       action: :book_appointment,
@@ -83,18 +92,64 @@ spec fn is_in_order(steps: [Step]) -> Bool {
   }
 }
 
+spec fn asks_for(steps: [Step], generation: Generation, rule: PaperRule) -> Bool {
+  any step in steps {
+    step.action is :request
+      and step.generation == generation
+      and step.kind == rule.kind
+      and step.days == rule.wait_days + rule.translation_days
+  }
+}
+
+fn Planner.paperwork(self) -> List<Step> {
+  proved require @is_sound()
+  claim if @assembled.is_in_doubt(@application) {
+    has_urgent(result)
+  } else {
+    result.is_empty() == every section in @assembled.sections { section.is_in_hand() }
+  }
+
+  claim every section in @assembled.sections {
+    every rule in section.missing { asks_for(result, section.generation, rule) }
+  }
+
+  proof doubt_has_a_step(self)
+  proof calm_without_doubt(self)
+  found = @assembled.sections.flat_map(section => @steps_for(section))
+  prove every section in @assembled.sections {
+    if @has_doubt_at(section) { has_urgent(found) }
+  }
+
+  prove if @has_doubt() { has_urgent(found) }
+  prove every section in @assembled.sections {
+    if @is_calm_at(section) and found.is_empty() { section.is_in_hand() }
+  }
+
+  found
+}
+
 fn Planner.steps_for(self, section: Section) -> List<Step> {
+  proved require section.accounts_for(@application)
+  claim if @has_doubt_at(section) { has_urgent(result) }
+  claim if @is_calm_at(section) { result.is_empty() == section.is_in_hand() }
+  claim every rule in section.missing { asks_for(result, section.generation, rule) }
+
   @line_steps(section)
     + section.missing.map(rule => @timed(@request(section, rule)))
     + section.entries.filter_map(entry => @timed(try @paper_step(entry)))
 }
 
 fn Planner.timed(self, take step: Step) -> Step {
+  claim result == Step { ..old step, start_by: result.start_by, late: result.late }
+
   start_by = dates.add_days(@assembled.appointment else return step, -step.days)
   Step { ..step, start_by, late: start_by < @today }
 }
 
 fn Planner.line_steps(self, section: Section) -> List<Step> {
+  claim every step in result { is_urgent(step) }
+  claim result.is_empty() == not @doubts_line_at(section)
+
   (generation, name) = (section.generation, section.person.full_name())
   var found = List<Step>()
   reasons = @reasons_to_change(:line(generation))
@@ -130,6 +185,9 @@ fn Planner.is_open_end(self, section: Section) -> Bool {
 }
 
 fn Planner.request(self, section: Section, rule: PaperRule) -> Step {
+  claim asks_for([result], section.generation, rule)
+  claim if @is_decisive(section, rule) { is_urgent(result) }
+
   settles_difference = @assembled.differences.any(row => {
     not row.is_excused
       and row.topic.who.generation == section.generation
@@ -149,6 +207,9 @@ fn Planner.request(self, section: Section, rule: PaperRule) -> Step {
 
 // A paper has one step at a time, so that nobody pays to translate a copy that will be replaced.
 fn Planner.paper_step(self, entry: Entry) -> Step? {
+  claim if @doubts_paper(entry) { result is some(step) and is_urgent(step) }
+  claim if @is_calm() and entry.is_sound() { (result is none) == (entry.status is :valid) }
+
   paper = entry.paper
   title = wording.paper(@application, paper)
   rule = entry.rule else {
@@ -214,6 +275,8 @@ fn Planner.may_need_correction(self, id: Str) -> Bool {
 
 // Whether this paper is one side of a discrepancy.
 fn Planner.disagrees(self, id: Str) -> Bool {
+  claim result == @is_party(id)
+
   @assembled.differences.any(row => {
     not row.is_excused and row.readings.any(own => {
       own.paper == id
