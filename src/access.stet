@@ -3,7 +3,8 @@ import error
 import server/http
 import server/private_rows { Private, Reader }
 import server/saved_state { Tx }
-import ./application { Application }
+import ./application { Application, reopens_translations }
+import ./certificate { Certificate }
 import ./state { State }
 
 // Who is asking. The field is private, so that handlers can't read a row themselves.
@@ -33,12 +34,32 @@ pub fn read_application(viewer: Viewer, stored: Private<Application>) -> Applica
   stored.read(viewer.reader)
 }
 
+// There are none if there's no such application, or it's someone else's.
+pub fn papers_in(viewer: Viewer, stored: Private<Application>?) -> List<Certificate> {
+  row = stored else return []
+  read_application(viewer, row)?.certificates else []
+}
+
 // Someone else's application gets 404, as if it didn't exist.
 pub fn find_application(state: State, viewer: Viewer, id: Str) -> Application {
+  claim if succeeds {
+    identical(result.certificates, papers_in(viewer, state.applications.row(viewer.key(id))))
+  }
+
   stored = error.found(state.applications.get(viewer.key(id)))
   error.found(read_application(viewer, stored))
 }
 
 pub fn save_application(edit state: State, viewer: Viewer, id: Str, take application: Application) {
+  proved require reopens_translations(
+    papers_in(viewer, state.applications.row(viewer.key(id))),
+    application.certificates,
+  )
+
+  claim identical(
+    papers_in(viewer, state.applications.row(viewer.key(id))),
+    (old application).certificates,
+  )
+
   state.applications.put(viewer.key(id), Private(viewer.applicant(), application))
 }

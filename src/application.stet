@@ -31,6 +31,11 @@ pub fn Application.set_details(edit self, take details: Details) {
 }
 
 pub fn Application.add(edit self, take paper: Certificate) {
+  require @certificates.all(other => other.id != paper.id)
+  claim if not (old paper).is_translated() {
+    reopens_translations(old @certificates, @certificates)
+  }
+
   @check_generation(paper.generation)
   if @certificates.size >= max_certificates {
     fail error.conflict(
@@ -52,6 +57,10 @@ pub fn Application.change(
   id: Str,
   change: fn(edit Certificate) fails error.Error,
 ) -> Certificate {
+  claim if succeeds and may_become((old self).paper(id), result) {
+    reopens_translations(old @certificates, @certificates)
+  }
+
   at = @position_of(id)
   var paper = @certificates[at]
   change(edit paper)
@@ -72,4 +81,23 @@ fn Application.check_generation(self, generation: Generation) {
     "The line has no such generation.",
     code: "no_such_generation",
   )
+}
+
+// This is the rule on each save: a paper that's new or has changed is untranslated.
+pub fn reopens_translations(before: [Certificate], after: [Certificate]) -> Bool {
+  after.all(paper => {
+    before.any(was => may_become(was, paper))
+      or (paper.translation?.version != paper.version and before.all(was => was.id != paper.id))
+  })
+}
+
+// New words need a later version too, or a translation that's still on its way would count for
+// them.
+fn may_become(was: Certificate, now: Certificate) -> Bool {
+  now.id == was.id
+    and if now.version == was.version {
+      now.transcript == was.transcript
+    } else {
+      now.version > was.version and now.translation?.version != now.version
+    }
 }

@@ -290,6 +290,22 @@ test "whatever fails, an acknowledged paper is kept and a retry doesn't save it 
   })
 }
 
+test "whatever fails, an acknowledged correction is kept, and reopens the translation"
+    with scenarios {
+  with_server(() => {
+    ana = sign_up("ana")
+    (_, path) = apply(ana, ana)
+    paper = transcribe(ana, path, carlos_birth)
+    expect translate(ana, paper, 1).status() == 200
+    reply = simulate(() => ana.patch(paper, `{"reference":"Book 12"}`))
+
+    saved = ana.get("{path}/certificates")
+    if reply.end is :status(200) { expect saved.contains("Book 12") }
+    expect saved.text_at("certificates.0.translation_status")
+      == if saved.contains("Book 12") { "reopened" } else { "done" }
+  })
+}
+
 // This runs in two worlds, and Ana adds a paper in only one. Then Bo and a guest try every route,
 // and the test fails if they're sent anything different.
 test "nobody else can tell that Ana has a paper" with scenarios {

@@ -4,7 +4,7 @@ import server/private_rows { Private }
 import server/saved_state { Tx }
 import server/store
 import ./access
-import ./application { Application }
+import ./application { Application, reopens_translations }
 import ./rulebook { Rulebook }
 
 pub const max_rulebooks = 20
@@ -89,6 +89,13 @@ pub State is saved_state.Stored {
     })
 
     tx.guard_rule("an application's rulebook exists", has_rulebook and keeps_rulebook)
+
+    reopens = applications.all_changes(before.applications, (_, old_row, new_row) => {
+      reopens_translations(access.papers_in(viewer, old_row), access.papers_in(viewer, new_row))
+    })
+
+    kept_reopens = tx.keeps_rule("a correction reopens the translation", reopens)
+    proved require kept_reopens
 
     tx.guard_rule(
       "a member has at most 20 applications",

@@ -1,6 +1,7 @@
 // These tests break each rule in `State.rules` on purpose. The routes never do, so nothing else
 // would notice if a rule were weakened or removed.
-import ./samples { italian_rules, new_application }
+import ./certificate { Certificate }
+import ./samples { full_application, italian_rules, new_application, rewrite, translate }
 
 // Ann has the rulebook "ann 0", and Cy has an application that follows her "ann used".
 fn sample_state() -> State {
@@ -40,6 +41,46 @@ test "only its applicant changes an application" {
 test "an application's rulebook exists" {
   expect not is_allowed("cy", state => add_application(edit state, "cy", 0, "missing"))
   expect not is_allowed("ann", state => state.rulebooks.remove("ann used"))
+}
+
+// Returns whether the rules let Cy make this edit to her full application.
+fn may_edit_papers(make_edit: fn(edit Application)) -> Bool {
+  var before = sample_state(), application = full_application()
+  application.details.rulebook = "ann used"
+  rewrite(edit application, "carlos", "José", "Giuseppe")  // It's now at version 2.
+  before.applications.put(("cy", "0"), Private("cy", application))
+
+  var after = copy before, tx = saved_state.fake_tx("cy", Moment.epoch())
+  make_edit(edit application)
+  after.applications.put(("cy", "0"), Private("cy", application))
+  saved_state.run_rules(before, after, edit tx)
+  tx.broken_rule is none
+}
+
+test "a correction reopens the translation" {
+  expect may_edit_papers(papers => rewrite(edit papers, "ana", "Carlos", "Carlo"))
+  expect may_edit_papers(papers => translate(edit papers, "carlos"))
+
+  // It can't be corrected and translated in one change.
+  expect not may_edit_papers(papers => {
+    rewrite(edit papers, "ana", "Carlos", "Carlo")
+    translate(edit papers, "ana")
+  })
+
+  // Nor can it be given other words at the same version, or go back to its translated version.
+  expect not may_edit_papers(papers => {
+    papers.certificates[0] = Certificate("ana", 0, papers.paper("carlos").transcript)
+  })
+
+  expect not may_edit_papers(papers => papers.certificates[1] = full_application().paper("carlos"))
+}
+
+test "a new paper is untranslated" {
+  is_translated = each(false, true)
+  expect is_translated != may_edit_papers(papers => {
+    papers.add(Certificate("copy", 0, papers.paper("ana").transcript))
+    if is_translated { translate(edit papers, "copy") }
+  })
 }
 
 test "a member has at most 20 applications" {
