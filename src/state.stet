@@ -69,13 +69,15 @@ pub State is saved_state.Stored {
 
     only_adviser = rulebooks.all_old_rows(before.rulebooks, row => row.adviser == tx.user_id)
       and rulebooks.all_new_values(before.rulebooks, row => row.adviser, id => id == tx.user_id)
-    tx.guard_rule("only its adviser changes a rulebook", only_adviser)
+    kept_only_adviser = tx.keeps_rule("only its adviser changes a rulebook", only_adviser)
+    proved require kept_only_adviser
 
     only_applicant = applications.all_changes(
       before.applications,
       ((owner, _), _, _) => owner == tx.user_id,
     ) and applications.all_new_values(before.applications, row => row.owner, id => id == tx.user_id)
-    tx.guard_rule("only its applicant changes an application", only_applicant)
+    kept_only_applicant = tx.keeps_rule("only its applicant changes an application", only_applicant)
+    proved require kept_only_applicant
 
     viewer = access.writer_for(tx)
     has_rulebook = applications.all_changes(before.applications, (_, _, row) => {
