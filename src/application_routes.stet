@@ -3,7 +3,7 @@ import error
 import json { Json }
 import server/http { Created, Reply, Request, Response, SignedIn }
 import server/verbs { Verbs }
-import ./access
+import ./access { Viewer }
 import ./application { Application, Details }
 import ./dates { Day }
 import ./family { Person }
@@ -19,7 +19,13 @@ pub fn add_routes(edit router: http.Router<Text>) {
 
 data Summary is Json { id: Text, applicant: Text, appointment: Day? }
 data Summaries is Json { applications: List<Summary> }
-data ApplicationReply is Json { id: Text, rulebook: Text, appointment: Day?, line: List<Person> }
+
+pub data ApplicationReply is Json {
+  id: Text,
+  rulebook: Text,
+  appointment: Day?,
+  line: List<Person>,
+}
 
 fn reply(id: Str, details: Details) -> ApplicationReply {
   Details { rulebook, appointment, line } = details
@@ -49,9 +55,11 @@ fn create(caller: SignedIn<Text>, request: Request, details: Details) -> Respons
 }
 
 fn show(caller: SignedIn<Text>, request: Request, id: Str) -> ApplicationReply {
-  database.read(request, state => {
-    reply(id, access.find_application(state, access.viewer_for(caller), id).details)
-  })
+  database.read(request, state => details_for(state, access.viewer_for(caller), id))
+}
+
+pub fn details_for(state: State, viewer: Viewer, id: Str) -> ApplicationReply {
+  reply(id, access.find_application(state, viewer, id).details)
 }
 
 fn amend(

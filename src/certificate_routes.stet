@@ -5,7 +5,7 @@ import time
 import server/http { Created, Reply, Request, Response, SignedIn }
 import server/saved_state { Tx }
 import server/verbs { Verbs }
-import ./access
+import ./access { Viewer }
 import ./application { Application }
 import ./certificate { Certificate, Transcript, Translation, TranslationStatus }
 import ./dates { Day }
@@ -24,7 +24,7 @@ pub fn add_routes(edit router: http.Router<Text>) {
   router.write("DELETE /applications/:id/certificates/:paper_id", remove)
 }
 
-data CertificateReply is Json {
+pub data CertificateReply is Json {
   id: Text,
   generation: Generation,
   person: Text,
@@ -35,7 +35,7 @@ data CertificateReply is Json {
   next: Step? = none,  // After a change, the first step that's left in the whole application.
 }
 
-data CertificatesReply is Json { certificates: List<CertificateReply> }
+pub data CertificatesReply is Json { certificates: List<CertificateReply> }
 
 fn reply(application: Application, rules: Rulebook, paper: Certificate) -> CertificateReply {
   CertificateReply {
@@ -60,13 +60,15 @@ fn reply_to_change(
 }
 
 fn list(caller: SignedIn<Text>, request: Request, id: Str) -> CertificatesReply {
-  database.read(request, state => {
-    application = access.find_application(state, access.viewer_for(caller), id)
-    rules = state.rulebook_of(application)
-    CertificatesReply {
-      certificates: application.certificates.map(paper => reply(application, rules, paper)),
-    }
-  })
+  database.read(request, state => papers_for(state, access.viewer_for(caller), id))
+}
+
+pub fn papers_for(state: State, viewer: Viewer, id: Str) -> CertificatesReply {
+  application = access.find_application(state, viewer, id)
+  rules = state.rulebook_of(application)
+  CertificatesReply {
+    certificates: application.certificates.map(paper => reply(application, rules, paper)),
+  }
 }
 
 // The applicant may say whose paper it is, and has to if the service can't tell.

@@ -3,7 +3,7 @@ import json { Json }
 import time
 import server/http { Request, SignedIn }
 import server/verbs { Verbs }
-import ./access
+import ./access { Viewer }
 import ./application { Application }
 import ./certificate { TranslationStatus }
 import ./dates
@@ -13,7 +13,7 @@ import ./family { Generation }
 import ./links { Link }
 import ./readings { Field, Reading, Role }
 import ./rulebook { Place, Rulebook }
-import ./state { database }
+import ./state { database, State }
 import ./steps { Step }
 import ./wording
 
@@ -22,17 +22,19 @@ pub fn add_routes(edit router: http.Router<Text>) {
   router.read("GET /applications/:id/steps", show_steps)
 }
 
-data StepsReply is Json { steps: List<Step> }
+pub data StepsReply is Json { steps: List<Step> }
 
 fn show_steps(caller: SignedIn<Text>, request: Request, id: Str) -> StepsReply {
   today = time.date(Clock.now())
-  database.read(request, state => {
-    application = access.find_application(state, access.viewer_for(caller), id)
-    StepsReply { steps: steps.plan(application, state.rulebook_of(application), today) }
-  })
+  database.read(request, state => steps_for(state, access.viewer_for(caller), id, today))
 }
 
-data DossierReply is Json {
+pub fn steps_for(state: State, viewer: Viewer, id: Str, today: time.Date) -> StepsReply {
+  application = access.find_application(state, viewer, id)
+  StepsReply { steps: steps.plan(application, state.rulebook_of(application), today) }
+}
+
+pub data DossierReply is Json {
   ready: Bool,
   rulebook: Text,
   appointment: time.Date?,
@@ -41,7 +43,7 @@ data DossierReply is Json {
   excused: List<DifferenceReply>,
 }
 
-data GenerationReply {
+pub data GenerationReply {
   generation: Generation,
   person: Text,
   place: Place,
@@ -50,7 +52,7 @@ data GenerationReply {
   missing: List<Text>,
 }
 
-data PaperReply {
+pub data PaperReply {
   id: Text,
   kind: Text,
   reference: Text?,
@@ -60,7 +62,7 @@ data PaperReply {
   status: Status,
 }
 
-data DifferenceReply {
+pub data DifferenceReply {
   generation: Generation,
   role: Role,
   person: Text,
@@ -68,14 +70,16 @@ data DifferenceReply {
   readings: List<ReadingReply>,
 }
 
-data ReadingReply { value: Text, source: Text, certificate: Text? }
+pub data ReadingReply { value: Text, source: Text, certificate: Text? }
 
 fn show_dossier(caller: SignedIn<Text>, request: Request, id: Str) -> DossierReply {
   today = time.date(Clock.now())
-  database.read(request, state => {
-    application = access.find_application(state, access.viewer_for(caller), id)
-    dossier_reply(application, state.rulebook_of(application), today)
-  })
+  database.read(request, state => dossier_for(state, access.viewer_for(caller), id, today))
+}
+
+pub fn dossier_for(state: State, viewer: Viewer, id: Str, today: time.Date) -> DossierReply {
+  application = access.find_application(state, viewer, id)
+  dossier_reply(application, state.rulebook_of(application), today)
 }
 
 fn dossier_reply(application: Application, rules: Rulebook, today: time.Date) -> DossierReply {

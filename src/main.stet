@@ -15,6 +15,7 @@ import ./accounts
 import ./application_routes
 import ./certificate_routes
 import ./guide_routes
+import ./privacy
 import ./rulebook_routes
 import ./state { database }
 

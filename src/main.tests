@@ -321,6 +321,21 @@ test "nobody else can tell that Ana has a paper" with scenarios {
   })
 }
 
+// Deleting the rulebook is meant to tell: it's refused while an application follows it.
+test "not even her adviser can tell that Ana has applied" with scenarios {
+  set_time_limit(5m)
+  two_worlds.run(with_server, except: ["DELETE /rulebooks/:id"], worlds => {
+    (ana, ada) = (sign_up("ana"), sign_up("ada"))
+    details = details_json(ada.post("/rulebooks", rulebook_json).text_at("id"))
+    _ = ada.post("/applications", details.replace("Ana", "Ada"))
+    _ = worlds.secretly(
+      owner: ana,
+      outsiders: [ada, anonymous()],
+      () => ana.post("/applications", details),
+    )
+  })
+}
+
 // Transcribes and translates every paper that the sample needs.
 fn gather_papers(client: TestClient, application: Str) {
   _ = transcribe(client, application, giuseppe_birth)
