@@ -36,22 +36,56 @@ fn translate(client: TestClient, paper: Str, version: Int, date: Str = "2027-03-
   client.put("{paper}/translation", body.finish())
 }
 
+// These two use every optional field, with the customer's name in each text so that a leak shows.
+fn full_rulebook_json(name: Str) -> Text {
+  """
+    \{"title": "{name}'s rules", "languages": ["it", "de"],
+      "given_names": [["Giuseppe", "José"], ["Maria", "{name}"]],
+      "surnames": [["Bianchi", "Blanco"], ["Rossi", "{name}"]],
+      "date_tolerance_days": 3, "appointment_wait_days": 100,
+      "papers": [
+        \{"kind": "birth", "of": ["applicant", "between", "emigrant"], "required": "always",
+          "valid_days": 365, "wait_days": 120, "correction_days": 90, "translation_days": 10},
+        \{"kind": "marriage", "of": ["emigrant"], "required": "if_married", "wait_days": 30,
+          "correction_days": 90},
+        \{"kind": "death", "of": ["between", "emigrant"], "required": "if_dead", "wait_days": 15,
+          "correction_days": 60},
+        \{"kind": "baptism", "of": ["emigrant"], "required": "optional", "wait_days": 45,
+          "correction_days": 45}]}
+    """
+}
+
+fn full_transcript_json(name: Str) -> Text {
+  mention =
+    `{"given": "NAME", "surname": "NAME", "born": "1910-03", "died": "1990"}`.replace("NAME", name)
+  """
+    \{"kind": "marriage", "language": "es", "issued": "2027-02-02", "reference": "{name}, Book 12",
+      "subject": {mention}, "father": {mention}, "mother": {mention}, "spouse": {mention},
+      "married": "1960-05-11", "other_marriage": true}
+    """
+}
+
 // The next two tests find each route by themselves. If one of them can't make a request work, send
 // that route one here.
 fn set_up_customer(name: Str) -> Customer {
   (owner, spare) = (sign_up(name), log_in(name))
-  rules = rulebook_json.replace("Italian", name)
+  rules = full_rulebook_json(name)
   rulebook = owner.post("/rulebooks", rules).text_at("id")
   _ = owner.patch("/rulebooks/{rulebook}", rules.replace("120", "150"))
-  details = details_json(rulebook).replace("Ana", name)
+  details = details_json(rulebook)
+    .replace("Ana", name)
+    .replace(`"father", "given": "C`, `"mother", "given": "C`)
   path = "/applications/{owner.post("/applications", details).text_at("id")}"
-  _ = owner.patch(
-    path,
-    details.replace("07-01", "07-02").replace(`"father", "given": "C`, `"mother", "given": "C`),
+  _ = owner.patch(path, details.replace("07-01", "07-02"))
+  _ = owner.post(
+    "{path}/certificates?generation=0",
+    full_transcript_json(name).replace("true", "false"),
   )
+  _ = owner.post("{path}/certificates?generation=1", full_transcript_json(name))
   paper = transcribe(owner, path, carlos_birth.replace("José", name))
   _ = translate(owner, paper, 1)
-  _ = owner.patch(paper, `{"issued":"2027-02-02","reference":"Book 12"}`)
+  _ = owner.patch(paper, full_transcript_json(name).replace("Book 12", "Book 13"))
+  _ = owner.patch(paper, `{"issued":"2027-02-03","reference":"Book 14"}`)
   _ = owner.put("{paper}/person", `{"generation":0}`)
   _ = owner.post("{path}/certificates?generation=2", giuseppe_marriage.replace("Maria", name))
   Customer { people: [owner], leavers: [(spare, spare.new_request("POST", "/logout", ""))] }
@@ -63,6 +97,29 @@ test "each route keeps customers apart" with scenarios {
     :shared_input("GET /rulebooks/:id", "id"),
     :shared_input("/applications/*", "rulebook"),
   ])
+}
+
+// The test above doesn't vary `?generation` or the fields of a rule for papers, so this sends them.
+test "another customer's requests change nothing, whichever fields they have" with scenarios {
+  with_server(() => {
+    (ana, bo) = (set_up_customer("ana").people[0], set_up_customer("bo").people[0])
+    rulebook = "/rulebooks/{ana.get("/rulebooks").text_at("rulebooks.0.id")}"
+    path = "/applications/{ana.get("/applications").text_at("applications.0.id")}"
+    own = "/applications/{bo.get("/applications").text_at("applications.0.id")}"
+    paper = "certificates/{ana.get("{path}/certificates").text_at("certificates.0.id")}"
+    views = ["/rulebooks", rulebook, path, "{path}/certificates", "{path}/dossier", "{path}/steps"]
+    before = views.map(view => ana.get(view).body)
+
+    (rules, transcript) =
+      (full_rulebook_json("bo").replace("365", "30"), full_transcript_json("bo"))
+    expect bo.patch(rulebook, rules).status() == 403
+    expect bo.post("/rulebooks", rules).status() == 201
+    expect bo.post("{path}/certificates?generation=2", transcript).status() == 404
+    expect bo.post("{own}/certificates?generation=2", transcript).status() == 201
+    expect bo.patch("{path}/{paper}", transcript).status() == 404
+    expect bo.patch("{own}/{paper}", transcript).status() == 404
+    expect views.map(view => ana.get(view).body) == before
+  })
 }
 
 // This sends thousands of generated requests, and fails if one breaks a rule in state.stet, causes
@@ -326,13 +383,16 @@ test "not even her adviser can tell that Ana has applied" with scenarios {
   set_time_limit(5m)
   two_worlds.run(with_server, except: ["DELETE /rulebooks/:id"], worlds => {
     (ana, ada) = (sign_up("ana"), sign_up("ada"))
-    details = details_json(ada.post("/rulebooks", rulebook_json).text_at("id"))
-    _ = ada.post("/applications", details.replace("Ana", "Ada"))
-    _ = worlds.secretly(
-      owner: ana,
-      outsiders: [ada, anonymous()],
-      () => ana.post("/applications", details),
-    )
+    rulebook = ada.post("/rulebooks", rulebook_json).text_at("id")
+    details = details_json(rulebook)
+    own = ada.post("/applications", details.replace("Ana", "Ada")).text_at("id")
+    hidden = worlds
+      .secretly(owner: ana, outsiders: [ada, anonymous()], () => ana.post("/applications", details))
+      .text_at("id")
+
+    expect ada.patch("/rulebooks/{rulebook}", `{"languages":["it","es"]}`).status() == 200
+    expect ada.post("/applications/{own}/certificates", carlos_birth).status() == 201
+    expect ada.post("/applications/{hidden}/certificates", carlos_birth).status() == 404
   })
 }
 
