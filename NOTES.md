@@ -26,7 +26,7 @@ Names and dates
 - An ancestor's spouse is taken to be the other parent of their child in the line, unless the paper says `other_marriage`. All of one person's other marriages are compared as one.
 
 Papers
-- A certificate goes to the one person who fits on two of given name, surname and date of birth, and whose birth isn't over five years off. Only a date of birth decides between several. Otherwise it's refused until the applicant says whose it is.
+- A certificate goes to the one person who fits on two of given name, surname and date of birth, and whose birth isn't over five years (1,825 days) off. Names fit if they share a word, an equivalent or a word's first three letters. Only a date of birth decides between several. Otherwise it's refused until the applicant says whose it is.
 - A paper stays with its generation when it's corrected or the line is edited. A person who has papers can't be dropped from the line.
 - A birth record needs its date of birth, and every paper its subject's surname.
 - A paper or a translation can't be dated in the future, nor a translation before its paper. Today is the day in UTC.

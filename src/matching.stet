@@ -6,6 +6,7 @@ import ./certificate { Mention }
 import ./dates
 import ./family { Generation, Line, Person }
 import ./names { Equivalents, Name }
+import ./readings
 import ./rulebook { Excuses }
 
 // Further apart than this, two dates of birth suggest a namesake rather than a clerk's slip.
@@ -14,8 +15,36 @@ const namesake_days = 5 * 365
 // Returns none unless just one person fits. Families reuse names, so only a date of birth decides
 // between several.
 pub fn whose(subject: Mention, line: Line, excuses: Excuses) -> Generation? {
+  // It goes to the one person who fits, or else to the one of those who has its date of birth.
+  claim if result is some(chosen) {
+    chosen < line.size and is_best(subject, line, chosen, excuses)
+  }
+
+  claim every generation in 0..line.size {
+    if is_best(subject, line, generation, excuses) { result == generation }
+  }
+
+  // It never goes to a namesake who was born over five years earlier or later.
+  claim if result is some(chosen) and (subject.born, line[chosen].born) is (some(a), some(b)) {
+    a.first <= b.last + 1825 and b.first <= a.last + 1825
+  }
+
+  // If it has someone's own names and date of birth, it never goes to anyone else.
+  claim every generation, person in line {
+    if is_exactly(subject, person) { result is none or result == generation }
+  }
+
   var fitting = List<Generation>()
   for generation, person in line {
+    invariant every at in fitting { at < generation and is_candidate(subject, line[at], excuses) }
+    invariant every at in 0..generation {
+      if is_candidate(subject, line[at], excuses) { fitting.has(at) }
+    }
+
+    invariant every j in 0..fitting.size {
+      every i in 0..j { fitting[i] < fitting[j] }
+    }
+
     if fits(subject, person, excuses) { fitting.push(generation) }
   }
 
@@ -26,6 +55,9 @@ pub fn whose(subject: Mention, line: Line, excuses: Excuses) -> Generation? {
 
 // It takes two of the three clues: the given name, the surname and the date of birth.
 fn fits(subject: Mention, person: Person, excuses: Excuses) -> Bool {
+  claim result == is_candidate(subject, person, excuses)
+  claim if is_exactly(subject, person) { result }
+
   if (subject.born, person.born) is (some(a), some(b)) and dates.days_apart(a, b) > namesake_days {
     return false
   }
@@ -40,12 +72,18 @@ fn fits(subject: Mention, person: Person, excuses: Excuses) -> Bool {
 }
 
 fn shares_birth_date(subject: Mention, person: Person, excuses: Excuses) -> Bool {
+  claim result == has_birth_date(subject, person, excuses)
+
   (subject.born, person.born) is (some(a), some(b))
     and dates.compare(a, b, excuses.tolerance_days) is not :different
 }
 
 // Whether the names agree, or have a word each that's equivalent or starts alike.
 fn resembles(a: Name, b: Name, equivalents: Equivalents) -> Bool {
+  claim if a == b or names.is_excused(equivalents.groups, names.spelling(a), names.spelling(b)) {
+    result
+  }
+
   if agree(a, b, equivalents) { return true }
   unicode.words(a).any(x => {
     unicode.words(b).any(y => agree(x, y, equivalents) or start_of(x) == start_of(y))
@@ -57,3 +95,36 @@ fn agree(a: Str, b: Str, equivalents: Equivalents) -> Bool {
 }
 
 fn start_of(word: Str) -> Text { unicode.first_graphemes(text_search.fold(word), 3) }
+
+spec fn is_best(subject: Mention, line: [Person], chosen: Int, excuses: Excuses) -> Bool {
+  line.get(chosen) is some(person)
+    and is_candidate(subject, person, excuses)
+    and every other in 0..line.size {
+      if other != chosen and is_candidate(subject, line[other], excuses) {
+        has_birth_date(subject, person, excuses)
+          and not has_birth_date(subject, line[other], excuses)
+      }
+    }
+}
+
+spec fn is_candidate(subject: Mention, person: Person, excuses: Excuses) -> Bool {
+  given = resembles(subject.given, person.given, excuses.given_names)
+  surname = subject.surname is some(name) and resembles(name, person.surname, excuses.surnames)
+  born = has_birth_date(subject, person, excuses)
+  ((given and surname) or (given and born) or (surname and born))
+    and if (subject.born, person.born) is (some(a), some(b)) {
+      a.first <= b.last + 1825 and b.first <= a.last + 1825
+    }
+}
+
+spec fn has_birth_date(subject: Mention, person: Person, excuses: Excuses) -> Bool {
+  (subject.born, person.born) is (some(a), some(b))
+    and (readings.are_alike(:date(a), :date(b)) or readings.is_excused(:date(a), :date(b), excuses))
+}
+
+spec fn is_exactly(subject: Mention, person: Person) -> Bool {
+  subject.given == person.given
+    and subject.surname == person.surname
+    and person.born is not none
+    and subject.born == person.born
+}

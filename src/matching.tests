@@ -38,3 +38,28 @@ test "namesakes are told apart by date of birth, or not at all" {
   expect whose_in(line, "José", "Rossi", "1880-03-04") == 3
   expect whose_in(line, "José", "Rossi", "1952") is none
 }
+
+test "names that are nothing alike are no clue, and a word or its first three letters is one" {
+  line = [ancestor("Carlos Alberto")]
+  expect whose_in(line, each("Alberto", "Carmelo", "Juan Carlos"), "Rossi") == 1
+  expect whose_in(line, each("Camilo", "Ca", "Roberto"), "Rossi") is none
+  expect whose_in(line, "Carlos", each("Romano", "Grossi")) is none
+}
+
+test "given names and surnames are matched by their own equivalents" {
+  line = [Person { ..ancestor("Giuseppe"), surname: "Bianchi" }]
+  expect whose_in(line, "José", "Blanco") == 1
+  expect whose_in([Person { ..ancestor("Bianchi"), surname: "Giuseppe" }], "Blanco", "José") is none
+}
+
+test "a birth may be 1,825 days off, and no more" {
+  line = [ancestor("Giuseppe", "1910-03-04")]
+  expect whose_in(line, "Giuseppe", "Rossi", each("1915-03-03", "1905-03-05", "1915")) == 1
+  expect whose_in(line, "Giuseppe", "Rossi", each("1915-03-04", "1905-03-04", "2999")) is none
+}
+
+test "a date of birth that two people share decides nothing" {
+  line = [ancestor("José", "1950"), ancestor("Giuseppe", "1950-02")]
+  expect whose_in(line, "José", "Rossi", "1950-02-02") is none
+  expect whose_in(line, "José", "Rossi", "1950-08-02") == 1
+}
