@@ -51,6 +51,9 @@ pub fn assemble(application: Application, rules: Rulebook, today: time.Date) -> 
     every generation in 0..line.size { has_required(application, generation, rules) }
   }
 
+  // A record is listed as missing exactly when it's lacking.
+  claim every section in result.sections { lists_missing(section, application, rules) }
+
   // Every clash is in the table, and holds the dossier back.
   claim every a in readings.all_readings(application) {
     every b in readings.all_readings(application) {
@@ -173,6 +176,13 @@ spec fn has_required(application: Application, generation: Generation, rules: Ru
   every rule in rules.papers { not lacks(application, generation, rule) }
 }
 
+spec fn lists_missing(section: Section, application: Application, rules: Rulebook) -> Bool {
+  opaque
+  every rule in rules.papers {
+    section.missing.has(rule) == lacks(application, section.generation, rule)
+  }
+}
+
 pub spec fn lacks(application: Application, generation: Generation, rule: PaperRule) -> Bool {
   opaque
   is_asked_of(application, generation, rule) and not any paper in application.certificates {
@@ -227,6 +237,7 @@ fn sections_for(
   spec line = application.details.line
   spec is_complete = every section in result { section.is_complete() }
   claim result.size == line.size
+  claim every section in result { lists_missing(section, application, rules) }
   claim every at, section in result {
     section.generation == line.size - 1 - at
       and holds_own_papers(section, application)
@@ -289,7 +300,7 @@ fn section_for(
   require generation < application.details.line.size
   proved require readings.has_deaths(all, application)
   claim result.generation == generation and holds_own_papers(result, application)
-  claim result.accounts_for(application)
+  claim result.accounts_for(application) and lists_missing(result, application, rules)
   claim if every row in found { row.is_excused } {
     result.link is not :disputed
       and result.is_complete() == is_done(application, generation, rules, day)

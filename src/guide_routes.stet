@@ -8,7 +8,7 @@ import ./application { Application }
 import ./certificate { TranslationStatus }
 import ./dates
 import ./differences { clash, Difference }
-import ./dossier { Dossier, Entry, Status }
+import ./dossier { Dossier, Entry, Section, Status }
 import ./family { Generation }
 import ./links { Link }
 import ./readings { Field, Reading, Role }
@@ -87,6 +87,11 @@ fn dossier_reply(application: Application, rules: Rulebook, today: time.Date) ->
   claim result.discrepancies.size
     == dossier.assemble(application, rules, today).differences.count(row => not row.is_excused)
 
+  // The papers are shown as they were assembled.
+  spec sections = dossier.assemble(application, rules, today).sections
+  claim result.generations.size == sections.size
+  claim every at, shown in result.generations { reports(shown, sections[at]) }
+
   // Both sides of every clash are shown, in one row.
   claim every a in readings.all_readings(application) {
     every b in readings.all_readings(application) {
@@ -105,14 +110,7 @@ fn dossier_reply(application: Application, rules: Rulebook, today: time.Date) ->
     ready: assembled.is_ready,
     rulebook: rules.title,
     appointment: assembled.appointment,
-    generations: assembled.sections.map(section => GenerationReply {
-      generation: section.generation,
-      person: section.person.full_name(),
-      place: section.person.place(),
-      link: section.link,
-      papers: section.entries.map(entry => paper_reply(entry, rules)),
-      missing: section.missing.map(rule => rule.kind),
-    }),
+    generations: assembled.sections.map(section => generation_reply(section, rules)),
     discrepancies: table_of(assembled.differences, application, is_excused: false),
     excused: table_of(assembled.differences, application, is_excused: true),
   }
@@ -137,6 +135,30 @@ spec fn is_fair(row: DifferenceReply, application: Application) -> Bool {
     any reading: Reading {
       is_shown_as(reading, row, cell) and readings.is_faithful(reading, application)
     }
+  }
+}
+
+spec fn reports(shown: GenerationReply, section: Section) -> Bool {
+  opaque
+  shown.generation == section.generation
+    and shown.link == section.link
+    and shown.missing == section.missing.map(rule => rule.kind)
+    and shown.papers.size == section.entries.size
+    and every at, paper in shown.papers {
+      paper.id == section.entries[at].paper.id and paper.status == section.entries[at].status
+    }
+}
+
+fn generation_reply(section: Section, rules: Rulebook) -> GenerationReply {
+  claim reports(result, section)
+
+  GenerationReply {
+    generation: section.generation,
+    person: section.person.full_name(),
+    place: section.person.place(),
+    link: section.link,
+    papers: section.entries.map(entry => paper_reply(entry, rules)),
+    missing: section.missing.map(rule => rule.kind),
   }
 }
 
