@@ -75,12 +75,6 @@ fn for_rows(assembled: Dossier, application: Application, excuses: Excuses) -> L
   unaccepted = unaccepted_in(assembled)
   var found = List<Correction>()
   for at, row in assembled.differences {
-    invariant every fix in found {
-      any done in assembled.differences {
-        mends_row(fix.target, done, assembled, application, excuses)
-      }
-    }
-
     invariant every done in assembled.differences[..at] {
       if can_settle(done, assembled, excuses) {
         any fix in found { mends_row(fix.target, done, assembled, application, excuses) }

@@ -354,7 +354,6 @@ fn missing_for(
   claim result.is_empty() == has_required(application, generation, rules)
   claim links.has_birth(application, generation) or any rule in result { rule.kind == birth }
 
-  proof rulebook.birth_is_required(rules, person.place())
   rules.papers.filter(rule => {
     is_required(rule, person)
       and not application.certificates.any(

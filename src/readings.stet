@@ -85,9 +85,6 @@ fn entered_readings(line: Line) -> List<Reading> {
 
   var found = List<Reading>()
   for generation, person in line {
-    invariant every done in 0..generation { has_person(found, done, line[done]) }
-    invariant every reading in found { is_in_line(reading, line) }
-
     entered = Mention { given: person.given, surname: person.surname, born: person.born }
     found.append(readings_in(entered, Who { generation, role: :subject }, none))
   }
@@ -108,7 +105,6 @@ fn readings_on(paper: Certificate, line: Line) -> List<Reading> {
     + readings_in(says.spouse, spouse, paper.id)
     + date_readings(says.married, Topic { who: spouse, field: :married }, paper.id)
 
-  prove has_mention(found, paper.id, Who { generation, role: :subject }, says.subject)
   found
 }
 

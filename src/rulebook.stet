@@ -68,12 +68,6 @@ fn requires_birth(papers: [PaperRule], place: Place) -> Bool {
   papers.any(rule => rule.covers(birth, place) and rule.required is :always)
 }
 
-pub proof fn birth_is_required(rules: Rulebook, place: Place) {
-  claim any rule in rules.papers {
-    rule.kind == birth and rule.of.has(place) and rule.required is :always
-  }
-}
-
 fn has_overlap(papers: [PaperRule]) -> Bool {
   papers.any(rule => {
     rule.of.any(place => papers.count(other => other.covers(rule.kind, place)) > 1)

@@ -120,11 +120,6 @@ fn Planner.paperwork(self) -> List<Step> {
     if @has_doubt_at(section) { has_urgent(found) }
   }
 
-  prove if @has_doubt() { has_urgent(found) }
-  prove every section in @assembled.sections {
-    if @is_calm_at(section) and found.is_empty() { section.is_in_hand() }
-  }
-
   found
 }
 

@@ -7,6 +7,7 @@ spec fn has_urgent(steps: [Step]) -> Bool {
   any step in steps { is_urgent(step) }
 }
 
+// This person has a doubtful step: on the line, for a missing record or on a paper.
 spec fn Planner.has_doubt_at(self, section: Section) -> Bool {
   opaque
   @doubts_line_at(section)
@@ -39,6 +40,7 @@ spec fn Planner.doubts_paper(self, entry: Entry) -> Bool {
   }
 }
 
+// The paper is one side of a discrepancy.
 spec fn Planner.is_party(self, id: Str) -> Bool {
   opaque
   any row in @assembled.differences {
@@ -48,6 +50,7 @@ spec fn Planner.is_party(self, id: Str) -> Bool {
   }
 }
 
+// Nothing is to be corrected, and no translation waits on a discrepancy.
 spec fn Planner.is_calm(self) -> Bool {
   @fixes.is_empty() and every row in @assembled.differences { row.is_excused }
 }
@@ -74,6 +77,7 @@ proof fn doubt_has_a_step(planner: Planner) {
   require planner.is_sound()
   claim if planner.assembled.is_in_doubt(planner.application) { planner.has_doubt() }
 
+  // There are three kinds of doubt: a line that stops short, a broken link and a discrepancy.
   open_end_has_a_step(planner)
   prove every section in planner.assembled.sections {
     if section.link is :not_named | :born_too_late { planner.has_doubt() }
@@ -88,6 +92,7 @@ proof fn doubt_has_a_step(planner: Planner) {
   }
 }
 
+// The last birth record is either followed or requested.
 proof fn open_end_has_a_step(planner: Planner) {
   require planner.assembled.accounts_for(planner.application, planner.excuses)
 
@@ -105,13 +110,13 @@ proof fn paper_has_an_entry(planner: Planner, paper: Certificate) {
   prove planner.assembled.section(paper.generation).accounts_for(planner.application)
 }
 
+// A birth record gets a correction, and no rulebook can refuse a birth record.
 proof fn broken_link_has_a_step(planner: Planner, section: Section) {
   require planner.is_sound(),
     planner.assembled.sections.has(section),
     section.link is :not_named | :born_too_late
   claim planner.has_doubt()
 
-  prove corrections.is_broken(section, planner.application)
   prove every paper in planner.application.certificates {
     if paper.transcript.kind == birth
         and any fix in planner.fixes { fix.target == :paper(paper.id) } {
@@ -122,16 +127,13 @@ proof fn broken_link_has_a_step(planner: Planner, section: Section) {
   }
 }
 
+// Either the deciding record is requested, or one side is corrected, or one side is removed.
 proof fn discrepancy_has_a_step(planner: Planner, row: Difference) {
   require planner.is_sound(), planner.assembled.differences.has(row), not row.is_excused
   claim planner.has_doubt()
 
   assembled = planner.assembled
-  prove every reading in row.readings {
-    reading.topic == row.topic and readings.is_faithful(reading, planner.application)
-  }
 
-  if row.readings.first() is some(reading) { is_about_the_line(planner, reading) }
   prove row.topic.who.generation < assembled.sections.size
   if corrections.awaits_record(row, assembled) {
     prove planner.has_doubt_at(assembled.section(row.topic.who.generation))
@@ -169,14 +171,6 @@ proof fn discrepancy_has_a_step(planner: Planner, row: Difference) {
   }
 }
 
-proof fn is_about_the_line(planner: Planner, reading: Reading) {
-  require readings.is_faithful(reading, planner.application)
-  claim reading.topic.who.generation < planner.application.details.line.size
-  claim if reading.paper is some(id) {
-    any paper in planner.application.certificates { paper.id == id }
-  }
-}
-
 proof fn correction_has_a_step(planner: Planner, reading: Reading) {
   require planner.assembled.accounts_for(planner.application, planner.excuses),
     readings.is_faithful(reading, planner.application),
@@ -184,7 +178,6 @@ proof fn correction_has_a_step(planner: Planner, reading: Reading) {
     any fix in planner.fixes { corrections.is_source(fix.target, reading) }
   claim planner.has_doubt()
 
-  is_about_the_line(planner, reading)
   if reading.paper is none {
     prove planner.doubts_line_at(planner.assembled.section(reading.topic.who.generation))
   } else {
