@@ -51,11 +51,13 @@ data Planner {
 }
 
 pub fn plan(application: Application, rules: Rulebook, today: time.Date) -> List<Step> {
-  spec papers = dossier.assemble(application, rules, today)
+  spec now = dossier.assemble(application, rules, today)
   claim is_in_order(result)
-  claim result.is_empty() == papers.is_ready
-  claim if papers.is_in_doubt(application) { result.first()?.doubtful == true }
-  claim every section in papers.sections {
+
+  // Until it's ready there's something to do, and while anything is in doubt, that comes first.
+  claim result.is_empty() == now.is_ready
+  claim if now.is_in_doubt(application) { result.first()?.doubtful == true }
+  claim every section in now.sections {
     every rule in section.missing { asks_for(result, section.generation, rule) }
   }
 
@@ -202,6 +204,19 @@ fn Planner.request(self, section: Section, rule: PaperRule) -> Step {
 
 // A paper has one step at a time, so that nobody pays to translate a copy that will be replaced.
 fn Planner.paper_step(self, entry: Entry) -> Step? {
+  // A step names its own paper, and asks for a correction only if that paper needs one.
+  claim if result is some(step) {
+    step.certificate == entry.paper.id
+      and (step.action is :correct)
+        == (entry.rule is not none and any fix in @fixes { fix.target == :paper(entry.paper.id) })
+  }
+
+  // Nobody is told to remove a paper that's accepted, or to translate a copy that has expired.
+  claim if result is some(step) {
+    (step.action is :remove) == (entry.rule is none)
+      and not (step.action is :translate and entry.status is :out_of_date | :valid)
+  }
+
   claim if @doubts_paper(entry) { result is some(step) and is_urgent(step) }
   claim if @is_calm() and entry.is_sound() { (result is none) == (entry.status is :valid) }
 
