@@ -80,14 +80,41 @@ A reply that shows a new or changed paper also has the `next` step, if there is 
 
 ## What's proved, and what's tested
 
-Proved:
-- Every name, and every date of birth, marriage or death, on a paper is compared with the others about the same person. If two differ and aren't excused, they're in one row of the dossier's discrepancies, and it isn't ready. Only the adviser's groups excuse a name, and only the tolerance excuses a date. Ignoring capitals and spacing, reading dates, handing the rulebook's groups to the comparison, and wording the rows as JSON are only tested.
-- Any change to a certificate's transcript leaves it untranslated, and only a translation of its current version is taken.
-- A dossier is ready only if the line ends at the emigrant, everyone in it has a birth record, and each child's names the parent.
-- It's ready only if the appointment hasn't passed, every paper is accepted, valid on that day and translated if need be, and nothing is missing that the rulebook asks of the line as it was entered. Asking for the record of a marriage or a death that only a paper reveals is only tested.
-- Steps that can start now come first, doubtful ones before the rest, and then the slowest. Which are doubtful, and how long each takes, is only tested.
-- A stored application is only opened for its applicant. This trusts the sign-in.
+The proofs are about the values that a reply is made from. Reading and writing JSON, the sign-in, the store's own code, and the line in each handler that passes the caller and today's date are only tested.
 
-Checked on every write: only its applicant changes an application, only its adviser changes a rulebook, an application's rulebook exists, and the quotas.
+**Differences.** It's proved that:
+- Every name, and every date of birth, marriage or death, on a paper or in the line is compared with the others about the same person. If two differ and aren't excused, they're in one row of the dossier's discrepancies, and it isn't ready.
+- A name is excused exactly when the adviser's groups for that kind of name cover it, and a date when the tolerance covers the most that the two could differ by.
+- Each value in a row is what the paper with that id, or the line, says about that person, in its own words.
 
-Only tested: that a complete dossier *is* called ready, and has a next step otherwise; the dossier's order; whose paper a certificate is; which side of a discrepancy to correct; writes that race; and that saved papers survive crashes and disk faults. test/run.stet runs the largest application through the built server, where a request takes up to about 0.13 s.
+Ignoring capitals and spacing, working out which days a written date stands for, how people and papers are worded, and that an excused difference is shown at all are only tested.
+
+**Translations.** It's proved that any change to a certificate's transcript leaves it untranslated, and that only a translation of its current version is taken. It's proved of every route that a paper which it saves as new or changed is untranslated, and that a changed one has a later version. That no two papers share an id is checked whenever one is added.
+
+**The dossier.** It's proved to be ready exactly when all of these hold:
+- The line ends at the emigrant, everyone in it has a birth record, each child's names the parent in full, and the parent was born first by every copy.
+- The appointment hasn't passed, and every paper is accepted, valid on that day and translated if need be.
+- No required record is missing. That includes one for a marriage or a death that only a paper shows, and another marriage's record doesn't count.
+- There's no discrepancy.
+
+It's also proved to run from the oldest generation down, with each of a person's papers once, and with the records that they lack. The order of one person's papers, and `valid_until`, are only tested.
+
+**Steps.** It's proved that:
+- There's a step exactly when the dossier isn't ready, and each missing record is requested, with the adviser's waiting time.
+- Steps that can start now come first, doubtful ones before the rest, and then the slowest. While there's a discrepancy, a broken link or an unfinished line, the first step is a doubtful one.
+- A paper is only to be corrected if it's a birth record in a broken link, or it disagrees with one that stands at least as high. The deciding record stands highest, and the line as it was entered lowest.
+
+Only tested are which other steps are doubtful, which of two equal papers gives way, waiting for the deciding record, the other steps' days, all their dates and texts, the `next` step in a reply, and that following the steps ends in a ready dossier.
+
+**Whose paper it is.** It's proved that the choice is the one person who fits on two of the three clues, or the only one of those who has the paper's date of birth, and otherwise nobody. It's never someone born over five years off, and never someone else when the paper has a person's names and date of birth just as they were entered. Whether two names are alike enough to be a clue, and that the route files the paper as chosen, are only tested.
+
+**Access.** It's proved that:
+- A stored application is only opened for its applicant.
+- No route changes an application for anyone but its applicant, or a rulebook for anyone but its adviser.
+- Another member's application makes no difference to the reply or the refusal from the four GET routes under `/applications/:id`.
+
+That the list of applications and the writes give nothing away is only tested. An adviser can tell that someone follows their rulebook, since it then can't be deleted.
+
+**Checked on every write,** and not proved: an application's rulebook exists, and the quotas.
+
+**Also only tested:** writes that race, and that saved papers and corrections survive crashes and disk faults. test/run.stet runs the largest application through the built server, where a request takes up to about 0.13 s.
