@@ -94,6 +94,8 @@ fn transcribe(
       )
 
     paper = Certificate(tx.new_id(), generation, transcript)
+
+    // allow(slow-guard): it checks that the id is new, among at most 100 papers.
     application.add(paper)
     access.save_application(edit state, viewer, id, application)
     Created(reply_to_change(application, rules, paper, tx)).respond()
