@@ -135,3 +135,14 @@ test "a translation counts only while its language is accepted" {
     section => section.entries.all(entry => entry.status is :untranslated)
   )
 }
+
+test "Weiß and Weiss are a discrepancy, unless the adviser excuses it" {
+  var application = full_application(), rules = italian_rules()
+  rewrite(edit application, "marriage", "Bianchi", "Weiß")
+  rewrite(edit application, "carlos", "Blanco", "Weiss")
+  for id in ["marriage", "carlos"] { translate(edit application, id) }
+  expect not dossier_of(application).is_ready
+
+  rules.surnames = [["Weiß", "Weiss"]]
+  expect assemble(application, rules, date("2027-03-01")).is_ready
+}
