@@ -59,3 +59,22 @@ test "two names are the same exactly when their words have the same letters" (
   expect (verdict(plain.0, second.map(letter => letter.ways().1).join("")) == :same)
     == (plain.0.words().list() == plain.1.words().list())
 }
+
+// No other letter changes when capitals are ignored.
+fn cased_letters() -> List<Char> {
+  List
+    .filled_by(0x2_0000, code => u32(code))
+    .filter_map(code => Char.of(code))
+    .filter(letter => unicode.is_upper(letter) or unicode.is_lower(letter))
+}
+
+test "ignoring capitals never makes one letter the same as several, in any alphabet" {
+  expect cased_letters().filter(letter => unicode.grapheme_count(spelling("{letter}").whole) != 1)
+    == []
+}
+
+test "every capital is the same as its small letter, however its accents are typed" {
+  expect cased_letters().filter(letter => {
+    spelling("{letter}") != spelling(unicode.nfd(unicode.lower("{letter}")))
+  }) == []
+}
