@@ -18,7 +18,7 @@
 
 ## Other rules
 Names and dates
-- Capitals and spacing aren't differences. An accent, a missing second name and another order are.
+- Capitals and spacing aren't differences. An accent, a missing second name and another order are. So is ß for ss, even in capitals, since WEISS may be Weiß or Weiss.
 - Equivalents apply to a whole name or word for word. Two groups that share a name aren't merged.
 - A year or a month agrees with any day inside it. The tolerance has to cover the most that two dates could differ by.
 - What a paper leaves out isn't a difference.

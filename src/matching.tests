@@ -22,6 +22,7 @@ test "equivalents, accents, slips and second names don't stop a match" {
   line = [ancestor("Carlos"), ancestor("Giuseppe")]
   expect whose_in(line, each("José", "José María", "Giusepe"), each("Rossi", "Rosi")) == 2
   expect whose_in(line, "CÁRLO", "Rossi") == 1
+  expect whose_in([Person { ..ancestor("Carlos"), surname: "Aßmann" }], "Carlos", "Assmann") == 1
 }
 
 test "a surname alone isn't enough, but a date of birth stands in for a name" {

@@ -15,7 +15,8 @@ pub type Verdict = same | excused | different
 pub data Spelling { whole: Text, words: List<Text> }
 
 pub fn spelling(name: Str) -> Spelling {
-  words = unicode.words(name).map(word => unicode.name_key(word))
+  // `unicode.name_key` won't do, since it takes ß for ss.
+  words = unicode.words(name).map(word => unicode.fold_simple(unicode.nfc(unicode.lower(word))))
   Spelling { whole: words.join(" "), words }
 }
 

@@ -13,6 +13,7 @@ fn verdict(a: Str, b: Str) -> Verdict {
 
 test "capitals, spacing and the encoding of an accent aren't differences" {
   expect verdict("JOSÉ  luis ", "Jose\u{301}\u{a0}Luis") == :same
+  expect verdict("WEIẞ ΠΑΠΠΆΣ", "Weiß παππάσ") == :same
 }
 
 test "an accent, a letter, a missing name or another order is a difference" {
@@ -21,6 +22,7 @@ test "an accent, a letter, a missing name or another order is a difference" {
   expect verdict("Giuseppe Luigi", "Giuseppe") == :different
   expect verdict("Giuseppe Luigi", "Luigi Giuseppe") == :different
   expect verdict("De Luca", "Deluca") == :different
+  expect verdict("Weiß", each("Weiss", "WEISS")) == :different
 }
 
 test "equivalents excuse a whole name, or each of its words" {
