@@ -42,6 +42,15 @@ test "the record that would settle a difference is doubtful, and translations wa
   expect outline(application) == ["request birth 1: 30?", "request birth 2: 120"]
 }
 
+test "a difference about a second spouse doesn't wait for the record of the line's marriage" {
+  var application = full_application()
+  second = `"spouse":{"given":"Rosa"},"other_marriage":true`
+  application.remove("marriage")
+  rewrite(edit application, "giuseppe", `"other_marriage":false`, second)
+  rewrite(edit application, "electoral", `"other_marriage":false`, second.replace("Rosa", "Rita"))
+  expect outline(application) == ["correct no_naturalization 2: 70?", "request marriage 2: 40"]
+}
+
 test "removing a paper is doubtful if that settles a difference" {
   var application = full_application()
   application.remove("giuseppe")
