@@ -1,11 +1,12 @@
 // Decides which side of each discrepancy should change.
 import ./application { Application }
+import ./certificate { Certificate }
 import ./differences { Difference }
 import ./dossier { Dossier, Section }
 import ./family { Generation }
 import ./links
 import ./readings { Reading, Topic }
-import ./rulebook { birth, Excuses, marriage }
+import ./rulebook { birth, Excuses, marriage, PaperRule }
 import ./wording
 
 // What has to change: a certificate, by its id, or a person as the applicant entered them.
@@ -14,7 +15,7 @@ pub type Target = paper(Text) | line(Generation)
 pub data Correction { target: Target, reason: Text }
 
 // The kind of record, among that generation's papers, that the others should agree with.
-pub fn deciding_kind(topic: Topic) -> Str {
+fn deciding_kind(topic: Topic) -> Str {
   match topic.who.role {
     :subject => if topic.field is :died { "death" } else { birth }
     :spouse | :other_spouse => marriage
@@ -22,11 +23,21 @@ pub fn deciding_kind(topic: Topic) -> Str {
   }
 }
 
+// Whether this missing record would decide a difference about its generation.
+pub fn would_decide(rule: PaperRule, topic: Topic) -> Bool {
+  // Whichever paper comes to meet the rule, it has a place for the person in question.
+  claim every paper: Certificate {
+    if result and dossier.meets(paper, rule) { readings.can_name(paper, topic.who.role) }
+  }
+
+  rule.kind == deciding_kind(topic)
+}
+
 // A correction is slow, so none is asked for while the record that would decide is still to come.
 pub fn awaits_record(row: Difference, assembled: Dossier) -> Bool {
   not row.is_excused
     and assembled.section(row.topic.who.generation).missing
-      .any(rule => rule.kind == deciding_kind(row.topic))
+      .any(rule => would_decide(rule, row.topic))
 }
 
 pub fn needed(assembled: Dossier, application: Application, excuses: Excuses) -> List<Correction> {

@@ -392,7 +392,7 @@ fn is_required(rule: PaperRule, person: Person) -> Bool {
 }
 
 // The record of another marriage doesn't stand in for that of the line's.
-fn meets(paper: Certificate, rule: PaperRule) -> Bool {
+pub fn meets(paper: Certificate, rule: PaperRule) -> Bool {
   is_for_marriage = rule.kind == marriage or rule.required is :if_married
   paper.transcript.kind == rule.kind and not (is_for_marriage and paper.transcript.other_marriage)
 }

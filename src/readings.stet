@@ -175,6 +175,11 @@ spec fn cast_of(paper: Certificate, line: [Person]) -> Cast {
   Cast { subject: Who { generation, role: :subject }, father, mother, spouse }
 }
 
+// A paper has a place for one spouse only.
+pub spec fn can_name(paper: Certificate, role: Role) -> Bool {
+  role is not :spouse | :other_spouse or role == cast_of(paper, []).spouse.role
+}
+
 spec fn has_paper(all: [Reading], paper: Certificate, line: [Person]) -> Bool {
   (cast, says) = (cast_of(paper, line), paper.transcript)
   has_mention(all, paper.id, cast.subject, says.subject)

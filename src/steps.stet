@@ -188,7 +188,7 @@ fn Planner.request(self, section: Section, rule: PaperRule) -> Step {
   settles_difference = @assembled.differences.any(row => {
     not row.is_excused
       and row.topic.who.generation == section.generation
-      and corrections.deciding_kind(row.topic) == rule.kind
+      and corrections.would_decide(rule, row.topic)
   })
 
   Step {

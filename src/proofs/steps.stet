@@ -28,7 +28,7 @@ spec fn Planner.is_decisive(self, section: Section, rule: PaperRule) -> Bool {
   (rule.kind == birth and @is_open_end(section)) or any row in @assembled.differences {
     not row.is_excused
       and row.topic.who.generation == section.generation
-      and corrections.deciding_kind(row.topic) == rule.kind
+      and corrections.would_decide(rule, row.topic)
   }
 }
 
