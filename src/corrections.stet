@@ -23,14 +23,15 @@ fn deciding_kind(topic: Topic) -> Str {
   }
 }
 
-// Whether this missing record would decide a difference about its generation.
+// Whether this missing record would decide a difference about its generation. A required marriage
+// record is the line's, and says nothing of another spouse.
 pub fn would_decide(rule: PaperRule, topic: Topic) -> Bool {
   // Whichever paper comes to meet the rule, it has a place for the person in question.
   claim every paper: Certificate {
     if result and dossier.meets(paper, rule) { readings.can_name(paper, topic.who.role) }
   }
 
-  rule.kind == deciding_kind(topic)
+  rule.kind == deciding_kind(topic) and topic.who.role is not :other_spouse
 }
 
 // A correction is slow, so none is asked for while the record that would decide is still to come.
