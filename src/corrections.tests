@@ -44,6 +44,13 @@ test "when two papers agree with the record and not with each other, one is corr
   expect targets(application) == [:paper("electoral")]
 }
 
+test "a corrected copy of the deciding record isn't changed back to match the old one" {
+  var application = full_application()
+  rewrite(edit application, "giuseppe", "Rossi", "Rosso")
+  file(edit application, "corrected", 2, giuseppe_birth.replace("2026-01-15", "2027-03-01"))
+  expect targets(application) == [:paper("giuseppe")]
+}
+
 test "a paper that's to be removed isn't corrected" {
   var application = full_application()
   file(
