@@ -1,3 +1,4 @@
+import json
 import ./samples { date, file, full_application, giuseppe_birth, italian_rules, rewrite }
 
 fn corrections_of(application: Application) -> List<Correction> {
@@ -49,6 +50,36 @@ test "a corrected copy of the deciding record isn't changed back to match the ol
   rewrite(edit application, "giuseppe", "Rossi", "Rosso")
   file(edit application, "corrected", 2, giuseppe_birth.replace("2026-01-15", "2027-03-01"))
   expect targets(application) == [:paper("giuseppe")]
+}
+
+// The wrong copy may be the one that was corrected, or a later one that was mistyped.
+test "a copy that contradicts every other paper is blamed alone, whenever it was issued or filed" {
+  for right in full_application().certificates {
+    for (from, to) in [("Rossi", "Rosso"), ("José", "Josué"), ("Maria", "Rosa"), ("1910", "1911")] {
+      wrong = json.encode(right.transcript).replace(from, to)
+      if wrong == json.encode(right.transcript) { continue }
+      for issued in ["2020-01-01", "{right.transcript.issued}", "2027-03-01"] {
+        var application = full_application()
+        file(
+          edit application,
+          "wrong",
+          right.generation,
+          wrong.replace("{right.transcript.issued}", issued),
+        )
+        expect Set.of(targets(application)) == Set.of([Target.paper("wrong")])
+        application.certificates.reverse()
+        expect Set.of(targets(application)) == Set.of([Target.paper("wrong")])
+      }
+    }
+  }
+}
+
+test "where each copy has another paper on its side, the later copy decides" {
+  var application = full_application()
+  for id in ["giuseppe", "electoral"] { rewrite(edit application, id, "Rossi", "Rosso") }
+  file(edit application, "corrected", 2, giuseppe_birth.replace("2026-01-15", "2027-03-01"))
+  if each(false, true) { application.certificates.reverse() }
+  expect targets(application) == [:paper("giuseppe"), :paper("electoral")]
 }
 
 test "a paper that's to be removed isn't corrected" {
