@@ -64,6 +64,14 @@ pub fn Certificate.new(
 
 pub fn Certificate.is_translated(self) -> Bool { @translation?.version == @version }
 
+// Nothing says which record a paper is a copy of, so its person and its kind stand for that.
+pub fn Certificate.is_later_copy_of(self, other: Certificate) -> Bool {
+  @generation == other.generation
+    and @transcript.kind == other.transcript.kind
+    and @transcript.other_marriage == other.transcript.other_marriage
+    and @transcript.issued > other.transcript.issued
+}
+
 pub fn Certificate.move_to(edit self, generation: Generation) { @generation = generation }
 
 // This is also how a fresh copy replaces an old one.

@@ -145,7 +145,8 @@ fn for_readings(all: [Reading], application: Application, excuses: Excuses) -> L
   }
 
   var trusted = List<Reading>(), found = List<Correction>()
-  ranked = all.sorted_by(each => distrust(each, application))
+  alone = alone_in(all, excuses)
+  ranked = all.sorted_by(each => distrust(each, alone, application))
   for at, reading in ranked {
     invariant every each in trusted { ranked[..at].has(each) }
     invariant if found.is_empty() { trusted == ranked[..at] }
@@ -177,15 +178,29 @@ fn for_readings(all: [Reading], application: Application, excuses: Excuses) -> L
   found
 }
 
+// The papers that nothing else agrees with.
+fn alone_in(all: [Reading], excuses: Excuses) -> List<Text> {
+  all.filter_map(own => {
+    has_ally = all.any(other => {
+      other.paper != own.paper
+        and readings.compare(own.value, other.value, excuses) is not :different
+    })
+
+    if has_ally { none } else { own.paper }
+  })
+}
+
 // The deciding record comes first, then the other papers from the oldest generation down, and then
-// the applicant's memory.
-fn distrust(reading: Reading, application: Application) -> (Int, Int) {
+// the applicant's memory. Among equals, a paper that's alone may be mistyped, and an earlier copy
+// may have been corrected since.
+fn distrust(reading: Reading, alone: [Text], application: Application) -> (Int, Int, Bool, Int) {
   claim result.0 == standing(reading, application)
 
-  paper = application.paper(reading.paper else return (2, 0))
+  paper = application.paper(reading.paper else return (2, 0, false, 0))
   decides = paper.generation == reading.topic.who.generation
     and paper.transcript.kind == deciding_kind(reading.topic)
-  (if decides { 0 } else { 1 }, -paper.generation)
+  later_copies = application.certificates.count(other => other.is_later_copy_of(paper))
+  (if decides { 0 } else { 1 }, -paper.generation, alone.has(paper.id), later_copies)
 }
 
 fn for_links(assembled: Dossier, application: Application) -> List<Correction> {
