@@ -483,3 +483,22 @@ test "an applicant who does each next step ends with a ready dossier" with scena
     expect ana.get("{path}/dossier").json_at("ready") == "true"
   })
 }
+
+test "an applicant who transcribes a fresh copy isn't sent for another" with scenarios {
+  with_server(() => {
+    ana = sign_up("ana")
+    (_, path) = apply(ana, sign_up("ada"))
+    gather_papers(ana, path)
+    _ = ana.patch(path, `{"appointment":"2027-08-15"}`)
+    renewal = ana.get("{path}/steps")
+    expect renewal.text_at("steps.0.action") == "renew"
+
+    fresh = transcribe(ana, path, giuseppe_no_naturalization.replace("2027-02-01", "2027-03-01"))
+    last = translate(ana, fresh, 1)
+    expect last.text_at("next.action") == "remove"
+    expect last.text_at("next.certificate") == renewal.text_at("steps.0.certificate")
+
+    _ = ana.delete("{path}/certificates/{last.text_at("next.certificate")}")
+    expect ana.get("{path}/dossier").json_at("ready") == "true"
+  })
+}
