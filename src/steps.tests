@@ -1,3 +1,4 @@
+import ./certificate { Transcript }
 import ./samples {
   ana_birth, date, file, full_application, italian_rules, new_application, rewrite,
 }
@@ -157,4 +158,38 @@ test "there's a next step exactly when the dossier isn't ready" (mishaps: List<M
         .sorted()
       == application.certificates.map(paper => paper.id).sorted()
   }
+}
+
+fn after(mishaps: [Mishap]) -> Application {
+  var application = full_application()
+  for at, mishap in mishaps { suffer(edit application, mishap, "copy {at}") }
+  application
+}
+
+// The first paper has expired, so that every run has a renewal to try.
+test "transcribing the fresh copy that a step asks for ends the asking" (mishaps: List<Mishap>) {
+  application = after([Mishap.reword(0, :age)] + mishaps)
+  day = max(application.details.appointment else date("2027-03-01"), date("2027-03-01"))
+  for step in plan_of(application).filter(step => step.action is :renew) {
+    stale = application.paper(step.certificate else panic("a renewal is of a paper"))
+    var renewed = copy application
+    renewed.add(Certificate("fresh", stale.generation, Transcript {
+      ..stale.transcript,
+      issued: day,
+    }))
+
+    expect not plan_of(renewed).any(next => {
+      next.action is :renew and (next.certificate == stale.id or next.certificate == "fresh")
+    })
+  }
+}
+
+test "once a corrected copy is transcribed, all that's left is to remove the old one" {
+  right = full_application().certificates[each(0..5)]
+  (from, to) = replacement(each(Rewording.misspell, :redate))
+  var application = full_application()
+  wrong = json.encode(right.transcript).replace(from, to).replace(`"issued":"202`, `"issued":"201`)
+  file(edit application, "old", right.generation, wrong)
+  expect plan_of(application).map(step => (step.action, step.certificate, step.doubtful))
+    == [(:remove, "old", true)]
 }
