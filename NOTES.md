@@ -46,6 +46,7 @@ Steps
 - Between equals, a paper that nothing else agrees with gives way. After that, an earlier copy gives way to a later one.
 - A step is doubtful if it mends or settles a discrepancy or a broken link, or leads further back along an unfinished line.
 - A paper has one step at a time: remove, correct, renew or translate, in that order.
+- A paper is to be removed, and not corrected or renewed, if the same person has a later one of that kind which needs no correction, and gives every name and date that it does. The service can't tell two records of one kind from two copies of one record, so the step asks the applicant to check.
 - A missing record is asked for at once, even if it will need renewing, so that its differences show early. A renewal goes last until a new copy would last to the appointment, or it has to start.
 
 Limits

@@ -33,6 +33,22 @@ pub data Transcript {
 
 pub Transcript is Json
 
+// Whether it gives each name and date that the other does, even if in other words.
+pub fn Transcript.is_as_full_as(self, other: Transcript) -> Bool {
+  is_as_full(@subject, other.subject)
+    and is_as_full(@father, other.father)
+    and is_as_full(@mother, other.mother)
+    and is_as_full(@spouse, other.spouse)
+    and (@married is not none or other.married is none)
+}
+
+fn is_as_full(mention: Mention?, other: Mention?) -> Bool {
+  (mention is not none or other is none)
+    and (mention?.surname is not none or other?.surname is none)
+    and (mention?.born is not none or other?.born is none)
+    and (mention?.died is not none or other?.died is none)
+}
+
 // `version` is that of the transcript which was translated.
 pub data Translation is Json { version: Int, language: Language, translator: Label, date: Day }
 

@@ -204,17 +204,30 @@ fn Planner.request(self, section: Section, rule: PaperRule) -> Step {
 
 // A paper has one step at a time, so that nobody pays to translate a copy that will be replaced.
 fn Planner.paper_step(self, entry: Entry) -> Step? {
-  // A step names its own paper, and asks for a correction only if that paper needs one.
+  spec needs_correction = any fix in @fixes { fix.target == :paper(entry.paper.id) }
+
+  // A step names its own paper, and asks for a correction only if that paper needs one. If it does,
+  // it's corrected or removed.
   claim if result is some(step) {
     step.certificate == entry.paper.id
-      and (step.action is :correct)
-        == (entry.rule is not none and any fix in @fixes { fix.target == :paper(entry.paper.id) })
+      and (step.action is :correct) == (needs_correction and step.action is not :remove)
   }
 
-  // Nobody is told to remove a paper that's accepted, or to translate a copy that has expired.
+  // Nobody is told to translate a copy that has expired, or to work on one that isn't accepted.
   claim if result is some(step) {
-    (step.action is :remove) == (entry.rule is none)
+    (step.action is :remove or entry.rule is not none)
       and not (step.action is :translate and entry.status is :out_of_date | :valid)
+  }
+
+  // An accepted paper is only to be removed if it's faulty, and there's a later copy that needs no
+  // correction.
+  claim if result?.action is some(:remove) and entry.rule is not none {
+    (needs_correction or entry.status is :out_of_date) and any later in @application.certificates {
+      later.generation == entry.paper.generation
+        and later.transcript.kind == entry.paper.transcript.kind
+        and later.transcript.issued > entry.paper.transcript.issued
+        and every fix in @fixes { fix.target != :paper(later.id) }
+    }
   }
 
   claim if @doubts_paper(entry) { result is some(step) and is_urgent(step) }
@@ -230,6 +243,11 @@ fn Planner.paper_step(self, entry: Entry) -> Step? {
   translation = paper.translation_status(@rules.languages)
   translation_days = if translation is :not_needed { 0 } else { rule.translation_days }
   reasons = @reasons_to_change(:paper(paper.id))
+  if (not reasons.is_empty() or entry.status is :out_of_date) and @is_replaced(paper) {
+    text = "Check that your later copy of {title} is of the same record, and remove this one."
+    return Step { ..step_on(paper, :remove, text, 0), doubtful: not reasons.is_empty(), reasons }
+  }
+
   if not reasons.is_empty() {
     text = "Check your transcript of {title}, and if it's faithful, have the record corrected."
     return Step {
@@ -247,6 +265,15 @@ fn Planner.paper_step(self, entry: Entry) -> Step? {
   if entry.status is :valid or @may_need_correction(paper.id) { return none }
   again = if translation is :reopened { " again, since it has changed" } else { "" }
   step_on(paper, :translate, "Have {title} translated{again}.", translation_days)
+}
+
+// A short extract doesn't replace a full copy, which may be all that names a parent.
+fn Planner.is_replaced(self, paper: Certificate) -> Bool {
+  @application.certificates.any(later => {
+    later.is_later_copy_of(paper)
+      and later.transcript.is_as_full_as(paper.transcript)
+      and not @fixes.any(fix => fix.target is :paper(id) and id == later.id)
+  })
 }
 
 fn step_on(paper: Certificate, action: Action, text: Str, days: Int) -> Step {

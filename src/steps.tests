@@ -193,3 +193,38 @@ test "once a corrected copy is transcribed, all that's left is to remove the old
   expect plan_of(application).map(step => (step.action, step.certificate, step.doubtful))
     == [(:remove, "old", true)]
 }
+
+test "a copy isn't given up for a later one that says less, or that's wrong" {
+  var application = full_application()
+  rewrite(edit application, "ana", "2027-02-01", "2020-02-01")
+  (from, to) = each(
+    (`"father": {"given": "Carlos", "surname": "Rossi"}`, `"reference": "Extract"`),
+    (`"Carlos", "surname": "Rossi"`, `"Carlos"`),
+    ("Carlos", "Carlo"),
+  )
+
+  file(edit application, "later", 0, ana_birth.replace(from, to))
+  expect plan_of(application).first_where(step => step.certificate == "ana")?.action == :renew
+}
+
+test "removing a replaced copy loses no name or date, and no required record" (
+  mishaps: List<Mishap>,
+) {
+  // The marriage record has a later copy, and the earlier one is misspelled.
+  application = after([Mishap.duplicate(2), :reword(2, :age), :reword(2, :misspell)] + mishaps)
+  for step in plan_of(application).filter(step => step.text.contains("later copy")) {
+    var rest = copy application
+    rest.remove(step.certificate else panic("a removal is of a paper"))
+    expect topics_in(rest) == topics_in(application)
+    expect missing_from(rest) == missing_from(application)
+  }
+}
+
+fn topics_in(application: Application) -> Set<readings.Topic> {
+  Set.of(readings.all_readings(application).map(reading => reading.topic))
+}
+
+fn missing_from(application: Application) -> List<List<PaperRule>> {
+  dossier.assemble(application, italian_rules(), date("2027-03-01")).sections
+    .map(section => section.missing)
+}
