@@ -61,6 +61,11 @@ pub fn plan(application: Application, rules: Rulebook, today: time.Date) -> List
     every rule in section.missing { asks_for(result, section.generation, rule) }
   }
 
+  // No record is requested unless it's missing, and no paper is corrected without cause.
+  claim every step in result {
+    is_called_for(step, now, corrections.needed(now, application, rules.excuses()))
+  }
+
   assembled = dossier.assemble(application, rules, today)
   excuses = rules.excuses()
   fixes = corrections.needed(assembled, application, excuses)
@@ -103,8 +108,20 @@ spec fn asks_for(steps: [Step], generation: Generation, rule: PaperRule) -> Bool
   }
 }
 
+spec fn is_called_for(step: Step, now: Dossier, fixes: [Correction]) -> Bool {
+  match step.action {
+    :request => any section in now.sections {
+      step.generation == section.generation
+        and any rule in section.missing { step.kind == rule.kind }
+    }
+    :correct => any fix in fixes { fix.target is :paper(id) and step.certificate == id }
+    else => true
+  }
+}
+
 fn Planner.paperwork(self) -> List<Step> {
   proved require @is_sound()
+  claim every step in result { is_called_for(step, @assembled, @fixes) }
   claim if @assembled.is_in_doubt(@application) {
     has_urgent(result)
   } else {
@@ -126,7 +143,8 @@ fn Planner.paperwork(self) -> List<Step> {
 }
 
 fn Planner.steps_for(self, section: Section) -> List<Step> {
-  proved require section.accounts_for(@application)
+  proved require section.accounts_for(@application) and @assembled.sections.has(section)
+  claim every step in result { is_called_for(step, @assembled, @fixes) }
   claim if @has_doubt_at(section) { has_urgent(result) }
   claim if @is_calm_at(section) { result.is_empty() == section.is_in_hand() }
   claim every rule in section.missing { asks_for(result, section.generation, rule) }
@@ -144,7 +162,7 @@ fn Planner.timed(self, take step: Step) -> Step {
 }
 
 fn Planner.line_steps(self, section: Section) -> List<Step> {
-  claim every step in result { is_urgent(step) }
+  claim every step in result { is_urgent(step) and step.action is :fix_line | :extend_line }
   claim result.is_empty() == not @doubts_line_at(section)
 
   (generation, name) = (section.generation, section.person.full_name())
@@ -210,6 +228,7 @@ fn Planner.paper_step(self, entry: Entry) -> Step? {
   // it's corrected or removed.
   claim if result is some(step) {
     step.certificate == entry.paper.id
+      and step.action is not :request
       and (step.action is :correct) == (needs_correction and step.action is not :remove)
   }
 
