@@ -224,6 +224,18 @@ test "an application goes on after its adviser leaves" with scenarios {
   })
 }
 
+// Nobody can look for them afterward, but a rulebook can't be deleted while one follows it.
+test "an applicant's applications are deleted with their account" with scenarios {
+  with_server(() => {
+    (ana, ada) = (sign_up("ana"), sign_up("ada"))
+    (rulebook, _) = apply(ana, ada)
+    expect ada.delete(rulebook).status() == 409
+    expect ana.delete("/me").status() == 204
+    wait(day)
+    expect ada.delete(rulebook).status() == 204
+  })
+}
+
 test "a transcribed certificate is linked to its person, or the applicant is asked" with scenarios {
   with_server(() => {
     ana = sign_up("ana")
