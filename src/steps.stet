@@ -61,9 +61,9 @@ pub fn plan(application: Application, rules: Rulebook, today: time.Date) -> List
     every rule in section.missing { asks_for(result, section.generation, rule) }
   }
 
-  // No record is requested unless it's missing, and no paper is corrected without cause.
+  // No record is requested unless it's missing, and no paper is corrected or removed without cause.
   claim every step in result {
-    is_called_for(step, now, corrections.needed(now, application, rules.excuses()))
+    is_called_for(step, application, now, corrections.needed(now, application, rules.excuses()))
   }
 
   assembled = dossier.assemble(application, rules, today)
@@ -108,20 +108,44 @@ spec fn asks_for(steps: [Step], generation: Generation, rule: PaperRule) -> Bool
   }
 }
 
-spec fn is_called_for(step: Step, now: Dossier, fixes: [Correction]) -> Bool {
+spec fn is_called_for(
+  step: Step,
+  application: Application,
+  now: Dossier,
+  fixes: [Correction],
+) -> Bool {
   match step.action {
     :request => any section in now.sections {
       step.generation == section.generation
         and any rule in section.missing { step.kind == rule.kind }
     }
     :correct => any fix in fixes { fix.target is :paper(id) and step.certificate == id }
+    :remove => any section in now.sections {
+      any entry in section.entries {
+        step.certificate == entry.paper.id and may_go(entry, application, fixes)
+      }
+    }
     else => true
   }
 }
 
+// It isn't accepted, or else it's faulty and there's a later copy that needs no correction.
+spec fn may_go(entry: Entry, application: Application, fixes: [Correction]) -> Bool {
+  opaque
+  paper = entry.paper
+  is_faulty = entry.status is :out_of_date or any fix in fixes { fix.target == :paper(paper.id) }
+  entry.rule is none
+    or (is_faulty and any later in application.certificates {
+      later.generation == paper.generation
+        and later.transcript.kind == paper.transcript.kind
+        and later.transcript.issued > paper.transcript.issued
+        and every fix in fixes { fix.target != :paper(later.id) }
+    })
+}
+
 fn Planner.paperwork(self) -> List<Step> {
   proved require @is_sound()
-  claim every step in result { is_called_for(step, @assembled, @fixes) }
+  claim every step in result { is_called_for(step, @application, @assembled, @fixes) }
   claim if @assembled.is_in_doubt(@application) {
     has_urgent(result)
   } else {
@@ -144,7 +168,7 @@ fn Planner.paperwork(self) -> List<Step> {
 
 fn Planner.steps_for(self, section: Section) -> List<Step> {
   proved require section.accounts_for(@application) and @assembled.sections.has(section)
-  claim every step in result { is_called_for(step, @assembled, @fixes) }
+  claim every step in result { is_called_for(step, @application, @assembled, @fixes) }
   claim if @has_doubt_at(section) { has_urgent(result) }
   claim if @is_calm_at(section) { result.is_empty() == section.is_in_hand() }
   claim every rule in section.missing { asks_for(result, section.generation, rule) }
@@ -238,17 +262,7 @@ fn Planner.paper_step(self, entry: Entry) -> Step? {
       and not (step.action is :translate and entry.status is :out_of_date | :valid)
   }
 
-  // An accepted paper is only to be removed if it's faulty, and there's a later copy that needs no
-  // correction.
-  claim if result?.action is some(:remove) and entry.rule is not none {
-    (needs_correction or entry.status is :out_of_date) and any later in @application.certificates {
-      later.generation == entry.paper.generation
-        and later.transcript.kind == entry.paper.transcript.kind
-        and later.transcript.issued > entry.paper.transcript.issued
-        and every fix in @fixes { fix.target != :paper(later.id) }
-    }
-  }
-
+  claim if result?.action is some(:remove) { may_go(entry, @application, @fixes) }
   claim if @doubts_paper(entry) { result is some(step) and is_urgent(step) }
   claim if @is_calm() and entry.is_sound() { (result is none) == (entry.status is :valid) }
 
