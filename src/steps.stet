@@ -277,7 +277,8 @@ fn Planner.paper_step(self, entry: Entry) -> Step? {
   translation_days = if translation is :not_needed { 0 } else { rule.translation_days }
   reasons = @reasons_to_change(:paper(paper.id))
   if (not reasons.is_empty() or entry.status is :out_of_date) and @is_replaced(paper) {
-    text = "Check that your later copy of {title} is of the same record, and remove this one."
+    mended = if reasons.is_empty() { "renewed" } else { "corrected" }
+    text = "Remove this copy of {title}, if your later one is of the same record. If not, have it {mended}."
     return Step { ..step_on(paper, :remove, text, 0), doubtful: not reasons.is_empty(), reasons }
   }
 

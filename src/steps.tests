@@ -194,6 +194,14 @@ test "once a corrected copy is transcribed, all that's left is to remove the old
     == [(:remove, "old", true)]
 }
 
+test "the step to remove a copy allows that the later one may be of another record" {
+  var application = full_application()
+  rewrite(edit application, "electoral", "2027-02-01", "2020-02-01")
+  file(edit application, "later", 2, samples.giuseppe_no_naturalization)
+  expect plan_of(application).first_where(step => step.certificate == "electoral")?.text
+    == "Remove this copy of the no naturalization record of Giuseppe Rossi, if your later one is of the same record. If not, have it renewed."
+}
+
 test "a copy isn't given up for a later one that says less, or that's wrong" {
   var application = full_application()
   rewrite(edit application, "ana", "2027-02-01", "2020-02-01")
@@ -212,7 +220,7 @@ test "removing a replaced copy loses no name or date, and no required record" (
 ) {
   // The marriage record has a later copy, and the earlier one is misspelled.
   application = after([Mishap.duplicate(2), :reword(2, :age), :reword(2, :misspell)] + mishaps)
-  for step in plan_of(application).filter(step => step.text.contains("later copy")) {
+  for step in plan_of(application).filter(step => step.text.contains("your later one")) {
     var rest = copy application
     rest.remove(step.certificate else panic("a removal is of a paper"))
     expect topics_in(rest) == topics_in(application)
