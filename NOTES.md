@@ -6,6 +6,11 @@
 - **Which comes first, slow or doubtful?** Here doubtful does, since its answer can make other papers useless. Then the slowest goes first.
 - **Is the record of a second marriage required?** Here it isn't. "Married" means to the other parent of the child in the line, so a paper that says `other_marriage` adds no record to ask for. Some consulates want every marriage.
 - **Does a validity period count the day of issue?** Here it does, which is the safer reading: a paper issued on 1 March and valid for 30 days is last valid on 30 March.
+- **Should a vaguer date or a gap be listed?** The spec lists every difference that the adviser doesn't excuse. Here 1910 against 1910-03-04 isn't one, nor is a surname or a date that one paper leaves out, and a marriage record that names no spouse will do. An adviser could be given a switch for each.
+- **Should dates that can't both be true hold a dossier back?** Here only dates of the same event are compared, and a parent has to be born first. So a dossier can be ready with a parent one day older than their child, a father who died 25 years before the birth, or a death before the person's own birth or in 2999. Each could be a discrepancy, given limits from the adviser.
+- **What of someone who married three times?** Here all their other marriages are compared as one, so papers that name a second and a third spouse make a discrepancy that lasts until one is removed. Numbering the marriages would change what a transcript holds.
+- **Are characters that look alike a difference?** Here they are: D'Angelo against D’Angelo, or a name pasted with a soft hyphen or a ligature. The applicant is asked to check a transcript that looks right. They could be ignored, as capitals are.
+- **Who may delete a rulebook?** Here only its adviser, and only while nobody follows it. So any member with its id can keep it from being deleted, and one that outlasts its adviser's account is kept for good, even after its last application has gone.
 
 ## Rules that must always hold
 1. A difference in names or dates is always listed, unless my adviser's rules excuse it.
@@ -26,7 +31,7 @@ Names and dates
 - An ancestor's spouse is taken to be the other parent of their child in the line, unless the paper says `other_marriage`. All of one person's other marriages are compared as one.
 
 Papers
-- A certificate goes to the one person who fits on two of given name, surname and date of birth, and whose birth isn't over five years (1,825 days) off. Names fit if they share a word, an equivalent or a word's first three letters. Only a date of birth decides between several. Otherwise it's refused until the applicant says whose it is.
+- A certificate goes to the one person who fits on two of given name, surname and date of birth, and whose birth isn't over five years (1,825 days) off. That goes by the line as it was entered, and not by the papers on file. Names fit if they share a word, an equivalent or a word's first three letters. Only a date of birth decides between several. Otherwise it's refused until the applicant says whose it is.
 - A paper stays with its generation when it's corrected or the line is edited. A person who has papers can't be dropped from the line.
 - A birth record needs its date of birth, and every paper its subject's surname.
 - A paper or a translation can't be dated in the future, nor a translation before its paper. Today is the day in UTC.
@@ -34,7 +39,7 @@ Papers
 - A new translation replaces the last, and counts only while the rulebook accepts its language. Translations don't expire by themselves.
 
 The dossier
-- A link needs both birth records, the parent's given name and surname on the child's, the parent born first, and no discrepancy about the parent.
+- A link needs both birth records, the parent's given name and surname on the child's, the parent born first, and no discrepancy about the parent. If the parent isn't born first, it's their record that is to be checked.
 - A marriage or a death that any paper shows makes its record required, whatever the line says. That's a death on the person's own paper or their child's, and a marriage on their own paper that isn't an `other_marriage`.
 - A paper that says `other_marriage` doesn't meet a rule for a `marriage` record, or one that's required `if_married`.
 - A paper that the rulebook doesn't accept, or a spare copy that has expired, holds the dossier back until it's removed or renewed.
@@ -46,9 +51,10 @@ Steps
 - Between equals, a paper that nothing else agrees with gives way. After that, an earlier copy gives way to a later one.
 - A step is doubtful if it mends or settles a discrepancy or a broken link, or leads further back along an unfinished line.
 - A paper has one step at a time: remove, correct, renew or translate, in that order.
-- A paper is to be removed, and not corrected or renewed, if the same person has a later one of that kind which needs no correction, and gives every name and date that it does. The service can't tell two records of one kind from two copies of one record, so the step asks the applicant to check.
+- A paper is to be removed, and not corrected or renewed, if the same person has a later one of that kind which needs no correction, and gives every name and date that it does. The service can't tell two records of one kind from two copies of one record, so the step leaves that to the applicant.
 - A missing record is asked for at once, even if it will need renewing, so that its differences show early. A renewal goes last until a new copy would last to the appointment, or it has to start.
 
 Limits
 - A member may have 20 rulebooks and 20 applications. An application has up to 12 generations and 100 papers. A rulebook has up to 50 rules for papers, and 500 groups each of given names and surnames, with up to 10 names in a group. A name has up to 10 words and 100 characters. Dates are in the years 1500 to 2999.
+- A request's body has up to 64 KiB, or 256 KiB for a rulebook. That's enough for the most groups if a name averages 22 bytes, and twice that if the surnames follow in a PATCH.
 - A rulebook that an application follows can't be deleted, and outlasts its adviser's account.

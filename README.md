@@ -70,7 +70,7 @@ Bodies are JSON, and a PATCH has only the fields that change. A refusal has an `
 | `PUT …/certificates/:paper_id/translation` | Record a translation of the paper's current `version` |
 | `PUT …/certificates/:paper_id/person` | Move it to another `generation` |
 
-A reply that shows a new or changed paper also has the `next` step, if there is one. Below, `?` marks a field that may be left out.
+A fresh or corrected copy may also be transcribed as a new paper, and a step then asks to remove the old one. A reply that shows a new or changed paper also has the `next` step, if there is one. Below, `?` marks a field that may be left out.
 
 - **A rulebook** has a `title`, the `languages` that need no translation, `papers`, groups of equivalent `given_names?` and `surnames?`, `date_tolerance_days?` and `appointment_wait_days?`.
 - **Each of its papers** has a `kind`, whom it's `of` (`applicant`, `between`, `emigrant`), when it's `required?` (`always`, `if_married`, `if_dead`, `optional`), `valid_days?`, `wait_days`, `correction_days` and `translation_days?`. The adviser names the kinds, but everyone needs a `birth`.
@@ -100,13 +100,14 @@ Ignoring capitals and spacing, working out which days a written date stands for,
 It's also proved to run from the oldest generation down, with each of a person's papers once, and with the records that they lack. The order of one person's papers, and `valid_until`, are only tested.
 
 **Steps.** It's proved that:
-- There's a step exactly when the dossier isn't ready, and each missing record is requested, with the adviser's waiting time.
+- There's a step exactly when the dossier isn't ready, and a record is requested exactly when it's missing, with the adviser's waiting time.
 - Steps that can start now come first, doubtful ones before the rest, and then the slowest. While there's a discrepancy, a broken link or an unfinished line, the first step is a doubtful one.
 - A paper is only to be corrected if it's a birth record in a broken link, or it disagrees with one that stands at least as high. The deciding record stands highest, and the line as it was entered lowest.
+- A paper is only to be removed if the rulebook doesn't accept it, or it's out of date or wrong and that person has a later one of its kind that needs no correction.
 
-Only tested are which other steps are doubtful, which of two equal papers gives way, waiting for the deciding record, the other steps' days, all their dates and texts, the `next` step in a reply, and that following the steps ends in a ready dossier.
+Only tested are which other steps are doubtful, which of two equal papers gives way, that a replaced copy is removed and nothing on it is lost, waiting for the deciding record, the other steps' days, all their dates and texts, the `next` step in a reply, and that following the steps ends in a ready dossier.
 
-**Whose paper it is.** It's proved that the choice is the one person who fits on two of the three clues, or the only one of those who has the paper's date of birth, and otherwise nobody. It's never someone born over five years off, and never someone else when the paper has a person's names and date of birth just as they were entered. Whether two names are alike enough to be a clue, and that the route files the paper as chosen, are only tested.
+**Whose paper it is.** It's proved that the choice is the one person who fits on two of the three clues, or the only one of those who has the paper's date of birth, and otherwise nobody. It's never someone whose date of birth in the line is over five years off, and never someone else when the paper has a person's names and date of birth just as they were entered. Whether two names are alike enough to be a clue, and that the route files the paper as chosen, are only tested.
 
 **Access.** It's proved that:
 - A stored application is only opened for its applicant.
@@ -117,4 +118,4 @@ That the list of applications and the writes give nothing away is only tested. A
 
 **Checked on every write,** and not proved: an application's rulebook exists, and the quotas.
 
-**Also only tested:** writes that race, and that saved papers and corrections survive crashes and disk faults. test/run.stet runs the largest application through the built server, where a request takes up to about 0.13 s.
+**Also only tested:** writes that race, and that saved papers and corrections survive crashes and disk faults. test/run.stet runs the largest application through the built server, where a request takes up to about 0.13 s. By hand, with every name in the costliest Unicode that was found, one took 0.3 s.
