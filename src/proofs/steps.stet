@@ -136,6 +136,7 @@ proof fn discrepancy_has_a_step(planner: Planner, row: Difference) {
 
   prove row.topic.who.generation < assembled.sections.size
   if corrections.awaits_record(row, assembled) {
+    // The request for that record is doubtful.
     prove planner.has_doubt_at(assembled.section(row.topic.who.generation))
   } else if corrections.can_settle(row, assembled, planner.excuses) {
     prove every reading in row.readings {
@@ -159,6 +160,7 @@ proof fn discrepancy_has_a_step(planner: Planner, row: Difference) {
         and planner.is_party(id)
     }
 
+    // One side isn't accepted, and its removal is doubtful.
     prove every reading in row.readings {
       if reading.paper is some(id)
           and corrections.is_unaccepted(id, assembled)
