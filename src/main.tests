@@ -514,3 +514,157 @@ test "an applicant who transcribes a fresh copy isn't sent for another" with sce
     expect ana.get("{path}/dossier").json_at("ready") == "true"
   })
 }
+
+// The scenes below have a shorter line: Ana, and her father Giuseppe, who is the emigrant.
+const short_line = """
+  [\{"relation": "applicant", "given": "Ana", "surname": "Rossi", "born": "1965-06-01",
+     "married": false, "dead": false},
+   \{"relation": "father", "given": "Giuseppe", "surname": "Rossi", "married": false, "dead": false,
+     "emigrant": true}]
+  """
+
+const her_birth = """
+  \{"kind": "birth", "language": "it", "issued": "2026-11-02",
+    "subject": \{"given": "Ana", "surname": "Rossi", "born": "1965-06-01"},
+    "father": \{"given": "Giuseppe", "surname": "Rossi"}}
+  """
+
+fn his_birth(born: Str = "1930-03-04") -> Text {
+  """
+    \{"kind": "birth", "language": "it", "issued": "2026-11-02",
+      "subject": \{"given": "Giuseppe", "surname": "Rossi", "born": "{born}"}}
+    """
+}
+
+fn his_death(died: Str) -> Text {
+  """
+    \{"kind": "death", "language": "it", "issued": "2026-11-02",
+      "subject": \{"given": "Giuseppe", "surname": "Rossi", "died": "{died}"}}
+    """
+}
+
+fn his_marriage(married: Str) -> Text {
+  """
+    \{"kind": "marriage", "language": "it", "issued": "2026-11-02", "married": "{married}",
+      "subject": \{"given": "Giuseppe", "surname": "Rossi"}, "spouse": \{"given": "Eva"}}
+    """
+}
+
+data Case { ana: TestClient, rulebook: Text, path: Text, ids: List<Text> }
+
+// Ana is her own adviser here. She enters the line, and transcribes these papers.
+fn open_case(transcripts: [Text], line: Str = short_line) -> Case {
+  ana = sign_up("ana")
+  rulebook = ana.post(
+    "/rulebooks",
+    rulebook_json.replace(`"valid_days": 180`, `"required": "optional"`),
+  ).text_at("id")
+  _ = ana.patch("/rulebooks/{rulebook}", `{"date_tolerance_days":0}`)
+  details = "\{\"rulebook\": \"{rulebook}\", \"appointment\": \"2027-07-01\", \"line\": {line}}"
+  path = "/applications/{ana.post("/applications", details).text_at("id")}"
+  ids = transcripts.map(transcript => ana.post("{path}/certificates", transcript).text_at("id"))
+  Case { ana, rulebook: "/rulebooks/{rulebook}", path, ids }
+}
+
+fn Case.dossier(self) -> Reply { @ana.get("{@path}/dossier") }
+
+fn Case.patch(self, paper: Size, changes: Str) -> Reply {
+  @ana.patch("{@path}/certificates/{@ids[paper]}", changes)
+}
+
+fn Case.actions(self) -> List<Text> {
+  shown = @ana.get("{@path}/steps")
+  List.filled_by(Size(shown.int_at("steps.size")), at => shown.text_at("steps.{at}.action"))
+}
+
+// Checks that this many impossible things about her parent are all that holds the dossier back.
+fn Case.expect_impossible(self, rows: Size) {
+  shown = @dossier()
+  expect shown.json_at("ready") == "{rows == 0}"
+  expect shown.text_at("generations.0.link") == if rows == 0 { "linked" } else { "disputed" }
+  expect shown.text_at("generations.1.link") == "linked"
+  expect shown.int_at("discrepancies.size") == 0 and shown.int_at("impossible.size") == rows
+  for at in 0..rows { expect shown.int_at("impossible.{at}.generation") == 1 }
+  expect @actions() == List.filled(rows, "check_dates")
+}
+
+test "a father can't have died over 300 days before the birth, whatever the tolerance"
+    with scenarios {
+  with_server(() => {
+    case = open_case([her_birth, his_birth(), his_death("1964-08-04")])
+    for tolerance in [0, 30] {
+      _ = case.ana.patch(case.rulebook, "\{\"date_tolerance_days\":{tolerance}}")
+      for (died, rows) in [("1964-08-04", 1), ("1964-07", 1), ("1964-08-05", 0), ("1964", 0)] {
+        _ = case.patch(2, his_death(died))
+        case.expect_impossible(rows)
+      }
+    }
+  })
+}
+
+test "an impossible life is shown with its dates and their papers, and so is its step"
+    with scenarios {
+  with_server(() => {
+    case = open_case([her_birth, his_birth(), his_death("1964-08-04")])
+    row = """
+      \{"generation":1,"person":"Giuseppe Rossi",
+      "text":"By the papers, Giuseppe Rossi died over 300 days before Ana Rossi was born.","readings":[
+      \{"value":"1964-08-04","source":"the death record of Giuseppe Rossi","certificate":"{case.ids[2]}"},
+      \{"value":"1965-06-01","source":"the birth record of Ana Rossi","certificate":"{case.ids[0]}"}]}
+      """
+    expect case.dossier().json_at("impossible") == "[{row.replace("\n", "")}]"
+
+    step = """
+      \{"action":"check_dates",
+      "text":"By the papers, Giuseppe Rossi died over 300 days before Ana Rossi was born. Check these dates.","reasons":[
+      "The date of death of Giuseppe Rossi is 1964-08-04 on the death record of Giuseppe Rossi.",
+      "The date of birth of Ana Rossi is 1965-06-01 on the birth record of Ana Rossi."],
+      "generation":1,"doubtful":true,"days":0,"late":false}
+      """
+    expect case.ana.get("{case.path}/steps").json_at("steps") == "[{step.replace("\n", "")}]"
+  })
+}
+
+fn as_mother(text: Str) -> Text {
+  text
+    .replace(`"father"`, `"mother"`)
+    .replace(`"Giuseppe", "surname": "Rossi"`, `"Rosa", "surname": "Gil"`)
+}
+
+test "a mother can't have died before the birth" with scenarios {
+  with_server(() => {
+    papers = [as_mother(her_birth), as_mother(his_birth()), as_mother(his_death("1965-05-31"))]
+    case = open_case(papers, as_mother(short_line))
+    case.expect_impossible(1)
+    _ = case.patch(2, `{"subject":{"died":"1965-06-01"}}`)
+    case.expect_impossible(0)
+  })
+}
+
+test "a parent is at least 4,380 days older than their child" with scenarios {
+  with_server(() => {
+    case = open_case([her_birth, his_birth()])
+    for (born, rows) in [("1965-05-31", 1), ("1953-06-05", 1), ("1953-06-04", 0), ("1953", 0)] {
+      _ = case.patch(1, his_birth(born))
+      case.expect_impossible(rows)
+    }
+
+    _ = case.patch(1, his_birth("1966"))
+    expect case.dossier().text_at("generations.0.link") == "born_too_late"
+    expect case.dossier().int_at("impossible.size") == 1
+    expect case.actions() == ["correct", "check_dates"]
+  })
+}
+
+test "nobody marries after their death, and each rule that's broken has a row" with scenarios {
+  with_server(() => {
+    second = his_marriage("1981").replace(`"spouse"`, `"other_marriage": true, "spouse"`)
+    case = open_case([her_birth, his_birth(), his_death("1980-02-02"), second])
+    case.expect_impossible(1)
+    _ = case.patch(3, `{"married":"1980"}`)
+    case.expect_impossible(0)
+    _ = case.patch(3, `{"married":"1981"}`)
+    _ = case.patch(2, his_death("1920"))
+    case.expect_impossible(3)
+  })
+}
