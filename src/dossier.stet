@@ -6,6 +6,7 @@ import ./certificate { Certificate }
 import ./differences { clash, Difference }
 import ./family { Generation, Person }
 import ./links { is_linked, Link }
+import ./lives
 import ./readings { Reading, Topic, Who }
 import ./rulebook { birth, Excuses, marriage, PaperRule, Place, Rulebook }
 
@@ -37,6 +38,11 @@ pub fn assemble(application: Application, rules: Rulebook, today: time.Date) -> 
   claim if result.is_ready {
     line[line.size - 1].emigrant
       and every generation in 0..line.size { is_linked(application, generation) }
+  }
+
+  // The papers give nobody in the line an impossible life.
+  claim if result.is_ready {
+    every generation in 0..line.size { lives.is_possible(application, generation) }
   }
 
   // The appointment is still to come, and every paper is good on that day.
