@@ -7,7 +7,6 @@
 - **Is the record of a second marriage required?** Here it isn't. "Married" means to the other parent of the child in the line, so a paper that says `other_marriage` adds no record to ask for. Some consulates want every marriage.
 - **Does a validity period count the day of issue?** Here it does, which is the safer reading: a paper issued on 1 March and valid for 30 days is last valid on 30 March.
 - **Should a vaguer date or a gap be listed?** The spec lists every difference that the adviser doesn't excuse. Here 1910 against 1910-03-04 isn't one, nor is a surname or a date that one paper leaves out, and a marriage record that names no spouse will do. An adviser could be given a switch for each.
-- **Should dates that can't both be true hold a dossier back?** Here only dates of the same event are compared, and a parent has to be born first. So a dossier can be ready with a parent one day older than their child, a father who died 25 years before the birth, or a death before the person's own birth or in 2999. Each could be a discrepancy, given limits from the adviser.
 - **What of someone who married three times?** Here all their other marriages are compared as one, so papers that name a second and a third spouse make a discrepancy that lasts until one is removed. Numbering the marriages would change what a transcript holds.
 - **Are characters that look alike a difference?** Here they are: D'Angelo against D’Angelo, or a name pasted with a soft hyphen or a ligature. The applicant is asked to check a transcript that looks right. They could be ignored, as capitals are.
 - **Who may delete a rulebook?** Here only its adviser, and only while nobody follows it. So any member with its id can keep it from being deleted, and one that outlasts its adviser's account is kept for good, even after its last application has gone.
@@ -20,6 +19,7 @@
 5. Until it's ready I'm always told what to do next, with doubtful and slow links first.
 6. Nobody else sees or changes my family's papers, and only its adviser changes a rulebook.
 7. What the service said it saved is never lost.
+8. My dossier is never ready while the papers give someone in my line an impossible life, as README.md lists them.
 
 ## Other rules
 Names and dates
@@ -39,7 +39,8 @@ Papers
 - A new translation replaces the last, and counts only while the rulebook accepts its language. Translations don't expire by themselves.
 
 The dossier
-- A link needs both birth records, the parent's given name and surname on the child's, the parent born first, and no discrepancy about the parent. If the parent isn't born first, it's their record that is to be checked.
+- A link needs both birth records, the parent's given name and surname on the child's, the parent born first, and no discrepancy about the parent or impossible life of theirs. If the parent isn't born first, it's their record that is to be checked.
+- An impossible life takes two dates that clash, on any papers on file, even one that the rulebook doesn't accept. A person's rows are in README.md's order, and a row's dates run from the earliest.
 - A marriage or a death that any paper shows makes its record required, whatever the line says. That's a death on the person's own paper or their child's, and a marriage on their own paper that isn't an `other_marriage`.
 - A paper that says `other_marriage` doesn't meet a rule for a `marriage` record, or one that's required `if_married`.
 - A paper that the rulebook doesn't accept, or a spare copy that has expired, holds the dossier back until it's removed or renewed.
@@ -49,8 +50,8 @@ The dossier
 Steps
 - A person's own `birth` or `death` record, or for a spouse the `marriage` record, is the one that others are corrected to. After it come the older generations' papers, and last the line. While that record is required and missing, the papers that disagree are neither corrected nor translated. No record is waited for about the spouse of an `other_marriage`.
 - Between equals, a paper that nothing else agrees with gives way. After that, an earlier copy gives way to a later one.
-- A step is doubtful if it mends or settles a discrepancy or a broken link, or leads further back along an unfinished line.
-- A paper has one step at a time: remove, correct, renew or translate, in that order.
+- A step is doubtful if it mends or settles a discrepancy or a broken link, checks an impossible life, asks for the birth record of someone who is disputed, or leads further back along an unfinished line.
+- A paper has one step at a time: remove, correct, renew or translate, in that order. Checking dates is a step on the person, and holds up none of those.
 - A paper is to be removed, and not corrected or renewed, if the same person has a later one of that kind which needs no correction, and gives every name and date that it does. The service can't tell two records of one kind from two copies of one record, so the step leaves that to the applicant.
 - A missing record is asked for at once, even if it will need renewing, so that its differences show early. A renewal goes last until a new copy would last to the appointment, or it has to start.
 

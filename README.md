@@ -64,7 +64,7 @@ Bodies are JSON, and a PATCH has only the fields that change. A refusal has an `
 | `GET`, `POST /applications` | List your applications, or start one |
 | `GET`, `PATCH`, `DELETE /applications/:id` | Its `rulebook`, `appointment` and `line` |
 | `GET /applications/:id/steps` | What's left to do, in order |
-| `GET /applications/:id/dossier` | `ready`, the papers from the emigrant down, `discrepancies`, and the differences that are `excused` |
+| `GET /applications/:id/dossier` | `ready`, the papers from the emigrant down, `discrepancies`, the differences that are `excused`, and the lives that are `impossible` |
 | `GET`, `POST /applications/:id/certificates` | List the papers, or transcribe one. If the reply is `whose_paper`, add `?generation=N`, where the applicant is 0 |
 | `PATCH`, `DELETE …/certificates/:paper_id` | Correct a paper or enter a fresh copy, or remove it |
 | `PUT …/certificates/:paper_id/translation` | Record a translation of the paper's current `version` |
@@ -76,7 +76,17 @@ A fresh or corrected copy may also be transcribed as a new paper, and a step the
 - **Each of its papers** has a `kind`, whom it's `of` (`applicant`, `between`, `emigrant`), when it's `required?` (`always`, `if_married`, `if_dead`, `optional`), `valid_days?`, `wait_days`, `correction_days` and `translation_days?`. The adviser names the kinds, but everyone needs a `birth`.
 - **Each person in a line** has a `relation` to the one before (`applicant`, `father`, `mother`), `given`, `surname`, `born?`, `married`, `dead` and `emigrant?`. The line can start with the applicant alone, and grow as birth records name parents.
 - **A certificate** has a `kind`, a `language`, the day this copy was `issued`, a `reference?`, a `subject`, a `father?`, a `mother?`, a `spouse?`, the date they `married?` and `other_marriage?`. Its subject is the person in the line, even on a marriage record. Each person on it has `given`, `surname?`, `born?` and `died?`. Dates of birth, marriage and death may be just a year or a month.
-- **A step** has an `action` (`request`, `correct`, `renew`, `translate`, `remove`, `fix_line`, `extend_line`, `book_appointment`), a `text`, its `reasons`, whether it's `doubtful` and the `days` that it usually takes. With an appointment, a step on a paper has `start_by` and `late`, and a renewal may have `wait_until`.
+- **A step** has an `action` (`request`, `correct`, `renew`, `translate`, `remove`, `check_dates`, `fix_line`, `extend_line`, `book_appointment`), a `text`, its `reasons`, whether it's `doubtful` and the `days` that it usually takes. With an appointment, a step on a paper has `start_by` and `late`, and a renewal may have `wait_until`.
+
+## Impossible lives
+
+Each person in the line is checked by every date that the papers give for them and for their child's birth. The line's own dates don't count. It's impossible that they:
+- died before they were born;
+- married, in any marriage, before they were born or after they died;
+- were born fewer than 4,380 days (twelve years) before their child in the line;
+- died before that child's birth, for a mother, or over 300 days before it, for a father.
+
+A year or a month is impossible only if every day in it is, and the adviser's tolerance excuses nothing here. `impossible` has a row for each person and rule that's broken, oldest generation first, with the `generation`, the `person`, a `text` and the `readings` that clash. Their link is `disputed`, unless it's already `not_named` or `born_too_late`. Each row gets a `check_dates` step and asks for no correction, since either paper may be at fault.
 
 ## What's proved, and what's tested
 
@@ -95,17 +105,20 @@ Ignoring capitals and spacing, working out which days a written date stands for,
 - The line ends at the emigrant, everyone in it has a birth record, each child's names the parent in full, and the parent was born first by every copy.
 - The appointment hasn't passed, and every paper is accepted, valid on that day and translated if need be.
 - No required record is missing. That includes one for a marriage or a death that only a paper shows, and another marriage's record doesn't count.
-- There's no discrepancy.
+- There's no discrepancy, and the papers give nobody in the line an impossible life.
 
 It's also proved to run from the oldest generation down, with each of a person's papers once, and with the records that they lack. The order of one person's papers, and `valid_until`, are only tested.
 
+**Impossible lives.** It's proved that there's a row for a person and a rule exactly when the transcripts break that rule, and that each value in it is what the paper with that id says. That a row has just the dates that clash, that it isn't repeated, the order and the wording are only tested.
+
 **Steps.** It's proved that:
 - There's a step exactly when the dossier isn't ready, and a record is requested exactly when it's missing, with the adviser's waiting time.
-- Steps that can start now come first, doubtful ones before the rest, and then the slowest. While there's a discrepancy, a broken link or an unfinished line, the first step is a doubtful one.
+- Steps that can start now come first, doubtful ones before the rest, and then the slowest. While there's a discrepancy, an impossible life, a broken link or an unfinished line, the first step is a doubtful one.
+- A person's dates are to be checked exactly when they have an impossible life, in a doubtful step of 0 days.
 - A paper is only to be corrected if it's a birth record in a broken link, or it disagrees with one that stands at least as high. The deciding record stands highest, and the line as it was entered lowest.
 - A paper is only to be removed if the rulebook doesn't accept it, or it's out of date or wrong and that person has a later one of its kind that needs no correction.
 
-Only tested are which other steps are doubtful, which of two equal papers gives way, that a replaced copy is removed and nothing on it is lost, waiting for the deciding record, the other steps' days, all their dates and texts, the `next` step in a reply, and that following the steps ends in a ready dossier.
+Only tested are which other steps are doubtful, that each impossible row has a step of its own, which of two equal papers gives way, that a replaced copy is removed and nothing on it is lost, waiting for the deciding record, the other steps' days, all their dates and texts, the `next` step in a reply, and that following the steps ends in a ready dossier.
 
 **Whose paper it is.** It's proved that the choice is the one person who fits on two of the three clues, or the only one of those who has the paper's date of birth, and otherwise nobody. It's never someone whose date of birth in the line is over five years off, and never someone else when the paper has a person's names and date of birth just as they were entered. Whether two names are alike enough to be a clue, and that the route files the paper as chosen, are only tested.
 

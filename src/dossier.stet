@@ -6,7 +6,7 @@ import ./certificate { Certificate }
 import ./differences { clash, Difference }
 import ./family { Generation, Person }
 import ./links { is_linked, Link }
-import ./lives
+import ./lives { Impossibility }
 import ./readings { Reading, Topic, Who }
 import ./rulebook { birth, Excuses, marriage, PaperRule, Place, Rulebook }
 
@@ -27,6 +27,7 @@ pub data Dossier {
   appointment: time.Date?,  // It's none once the day has passed.
   sections: List<Section>,  // From the emigrant down to the applicant.
   differences: List<Difference>,
+  impossible: List<Impossibility>,
   is_ready: Bool,
 }
 
@@ -72,12 +73,15 @@ pub fn assemble(application: Application, rules: Rulebook, today: time.Date) -> 
   }
 
   claim every row in result.differences { differences.is_faithful(row, application) }
+  claim lives.lists_faults(result.impossible, application)
 
   // Nothing else holds it back.
   claim result.is_ready
     or not (line[line.size - 1].emigrant
       and (every generation in 0..line.size {
-        is_linked(application, generation) and has_required(application, generation, rules)
+        is_linked(application, generation)
+          and has_required(application, generation, rules)
+          and lives.is_possible(application, generation)
       })
       and application.details.appointment is some(day)
       and today <= day
@@ -102,20 +106,26 @@ pub fn assemble(application: Application, rules: Rulebook, today: time.Date) -> 
   all = readings.all_readings(application)
   found = differences.find(all, rules.excuses())
   prove every row in found { differences.is_faithful(row, application) }
+  impossible = lives.find(application, all)
+  prove impossible.is_empty()
+    == every generation in 0..line.size { lives.is_possible(application, generation) }
   appointment = upcoming(application.details.appointment, today)
-  sections = sections_for(application, rules, appointment else today, all, found)
+  sections = sections_for(application, rules, appointment else today, all, found, impossible)
   is_ready = appointment is not none
     and application.details.line[sections.size - 1].emigrant
     and sections.all(section => section.is_complete())
     and found.all(row => row.is_excused)
-  Dossier { appointment, sections, differences: found, is_ready }
+    and impossible.is_empty()
+  Dossier { appointment, sections, differences: found, impossible, is_ready }
 }
 
-// There's a discrepancy or a broken link, or the line stops short of the emigrant.
+// There's a discrepancy, an impossible life or a broken link, or the line stops short of the
+// emigrant.
 pub spec fn Dossier.is_in_doubt(self, application: Application) -> Bool {
   line = application.details.line
   not line[line.size - 1].emigrant
     or (any row in @differences { not row.is_excused })
+    or not @impossible.is_empty()
     or any section in @sections { section.link is :not_named | :born_too_late }
 }
 
@@ -129,6 +139,7 @@ pub spec fn Dossier.accounts_for(self, application: Application, excuses: Excuse
     and (every at, section in @sections {
       section.generation == @sections.size - 1 - at and section.accounts_for(application)
     })
+    and (every row in @impossible { row.generation < @sections.size })
     and every row in @differences {
       differences.is_faithful(row, application)
         and (row.is_excused or differences.has_clash(row, excuses))
@@ -238,6 +249,7 @@ fn sections_for(
   day: time.Date,
   all: [Reading],
   found: [Difference],
+  impossible: [Impossibility],
 ) -> List<Section> {
   proved require readings.has_deaths(all, application)
   spec line = application.details.line
@@ -250,19 +262,21 @@ fn sections_for(
       and section.accounts_for(application)
   }
 
-  claim if every row in found { row.is_excused } {
+  claim if impossible.is_empty() and every row in found { row.is_excused } {
     is_complete == every generation in 0..line.size { is_done(application, generation, rules, day) }
   }
 
-  claim if every row in found { row.is_excused } {
+  claim if impossible.is_empty() and every row in found { row.is_excused } {
     is_complete == every section in result {
       section.is_in_hand() and section.link is not :not_named | :born_too_late
     }
   }
 
   oldest = application.details.line.size - 1
-  sections =
-    List.filled_by(oldest + 1, at => section_for(application, oldest - at, rules, day, all, found))
+  sections = List.filled_by(
+    oldest + 1,
+    at => section_for(application, oldest - at, rules, day, all, found, impossible),
+  )
   prove every generation in 0..line.size { sections[oldest - generation].generation == generation }
   prove every section in sections {
     if section.is_in_hand() { links.has_birth(application, section.generation) }
@@ -302,12 +316,13 @@ fn section_for(
   day: time.Date,
   all: [Reading],
   found: [Difference],
+  impossible: [Impossibility],
 ) -> Section {
   require generation < application.details.line.size
   proved require readings.has_deaths(all, application)
   claim result.generation == generation and holds_own_papers(result, application)
   claim result.accounts_for(application) and lists_missing(result, application, rules)
-  claim if every row in found { row.is_excused } {
+  claim if impossible.is_empty() and every row in found { row.is_excused } {
     result.link is not :disputed
       and result.is_complete() == is_done(application, generation, rules, day)
   }
@@ -317,7 +332,7 @@ fn section_for(
   Section {
     generation,
     person,
-    link: links.link_of(application, generation, found),
+    link: links.link_of(application, generation, found, impossible),
     missing: missing_for(application, generation, person, rules),
     entries: entries_for(papers, person.place(), rules, day),
   }

@@ -11,6 +11,7 @@ import ./differences { clash, Difference }
 import ./dossier { Dossier, Entry, Section, Status }
 import ./family { Generation }
 import ./links { Link }
+import ./lives { Impossibility }
 import ./readings { Field, Reading, Role }
 import ./rulebook { Place, Rulebook }
 import ./state { database, State }
@@ -41,6 +42,7 @@ pub data DossierReply is Json {
   generations: List<GenerationReply>,
   discrepancies: List<DifferenceReply>,
   excused: List<DifferenceReply>,
+  impossible: List<ImpossibilityReply>,
 }
 
 pub data GenerationReply {
@@ -67,6 +69,13 @@ pub data DifferenceReply {
   role: Role,
   person: Text,
   field: Field,
+  readings: List<ReadingReply>,
+}
+
+pub data ImpossibilityReply {
+  generation: Generation,
+  person: Text,
+  text: Text,
   readings: List<ReadingReply>,
 }
 
@@ -105,6 +114,11 @@ fn dossier_reply(application: Application, rules: Rulebook, today: time.Date) ->
   claim every row in result.discrepancies { is_fair(row, application) }
   claim every row in result.excused { is_fair(row, application) }
 
+  // Each impossible life is shown, with its dates and their papers.
+  spec impossible = dossier.assemble(application, rules, today).impossible
+  claim result.impossible.size == impossible.size
+  claim every at, shown in result.impossible { quotes(shown, impossible[at]) }
+
   assembled = dossier.assemble(application, rules, today)
   DossierReply {
     ready: assembled.is_ready,
@@ -113,6 +127,7 @@ fn dossier_reply(application: Application, rules: Rulebook, today: time.Date) ->
     generations: assembled.sections.map(section => generation_reply(section, rules)),
     discrepancies: table_of(assembled.differences, application, is_excused: false),
     excused: table_of(assembled.differences, application, is_excused: true),
+    impossible: assembled.impossible.map(row => impossibility_reply(row, application)),
   }
 }
 
@@ -136,6 +151,15 @@ spec fn is_fair(row: DifferenceReply, application: Application) -> Bool {
       is_shown_as(reading, row, cell) and readings.is_faithful(reading, application)
     }
   }
+}
+
+spec fn quotes(shown: ImpossibilityReply, row: Impossibility) -> Bool {
+  opaque
+  shown.generation == row.generation
+    and shown.readings.size == row.readings.size
+    and every at, cell in shown.readings {
+      cell.value == row.readings[at].written and cell.certificate == row.readings[at].paper
+    }
 }
 
 spec fn reports(shown: GenerationReply, section: Section) -> Bool {
@@ -207,10 +231,25 @@ fn difference_reply(row: Difference, application: Application) -> DifferenceRepl
     role: row.topic.who.role,
     person: wording.who(application, row.topic.who),
     field: row.topic.field,
-    readings: row.readings.map(reading => ReadingReply {
-      value: reading.written,
-      source: wording.source(application, reading),
-      certificate: reading.paper,
-    }),
+    readings: row.readings.map(reading => reading_reply(reading, application)),
+  }
+}
+
+fn impossibility_reply(row: Impossibility, application: Application) -> ImpossibilityReply {
+  claim quotes(result, row)
+
+  ImpossibilityReply {
+    generation: row.generation,
+    person: wording.name_at(application, row.generation),
+    text: wording.impossibility(application, row),
+    readings: row.readings.map(reading => reading_reply(reading, application)),
+  }
+}
+
+fn reading_reply(reading: Reading, application: Application) -> ReadingReply {
+  ReadingReply {
+    value: reading.written,
+    source: wording.source(application, reading),
+    certificate: reading.paper,
   }
 }

@@ -3,6 +3,7 @@ import ./application { Application }
 import ./certificate { Certificate, Mention }
 import ./differences { Difference }
 import ./family { Generation, Relation }
+import ./lives { Impossibility }
 import ./readings { Who }
 import ./rulebook { birth }
 
@@ -10,7 +11,7 @@ pub table Link        | is_doubtful: Bool {
   linked              | false
   birth_missing       | false
   child_birth_missing | false
-  disputed            | true  // The papers disagree about this person.
+  disputed            | true  // The papers disagree about this person, or make their life impossible.
   not_named           | true  // The child's birth record doesn't name this parent in full.
   born_too_late       | true  // This parent wasn't born before the child, so one is a namesake.
 }
@@ -84,9 +85,14 @@ pub fn births_of(application: Application, generation: Generation) -> List<Certi
 }
 
 // A generation is linked if we have its birth record and its child's, which names it.
-pub fn link_of(application: Application, generation: Generation, found: [Difference]) -> Link {
+pub fn link_of(
+  application: Application,
+  generation: Generation,
+  found: [Difference],
+  impossible: [Impossibility],
+) -> Link {
   require generation < application.details.line.size
-  spec is_disputed = any row in found {
+  spec is_disputed = (any row in impossible { row.generation == generation }) or any row in found {
     row.topic.who.generation == generation and row.topic.who.role is :subject and not row.is_excused
   }
 
@@ -110,6 +116,7 @@ pub fn link_of(application: Application, generation: Generation, found: [Differe
   }
 
   if found.any(row => row.topic.who == who and not row.is_excused) { return :disputed }
+  if impossible.any(row => row.generation == generation) { return :disputed }
   if own.is_empty() { return :birth_missing }
   if generation > 0 and births_of(application, generation - 1).is_empty() {
     return :child_birth_missing

@@ -1,8 +1,10 @@
 import ./samples { carlos_birth, file, full_application, italian_rules, new_application, rewrite }
 
 fn links(application: Application) -> List<Link> {
-  found = differences.find(readings.all_readings(application), italian_rules().excuses())
-  [0, 1, 2].map(generation => link_of(application, generation, found))
+  all = readings.all_readings(application)
+  (found, impossible) =
+    (differences.find(all, italian_rules().excuses()), lives.find(application, all))
+  [0, 1, 2].map(generation => link_of(application, generation, found, impossible))
 }
 
 fn links_after(id: Str, from: Str, to: Str) -> List<Link> {
@@ -36,10 +38,10 @@ test "a parent has to be older than their child" {
     == [:linked, :born_too_late, :linked]
 }
 
-test "the day before is early enough, but not a month that has the child's birthday in it" {
+test "the day before is only disputed, but a month that has the child's birthday in it is too late" {
   for (born, link) in [
-    ("1975-05-31", Link.linked),
-    ("1975-05", :linked),
+    ("1975-05-31", Link.disputed),
+    ("1975-05", :disputed),
     ("1975-06", :born_too_late),
   ] {
     expect links_after("carlos", "1945-09-20", born)[1] == link

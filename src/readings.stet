@@ -180,7 +180,7 @@ pub spec fn can_name(paper: Certificate, role: Role) -> Bool {
   role is not :spouse | :other_spouse or role == cast_of(paper, []).spouse.role
 }
 
-spec fn has_paper(all: [Reading], paper: Certificate, line: [Person]) -> Bool {
+pub spec fn has_paper(all: [Reading], paper: Certificate, line: [Person]) -> Bool {
   (cast, says) = (cast_of(paper, line), paper.transcript)
   has_mention(all, paper.id, cast.subject, says.subject)
     and has_mention(all, paper.id, cast.father, says.father)

@@ -11,6 +11,7 @@ import ./differences { Difference }
 import ./dossier { Dossier, Entry, Section }
 import ./family { Generation, Relation }
 import ./links
+import ./lives { Impossibility }
 import ./readings { Reading }
 import ./rulebook { birth, Excuses, PaperRule, Rulebook }
 import ./wording
@@ -21,6 +22,7 @@ pub type Action =
   | renew
   | translate
   | remove
+  | check_dates
   | fix_line
   | extend_line
   | book_appointment
@@ -60,6 +62,9 @@ pub fn plan(application: Application, rules: Rulebook, today: time.Date) -> List
   claim every section in now.sections {
     every rule in section.missing { asks_for(result, section.generation, rule) }
   }
+
+  // Whoever has an impossible life has their dates checked.
+  claim every row in now.impossible { asks_to_check(result, row.generation) }
 
   // No record is requested unless it's missing, and no paper is corrected or removed without cause.
   claim every step in result {
@@ -108,6 +113,15 @@ spec fn asks_for(steps: [Step], generation: Generation, rule: PaperRule) -> Bool
   }
 }
 
+spec fn asks_to_check(steps: [Step], generation: Generation) -> Bool {
+  any step in steps {
+    step.action is :check_dates
+      and step.generation == generation
+      and step.doubtful
+      and step.days == 0
+  }
+}
+
 spec fn is_called_for(
   step: Step,
   application: Application,
@@ -119,6 +133,7 @@ spec fn is_called_for(
       step.generation == section.generation
         and any rule in section.missing { step.kind == rule.kind }
     }
+    :check_dates => any row in now.impossible { step.generation == row.generation }
     :correct => any fix in fixes { fix.target is :paper(id) and step.certificate == id }
     :remove => any section in now.sections {
       any entry in section.entries {
@@ -156,9 +171,21 @@ fn Planner.paperwork(self) -> List<Step> {
     every rule in section.missing { asks_for(result, section.generation, rule) }
   }
 
+  claim every row in @assembled.impossible { asks_to_check(result, row.generation) }
+
   proof doubt_has_a_step(self)
   proof calm_without_doubt(self)
   found = @assembled.sections.flat_map(section => @steps_for(section))
+  prove every section in @assembled.sections {
+    every row in @assembled.impossible {
+      if row.generation == section.generation { asks_to_check(found, row.generation) }
+    }
+  }
+
+  prove every row in @assembled.impossible { asks_to_check(found, row.generation) } by {
+    prove @assembled.section(row.generation).generation == row.generation
+  }
+
   prove every section in @assembled.sections {
     if @has_doubt_at(section) { has_urgent(found) }
   }
@@ -172,10 +199,16 @@ fn Planner.steps_for(self, section: Section) -> List<Step> {
   claim if @has_doubt_at(section) { has_urgent(result) }
   claim if @is_calm_at(section) { result.is_empty() == section.is_in_hand() }
   claim every rule in section.missing { asks_for(result, section.generation, rule) }
+  claim every row in @assembled.impossible {
+    if row.generation == section.generation { asks_to_check(result, row.generation) }
+  }
 
   @line_steps(section)
     + section.missing.map(rule => @timed(@request(section, rule)))
     + section.entries.filter_map(entry => @timed(try @paper_step(entry)))
+    + @assembled.impossible
+      .filter(row => row.generation == section.generation)
+      .map(row => @check_dates(row))
 }
 
 fn Planner.timed(self, take step: Step) -> Step {
@@ -218,6 +251,17 @@ fn Planner.line_steps(self, section: Section) -> List<Step> {
   found
 }
 
+// Either paper may be at fault, so this asks for no correction.
+fn Planner.check_dates(self, row: Impossibility) -> Step {
+  Step {
+    action: :check_dates,
+    text: "{wording.impossibility(@application, row)} Check these dates.",
+    reasons: row.readings.map(reading => wording.date(@application, reading)),
+    generation: row.generation,
+    doubtful: true,
+  }
+}
+
 // Whether the line stops here, short of the emigrant.
 fn Planner.is_open_end(self, section: Section) -> Bool {
   section.generation == @application.details.line.size - 1 and not section.person.emigrant
@@ -252,7 +296,7 @@ fn Planner.paper_step(self, entry: Entry) -> Step? {
   // it's corrected or removed.
   claim if result is some(step) {
     step.certificate == entry.paper.id
-      and step.action is not :request
+      and step.action is not :request | :check_dates
       and (step.action is :correct) == (needs_correction and step.action is not :remove)
   }
 

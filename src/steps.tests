@@ -61,6 +61,19 @@ test "removing a paper is doubtful if that settles a difference" {
   expect outline(application) == ["remove census 0: 0?", "request birth 2: 120"]
 }
 
+test "impossible dates put their person in doubt, and hold up no translation" {
+  var application = full_application()
+  application.remove("giuseppe")
+  rewrite(edit application, "marriage", "1940-05-11", "1909")
+  expect outline(application)
+    == ["request birth 2: 120?", "check_dates 2: 0?", "translate marriage 2: 10"]
+  expect plan_of(application)[1].reasons == [
+    "The date of marriage of Giuseppe Rossi is 1909 on the marriage record of Giuseppe Rossi.",
+    "The date of birth of Giuseppe Rossi is 1910 on the marriage record of Giuseppe Rossi.",
+    "The date of birth of Giuseppe Rossi is 1910-03-04 on the no naturalization record of Giuseppe Rossi.",
+  ]
+}
+
 test "a corrected paper is to be translated again" {
   var application = full_application()
   rewrite(edit application, "carlos", "José", "Giuseppe")
@@ -186,12 +199,19 @@ test "transcribing the fresh copy that a step asks for ends the asking" (mishaps
 
 test "once a corrected copy is transcribed, all that's left is to remove the old one" {
   right = full_application().certificates[each(0..5)]
-  (from, to) = replacement(each(Rewording.misspell, :redate))
+  rewording = each(Rewording.misspell, :redate)
+  (from, to) = replacement(rewording)
   var application = full_application()
   wrong = json.encode(right.transcript).replace(from, to).replace(`"issued":"202`, `"issued":"201`)
   file(edit application, "old", right.generation, wrong)
-  expect plan_of(application).map(step => (step.action, step.certificate, step.doubtful))
-    == [(:remove, "old", true)]
+
+  // Born a century later, Carlos would be too young a father, and Giuseppe a husband too.
+  checks = if rewording is :redate { right.generation } else { 0 }
+  steps = plan_of(application).map(step => (step.action, step.certificate else "", step.doubtful))
+  expect steps
+    == [(Action.remove, "old", true)] + List.filled(checks, (Action.check_dates, "", true))
+  application.remove("old")
+  expect plan_of(application).is_empty()
 }
 
 test "the step to remove a copy allows that the later one may be of another record" {

@@ -7,12 +7,13 @@ spec fn has_urgent(steps: [Step]) -> Bool {
   any step in steps { is_urgent(step) }
 }
 
-// This person has a doubtful step: on the line, for a missing record or on a paper.
+// This person has a doubtful step: on the line, for a missing record, on a paper or on their dates.
 spec fn Planner.has_doubt_at(self, section: Section) -> Bool {
   opaque
   @doubts_line_at(section)
     or (any rule in section.missing { @is_decisive(section, rule) })
-    or any entry in section.entries { @doubts_paper(entry) }
+    or (any entry in section.entries { @doubts_paper(entry) })
+    or any row in @assembled.impossible { row.generation == section.generation }
 }
 
 spec fn Planner.has_doubt(self) -> Bool {
@@ -57,7 +58,7 @@ spec fn Planner.is_calm(self) -> Bool {
 
 spec fn Planner.is_calm_at(self, section: Section) -> Bool {
   opaque
-  @is_calm() and not @is_open_end(section)
+  @is_calm() and not @is_open_end(section) and @assembled.impossible.is_empty()
 }
 
 spec fn Planner.is_sound(self) -> Bool {
@@ -77,8 +78,13 @@ proof fn doubt_has_a_step(planner: Planner) {
   require planner.is_sound()
   claim if planner.assembled.is_in_doubt(planner.application) { planner.has_doubt() }
 
-  // There are three kinds of doubt: a line that stops short, a broken link and a discrepancy.
+  // There are four kinds of doubt: a line that stops short, an impossible life, a broken link and a
+  // discrepancy.
   open_end_has_a_step(planner)
+  prove every row in planner.assembled.impossible {
+    planner.has_doubt_at(planner.assembled.section(row.generation))
+  }
+
   prove every section in planner.assembled.sections {
     if section.link is :not_named | :born_too_late { planner.has_doubt() }
   } by {
