@@ -668,3 +668,41 @@ test "nobody marries after their death, and each rule that's broken has a row" w
     case.expect_impossible(3)
   })
 }
+
+test "a blank record, or a date after its paper's issue, is refused and not saved" with scenarios {
+  with_server(() => {
+    case = open_case([her_birth, his_birth(), his_death("1980-02-02")])
+    papers = "{case.path}/certificates"
+    before = case.ana.get(papers).body
+    unborn = `"mother": {"given": "Eva", "born": "2026-11-03"}, "father"`
+    for (transcript, why) in [
+      (his_marriage("1960").replace(`, "spouse": {"given": "Eva"}`, ""), "has to name the spouse"),
+      (his_marriage("1960").replace(`"married": "1960",`, ""), "has to give the date of marriage"),
+      (
+        his_death("1980").replace(`, "died": "1980"`, ""),
+        "has to give its subject's date of death",
+      ),
+      (her_birth.replace(`"father"`, unborn), "The mother's date of birth is after"),
+      (his_birth("2965"), "The subject's date of birth is after"),
+      (his_marriage("2026-12"), "The date of marriage is after"),
+      (his_birth("2965").replace("Giuseppe", "Ernesto"), "The subject's date of birth is after"),
+    ] {
+      refused = case.ana.post(papers, transcript)
+      expect refused.status() == 400 and refused.text_at("message").contains(why)
+    }
+
+    for (changes, why) in [
+      (`{"issued":"1979-12-31"}`, "The subject's date of death is after"),
+      (`{"subject":{"died":null}}`, "has to give its subject's date of death"),
+      (`{"kind":"marriage"}`, "has to name the spouse"),
+    ] {
+      refused = case.patch(2, changes)
+      expect refused.status() == 400 and refused.text_at("message").contains(why)
+    }
+
+    expect case.ana.get(papers).body == before
+    for died in ["2026", "2026-11", "2026-11-02"] {
+      expect case.ana.post(papers, his_death(died)).status() == 201
+    }
+  })
+}
