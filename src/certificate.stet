@@ -33,6 +33,20 @@ pub data Transcript {
 
 pub Transcript is Json
 
+// It tells of the event that it's a record of, and of nothing that came after it was issued.
+pub spec fn Transcript.is_credible(self) -> Bool {
+  (if @kind == "marriage" { @spouse is not none and @married is not none })
+    and (if @kind == "death" { @subject.died is not none })
+    and may_be_past(@married, @issued)
+    and every mention in [some(@subject), @father, @mother, @spouse] {
+      may_be_past(mention?.born, @issued) and may_be_past(mention?.died, @issued)
+    }
+}
+
+spec fn may_be_past(date: WrittenDate?, day: Day) -> Bool {
+  if date is some(said) { said.first <= day.day_number() }
+}
+
 // Whether it gives each name and date that the other does, even if in other words.
 pub fn Transcript.is_as_full_as(self, other: Transcript) -> Bool {
   is_as_full(@subject, other.subject)

@@ -13,6 +13,7 @@ import server/saved_state
 import ./access
 import ./accounts
 import ./application_routes
+import ./certificate { Certificate }
 import ./certificate_routes
 import ./guide_routes
 import ./privacy
@@ -22,6 +23,11 @@ import ./state { database }
 // A saved application can only be read for its applicant, once they've signed in or in a change
 // that's made for them. That takes this claim and the three in src/access.stet.
 claim never uses private_rows.read_as except [access.viewer_for, access.writer_for]
+
+// No route files or corrects a paper that's blank or tells of the future. These two are the only
+// ways to give a paper its transcript.
+claim before Certificate.new(_, _, transcript) { transcript.is_credible() }
+claim before Certificate.correct(_, transcript) { transcript.is_credible() }
 
 fn add_routes(edit router: http.Router<Text>) {
   accounts.add_routes(edit router)
