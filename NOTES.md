@@ -6,7 +6,7 @@
 - **Which comes first, slow or doubtful?** Here doubtful does, since its answer can make other papers useless. Then the slowest goes first.
 - **Is the record of a second marriage required?** Here it isn't. "Married" means to the other parent of the child in the line, so a paper that says `other_marriage` adds no record to ask for. Some consulates want every marriage.
 - **Does a validity period count the day of issue?** Here it does, which is the safer reading: a paper issued on 1 March and valid for 30 days is last valid on 30 March.
-- **Should a vaguer date or a gap be listed?** The spec lists every difference that the adviser doesn't excuse. Here 1910 against 1910-03-04 isn't one, nor is a surname or a date that one paper leaves out, and a marriage record that names no spouse will do. An adviser could be given a switch for each.
+- **Should a vaguer date or a gap be listed?** The spec lists every difference that the adviser doesn't excuse. Here 1910 against 1910-03-04 isn't one, nor is a surname or a date that one paper leaves out. An adviser could be given a switch for each.
 - **What of someone who married three times?** Here all their other marriages are compared as one, so papers that name a second and a third spouse make a discrepancy that lasts until one is removed. Numbering the marriages would change what a transcript holds.
 - **Are characters that look alike a difference?** Here they are: D'Angelo against D’Angelo, or a name pasted with a soft hyphen or a ligature. The applicant is asked to check a transcript that looks right. They could be ignored, as capitals are.
 - **Who may delete a rulebook?** Here only its adviser, and only while nobody follows it. So any member with its id can keep it from being deleted, and one that outlasts its adviser's account is kept for good, even after its last application has gone.
@@ -34,6 +34,7 @@ Papers
 - A certificate goes to the one person who fits on two of given name, surname and date of birth, and whose birth isn't over five years (1,825 days) off. That goes by the line as it was entered, and not by the papers on file. Names fit if they share a word, an equivalent or a word's first three letters. Only a date of birth decides between several. Otherwise it's refused until the applicant says whose it is.
 - A paper stays with its generation when it's corrected or the line is edited. A person who has papers can't be dropped from the line.
 - A birth record needs its date of birth, and every paper its subject's surname.
+- A paper that was saved blank, or with a date after its issue, counts as any other, and can be translated, moved or removed. A PATCH of it is refused unless it mends that.
 - A paper or a translation can't be dated in the future, nor a translation before its paper. Today is the day in UTC.
 - A PATCH that changes nothing doesn't reopen a translation. Any other does, including a fresh copy's date.
 - A new translation replaces the last, and counts only while the rulebook accepts its language. Translations don't expire by themselves.

@@ -75,7 +75,7 @@ A fresh or corrected copy may also be transcribed as a new paper, and a step the
 - **A rulebook** has a `title`, the `languages` that need no translation, `papers`, groups of equivalent `given_names?` and `surnames?`, `date_tolerance_days?` and `appointment_wait_days?`.
 - **Each of its papers** has a `kind`, whom it's `of` (`applicant`, `between`, `emigrant`), when it's `required?` (`always`, `if_married`, `if_dead`, `optional`), `valid_days?`, `wait_days`, `correction_days` and `translation_days?`. The adviser names the kinds, but everyone needs a `birth`.
 - **Each person in a line** has a `relation` to the one before (`applicant`, `father`, `mother`), `given`, `surname`, `born?`, `married`, `dead` and `emigrant?`. The line can start with the applicant alone, and grow as birth records name parents.
-- **A certificate** has a `kind`, a `language`, the day this copy was `issued`, a `reference?`, a `subject`, a `father?`, a `mother?`, a `spouse?`, the date they `married?` and `other_marriage?`. Its subject is the person in the line, even on a marriage record. Each person on it has `given`, `surname?`, `born?` and `died?`. Dates of birth, marriage and death may be just a year or a month.
+- **A certificate** has a `kind`, a `language`, the day this copy was `issued`, a `reference?`, a `subject`, a `father?`, a `mother?`, a `spouse?`, the date they `married?` and `other_marriage?`. Its subject is the person in the line, even on a marriage record. Each person on it has `given`, `surname?`, `born?` and `died?`. Dates of birth, marriage and death may be just a year or a month. A `marriage` record needs its `spouse` and `married`, and a `death` record its subject's `died`, or it gets 400 with `blank_record`. A paper with anyone's birth, marriage or death wholly after the day it was `issued` gets 400 with `after_issue`.
 - **A step** has an `action` (`request`, `correct`, `renew`, `translate`, `remove`, `check_dates`, `fix_line`, `extend_line`, `book_appointment`), a `text`, its `reasons`, whether it's `doubtful` and the `days` that it usually takes. With an appointment, a step on a paper has `start_by` and `late`, and a renewal may have `wait_until`.
 
 ## Impossible lives
@@ -98,6 +98,8 @@ The proofs are about the values that a reply is made from. Reading and writing J
 - Each value in a row is what the paper with that id, or the line, says about that person, in its own words.
 
 Ignoring capitals and spacing, working out which days a written date stands for, how people and papers are worded, and that an excused difference is shown at all are only tested.
+
+**Blank papers and future dates.** It's proved that no route files or corrects a paper so that it's a marriage or death record without those details, or has a date wholly after its issue, and that this check refuses nothing else. The refusal's status and message are only tested.
 
 **Translations.** It's proved that any change to a certificate's transcript leaves it untranslated, and that only a translation of its current version is taken. It's proved of every route that a paper which it saves as new or changed is untranslated, and that a changed one has a later version. That no two papers share an id is checked whenever one is added.
 

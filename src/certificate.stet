@@ -1,11 +1,11 @@
 // A paper that the applicant has in hand.
-import error
+import error { Sentence }
 import json { Json }
 import server/store
 import ./dates { Day, WrittenDate }
 import ./family { Generation }
 import ./names { Name }
-import ./rulebook { birth, Kind, Label, Language }
+import ./rulebook { birth, death, Kind, Label, Language, marriage }
 
 // What a paper says of one person.
 pub data Mention {
@@ -32,6 +32,48 @@ pub data Transcript {
     kind != birth or subject.born is not none, "must give a birth record's date of birth"
 
 pub Transcript is Json
+
+// This is for new and corrected papers. It isn't a `where`, since saved ones that fail it must
+// open.
+pub fn Transcript.check_credible(self) {
+  claim succeeds == @is_credible()
+
+  if @kind == marriage {
+    check_given(@spouse is not none, "A marriage record has to name the spouse.")
+    check_given(@married is not none, "A marriage record has to give the date of marriage.")
+  }
+
+  if @kind == death {
+    check_given(
+      @subject.died is not none,
+      "A death record has to give its subject's date of death.",
+    )
+  }
+
+  @check_past(@married, "date of marriage")
+  @check_mention(@subject, "subject")
+  @check_mention(@father, "father")
+  @check_mention(@mother, "mother")
+  @check_mention(@spouse, "spouse")
+}
+
+fn check_given(is_given: Bool, take reason: Sentence) {
+  error.check(is_given, reason, code: "blank_record")
+}
+
+fn Transcript.check_mention(self, mention: Mention?, who: Sentence) {
+  @check_past(mention?.born, "{who}'s date of birth")
+  @check_past(mention?.died, "{who}'s date of death")
+}
+
+fn Transcript.check_past(self, date: WrittenDate?, what: Sentence) {
+  if date is some(said) and said.first > @issued.day_number() {
+    fail error.bad_request(
+      "The {what} is after the day that the paper was issued.",
+      code: "after_issue",
+    )
+  }
+}
 
 // It tells of the event that it's a record of, and of nothing that came after it was issued.
 pub spec fn Transcript.is_credible(self) -> Bool {

@@ -86,6 +86,7 @@ fn transcribe(
     var application = access.find_application(state, viewer, id)
     rules = state.rulebook_of(application)
     check_not_future(transcript.issued, tx)
+    transcript.check_credible()
     generation = whose.generation
       else matching.whose(transcript.subject, application.details.line, rules.excuses())
       else fail error.conflict(
@@ -113,6 +114,7 @@ fn correct(
     change_paper(edit state, tx, id, paper_id, paper => {
       transcript = patch.applied_to(paper.transcript)
       check_not_future(transcript.issued, tx)
+      transcript.check_credible()
       paper.correct(transcript)
     })
   })

@@ -6,7 +6,7 @@ import ./dossier { Dossier, Section }
 import ./family { Generation }
 import ./links
 import ./readings { Reading, Topic }
-import ./rulebook { birth, Excuses, marriage, PaperRule }
+import ./rulebook { birth, death, Excuses, marriage, PaperRule }
 import ./wording
 
 // What has to change: a certificate, by its id, or a person as the applicant entered them.
@@ -17,7 +17,7 @@ pub data Correction { target: Target, reason: Text }
 // The kind of record, among that generation's papers, that the others should agree with.
 fn deciding_kind(topic: Topic) -> Str {
   match topic.who.role {
-    :subject => if topic.field is :died { "death" } else { birth }
+    :subject => if topic.field is :died { death } else { birth }
     :spouse | :other_spouse => marriage
     :father | :mother => birth
   }

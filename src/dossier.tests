@@ -1,6 +1,7 @@
+import error
 import ./samples {
-  ana_birth, date, file, full_application, giuseppe_birth, italian_rules, new_application, rewrite,
-  translate,
+  ana_birth, date, file, full_application, giuseppe_birth, giuseppe_marriage, italian_rules,
+  new_application, rewrite, translate,
 }
 
 fn dossier_of(application: Application, today: Str = "2027-03-01") -> Dossier {
@@ -124,6 +125,20 @@ test "any other record will do, even if it names a second spouse" {
     `"spouse":{"given":"Rosa"},"other_marriage":true`,
   )
   translate(edit application, "electoral")
+  expect faults(application).is_empty()
+}
+
+test "a paper that was saved blank, or with a date after its issue, still opens and counts" {
+  var application = full_application()
+  application.remove("marriage")
+  (from, to) = each((`, "married": "1940-05-11"`, ""), (`"spouse"`, `"mother"`), ("1940", "2940"))
+  file(edit application, "marriage", 2, giuseppe_marriage.replace(from, to))
+  translate(edit application, "marriage")
+  expect application.paper("marriage").transcript.check_credible() fails error.Error {
+    status: 400,
+    ..,
+  }
+
   expect faults(application).is_empty()
 }
 

@@ -19,6 +19,7 @@ pub type Kind = Text
 
 pub const birth = "birth"
 pub const marriage = "marriage"
+pub const death = "death"
 
 // Where someone stands in the family line.
 pub type Place = applicant | between | emigrant
