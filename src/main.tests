@@ -706,3 +706,43 @@ test "a blank record, or a date after its paper's issue, is refused and not save
     }
   })
 }
+
+// Ana's father José has no date of birth in the line, which then has these ancestors. His birth
+// record is on file.
+fn open_namesake_case(ancestors: Str = "") -> Case {
+  line = """
+    [\{"relation": "applicant", "given": "Ana", "surname": "Rossi", "born": "1990", "married": false,
+       "dead": false},
+     \{"relation": "father", "given": "José", "surname": "Rossi", "married": false, "dead": false}
+     {ancestors}]
+    """
+  case = open_case([], line)
+  record = his_birth("1958-01-01").replace("Giuseppe", "José")
+  expect case.ana.post("{case.path}/certificates?generation=1", record).status() == 201
+  case
+}
+
+test "a grandfather's record isn't filed under his namesake, unless the applicant says so"
+    with scenarios {
+  with_server(() => {
+    case = open_namesake_case()
+    papers = "{case.path}/certificates"
+    for born in ["1920-01-01", "1953-01-01"] {
+      refused = case.ana.post(papers, his_birth(born))
+      expect refused.status() == 409 and refused.text_at("error") == "whose_paper"
+    }
+
+    expect case.ana.post(papers, his_birth("1953-01-02")).int_at("generation") == 1
+    expect case.ana.post("{papers}?generation=1", his_birth("1920-01-01")).int_at("generation") == 1
+  })
+}
+
+test "once the line reaches the grandfather, his record goes to him" with scenarios {
+  with_server(() => {
+    case = open_namesake_case(
+      `, {"relation": "father", "given": "Giuseppe", "surname": "Rossi", "married": false, "dead": false}`
+    )
+    filed = case.ana.post("{case.path}/certificates", his_birth("1920-01-01"))
+    expect filed.status() == 201 and filed.int_at("generation") == 2
+  })
+}
