@@ -81,6 +81,12 @@ fn transcribe(
   whose: Whose,
   transcript: Transcript,
 ) -> Response {
+  // Unless the applicant says so, it never goes to someone whose birth records rule them out.
+  claim before Application.add(filed_in, added) {
+    added.generation == whose.generation
+      or not matching.is_ruled_out(added.transcript.subject, filed_in, added.generation)
+  }
+
   database.write(request, caller, (state, tx) => {
     viewer = access.writer_for(tx)
     var application = access.find_application(state, viewer, id)

@@ -2,9 +2,11 @@
 // since a misspelled certificate has to be filed before its difference can be listed.
 import text_search
 import unicode
+import ./application { Application }
 import ./certificate { Mention }
 import ./dates
 import ./family { Generation, Line, Person }
+import ./links
 import ./names { Equivalents, Name }
 import ./readings
 import ./rulebook { Excuses }
@@ -114,6 +116,19 @@ spec fn is_candidate(subject: Mention, person: Person, excuses: Excuses) -> Bool
   ((given and surname) or (given and born) or (surname and born))
     and if (subject.born, person.born) is (some(a), some(b)) {
       a.first <= b.last + 1825 and b.first <= a.last + 1825
+    }
+}
+
+// The line doesn't say when this person was born, and each of their birth records is over five
+// years from the subject's birth.
+pub spec fn is_ruled_out(subject: Mention, application: Application, generation: Int) -> Bool {
+  application.details.line.get(generation)?.born is none
+    and links.has_birth(application, generation)
+    and every paper in application.certificates {
+      if links.is_birth_of(paper, generation) {
+        (subject.born, paper.transcript.subject.born) is (some(a), some(b))
+          and (a.first > b.last + 1825 or b.first > a.last + 1825)
+      }
     }
 }
 
