@@ -20,6 +20,7 @@
 6. Nobody else sees or changes my family's papers, and only its adviser changes a rulebook.
 7. What the service said it saved is never lost.
 8. My dossier is never ready while the papers give someone in my line an impossible life, as README.md lists them.
+9. A paper is never filed, unasked, under someone whose birth records rule them out.
 
 ## Other rules
 Names and dates
@@ -31,7 +32,7 @@ Names and dates
 - An ancestor's spouse is taken to be the other parent of their child in the line, unless the paper says `other_marriage`. All of one person's other marriages are compared as one.
 
 Papers
-- A certificate goes to the one person who fits on two of given name, surname and date of birth, and whose birth isn't over five years (1,825 days) off. That goes by the line as it was entered, and not by the papers on file. Names fit if they share a word, an equivalent or a word's first three letters. Only a date of birth decides between several. Otherwise it's refused until the applicant says whose it is.
+- A certificate goes to the one person who fits on two of given name, surname and date of birth, and whose birth isn't over five years (1,825 days) off. That goes by the line as it was entered. Where that has no date of birth, someone with birth records on file doesn't fit a paper whose subject's birth is over 1,825 days from that on every one of them, but those records are no clue. Names fit if they share a word, an equivalent or a word's first three letters. Only a date of birth decides between several. Otherwise it's refused until the applicant says whose it is.
 - A paper stays with its generation when it's corrected or the line is edited. A person who has papers can't be dropped from the line.
 - A birth record needs its date of birth, and every paper its subject's surname.
 - A paper that was saved blank, or with a date after its issue, counts as any other, and can be translated, moved or removed. A PATCH of it is refused unless it mends that.

@@ -122,7 +122,7 @@ It's also proved to run from the oldest generation down, with each of a person's
 
 Only tested are which other steps are doubtful, that each impossible row has a step of its own, which of two equal papers gives way, that a replaced copy is removed and nothing on it is lost, waiting for the deciding record, the other steps' days, all their dates and texts, the `next` step in a reply, and that following the steps ends in a ready dossier.
 
-**Whose paper it is.** It's proved that the choice is the one person who fits on two of the three clues, or the only one of those who has the paper's date of birth, and otherwise nobody. It's never someone whose date of birth in the line is over five years off, and never someone else when the paper has a person's names and date of birth just as they were entered. Whether two names are alike enough to be a clue, and that the route files the paper as chosen, are only tested.
+**Whose paper it is.** It's proved that the choice is the one person who fits on two of the three clues, or the only one of those who has the paper's date of birth, and otherwise nobody. Nobody fits whose date of birth in the line is over five years off, or who has none there and has birth records that all are. It's never someone else when the paper has a person's names and date of birth just as they were entered. It's proved of the route that it never files a paper, unasked, under someone whose birth records rule them out. That it otherwise files the paper as chosen, and whether two names are alike enough to be a clue, are only tested.
 
 **Access.** It's proved that:
 - A stored application is only opened for its applicant.

@@ -94,7 +94,7 @@ fn transcribe(
     check_not_future(transcript.issued, tx)
     transcript.check_credible()
     generation = whose.generation
-      else matching.whose(transcript.subject, application.details.line, rules.excuses())
+      else matching.whose(transcript.subject, application, rules.excuses())
       else fail error.conflict(
         "It isn't clear whose paper this is. Send it again with ?generation=N.",
         code: "whose_paper",

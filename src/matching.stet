@@ -4,8 +4,8 @@ import text_search
 import unicode
 import ./application { Application }
 import ./certificate { Mention }
-import ./dates
-import ./family { Generation, Line, Person }
+import ./dates { WrittenDate }
+import ./family { Generation, Person }
 import ./links
 import ./names { Equivalents, Name }
 import ./readings
@@ -16,14 +16,16 @@ const namesake_days = 5 * 365
 
 // Returns none unless just one person fits. Families reuse names, so only a date of birth decides
 // between several.
-pub fn whose(subject: Mention, line: Line, excuses: Excuses) -> Generation? {
+pub fn whose(subject: Mention, application: Application, excuses: Excuses) -> Generation? {
+  spec line = application.details.line
+
   // It goes to the one person who fits, or else to the one of those who has its date of birth.
   claim if result is some(chosen) {
-    chosen < line.size and is_best(subject, line, chosen, excuses)
+    chosen < line.size and is_best(subject, application, chosen, excuses)
   }
 
   claim every generation in 0..line.size {
-    if is_best(subject, line, generation, excuses) { result == generation }
+    if is_best(subject, application, generation, excuses) { result == generation }
   }
 
   // It never goes to a namesake who was born over five years earlier or later.
@@ -31,27 +33,35 @@ pub fn whose(subject: Mention, line: Line, excuses: Excuses) -> Generation? {
     a.first <= b.last + 1825 and b.first <= a.last + 1825
   }
 
+  claim if result is some(chosen) { not is_ruled_out(subject, application, chosen) }
+
   // If it has someone's own names and date of birth, it never goes to anyone else.
   claim every generation, person in line {
     if is_exactly(subject, person) { result is none or result == generation }
   }
 
   var fitting = List<Generation>()
-  for generation, person in line {
-    invariant every at in fitting { at < generation and is_candidate(subject, line[at], excuses) }
+  for generation, person in application.details.line {
+    invariant every at in fitting {
+      at < generation and may_be(subject, application, at, excuses)
+    }
+
     invariant every at in 0..generation {
-      if is_candidate(subject, line[at], excuses) { fitting.has(at) }
+      if may_be(subject, application, at, excuses) { fitting.has(at) }
     }
 
     invariant every j in 0..fitting.size {
       every i in 0..j { fitting[i] < fitting[j] }
     }
 
-    if fits(subject, person, excuses) { fitting.push(generation) }
+    if fits(subject, person, excuses) and not is_namesake(subject, application, generation) {
+      fitting.push(generation)
+    }
   }
 
   if fitting is [only] { return only }
-  [only] = fitting.filter(at => shares_birth_date(subject, line[at], excuses)) else return none
+  [only] = fitting.filter(at => shares_birth_date(subject, application.details.line[at], excuses))
+    else return none
   only
 }
 
@@ -60,10 +70,7 @@ fn fits(subject: Mention, person: Person, excuses: Excuses) -> Bool {
   claim result == is_candidate(subject, person, excuses)
   claim if is_exactly(subject, person) { result }
 
-  if (subject.born, person.born) is (some(a), some(b)) and dates.days_apart(a, b) > namesake_days {
-    return false
-  }
-
+  if are_far_apart(subject.born, person.born) { return false }
   clues = [
     resembles(subject.given, person.given, excuses.given_names),
     subject.surname is some(surname) and resembles(surname, person.surname, excuses.surnames),
@@ -71,6 +78,22 @@ fn fits(subject: Mention, person: Person, excuses: Excuses) -> Bool {
   ]
 
   clues.count(clue => clue) >= 2
+}
+
+// Where the line has no date of birth, the records on file can rule someone out. They're no clue
+// for them.
+fn is_namesake(subject: Mention, application: Application, generation: Generation) -> Bool {
+  require generation < application.details.line.size
+  claim result == is_ruled_out(subject, application, generation)
+
+  if application.details.line[generation].born is not none { return false }
+  records = links.births_of(application, generation)
+  not records.is_empty()
+    and records.all(record => are_far_apart(subject.born, record.transcript.subject.born))
+}
+
+fn are_far_apart(first: WrittenDate?, second: WrittenDate?) -> Bool {
+  (first, second) is (some(a), some(b)) and dates.days_apart(a, b) > namesake_days
 }
 
 fn shares_birth_date(subject: Mention, person: Person, excuses: Excuses) -> Bool {
@@ -98,15 +121,27 @@ fn agree(a: Str, b: Str, equivalents: Equivalents) -> Bool {
 
 fn start_of(word: Str) -> Text { unicode.first_graphemes(text_search.fold(word), 3) }
 
-spec fn is_best(subject: Mention, line: [Person], chosen: Int, excuses: Excuses) -> Bool {
+spec fn is_best(subject: Mention, application: Application, chosen: Int, excuses: Excuses) -> Bool {
+  line = application.details.line
   line.get(chosen) is some(person)
-    and is_candidate(subject, person, excuses)
+    and may_be(subject, application, chosen, excuses)
     and every other in 0..line.size {
-      if other != chosen and is_candidate(subject, line[other], excuses) {
+      if other != chosen and may_be(subject, application, other, excuses) {
         has_birth_date(subject, person, excuses)
           and not has_birth_date(subject, line[other], excuses)
       }
     }
+}
+
+spec fn may_be(
+  subject: Mention,
+  application: Application,
+  generation: Int,
+  excuses: Excuses,
+) -> Bool {
+  application.details.line.get(generation) is some(person)
+    and is_candidate(subject, person, excuses)
+    and not is_ruled_out(subject, application, generation)
 }
 
 spec fn is_candidate(subject: Mention, person: Person, excuses: Excuses) -> Bool {

@@ -1,5 +1,4 @@
-import ./dates { WrittenDate }
-import ./samples { italian_rules, new_application }
+import ./samples { file, giuseppe_birth, italian_rules, new_application }
 
 fn ancestor(given: Name, born: Str = "") -> Person {
   Person {
@@ -13,9 +12,22 @@ fn ancestor(given: Name, born: Str = "") -> Person {
 }
 
 // The line starts with Ana, so the first of these ancestors is generation 1.
+fn application_with(ancestors: [Person]) -> Application {
+  var application = new_application()
+  application.details.line = [application.details.line[0]] + ancestors
+  application
+}
+
+fn whose_of(application: Application, given: Name, surname: Name, born: Str) -> Generation? {
+  whose(
+    Mention { given, surname, born: WrittenDate.read(born) },
+    application,
+    italian_rules().excuses(),
+  )
+}
+
 fn whose_in(ancestors: [Person], given: Name, surname: Name, born: Str = "") -> Generation? {
-  line = [new_application().details.line[0]] + ancestors
-  whose(Mention { given, surname, born: WrittenDate.read(born) }, line, italian_rules().excuses())
+  whose_of(application_with(ancestors), given, surname, born)
 }
 
 test "equivalents, accents, slips and second names don't stop a match" {
@@ -63,4 +75,41 @@ test "a date of birth that two people share decides nothing" {
   line = [ancestor("José", "1950"), ancestor("Giuseppe", "1950-02")]
   expect whose_in(line, "José", "Rossi", "1950-02-02") is none
   expect whose_in(line, "José", "Rossi", "1950-08-02") == 1
+}
+
+// The first of these ancestors has a record of this kind for each date of birth.
+fn with_records(ancestors: [Person], dates: [Str], kind: Str = "birth") -> Application {
+  var application = application_with(ancestors)
+  for born in dates {
+    file(
+      edit application,
+      born,
+      1,
+      giuseppe_birth.replace("1910-03-04", born).replace("birth", kind),
+    )
+  }
+
+  application
+}
+
+test "someone with no date in the line is ruled out only by every one of their birth records" {
+  application = with_records([ancestor("José")], ["1910-03-04", "1958"])
+  expect whose_of(application, "José", "Rossi", each("1915-03-03", "1905-03-05", "1963", "")) == 1
+  expect whose_of(application, "José", "Rossi", each("1915-03-04", "1905-03-04", "1964")) is none
+}
+
+test "other kinds of record rule nobody out, and nor does any against a date in the line" {
+  expect whose_of(with_records([ancestor("José")], ["1958"], "baptism"), "José", "Rossi", "1920")
+    == 1
+  expect whose_of(with_records([ancestor("José", "1920")], ["1958"]), "José", "Rossi", "1920") == 1
+}
+
+test "a birth record on file is no clue, and decides nothing between namesakes" {
+  expect whose_of(with_records([ancestor("José")], ["1958"]), "Pedro", "Rossi", "1958") is none
+  expect whose_of(
+    with_records([ancestor("José"), ancestor("Giuseppe")], ["1958"]),
+    "José",
+    "Rossi",
+    "1958",
+  ) is none
 }
