@@ -746,3 +746,26 @@ test "once the line reaches the grandfather, his record goes to him" with scenar
     expect filed.status() == 201 and filed.int_at("generation") == 2
   })
 }
+
+test "a curled apostrophe is no difference, and a missing one is" with scenarios {
+  with_server(() => {
+    hers = her_birth.replace("Rossi", "D'Angelo").replace(`D'Angelo"}`, `D’Angelo"}`)
+    case = open_case(
+      [hers, his_birth().replace("Rossi", "D'Angelo")],
+      short_line.replace("Rossi", "D'Angelo"),
+    )
+    same = case.dossier()
+    expect same.json_at("ready") == "true"
+    expect same.int_at("discrepancies.size") == 0 and same.int_at("excused.size") == 0
+    expect case.ana.get("{case.path}/certificates")
+        .text_at("certificates.0.transcript.father.surname")
+      == "D’Angelo"
+
+    _ = case.patch(0, `{"father":{"surname":"Dangelo"}}`)
+    expect case.dossier().int_at("discrepancies.size") == 1
+
+    _ = case.ana.patch(case.rulebook, `{"surnames":[["D’Angelo","Dangelo"]]}`)
+    excused = case.dossier()
+    expect excused.json_at("ready") == "true" and excused.int_at("excused.size") == 1
+  })
+}
