@@ -1,3 +1,4 @@
+import ./rulebook { Rulebook }
 import ./samples { file, giuseppe_birth, italian_rules, new_application }
 
 fn ancestor(given: Name, born: Str = "") -> Person {
@@ -112,4 +113,15 @@ test "a birth record on file is no clue, and decides nothing between namesakes" 
     "Rossi",
     "1958",
   ) is none
+}
+
+test "names are matched whichever apostrophes they have, by their start or by a group" {
+  marks = ["'", "ʼ", "‘", "’"]
+  (entered, typed) = (each(marks), each(marks))
+  line = [Person { ..ancestor("Carlos"), surname: "D{entered}Angelo" }]
+  expect whose_in(line, "Carlos", "D{typed}Angeli") == 1
+
+  rules = Rulebook { ..italian_rules(), surnames: [["D{typed}Angelo", "Ángel"]] }
+  subject = Mention { given: "Carlos", surname: "Ángel" }
+  expect whose(subject, application_with(line), rules.excuses()) == 1
 }

@@ -39,16 +39,18 @@ test "groups that share a name aren't merged" {
 
 expect Name.of(" \t") is none
 
-type Letter = a | b | accented | space | hyphen
+type Letter = a | b | accented | space | hyphen | apostrophe
 type Letters = List<Letter> where it.size <= 4
 
-// The second way is in capitals, with wider spaces, and with the accent as a character of its own.
+// The second way is in capitals, with wider spaces, a curled apostrophe, and the accent as a
+// character of its own.
 table Letter.ways(self) -> (Str, Str) {
-  :a        => ("a", "A")
-  :b        => ("b", "B")
-  :accented => ("á", "A\u{301}")
-  :space    => (" ", "\u{a0}\t")
-  :hyphen   => ("-", "-")
+  :a          => ("a", "A")
+  :b          => ("b", "B")
+  :accented   => ("á", "A\u{301}")
+  :space      => (" ", "\u{a0}\t")
+  :hyphen     => ("-", "-")
+  :apostrophe => ("'", "’")
 }
 
 test "two names are the same exactly when their words have the same letters" (
@@ -62,12 +64,30 @@ test "two names are the same exactly when their words have the same letters" (
     == (plain.0.words().list() == plain.1.words().list())
 }
 
+fn characters() -> List<Char> {
+  List.filled_by(0x2_0000, code => u32(code)).filter_map(code => Char.of(code))
+}
+
+test "four characters are the same as an apostrophe, and no other is" {
+  straight = spelling("'")
+  expect characters().filter(mark => spelling("{mark}") == straight) == ['\'', 'ʼ', '‘', '’']
+}
+
+test "a group covers a name whichever apostrophes each has, as a whole or word for word" {
+  marks = ["'", "ʼ", "‘", "’"]
+  (grouped, typed) = (each(marks), each(marks))
+  equivalents = Equivalents([["D{grouped}Angelo", "Dangelo"], ["Dell{grouped}Orto", "Del Huerto"]])
+  for (a, b) in [
+    ("Dell{typed}Orto", "Del Huerto"),
+    ("D{typed}Angelo D{typed}Amico", "Dangelo D{grouped}Amico"),
+  ] {
+    expect equivalents.compare(spelling(a), spelling(b)) == :excused
+  }
+}
+
 // No other letter changes when capitals are ignored.
 fn cased_letters() -> List<Char> {
-  List
-    .filled_by(0x2_0000, code => u32(code))
-    .filter_map(code => Char.of(code))
-    .filter(letter => unicode.is_upper(letter) or unicode.is_lower(letter))
+  characters().filter(letter => unicode.is_upper(letter) or unicode.is_lower(letter))
 }
 
 test "ignoring capitals never makes one letter the same as several, in any alphabet" {
