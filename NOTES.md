@@ -8,7 +8,6 @@
 - **Does a validity period count the day of issue?** Here it does, which is the safer reading: a paper issued on 1 March and valid for 30 days is last valid on 30 March.
 - **Should a vaguer date or a gap be listed?** The spec lists every difference that the adviser doesn't excuse. Here 1910 against 1910-03-04 isn't one, nor is a surname or a date that one paper leaves out. An adviser could be given a switch for each.
 - **What of someone who married three times?** Here all their other marriages are compared as one, so papers that name a second and a third spouse make a discrepancy that lasts until one is removed. Numbering the marriages would change what a transcript holds.
-- **Are characters that look alike a difference?** Here they are: D'Angelo against D’Angelo, or a name pasted with a soft hyphen or a ligature. The applicant is asked to check a transcript that looks right. They could be ignored, as capitals are.
 - **Who may delete a rulebook?** Here only its adviser, and only while nobody follows it. So any member with its id can keep it from being deleted, and one that outlasts its adviser's account is kept for good, even after its last application has gone.
 
 ## Rules that must always hold
@@ -25,6 +24,7 @@
 ## Other rules
 Names and dates
 - Capitals and spacing aren't differences. An accent, a missing second name and another order are. So is ß for ss, even in capitals, since WEISS may be Weiß or Weiss.
+- ’, ‘ and ʼ are the same as ' wherever names are compared or matched, the adviser's groups included, and a name is still shown as it was typed. A missing apostrophe is a difference, as is any other look-alike, such as a soft hyphen or a ligature.
 - Equivalents apply to a whole name or word for word. Two groups that share a name aren't merged.
 - A year or a month agrees with any day inside it. The tolerance has to cover the most that two dates could differ by.
 - What a paper leaves out isn't a difference.

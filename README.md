@@ -97,7 +97,7 @@ The proofs are about the values that a reply is made from. Reading and writing J
 - A name is excused exactly when the adviser's groups for that kind of name cover it, and a date when the tolerance covers the most that the two could differ by.
 - Each value in a row is what the paper with that id, or the line, says about that person, in its own words.
 
-Ignoring capitals and spacing, working out which days a written date stands for, how people and papers are worded, and that an excused difference is shown at all are only tested.
+Ignoring capitals, spacing and the curl of an apostrophe, working out which days a written date stands for, how people and papers are worded, and that an excused difference is shown at all are only tested.
 
 **Blank papers and future dates.** It's proved that no route files or corrects a paper so that it's a marriage or death record without those details, or has a date wholly after its issue, and that this check refuses nothing else. The refusal's status and message are only tested.
 

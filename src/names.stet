@@ -10,13 +10,15 @@ pub type Group = List<Name> where 2 <= it.size <= 10, "must have 2 to 10 names"
 
 pub type Verdict = same | excused | different
 
-// A name without what never counts as a difference: capitals, spacing, and whether an accented
-// letter was typed as one character or two. The accents themselves count.
+// A name without what never counts as a difference: capitals, spacing, the curl of an apostrophe,
+// and whether an accented letter was typed as one character or two. The accents themselves count.
 pub data Spelling { whole: Text, words: List<Text> }
 
 pub fn spelling(name: Str) -> Spelling {
+  straight = name.replace("’", "'").replace("‘", "'").replace("ʼ", "'")
+
   // `unicode.name_key` won't do, since it takes ß for ss.
-  words = unicode.words(name).map(word => unicode.fold_simple(unicode.nfc(unicode.lower(word))))
+  words = unicode.words(straight).map(word => unicode.fold_simple(unicode.nfc(unicode.lower(word))))
   Spelling { whole: words.join(" "), words }
 }
 
