@@ -1,14 +1,7 @@
 # Notes
 
 ## Open questions
-- **Does a listed difference hold a dossier back?** The spec only says when a dossier is *not* ready. Here any difference that the rules don't excuse holds it back, even one about a spouse, since a wasted appointment costs more than a question to the adviser.
-- **Who is an adviser?** Here any member may write a rulebook, and is its adviser. They give its id to their clients. Nobody vets them, and they can't see their clients' applications.
-- **Which comes first, slow or doubtful?** Here doubtful does, since its answer can make other papers useless. Then the slowest goes first.
-- **Is the record of a second marriage required?** Here it isn't. "Married" means to the other parent of the child in the line, so a paper that says `other_marriage` adds no record to ask for. Some consulates want every marriage.
-- **Does a validity period count the day of issue?** Here it does, which is the safer reading: a paper issued on 1 March and valid for 30 days is last valid on 30 March.
-- **Should a vaguer date or a gap be listed?** The spec lists every difference that the adviser doesn't excuse. Here 1910 against 1910-03-04 isn't one, nor is a surname or a date that one paper leaves out. An adviser could be given a switch for each.
-- **What of someone who married three times?** Here all their other marriages are compared as one, so papers that name a second and a third spouse make a discrepancy that lasts until one is removed. Numbering the marriages would change what a transcript holds.
-- **Who may delete a rulebook?** Here only its adviser, and only while nobody follows it. So any member with its id can keep it from being deleted, and one that outlasts its adviser's account is kept for good, even after its last application has gone.
+None.
 
 ## Rules that must always hold
 1. A difference in names or dates is always listed, unless my adviser's rules excuse it.
@@ -22,14 +15,18 @@
 9. A paper is never filed, unasked, under someone whose birth records rule them out.
 
 ## Other rules
+Advisers
+- Any member may write a rulebook, and is its adviser. They give its id to their clients. Nobody vets them, and they can't see their clients' applications.
+- Only its adviser may delete a rulebook, and only while no application follows it, so any member with its id can keep it from being deleted. One that's followed when its adviser leaves is kept for good.
+
 Names and dates
 - Capitals and spacing aren't differences. An accent, a missing second name and another order are. So is ß for ss, even in capitals, since WEISS may be Weiß or Weiss.
 - ’, ‘ and ʼ are the same as ' wherever names are compared or matched, the adviser's groups included, and a name is still shown as it was typed. A missing apostrophe is a difference, as is any other look-alike, such as a soft hyphen or a ligature.
 - Equivalents apply to a whole name or word for word. Two groups that share a name aren't merged.
 - A year or a month agrees with any day inside it. The tolerance has to cover the most that two dates could differ by.
-- What a paper leaves out isn't a difference.
+- A name or a date that a paper leaves out isn't a difference.
 - The line as it was entered is compared with the papers too.
-- An ancestor's spouse is taken to be the other parent of their child in the line, unless the paper says `other_marriage`. All of one person's other marriages are compared as one.
+- An ancestor's spouse is taken to be the other parent of their child in the line, unless the paper says `other_marriage`.
 
 Papers
 - A certificate goes to the one person who fits on two of given name, surname and date of birth, and whose birth isn't over five years (1,825 days) off. That goes by the line as it was entered. Where that has no date of birth, someone with birth records on file doesn't fit a paper whose subject's birth is over 1,825 days from that on every one of them, but those records are no clue. Names fit if they share a word, an equivalent or a word's first three letters. Only a date of birth decides between several. Otherwise it's refused until the applicant says whose it is.
@@ -41,15 +38,18 @@ Papers
 - A new translation replaces the last, and counts only while the rulebook accepts its language. Translations don't expire by themselves.
 
 The dossier
+- Any difference that the rules don't excuse holds it back, even one about a spouse.
+- A validity period counts the day of issue: a paper issued on 1 March and valid for 30 days is last valid on 30 March.
 - A link needs both birth records, the parent's given name and surname on the child's, the parent born first, and no discrepancy about the parent or impossible life of theirs. If the parent isn't born first, it's their record that is to be checked.
 - An impossible life takes two dates that clash, on any papers on file, even one that the rulebook doesn't accept. A person's rows are in README.md's order, and a row's dates run from the earliest.
 - A marriage or a death that any paper shows makes its record required, whatever the line says. That's a death on the person's own paper or their child's, and a marriage on their own paper that isn't an `other_marriage`.
-- A paper that says `other_marriage` doesn't meet a rule for a `marriage` record, or one that's required `if_married`.
+- "Married" means to the other parent of the child in the line, so the record of another marriage isn't required. A paper that says `other_marriage` doesn't meet a rule for a `marriage` record, or one that's required `if_married`.
 - A paper that the rulebook doesn't accept, or a spare copy that has expired, holds the dossier back until it's removed or renewed.
 - An appointment that has passed counts as none. With none, papers are judged as of today, and the dossier isn't ready.
 - A change to a rulebook applies at once to every application that follows it.
 
 Steps
+- Of the steps that can start now, the doubtful come first, and then the slowest.
 - A person's own `birth` or `death` record, or for a spouse the `marriage` record, is the one that others are corrected to. After it come the older generations' papers, and last the line. While that record is required and missing, the papers that disagree are neither corrected nor translated. No record is waited for about the spouse of an `other_marriage`.
 - Between equals, a paper that nothing else agrees with gives way. After that, an earlier copy gives way to a later one.
 - A step is doubtful if it mends or settles a discrepancy or a broken link, checks an impossible life, asks for the birth record of someone who is disputed, or leads further back along an unfinished line.
@@ -60,4 +60,3 @@ Steps
 Limits
 - A member may have 20 rulebooks and 20 applications. An application has up to 12 generations and 100 papers. A rulebook has up to 50 rules for papers, and 500 groups each of given names and surnames, with up to 10 names in a group. A name has up to 10 words and 100 characters. Dates are in the years 1500 to 2999.
 - A request's body has up to 64 KiB, or 256 KiB for a rulebook. That's enough for the most groups if a name averages 22 bytes, and twice that if the surnames follow in a PATCH.
-- A rulebook that an application follows can't be deleted, and outlasts its adviser's account.

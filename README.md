@@ -78,6 +78,8 @@ A fresh or corrected copy may also be transcribed as a new paper, and a step the
 - **A certificate** has a `kind`, a `language`, the day this copy was `issued`, a `reference?`, a `subject`, a `father?`, a `mother?`, a `spouse?`, the date they `married?` and `other_marriage?`. Its subject is the person in the line, even on a marriage record. Each person on it has `given`, `surname?`, `born?` and `died?`. Dates of birth, marriage and death may be just a year or a month. A `marriage` record needs its `spouse` and `married`, and a `death` record its subject's `died`, or it gets 400 with `blank_record`. A paper with anyone's birth, marriage or death wholly after the day it was `issued` gets 400 with `after_issue`.
 - **A step** has an `action` (`request`, `correct`, `renew`, `translate`, `remove`, `check_dates`, `fix_line`, `extend_line`, `book_appointment`), a `text`, its `reasons`, whether it's `doubtful` and the `days` that it usually takes. With an appointment, a step on a paper has `start_by` and `late`, and a renewal may have `wait_until`.
 
+All of one person's other marriages are compared as one. So papers that name a second and a third spouse make a discrepancy, which lasts until one of them is removed.
+
 ## Impossible lives
 
 Each person in the line is checked by every date that the papers give for them and for their child's birth. The line's own dates don't count. It's impossible that they:
