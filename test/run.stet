@@ -33,7 +33,9 @@ data Person {
 }
 
 data Details is Json { rulebook: Text, appointment: Text = "2999-12-31", line: List<Person> }
-data Mention { given: Text, surname: Text, born: Text = "1900", died: Text = "1990" }
+
+// Everyone dies before their birth, so that the most dates clash.
+data Mention { given: Text, surname: Text, born: Text = "1990", died: Text = "1900" }
 
 data Transcript is Json {
   kind: Text = "birth",
@@ -43,10 +45,13 @@ data Transcript is Json {
   father: Mention,
   mother: Mention,
   spouse: Mention,
+  married: Text = "1950",
 }
 
 data Row { field: Text }
-data Dossier is Json { discrepancies: List<Row>, excused: List<Row> }
+data Reading { value: Text }
+data Life { readings: List<Reading> }
+data Dossier is Json { discrepancies: List<Row>, excused: List<Row>, impossible: List<Life> }
 data Step { action: Text }
 data Steps is Json { steps: List<Step> }
 
@@ -132,10 +137,16 @@ fn main() {
     panic("the table is wrong")
   }
 
+  // Their subject breaks two rules, and his father three.
+  if dossier.impossible.map(life => life.readings.size) != [200, 200, 200, 200, 300] {
+    panic("the impossible lives are wrong")
+  }
+
   // That's every paper of 12 people but one birth record, and a translation of each copy of that.
   steps = api.get_json<Steps>("/applications/{id}/steps").steps
   if steps.count(step => step.action == "request") != 12 * 50 - 1
-      or steps.count(step => step.action == "translate") != max_papers {
+      or steps.count(step => step.action == "translate") != max_papers
+      or steps.count(step => step.action == "check_dates") != 5 {
     panic("the steps are wrong")
   }
 
