@@ -113,7 +113,7 @@ Ignoring capitals, spacing and the curl of an apostrophe, working out which days
 
 It's also proved to run from the oldest generation down, with each of a person's papers once, and with the records that they lack. The order of one person's papers, and `valid_until`, are only tested.
 
-**Impossible lives.** It's proved that there's a row for a person and a rule exactly when the transcripts break that rule, and that each value in it is what the paper with that id says. That a row has just the dates that clash, that it isn't repeated, the order and the wording are only tested.
+**Impossible lives.** It's proved that there's a row for a person and a rule exactly when the transcripts break that rule, and that each value in it is what the paper with that id says. That a row has just the dates that clash, that it isn't repeated, the order, the wording and the `disputed` link that's shown are only tested.
 
 **Steps.** It's proved that:
 - There's a step exactly when the dossier isn't ready, and a record is requested exactly when it's missing, with the adviser's waiting time.

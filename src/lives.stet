@@ -4,7 +4,7 @@ part proofs/lives
 import ./application { Application }
 import ./certificate { Certificate, Mention }
 import ./dates { WrittenDate }
-import ./family { Generation, Line, Person, Relation }
+import ./family { Generation, Person, Relation }
 import ./readings { Reading, Topic }
 
 pub type Fault = died_before_birth | married_outside_life | too_young_for_child | died_before_child
@@ -85,13 +85,12 @@ fn life_of(application: Application, generation: Generation, all: [Reading]) -> 
   claim is_on_file(result, application, generation)
   claim is_whole(result, application, generation)
 
+  // Each date that a paper gives for this life is among the readings, as that event.
   spec line = application.details.line
   prove every paper in application.certificates {
     every event: Event {
       is_read(all, generation, event, date_on(paper, event, generation, line))
     }
-  } by {
-    date_is_read(all, paper, line, generation, event)
   }
 
   all.filter_map(reading => dated(reading, generation)).sorted_by(each => each.date.first)

@@ -53,20 +53,3 @@ spec fn is_read(all: [Reading], generation: Generation, event: Event, date: Writ
     }
   }
 }
-
-// Each date that a paper gives for this life is among the readings, as that event.
-proof fn date_is_read(
-  all: [Reading],
-  paper: Certificate,
-  line: Line,
-  generation: Generation,
-  event: Event,
-) {
-  require readings.has_paper(all, paper, line)
-  claim is_read(all, generation, event, date_on(paper, event, generation, line))
-
-  prove is_read(all, generation, :birth, said_of(paper, generation, line)?.born)
-  prove is_read(all, generation, :death, said_of(paper, generation, line)?.died)
-  prove is_read(all, generation, :marriage, marriage_of(paper, generation))
-  prove is_read(all, generation, :birth_of_child, said_of(paper, generation - 1, line)?.born)
-}

@@ -160,13 +160,14 @@ proof fn discrepancy_has_a_step(planner: Planner, row: Difference) {
       }
     }
 
+    // It neither waits nor can be settled, so one side isn't accepted.
     prove any reading in row.readings {
       reading.paper is some(id)
         and corrections.is_unaccepted(id, assembled)
         and planner.is_party(id)
     }
 
-    // One side isn't accepted, and its removal is doubtful.
+    // That side's removal is doubtful.
     prove every reading in row.readings {
       if reading.paper is some(id)
           and corrections.is_unaccepted(id, assembled)
