@@ -1,23 +1,36 @@
 # Notes
 
 ## Open questions
-None.
+- Who was dropped, when a PATCH shortens the line? People have no ids, so it's taken to be the oldest, unless an older person's names and date of birth have moved down into someone else's place, just as they were entered. Then that generation's rulings go too. Someone who moves down and is edited in the same PATCH looks like a renaming, which keeps them.
 
 ## Rules that must always hold
-1. A difference in names or dates is always listed, unless my adviser's rules excuse it.
+1. A difference in names or dates is always listed, unless my adviser's rulebook or her ruling excuses it. A ruling excuses only the values that she ruled on, in that one row of my case.
 2. Once I correct a certificate, its old translation no longer counts.
 3. My dossier is never called ready unless every generation, from me to the emigrant, is linked.
 4. My dossier is never called ready unless every required paper is there, and every paper is translated and valid on the appointment day.
 5. Until it's ready I'm always told what to do next, with doubtful and slow links first.
-6. Nobody else sees or changes my family's papers, and only its adviser changes a rulebook.
+6. Nobody else sees my family's papers, except my adviser while I share my case. She can change nothing of it but her rulings, and nobody else can change any of it. Only its adviser changes a rulebook.
 7. What the service said it saved is never lost.
 8. My dossier is never ready while the papers give someone in my line an impossible life, as README.md lists them.
 9. A paper is never filed, unasked, under someone whose birth records rule them out.
+10. Only the adviser of the rulebook that I follow can make a ruling, and only while I share.
 
 ## Other rules
 Advisers
-- Any member may write a rulebook, and is its adviser. They give its id to their clients. Nobody vets them, and they can't see their clients' applications.
+- Any member may write a rulebook, and is its adviser. They give its id to their clients. Nobody vets them, and they see only the applications that are shared with them. Someone who follows their own rulebook may share with themselves, and rule on their own case.
 - Only its adviser may delete a rulebook, and only while no application follows it, so any member with its id can keep it from being deleted. One that's followed when its adviser leaves is kept for good.
+
+Sharing and rulings
+- An application is unshared until its applicant shares it. Moving it to another rulebook unshares it and removes its rulings, whatever else that PATCH says.
+- Under `/rulebooks/:id/cases`, the refusals come in this order: 404 for no such rulebook, 403 for anyone but its adviser, 404 for a case that isn't shared under it, 400 for a bad ruling, and 409 for values that the row doesn't have.
+- The list of cases goes by the appointment as it was entered, even one that has passed.
+- A ruling excuses two readings of its row if both are among its values, whichever papers they're on. It doesn't chain with a group or the tolerance, and a year among its values doesn't stand for the days in it.
+- A ruling never excuses an impossible life, `not_named` or `born_too_late`, has no part in whose paper a certificate is, and reopens no translation.
+- A ruling's values are shown as the adviser typed them. One that replaces another has a new `id`.
+- An excused row shows its ruling's `reason` only if the rulebook alone would leave it a discrepancy.
+- Rulings outlast sharing, the adviser's account and the papers that they were about. Dropping a person from the line, or changing their `relation`, removes those of that generation and all older ones.
+- A ruling on the oldest person's `father` or `mother` is kept when the line grows, but doesn't follow that parent to their new row.
+- A retry under the same `idempotency-key` gets its first reply even after the case is unshared, and saves nothing.
 
 Names and dates
 - Capitals and spacing aren't differences. An accent, a missing second name and another order are. So is ß for ss, even in capitals, since WEISS may be Weiß or Weiss.
@@ -38,7 +51,7 @@ Papers
 - A new translation replaces the last, and counts only while the rulebook accepts its language. Translations don't expire by themselves.
 
 The dossier
-- Any difference that the rules don't excuse holds it back, even one about a spouse.
+- Any difference that neither the rulebook nor a ruling excuses holds it back, even one about a spouse.
 - A validity period counts the day of issue: a paper issued on 1 March and valid for 30 days is last valid on 30 March.
 - A link needs both birth records, the parent's given name and surname on the child's, the parent born first, and no discrepancy about the parent or impossible life of theirs. If the parent isn't born first, it's their record that is to be checked.
 - An impossible life takes two dates that clash, on any papers on file, even one that the rulebook doesn't accept. A person's rows are in README.md's order, and a row's dates run from the earliest.
