@@ -12,6 +12,7 @@ pub data Details {
   rulebook: Text,  // Its id.
   appointment: Day? = none,
   line: Line,
+  shared: Bool = false,  // With the rulebook's adviser.
 }
 
 pub Details is Json
@@ -20,6 +21,11 @@ pub data Application { details: Details, certificates: List<Certificate> = [] }
   where every paper in certificates { paper.generation < details.line.size }
 
 pub fn Application.set_details(edit self, take details: Details) {
+  // It's shared only if the applicant says so, and never with a new adviser in the same change.
+  claim if succeeds {
+    @details.shared == ((old details).shared and (old details).rulebook == old @details.rulebook)
+  }
+
   if @certificates.any(paper => paper.generation >= details.line.size) {
     fail error.conflict(
       "Move or remove a person's papers before you remove them.",
@@ -27,6 +33,7 @@ pub fn Application.set_details(edit self, take details: Details) {
     )
   }
 
+  if details.rulebook != @details.rulebook { details.shared = false }
   @details = details
 }
 

@@ -25,11 +25,12 @@ pub data ApplicationReply is Json {
   rulebook: Text,
   appointment: Day?,
   line: List<Person>,
+  shared: Bool,
 }
 
 fn reply(id: Str, details: Details) -> ApplicationReply {
-  Details { rulebook, appointment, line } = details
-  ApplicationReply { id, rulebook, appointment, line }
+  Details { rulebook, appointment, line, shared } = details
+  ApplicationReply { id, rulebook, appointment, line, shared }
 }
 
 fn list(caller: SignedIn<Text>, request: Request) -> Summaries {
@@ -75,7 +76,7 @@ fn amend(
     check_rulebook(state, details)
     application.set_details(details)
     access.save_application(edit state, viewer, id, application)
-    http.json_of(200, reply(id, details))
+    http.json_of(200, reply(id, application.details))
   })
 }
 

@@ -75,6 +75,7 @@ fn set_up_customer(name: Str) -> Customer {
   details = details_json(rulebook)
     .replace("Ana", name)
     .replace(`"father", "given": "C`, `"mother", "given": "C`)
+    .replace(`"line"`, `"shared": true, "line"`)
   path = "/applications/{owner.post("/applications", details).text_at("id")}"
   _ = owner.patch(path, details.replace("07-01", "07-02"))
   _ = owner.post(
@@ -193,6 +194,26 @@ test "an applicant enters their line, moves the appointment and withdraws" with 
     expect ada.delete(rulebook).text_at("error") == "rulebook_in_use"
     expect ana.delete(path).status() == 204
     expect ada.delete(rulebook).status() == 204
+  })
+}
+
+test "an application is shared only when its applicant says so, and a move unshares it"
+    with scenarios {
+  with_server(() => {
+    (ana, ada) = (sign_up("ana"), sign_up("ada"))
+    (_, path) = apply(ana, ada)
+    expect ana.get(path).json_at("shared") == "false"
+    expect ana.patch(path, `{"shared":true}`).json_at("shared") == "true"
+
+    // Naming the rulebook that it already follows isn't a move.
+    same = details_json(ana.get(path).text_at("rulebook"))
+    expect ana.patch(path, same).json_at("shared") == "true"
+
+    other = details_json(ada.post("/rulebooks", rulebook_json).text_at("id"))
+      .replace(`"line"`, `"shared": true, "line"`)
+    expect ana.patch(path, other).json_at("shared") == "false"
+    expect ana.get(path).json_at("shared") == "false"
+    expect ana.post("/applications", other).json_at("shared") == "true"
   })
 }
 
