@@ -1,4 +1,5 @@
-// An application is its applicant's alone. Handlers look inside one only through these functions.
+// An application is its applicant's alone, unless they share it with their adviser, to whom it's a
+// case. Handlers look inside one only through these functions.
 import error
 import server/http
 import server/private_rows { Private, Reader }
@@ -62,4 +63,56 @@ pub fn save_application(edit state: State, viewer: Viewer, id: Str, take applica
   )
 
   state.applications.put(viewer.key(id), Private(viewer.applicant(), application))
+}
+
+spec fn advises(state: State, viewer: Viewer, rulebook: Str) -> Bool {
+  state.rulebooks.row(rulebook)?.adviser == viewer.reader.owner
+}
+
+// Returns none unless it's shared, and the viewer is the adviser of the rulebook that it follows.
+pub fn read_case(state: State, viewer: Viewer, stored: Private<Application>) -> Application? {
+  claim if result is some(case) {
+    case.details.shared and advises(state, viewer, case.details.rulebook)
+  }
+
+  case = try stored.read(private_rows.read_as(stored.owner))
+  adviser = (try state.rulebooks.get(case.details.rulebook)).adviser
+  if case.details.shared and adviser == viewer.reader.owner { case } else { none }
+}
+
+// A case that's unshared, or follows another rulebook, gets 404 as if it didn't exist.
+pub fn find_case(state: State, viewer: Viewer, rulebook: Str, id: Str) -> Application {
+  claim if succeeds {
+    advises(state, viewer, rulebook)
+      and result.details.shared
+      and result.details.rulebook == rulebook
+  }
+
+  check_adviser(state, viewer, rulebook)
+  (_, stored) = error.found(state.applications.find(it => it.shared, (rulebook, id)))
+  error.found(read_case(state, viewer, stored))
+}
+
+// Returns what `f` makes of each case that's shared under this rulebook, given its id.
+pub fn map_cases<T: Owned>(
+  state: State,
+  viewer: Viewer,
+  rulebook: Str,
+  f: fn(Str, Application) -> T,
+) -> List<T> {
+  check_adviser(state, viewer, rulebook)
+  var found = List<T>()
+  for row in state.applications.all_by(it => it.shared).under(rulebook) {
+    case = read_case(state, viewer, row.value()) else panic("the index has only shared cases")
+    found.push(f(row.key().1, case))
+  }
+
+  found
+}
+
+// This comes before any case is looked for, so that a refusal says nothing of which there are.
+fn check_adviser(state: State, viewer: Viewer, rulebook: Str) {
+  if error.found(state.rulebooks.get(rulebook)).adviser != viewer.reader.owner {
+    fail error.forbidden("Only its adviser has a rulebook's cases.", code: "not_its_adviser")
+  }
 }

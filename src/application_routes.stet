@@ -17,7 +17,7 @@ pub fn add_routes(edit router: http.Router<Text>) {
   router.write("DELETE /applications/:id", delete)
 }
 
-data Summary is Json { id: Text, applicant: Text, appointment: Day? }
+pub data Summary is Json { id: Text, applicant: Text, appointment: Day? }
 data Summaries is Json { applications: List<Summary> }
 
 pub data ApplicationReply is Json {
@@ -28,9 +28,14 @@ pub data ApplicationReply is Json {
   shared: Bool,
 }
 
-fn reply(id: Str, details: Details) -> ApplicationReply {
+pub fn reply(id: Str, details: Details) -> ApplicationReply {
   Details { rulebook, appointment, line, shared } = details
   ApplicationReply { id, rulebook, appointment, line, shared }
+}
+
+pub fn summary(id: Str, application: Application) -> Summary {
+  details = application.details
+  Summary { id, applicant: details.line[0].full_name(), appointment: details.appointment }
 }
 
 fn list(caller: SignedIn<Text>, request: Request) -> Summaries {
@@ -38,8 +43,7 @@ fn list(caller: SignedIn<Text>, request: Request) -> Summaries {
     viewer = access.viewer_for(caller)
     rows = state.applications.all().under(viewer.applicant()).to_list()
     applications = rows.filter_map((((_, id), stored)) => {
-      details = (try access.read_application(viewer, stored)).details
-      Summary { id, applicant: details.line[0].full_name(), appointment: details.appointment }
+      summary(id, try access.read_application(viewer, stored))
     })
 
     Summaries { applications }

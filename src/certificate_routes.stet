@@ -65,7 +65,10 @@ fn list(caller: SignedIn<Text>, request: Request, id: Str) -> CertificatesReply 
 
 pub fn papers_for(state: State, viewer: Viewer, id: Str) -> CertificatesReply {
   application = access.find_application(state, viewer, id)
-  rules = state.rulebook_of(application)
+  papers_reply(application, state.rulebook_of(application))
+}
+
+pub fn papers_reply(application: Application, rules: Rulebook) -> CertificatesReply {
   CertificatesReply {
     certificates: application.certificates.map(paper => reply(application, rules, paper)),
   }

@@ -32,7 +32,11 @@ fn show_steps(caller: SignedIn<Text>, request: Request, id: Str) -> StepsReply {
 
 pub fn steps_for(state: State, viewer: Viewer, id: Str, today: time.Date) -> StepsReply {
   application = access.find_application(state, viewer, id)
-  StepsReply { steps: steps.plan(application, state.rulebook_of(application), today) }
+  steps_reply(application, state.rulebook_of(application), today)
+}
+
+pub fn steps_reply(application: Application, rules: Rulebook, today: time.Date) -> StepsReply {
+  StepsReply { steps: steps.plan(application, rules, today) }
 }
 
 pub data DossierReply is Json {
@@ -91,7 +95,7 @@ pub fn dossier_for(state: State, viewer: Viewer, id: Str, today: time.Date) -> D
   dossier_reply(application, state.rulebook_of(application), today)
 }
 
-fn dossier_reply(application: Application, rules: Rulebook, today: time.Date) -> DossierReply {
+pub fn dossier_reply(application: Application, rules: Rulebook, today: time.Date) -> DossierReply {
   claim result.ready == dossier.assemble(application, rules, today).is_ready
   claim result.discrepancies.size
     == dossier.assemble(application, rules, today).differences.count(row => not row.is_excused)

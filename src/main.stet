@@ -13,6 +13,7 @@ import server/saved_state
 import ./access
 import ./accounts
 import ./application_routes
+import ./case_routes
 import ./certificate { Certificate }
 import ./certificate_routes
 import ./guide_routes
@@ -20,9 +21,14 @@ import ./privacy
 import ./rulebook_routes
 import ./state { database }
 
-// A saved application can only be read for its applicant, once they've signed in or in a change
-// that's made for them. That takes this claim and the three in src/access.stet.
-claim never uses private_rows.read_as except [access.viewer_for, access.writer_for]
+// A saved application can only be read for its applicant, or for their adviser while it's shared,
+// once they've signed in or in a change that's made for them. That takes this claim and those in
+// src/access.stet.
+claim never uses private_rows.read_as except [
+  access.viewer_for,
+  access.writer_for,
+  access.read_case,
+]
 
 // No route files or corrects a paper that's blank or tells of the future. These two are the only
 // ways to give a paper its transcript.
@@ -36,6 +42,7 @@ fn add_routes(edit router: http.Router<Text>) {
 
   // These compare the papers pair by pair, which takes about 0.1 s for the largest application.
   router.with(http.Options { cpu: 1s }, group => {
+    case_routes.add_routes(edit group)
     certificate_routes.add_routes(edit group)
     guide_routes.add_routes(edit group)
   })

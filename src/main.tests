@@ -77,6 +77,7 @@ fn set_up_customer(name: Str) -> Customer {
     .replace(`"father", "given": "C`, `"mother", "given": "C`)
     .replace(`"line"`, `"shared": true, "line"`)
   path = "/applications/{owner.post("/applications", details).text_at("id")}"
+  _ = owner.patch(path, `{"shared":false}`)
   _ = owner.patch(path, details.replace("07-01", "07-02"))
   _ = owner.post(
     "{path}/certificates?generation=0",
@@ -89,6 +90,8 @@ fn set_up_customer(name: Str) -> Customer {
   _ = owner.patch(paper, `{"issued":"2027-02-03","reference":"Book 14"}`)
   _ = owner.put("{paper}/person", `{"generation":0}`)
   _ = owner.post("{path}/certificates?generation=2", giuseppe_marriage.replace("Maria", name))
+  _ = owner.get("/rulebooks/{rulebook}/cases")
+  _ = owner.get("{path.replace("/applications", "/rulebooks/{rulebook}/cases")}/certificates")
   Customer { people: [owner], leavers: [(spare, spare.new_request("POST", "/logout", ""))] }
 }
 
@@ -788,5 +791,120 @@ test "a curled apostrophe is no difference, and a missing one is" with scenarios
     _ = case.ana.patch(case.rulebook, `{"surnames":[["D’Angelo","Dangelo"]]}`)
     excused = case.dossier()
     expect excused.json_at("ready") == "true" and excused.int_at("excused.size") == 1
+  })
+}
+
+// In the scenes below, Ada is the adviser. Her rulebook has no groups and no tolerance.
+const strict_rules = """
+  \{"title": "Strict", "languages": ["it"], "papers": [
+    \{"kind": "birth", "of": ["applicant", "between", "emigrant"], "wait_days": 20,
+      "correction_days": 90},
+    \{"kind": "marriage", "of": ["emigrant"], "required": "if_married", "wait_days": 30,
+      "correction_days": 90},
+    \{"kind": "death", "of": ["emigrant"], "required": "if_dead", "wait_days": 15,
+      "correction_days": 60}]}
+  """
+
+// Ana's birth record has her mother as Rosa Gómez, and the marriage record has Rosa Gomez. They're
+// papers 0 and 2.
+fn open_gomez_case(client: TestClient, rulebook: Str) -> Case {
+  details =
+    "\{\"rulebook\": \"{rulebook}\", \"appointment\": \"2027-07-01\", \"line\": {short_line}}"
+  path = "/applications/{client.post("/applications", details).text_at("id")}"
+  transcripts = [
+    her_birth.replace(`"father"`, `"mother": {"given": "Rosa", "surname": "Gómez"}, "father"`),
+    his_birth(),
+    his_marriage("1960-05-05").replace(`"Eva"`, `"Rosa", "surname": "Gomez"`),
+  ]
+
+  ids = transcripts.map(transcript => client.post("{path}/certificates", transcript).text_at("id"))
+  Case { ana: client, rulebook: "/rulebooks/{rulebook}", path, ids }
+}
+
+fn enter_strict_rules(adviser: TestClient) -> Text {
+  adviser.post("/rulebooks", strict_rules).text_at("id")
+}
+
+// Returns Ada, and Ana's case, which isn't shared yet.
+fn ada_and_case() -> (TestClient, Case) {
+  ada = sign_up("ada")
+  (ada, open_gomez_case(sign_up("ana"), enter_strict_rules(ada)))
+}
+
+fn Case.id(self) -> Text { @path.trim_prefix("/applications/") }
+
+fn Case.advisers_path(self) -> Text { "{@rulebook}/cases/{@id()}" }
+
+fn Case.share(self, is_shared: Bool = true) {
+  expect @ana.patch(@path, "\{\"shared\":{is_shared}}").status() == 200
+}
+
+const case_views: List<Text> = ["", "/certificates", "/dossier", "/steps"]
+
+fn Case.expect_hidden_from(self, adviser: TestClient) {
+  expect adviser.get("{@rulebook}/cases").json_at("cases") == "[]"
+  for view in case_views {
+    hidden = adviser.get("{@advisers_path()}{view}")
+    expect hidden.status() == 404
+    expect hidden.body == adviser.get("{@rulebook}/cases/made-up{view}").body
+  }
+}
+
+fn Case.expect_forbidden_to(self, member: TestClient) {
+  paths =
+    case_views.flat_map(view => ["{@advisers_path()}{view}", "{@rulebook}/cases/made-up{view}"])
+  for path in paths + ["{@rulebook}/cases"] {
+    refused = member.get(path)
+    expect refused.status() == 403 and refused.text_at("error") == "not_its_adviser"
+  }
+}
+
+test "an adviser sees a case just while it's shared, and nobody else does" with scenarios {
+  with_server(() => {
+    (ada, case) = ada_and_case()
+    case.expect_hidden_from(ada)
+
+    case.share()
+    expect ada.get("{case.rulebook}/cases").json_at("cases")
+      == "[\{\"id\":\"{case.id()}\",\"applicant\":\"Ana Rossi\",\"appointment\":\"2027-07-01\"}]"
+    for view in case_views {
+      shown = ada.get("{case.advisers_path()}{view}")
+      expect shown.status() == 200 and shown.body == case.ana.get("{case.path}{view}").body
+      expect ada.get("{case.path}{view}").status() == 404
+    }
+
+    expect ada.patch(case.path, `{"appointment":"2027-09-15"}`).status() == 404
+    case.expect_forbidden_to(sign_up("bea"))
+    case.expect_forbidden_to(case.ana)
+
+    // It isn't under her other rulebook, or under one that doesn't exist.
+    Case { ..case, rulebook: "/rulebooks/{enter_strict_rules(ada)}" }.expect_hidden_from(ada)
+    expect ada.get("/rulebooks/made-up/cases/{case.id()}").status() == 404
+
+    case.share(false)
+    case.expect_hidden_from(ada)
+  })
+}
+
+test "cases are listed by appointment, with none last, and then by id" with scenarios {
+  with_server(() => {
+    (ada, ana, bea) = (sign_up("ada"), sign_up("ana"), sign_up("bea"))
+    rulebook = enter_strict_rules(ada)
+    details = details_json(rulebook).replace(`"line"`, `"shared": true, "line"`)
+    ids = [
+      (bea, "null"),
+      (ana, "null"),
+      (bea, `"2027-07-01"`),
+      (ana, `"2027-07-01"`),
+      (ana, `"2999-12-31"`),
+      (bea, `"2020-01-01"`),
+    ].map(((client, appointment)) => {
+      client.post("/applications", details.replace(`"2027-07-01"`, appointment)).text_at("id")
+    })
+
+    expect ana.post("/applications", details_json(rulebook)).status() == 201
+    listed = ada.get("/rulebooks/{rulebook}/cases")
+    expect List.filled_by(Size(listed.int_at("cases.size")), at => listed.text_at("cases.{at}.id"))
+      == [ids[5]] + ids[2..4].sorted() + [ids[4]] + ids[..2].sorted()
   })
 }

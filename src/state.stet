@@ -19,11 +19,16 @@ pub RulebookIndexes is store.Indexes<Text, Published> {
   fn add_keys(edit self, _id: Text, row: Published) { @adviser.add(row.adviser) }
 }
 
-pub data ApplicationIndexes { rulebook: store.Index<Text> }
+pub data ApplicationIndexes {
+  rulebook: store.Index<Text>,
+  shared: store.Index<(Text, Text)>,  // By rulebook and id.
+}
 
 pub ApplicationIndexes is store.Indexes<(Text, Text), Private<Application>> {
-  fn add_keys(edit self, _key: (Text, Text), stored: Private<Application>) {
-    @rulebook.add(stored.read_for_index(@rulebook).details.rulebook)
+  fn add_keys(edit self, key: (Text, Text), stored: Private<Application>) {
+    details = stored.read_for_index(@rulebook).details
+    @rulebook.add(details.rulebook)
+    if details.shared { @shared.add_unique((details.rulebook, key.1)) }
   }
 }
 
