@@ -4,6 +4,7 @@ import json { Json }
 import ./certificate { Certificate }
 import ./dates { Day }
 import ./family { Generation, Line }
+import ./ruling { Rulings }
 
 pub const max_certificates = 100
 
@@ -17,8 +18,11 @@ pub data Details {
 
 pub Details is Json
 
-pub data Application { details: Details, certificates: List<Certificate> = [] }
-  where every paper in certificates { paper.generation < details.line.size }
+pub data Application {
+  details: Details,
+  certificates: List<Certificate> = [],
+  rulings: Rulings = Map(),
+} where every paper in certificates { paper.generation < details.line.size }
 
 pub fn Application.set_details(edit self, take details: Details) {
   // It's shared only if the applicant says so, and never with a new adviser in the same change.

@@ -162,7 +162,7 @@ fn for_readings(all: [Reading], application: Application, excuses: Excuses) -> L
     }
 
     better = trusted.first_where(
-      each => readings.compare(each.value, reading.value, excuses) is :different
+      each => readings.compare(each, reading, excuses) is :different
     ) else {
       trusted.push(reading)
       continue
@@ -182,8 +182,7 @@ fn for_readings(all: [Reading], application: Application, excuses: Excuses) -> L
 fn alone_in(all: [Reading], excuses: Excuses) -> List<Text> {
   all.filter_map(own => {
     has_ally = all.any(other => {
-      other.paper != own.paper
-        and readings.compare(own.value, other.value, excuses) is not :different
+      other.paper != own.paper and readings.compare(own, other, excuses) is not :different
     })
 
     if has_ally { none } else { own.paper }
@@ -292,7 +291,7 @@ spec fn overrules(
 }
 
 pub spec fn differ(a: Reading, b: Reading, excuses: Excuses) -> Bool {
-  readings.compare(a.value, b.value, excuses) is :different
+  readings.compare(a, b, excuses) is :different
 }
 
 // The deciding record is 0, another paper is 1, and the applicant's memory is 2.

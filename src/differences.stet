@@ -5,13 +5,19 @@ import ./readings { compare, Reading, Topic }
 import ./rulebook { Excuses }
 
 // Everything that's written about one name or date, when it isn't all the same.
-pub data Difference { topic: Topic, readings: List<Reading>, is_excused: Bool }
+pub data Difference {
+  topic: Topic,
+  readings: List<Reading>,
+  is_excused: Bool,
+  takes_ruling: Bool = false,  // It's excused, and wouldn't be by the rulebook alone.
+}
 
-// They're about the same thing, they differ, and the adviser doesn't excuse it.
+// They're about the same thing, they differ, and neither the rulebook nor a ruling excuses it.
 pub spec fn clash(a: Reading, b: Reading, excuses: Excuses) -> Bool {
   a.topic == b.topic
     and not readings.are_alike(a.value, b.value)
     and not readings.is_excused(a.value, b.value, excuses)
+    and not readings.are_ruled_on(a, b)
 }
 
 // The row only quotes what's really written about its name or date.
@@ -66,7 +72,7 @@ pub fn find(all: [Reading], excuses: Excuses) -> List<Difference> {
     topics.push_unique(reading.topic)
   }
 
-  topics.sort_by(topic => (-topic.who.generation, Int(topic.who.role), Int(topic.field)))
+  topics.sort_by(topic => topic.rank())
   topics.filter_map(topic => difference_in(topic, all, excuses))
 }
 
@@ -92,7 +98,12 @@ fn difference_in(topic: Topic, all: [Reading], excuses: Excuses) -> Difference? 
   readings = all.filter(reading => reading.topic == topic)
   match worst_verdict(readings, excuses) {
     :same => none
-    :excused => Difference { topic, readings, is_excused: true }
+    :excused => Difference {
+      topic,
+      readings,
+      is_excused: true,
+      takes_ruling: needs_ruling(readings, excuses),
+    }
     :different => Difference { topic, readings, is_excused: false }
   }
 }
@@ -100,13 +111,13 @@ fn difference_in(topic: Topic, all: [Reading], excuses: Excuses) -> Difference? 
 // Every pair is compared, since two readings may each agree with a third and not with one another.
 fn worst_verdict(readings: [Reading], excuses: Excuses) -> Verdict {
   claim (result is :different) == any a in readings {
-    any b in readings { compare(a.value, b.value, excuses) is :different }
+    any b in readings { compare(a, b, excuses) is :different }
   }
 
   var worst = Verdict.same
   for a in readings {
     for b in readings {
-      match compare(a.value, b.value, excuses) {
+      match compare(a, b, excuses) {
         :same => {}
         :excused => worst = :excused
         :different => return :different
@@ -115,4 +126,13 @@ fn worst_verdict(readings: [Reading], excuses: Excuses) -> Verdict {
   }
 
   worst
+}
+
+fn needs_ruling(all: [Reading], excuses: Excuses) -> Bool {
+  all.any(a => {
+    a.is_ruled_on
+      and all.any(
+        b => b.is_ruled_on and readings.by_rulebook(a.value, b.value, excuses) is :different
+      )
+  })
 }

@@ -6,6 +6,7 @@ import ./dates { WrittenDate }
 import ./family { Generation, Line, Person, Relation }
 import ./names { Spelling, Verdict }
 import ./rulebook { Excuses }
+import ./ruling
 
 // What someone is to a person in the line. An ancestor's `spouse` is the other parent of their
 // child in the line, so only the oldest generation has a `father` and a `mother`.
@@ -18,12 +19,40 @@ pub type Field = given | surname | born | married | died
 
 pub data Topic { who: Who, field: Field }
 
+// The dossier's rows run from the oldest generation down.
+pub fn Topic.rank(self) -> (Int, Int, Int) { (-@who.generation, Int(@who.role), Int(@field)) }
+
 pub type Value = given(Spelling) | surname(Spelling) | date(WrittenDate)
 
-// `paper` is a certificate's id, or none for the line as the applicant entered it.
-pub data Reading { topic: Topic, paper: Text?, written: Text, value: Value }
+pub data Reading {
+  topic: Topic,
+  paper: Text?,  // A certificate's id, or none for the line as the applicant entered it.
+  written: Text,
+  value: Value,
+  is_ruled_on: Bool = false,  // It's among the values of the adviser's ruling on its row.
+}
 
-pub fn compare(a: Value, b: Value, excuses: Excuses) -> Verdict {
+// A ruling excuses a pair only if it has both, so it never chains with the rulebook.
+pub fn compare(a: Reading, b: Reading, excuses: Excuses) -> Verdict {
+  claim (result is :same) == are_alike(a.value, b.value)
+  claim (result is :different)
+    == not (are_alike(a.value, b.value)
+      or is_excused(a.value, b.value, excuses)
+      or are_ruled_on(a, b))
+
+  verdict = by_rulebook(a.value, b.value, excuses)
+  if verdict is :different and a.is_ruled_on and b.is_ruled_on and a.topic == b.topic {
+    :excused
+  } else {
+    verdict
+  }
+}
+
+pub spec fn are_ruled_on(a: Reading, b: Reading) -> Bool {
+  a.topic == b.topic and a.is_ruled_on and b.is_ruled_on
+}
+
+pub fn by_rulebook(a: Value, b: Value, excuses: Excuses) -> Verdict {
   claim (result is :same) == are_alike(a, b)
   claim (result is :different) == not (are_alike(a, b) or is_excused(a, b, excuses))
 
@@ -56,7 +85,7 @@ pub spec fn is_excused(a: Value, b: Value, excuses: Excuses) -> Bool {
 }
 
 // It doesn't matter which of two papers was transcribed first, and a reading agrees with itself.
-pub proof fn order_is_ignored(a: Value, b: Value, excuses: Excuses) {
+pub proof fn order_is_ignored(a: Reading, b: Reading, excuses: Excuses) {
   claim compare(a, b, excuses) == compare(b, a, excuses)
   claim compare(a, a, excuses) is :same
 }
@@ -75,8 +104,15 @@ pub fn all_readings(application: Application) -> List<Reading> {
   claim every reading in result { is_faithful(reading, application) }
   claim has_deaths(result, application)
 
+  // A ruling covers its own values in its own row, and nothing else.
+  claim every reading in result {
+    reading.is_ruled_on == ruling.is_ruled_on(reading, application.rulings)
+  }
+
   line = application.details.line
-  application.certificates.flat_map(paper => readings_on(paper, line)) + entered_readings(line)
+  found =
+    application.certificates.flat_map(paper => readings_on(paper, line)) + entered_readings(line)
+  ruling.mark(found, application.rulings)
 }
 
 fn entered_readings(line: Line) -> List<Reading> {

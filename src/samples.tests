@@ -5,7 +5,9 @@ import ./application { Application, Details }
 import ./certificate { Certificate, Transcript, Translation }
 import ./dates { Day }
 import ./family { Generation }
+import ./readings { Field, Role, Topic, Who }
 import ./rulebook { Rulebook }
+import ./ruling { Ruling, Values }
 
 pub const rulebook_json = """
   \{
@@ -108,6 +110,20 @@ pub fn translate(edit application: Application, id: Str) {
       date: paper.transcript.issued,
     })
   })
+}
+
+pub fn topic(generation: Generation, role: Role, field: Field) -> Topic {
+  Topic { who: Who { generation, role }, field }
+}
+
+// Gives the row a ruling, whether or not it has these values.
+pub fn rule_on(edit application: Application, row: Topic, values: Values) {
+  application.rulings[row] = Ruling {
+    id: "{row}",
+    date: date("2027-03-01"),
+    values,
+    reason: "It's usual.",
+  }
 }
 
 // Ana's application, with every paper in hand and translated.

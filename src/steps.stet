@@ -395,9 +395,7 @@ fn Planner.disagrees(self, id: Str) -> Bool {
   @assembled.differences.any(row => {
     not row.is_excused and row.readings.any(own => {
       own.paper == id
-        and row.readings.any(
-          other => readings.compare(own.value, other.value, @excuses) is :different
-        )
+        and row.readings.any(other => readings.compare(own, other, @excuses) is :different)
     })
   })
 }
