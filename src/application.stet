@@ -4,6 +4,7 @@ import json { Json }
 import ./certificate { Certificate }
 import ./dates { Day }
 import ./family { Generation, Line }
+import ./readings { Topic }
 import ./ruling { Rulings }
 
 pub const max_certificates = 100
@@ -30,6 +31,21 @@ pub fn Application.set_details(edit self, take details: Details) {
     @details.shared == ((old details).shared and (old details).rulebook == old @details.rulebook)
   }
 
+  // A ruling stays as it is, unless the rulebook changes, or its generation or a younger one is
+  // lost.
+  claim if succeeds {
+    every topic: Topic {
+      if @details.rulebook == old @details.rulebook
+          and every generation in 0..=topic.who.generation {
+            not family.is_lost(old @details.line, @details.line, generation)
+          } {
+        @rulings.get(topic) == (old @rulings).get(topic)
+      } else {
+        not @rulings.has(topic)
+      }
+    }
+  }
+
   if @certificates.any(paper => paper.generation >= details.line.size) {
     fail error.conflict(
       "Move or remove a person's papers before you remove them.",
@@ -37,7 +53,18 @@ pub fn Application.set_details(edit self, take details: Details) {
     )
   }
 
-  if details.rulebook != @details.rulebook { details.shared = false }
+  if details.rulebook != @details.rulebook {
+    details.shared = false
+    @rulings.clear()
+  }
+
+  for generation in 0..@details.line.size {
+    if family.is_lost(@details.line, details.line, generation) {
+      @rulings.retain((topic, _) => topic.who.generation < generation)
+      break
+    }
+  }
+
   @details = details
 }
 

@@ -38,3 +38,19 @@ pub fn Person.place(self) -> Place {
 }
 
 pub fn Person.full_name(self) -> Text { "{@given} {@surname}" }
+
+// Whether an edit of the line drops the person at this generation, or gives them another relation.
+pub fn is_lost(before: Line, after: Line, generation: Int) -> Bool {
+  was = before.get(generation) else return false
+  now = after.get(generation) else return true
+
+  // People have no ids, so a drop from the middle only shows by an older person moving down.
+  has_moved_down = after.size < before.size
+    and not now.is_entered_as(was)
+    and before[generation + 1..].any(older => now.is_entered_as(older))
+  now.relation != was.relation or has_moved_down
+}
+
+fn Person.is_entered_as(self, other: Person) -> Bool {
+  @given == other.given and @surname == other.surname and @born == other.born
+}
