@@ -4,8 +4,9 @@ import error
 import server/http
 import server/private_rows { Private, Reader }
 import server/saved_state { Tx }
-import ./application { Application, reopens_translations }
+import ./application { adds_no_ruling, Application, reopens_translations }
 import ./certificate { Certificate }
+import ./ruling { Rulings }
 import ./state { State }
 
 // Who is asking. The field is private, so that handlers can't read a row themselves.
@@ -35,10 +36,14 @@ pub fn read_application(viewer: Viewer, stored: Private<Application>) -> Applica
   stored.read(viewer.reader)
 }
 
+// Returns none if there's no such application, or it's someone else's.
+pub fn own_in(viewer: Viewer, stored: Private<Application>?) -> Application? {
+  read_application(viewer, try stored)
+}
+
 // There are none if there's no such application, or it's someone else's.
 pub fn papers_in(viewer: Viewer, stored: Private<Application>?) -> List<Certificate> {
-  row = stored else return []
-  read_application(viewer, row)?.certificates else []
+  own_in(viewer, stored)?.certificates else []
 }
 
 // Someone else's application gets 404, as if it didn't exist.
@@ -57,6 +62,7 @@ pub fn save_application(edit state: State, viewer: Viewer, id: Str, take applica
     application.certificates,
   )
 
+  proved require adds_no_ruling(own_in(viewer, state.applications.row(viewer.key(id))), application)
   claim identical(
     papers_in(viewer, state.applications.row(viewer.key(id))),
     (old application).certificates,
@@ -88,9 +94,47 @@ pub fn find_case(state: State, viewer: Viewer, rulebook: Str, id: Str) -> Applic
       and result.details.rulebook == rulebook
   }
 
-  check_adviser(state, viewer, rulebook)
-  (_, stored) = error.found(state.applications.find(it => it.shared, (rulebook, id)))
+  (_, stored) = find_shared(state, viewer, rulebook, id)
   error.found(read_case(state, viewer, stored))
+}
+
+// `change` is given the whole case to look at, and only its rulings to edit.
+pub fn change_rulings(
+  edit state: State,
+  viewer: Viewer,
+  rulebook: Str,
+  id: Str,
+  change: fn(Application, edit Rulings) fails error.Error,
+) {
+  (key, stored) = find_shared(state, viewer, rulebook, id)
+  case = error.found(read_case(state, viewer, stored))
+  var rulings = copy case.rulings
+  change(case, edit rulings)
+  state.applications.put(key, Private(stored.owner, Application { ..case, rulings }))
+}
+
+// The case is shared with the viewer, and all but its rulings is as it was.
+pub fn is_advisers_change(
+  state: State,
+  viewer: Viewer,
+  old_row: Private<Application>?,
+  new_row: Private<Application>?,
+) -> Bool {
+  (old_row, new_row) is (some(before), some(after))
+    and after.owner == before.owner
+    and read_case(state, viewer, before) is some(was)
+    and read_case(state, viewer, after) is some(now)
+    and now == Application { ..was, rulings: now.rulings }
+}
+
+fn find_shared(
+  state: State,
+  viewer: Viewer,
+  rulebook: Str,
+  id: Str,
+) -> ((Text, Text), Private<Application>) {
+  check_adviser(state, viewer, rulebook)
+  error.found(state.applications.find(it => it.shared, (rulebook, id)))
 }
 
 // Returns what `f` makes of each case that's shared under this rulebook, given its id.

@@ -121,6 +121,16 @@ fn Application.check_generation(self, generation: Generation) {
   )
 }
 
+// This is the rule on the applicant's own saves: each ruling was there before, in the same row and
+// under the same rulebook.
+pub fn adds_no_ruling(before: Application?, after: Application) -> Bool {
+  after.rulings.all((topic, ruling) => {
+    before is some(was)
+      and was.details.rulebook == after.details.rulebook
+      and was.rulings.get(topic) == ruling
+  })
+}
+
 // This is the rule on each save: a paper that's new or has changed is untranslated.
 pub fn reopens_translations(before: [Certificate], after: [Certificate]) -> Bool {
   after.all(paper => {

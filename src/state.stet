@@ -4,7 +4,7 @@ import server/private_rows { Private }
 import server/saved_state { Tx }
 import server/store
 import ./access
-import ./application { Application, reopens_translations }
+import ./application { adds_no_ruling, Application, reopens_translations }
 import ./rulebook { Rulebook }
 
 pub const max_rulebooks = 20
@@ -77,17 +77,33 @@ pub State is saved_state.Stored {
     kept_only_adviser = tx.keeps_rule("only its adviser changes a rulebook", only_adviser)
     proved require kept_only_adviser
 
+    viewer = access.writer_for(tx)
     only_applicant = applications.all_changes(
       before.applications,
-      ((owner, _), _, _) => owner == tx.user_id,
+      ((owner, _), old_row, new_row) => {
+        owner == tx.user_id or access.is_advisers_change(before, viewer, old_row, new_row)
+      },
     ) and applications.all_new_values(before.applications, row => row.owner, id => id == tx.user_id)
-    kept_only_applicant = tx.keeps_rule("only its applicant changes an application", only_applicant)
+    kept_only_applicant = tx.keeps_rule(
+      "only its applicant changes an application, apart from its rulings",
+      only_applicant,
+    )
     proved require kept_only_applicant
 
-    viewer = access.writer_for(tx)
+    adviser_rules = applications.all_changes(before.applications, (_, old_row, new_row) => {
+      own = access.own_in(viewer, new_row) else return true  // The rule above covers anyone else's.
+      adds_no_ruling(access.own_in(viewer, old_row), own)
+        or access.is_advisers_change(before, viewer, old_row, new_row)
+    })
+
+    kept_adviser_rules =
+      tx.keeps_rule("only the adviser of a shared case rules on it", adviser_rules)
+    proved require kept_adviser_rules
+
     has_rulebook = applications.all_changes(before.applications, (_, _, row) => {
       stored = row else return true
-      access.read_application(viewer, stored) is some(saved)
+      (access.read_application(viewer, stored) else access.read_case(after, viewer, stored))
+          is some(saved)
         and rulebooks.has(saved.details.rulebook)
     })
 

@@ -1,7 +1,9 @@
 // These tests break each rule in `State.rules` on purpose. The routes never do, so nothing else
 // would notice if a rule were weakened or removed.
 import ./certificate { Certificate }
-import ./samples { full_application, italian_rules, new_application, rewrite, translate }
+import ./samples {
+  full_application, italian_rules, new_application, rewrite, rule_on, topic, translate,
+}
 
 // Ann has the rulebook "ann 0", and Cy has an application that follows her "ann used".
 fn sample_state() -> State {
@@ -80,6 +82,55 @@ test "a new paper is untranslated" {
   expect is_translated != may_edit_papers(papers => {
     papers.add(Certificate("copy", 0, papers.paper("ana").transcript))
     if is_translated { translate(edit papers, "copy") }
+  })
+}
+
+// Returns whether the rules let `user_id` make this edit to Cy's full application, which has a
+// ruling. Bo is the adviser of "bo 0".
+fn may_edit_case(user_id: Str, is_shared: Bool, make_edit: fn(edit Application)) -> Bool {
+  var before = sample_state(), application = full_application()
+  add_rulebook(edit before, "bo", 0)
+  application.details.rulebook = "ann used"
+  application.details.shared = is_shared
+  rule_on(edit application, topic(2, :subject, :given), ["José", "Giuseppe"])
+  before.applications.put(("cy", "0"), Private("cy", application))
+
+  var after = copy before, tx = saved_state.fake_tx(user_id, Moment.epoch())
+  make_edit(edit application)
+  after.applications.put(("cy", "0"), Private("cy", application))
+  saved_state.run_rules(before, after, edit tx)
+  tx.broken_rule is none
+}
+
+fn add_ruling(edit case: Application) {
+  rule_on(edit case, topic(2, :spouse, :given), ["María", "Maria"])
+}
+
+test "only the adviser of a shared case makes or replaces a ruling" {
+  (user_id, is_shared) = (each("ann", "bo", "cy", ""), each(false, true))
+  may_rule = user_id == "ann" and is_shared
+  expect may_edit_case(user_id, is_shared, add_ruling) == may_rule
+  expect may_rule == may_edit_case(user_id, is_shared, case => {
+    rule_on(edit case, topic(2, :subject, :given), ["Pepe", "Giuseppe"])
+  })
+
+  // The applicant's edits may end one.
+  expect may_edit_case(user_id, is_shared, case => case.rulings.clear())
+    == (may_rule or user_id == "cy")
+}
+
+test "a ruling doesn't go with its case to another rulebook" {
+  expect not may_edit_case(each("ann", "bo", "cy"), true, case => case.details.rulebook = "bo 0")
+}
+
+test "an adviser changes nothing of a case but its rulings" {
+  expect not may_edit_case("ann", true, case => case.details.appointment = none)
+  expect not may_edit_case("ann", true, case => case.details.rulebook = "ann 0")
+  expect not may_edit_case("ann", true, case => case.details.shared = false)
+  expect not may_edit_case("ann", false, case => case.details.shared = true)
+  expect not may_edit_case("ann", true, case => {
+    add_ruling(edit case)
+    case.remove("ana")
   })
 }
 
