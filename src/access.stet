@@ -98,18 +98,17 @@ pub fn find_case(state: State, viewer: Viewer, rulebook: Str, id: Str) -> Applic
   error.found(read_case(state, viewer, stored))
 }
 
-// `change` is given the whole case to look at, and only its rulings to edit.
 pub fn change_rulings(
   edit state: State,
   viewer: Viewer,
   rulebook: Str,
   id: Str,
-  change: fn(Application, edit Rulings) fails error.Error,
+  change: fn(edit Rulings) fails error.Error,
 ) {
   (key, stored) = find_shared(state, viewer, rulebook, id)
   case = error.found(read_case(state, viewer, stored))
   var rulings = copy case.rulings
-  change(case, edit rulings)
+  change(edit rulings)
   state.applications.put(key, Private(stored.owner, Application { ..case, rulings }))
 }
 

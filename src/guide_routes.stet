@@ -12,8 +12,9 @@ import ./dossier { Dossier, Entry, Section, Status }
 import ./family { Generation }
 import ./links { Link }
 import ./lives { Impossibility }
-import ./readings { Field, Reading, Role }
+import ./readings { Field, Reading, Role, Topic }
 import ./rulebook { Place, Rulebook }
+import ./ruling { Ruling, Rulings }
 import ./state { database, State }
 import ./steps { Step }
 import ./wording
@@ -47,6 +48,7 @@ pub data DossierReply is Json {
   discrepancies: List<DifferenceReply>,
   excused: List<DifferenceReply>,
   impossible: List<ImpossibilityReply>,
+  rulings: List<RulingReply>,
 }
 
 pub data GenerationReply {
@@ -74,6 +76,17 @@ pub data DifferenceReply {
   person: Text,
   field: Field,
   readings: List<ReadingReply>,
+  reason: Text?,  // The ruling's, if it took that to excuse the row.
+}
+
+pub data RulingReply is Json {
+  id: Text,
+  generation: Generation,
+  role: Role,
+  field: Field,
+  values: List<Text>,
+  reason: Text,
+  date: time.Date,
 }
 
 pub data ImpossibilityReply {
@@ -132,7 +145,18 @@ pub fn dossier_reply(application: Application, rules: Rulebook, today: time.Date
     discrepancies: table_of(assembled.differences, application, is_excused: false),
     excused: table_of(assembled.differences, application, is_excused: true),
     impossible: assembled.impossible.map(row => impossibility_reply(row, application)),
+    rulings: rulings_reply(application.rulings),
   }
+}
+
+fn rulings_reply(rulings: Rulings) -> List<RulingReply> {
+  rulings.keys().sorted_by(topic => topic.rank()).map(topic => ruling_reply(topic, rulings[topic]))
+}
+
+pub fn ruling_reply(topic: Topic, made: Ruling) -> RulingReply {
+  Topic { who, field } = topic
+  Ruling { id, date, values, reason } = made
+  RulingReply { id, generation: who.generation, role: who.role, field, values, reason, date }
 }
 
 spec fn is_shown_as(reading: Reading, row: DifferenceReply, cell: ReadingReply) -> Bool {
@@ -236,6 +260,7 @@ fn difference_reply(row: Difference, application: Application) -> DifferenceRepl
     person: wording.who(application, row.topic.who),
     field: row.topic.field,
     readings: row.readings.map(reading => reading_reply(reading, application)),
+    reason: if row.takes_ruling { application.rulings[row.topic].reason } else { none },
   }
 }
 

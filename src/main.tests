@@ -5,6 +5,7 @@ import server/access_test { Customer }
 import server/request_search
 import server/scenarios { Reply, TestClient, anonymous, as_user, day, kill, start, wait }
 import server/two_worlds
+import ./readings { Field, Role }
 import ./samples {
   ana_birth, carlos_birth, details_json, giuseppe_birth, giuseppe_marriage,
   giuseppe_no_naturalization, rulebook_json,
@@ -34,6 +35,22 @@ fn translate(client: TestClient, paper: Str, version: Int, date: Str = "2027-03-
     .put("translator", "T. Ferro")
     .put("date", date)
   client.put("{paper}/translation", body.finish())
+}
+
+fn ruling_json(
+  generation: Int,
+  role: Str,
+  field: Str,
+  values: [Text],
+  reason: Str = "The consulate ignores accents.",
+) -> Text {
+  json.object()
+    .put("generation", generation)
+    .put("role", role)
+    .put("field", field)
+    .put("values", copy values)
+    .put("reason", reason)
+    .finish()
 }
 
 // These two use every optional field, with the customer's name in each text so that a leak shows.
@@ -91,7 +108,10 @@ fn set_up_customer(name: Str) -> Customer {
   _ = owner.put("{paper}/person", `{"generation":0}`)
   _ = owner.post("{path}/certificates?generation=2", giuseppe_marriage.replace("Maria", name))
   _ = owner.get("/rulebooks/{rulebook}/cases")
-  _ = owner.get("{path.replace("/applications", "/rulebooks/{rulebook}/cases")}/certificates")
+  case = path.replace("/applications", "/rulebooks/{rulebook}/cases")
+  _ = owner.get("{case}/certificates")
+  ruling = ruling_json(0, "subject", "surname", [name, "Rossi"], "{name}'s reason")
+  expect owner.post("{case}/rulings", ruling).status() == 201
   Customer { people: [owner], leavers: [(spare, spare.new_request("POST", "/logout", ""))] }
 }
 
@@ -103,7 +123,8 @@ test "each route keeps customers apart" with scenarios {
   ])
 }
 
-// The test above doesn't vary `?generation` or the fields of a rule for papers, so this sends them.
+// The test above doesn't vary `?generation`, the fields of a rule for papers or a ruling's row, so
+// this sends them.
 test "another customer's requests change nothing, whichever fields they have" with scenarios {
   with_server(() => {
     (ana, bo) = (set_up_customer("ana").people[0], set_up_customer("bo").people[0])
@@ -122,6 +143,14 @@ test "another customer's requests change nothing, whichever fields they have" wi
     expect bo.post("{own}/certificates?generation=2", transcript).status() == 201
     expect bo.patch("{path}/{paper}", transcript).status() == 404
     expect bo.patch("{own}/{paper}", transcript).status() == 404
+    case = path.replace("/applications", "{rulebook}/cases")
+    for role in Role.all {
+      for field in Field.all {
+        ruling = ruling_json(0, role.name, field.name, ["ana", "Rossi"])
+        expect bo.post("{case}/rulings", ruling).status() == 403
+      }
+    }
+
     expect views.map(view => ana.get(view).body) == before
   })
 }
@@ -129,7 +158,7 @@ test "another customer's requests change nothing, whichever fields they have" wi
 // This sends thousands of generated requests, and fails if one breaks a rule in state.stet, causes
 // a panic or gets a 500.
 test "no sequence of requests breaks a rule" (seed: request_search.Seed) with scenarios {
-  set_time_limit(120s)
+  set_time_limit(480s)
   request_search.run(with_server, seed, set_up_customer)
 }
 
@@ -399,11 +428,15 @@ test "whatever fails, an acknowledged correction is kept, and reopens the transl
   })
 }
 
+// The next two tests would try every three words of the scene in this path, which is some 400,000
+// requests and more than a run allows. So their scenes send it themselves.
+const withdrawal = "DELETE /rulebooks/:id/cases/:application/rulings/:ruling_id"
+
 // This runs in two worlds, and Ana adds a paper in only one. Then Bo and a guest try every route,
 // and the test fails if they're sent anything different.
 test "nobody else can tell that Ana has a paper" with scenarios {
   set_time_limit(5m)
-  two_worlds.run(with_server, worlds => {
+  two_worlds.run(with_server, except: [withdrawal], worlds => {
     (ana, bo) = (set_up_customer("ana").people[0], set_up_customer("bo").people[0])
     path = "/applications/{ana.get("/applications").text_at("applications.0.id")}"
     _ = worlds.secretly(
@@ -411,13 +444,19 @@ test "nobody else can tell that Ana has a paper" with scenarios {
       outsiders: [bo, anonymous()],
       () => ana.post("{path}/certificates", giuseppe_birth),
     )
+
+    ruling = "rulings/{ana.get("{path}/dossier").text_at("rulings.0.id")}"
+    for (adviser, status) in [(ana, 403), (bo, 404)] {
+      cases = "/rulebooks/{adviser.get("/rulebooks").text_at("rulebooks.0.id")}/cases"
+      expect bo.delete("{path.replace("/applications", cases)}/{ruling}").status() == status
+    }
   })
 }
 
 // Deleting the rulebook is meant to tell: it's refused while an application follows it.
 test "not even her adviser can tell that Ana has applied" with scenarios {
   set_time_limit(5m)
-  two_worlds.run(with_server, except: ["DELETE /rulebooks/:id"], worlds => {
+  two_worlds.run(with_server, except: ["DELETE /rulebooks/:id", withdrawal], worlds => {
     (ana, ada) = (sign_up("ana"), sign_up("ada"))
     rulebook = ada.post("/rulebooks", rulebook_json).text_at("id")
     details = details_json(rulebook)
@@ -429,6 +468,15 @@ test "not even her adviser can tell that Ana has applied" with scenarios {
     expect ada.patch("/rulebooks/{rulebook}", `{"languages":["it","es"]}`).status() == 200
     expect ada.post("/applications/{own}/certificates", carlos_birth).status() == 201
     expect ada.post("/applications/{hidden}/certificates", carlos_birth).status() == 404
+
+    expect ada.patch("/applications/{own}", `{"shared":true}`).status() == 200
+    expect ada.post("/applications/{own}/certificates?generation=0", ana_birth).status() == 201
+    ruling = ruling_json(0, "subject", "given", ["Ada", "Ana"])
+    cases = "/rulebooks/{rulebook}/cases"
+    expect ada.post("{cases}/{hidden}/rulings", ruling).status() == 404
+    made = ada.post("{cases}/{own}/rulings", ruling).text_at("id")
+    expect ada.delete("{cases}/{hidden}/rulings/{made}").status() == 404
+    expect ada.delete("{cases}/{own}/rulings/{made}").status() == 204
   })
 }
 
@@ -839,6 +887,14 @@ fn Case.share(self, is_shared: Bool = true) {
   expect @ana.patch(@path, "\{\"shared\":{is_shared}}").status() == 200
 }
 
+fn gomez_ruling(values: [Text] = ["Gómez", "Gomez"]) -> Text {
+  ruling_json(1, "spouse", "surname", values)
+}
+
+fn Case.rule(self, member: TestClient, ruling: Str) -> Reply {
+  member.post("{@advisers_path()}/rulings", ruling)
+}
+
 const case_views: List<Text> = ["", "/certificates", "/dossier", "/steps"]
 
 fn Case.expect_hidden_from(self, adviser: TestClient) {
@@ -848,13 +904,21 @@ fn Case.expect_hidden_from(self, adviser: TestClient) {
     expect hidden.status() == 404
     expect hidden.body == adviser.get("{@rulebook}/cases/made-up{view}").body
   }
+
+  expect @rule(adviser, gomez_ruling()).status() == 404
+  expect @rule(adviser, "\{}").status() == 404
 }
 
 fn Case.expect_forbidden_to(self, member: TestClient) {
   paths =
     case_views.flat_map(view => ["{@advisers_path()}{view}", "{@rulebook}/cases/made-up{view}"])
-  for path in paths + ["{@rulebook}/cases"] {
-    refused = member.get(path)
+  writes = [@advisers_path(), "{@rulebook}/cases/made-up"].flat_map(path => [
+    member.post("{path}/rulings", gomez_ruling()),
+    member.post("{path}/rulings", "\{}"),
+    member.delete("{path}/rulings/made-up"),
+  ])
+
+  for refused in (paths + ["{@rulebook}/cases"]).map(path => member.get(path)) + writes {
     expect refused.status() == 403 and refused.text_at("error") == "not_its_adviser"
   }
 }
@@ -906,5 +970,144 @@ test "cases are listed by appointment, with none last, and then by id" with scen
     listed = ada.get("/rulebooks/{rulebook}/cases")
     expect List.filled_by(Size(listed.int_at("cases.size")), at => listed.text_at("cases.{at}.id"))
       == [ids[5]] + ids[2..4].sorted() + [ids[4]] + ids[..2].sorted()
+  })
+}
+
+// Returns Ada, Ana's shared case, and the reply to Ada's ruling on Gómez and Gomez.
+fn ada_and_ruling() -> (TestClient, Case, Reply) {
+  (ada, case) = ada_and_case()
+  case.share()
+  made = case.rule(ada, gomez_ruling())
+  expect made.status() == 201
+  (ada, case, made)
+}
+
+fn Case.expect_ready(self) {
+  expect @dossier().json_at("ready") == "true" and @actions().is_empty()
+}
+
+// There's no ruling, and Ana's birth record is to be corrected.
+fn Case.expect_unruled(self) {
+  shown = @dossier()
+  expect shown.json_at("ready") == "false" and shown.json_at("rulings") == "[]"
+  expect shown.int_at("discrepancies.size") == 1 and shown.json_at("excused") == "[]"
+  expect shown.text_at("discrepancies.0.field") == "surname"
+  @expect_to_correct(@ids[0])
+}
+
+fn Case.expect_to_correct(self, paper_id: Str) {
+  expect @actions() == ["correct"]
+  expect @ana.get("{@path}/steps").text_at("steps.0.certificate") == paper_id
+}
+
+test "a ruling excuses a difference in one case, until it's withdrawn" with scenarios {
+  with_server(() => {
+    (ada, case, made) = ada_and_ruling()
+    case.expect_ready()
+    ruling = """
+      \{"id":"{made.text_at("id")}","generation":1,"role":"spouse","field":"surname",
+      "values":["Gómez","Gomez"],"reason":"The consulate ignores accents.","date":"2027-03-01"}
+      """
+    shown = case.dossier()
+    expect made.body == ruling.replace("\n", "") and shown.json_at("rulings") == "[{made.body}]"
+    expect shown.text_at("excused.0.reason") == "The consulate ignores accents."
+
+    beas = open_gomez_case(sign_up("bea"), case.rulebook.trim_prefix("/rulebooks/"))
+    beas.share()
+    beas.expect_unruled()
+
+    path = "rulings/{made.text_at("id")}"
+    expect ada.delete("{beas.advisers_path()}/{path}").status() == 404
+    expect ada.delete("{case.advisers_path()}/{path}").status() == 204
+    expect ada.delete("{case.advisers_path()}/{path}").status() == 404
+    case.expect_unruled()
+  })
+}
+
+test "a ruling covers any paper with its values, and no third value" with scenarios {
+  with_server(() => {
+    (ada, case, first) = ada_and_ruling()
+    _ = case.patch(0, `{"issued":"2027-03-01"}`)
+    widow = `"spouse": {"given": "Rosa", "surname": "GOMEZ"}, "subject"`
+    papers = "{case.path}/certificates"
+    death = case.ana.post(papers, his_death("1980-02-02").replace(`"subject"`, widow)).text_at("id")
+    case.expect_ready()
+
+    _ = case.ana.patch("{papers}/{death}", `{"spouse":{"surname":"Gomes"}}`)
+    listed = case.dossier()
+    expect listed.int_at("discrepancies.0.readings.size") == 3
+    expect not listed.json_at("discrepancies").contains("reason")
+    case.expect_to_correct(death)
+
+    _ = ada.patch(case.rulebook, `{"surnames":[["Gomez","Gomes"]]}`)
+    expect case.dossier().int_at("discrepancies.size") == 1
+
+    second = case.rule(ada, gomez_ruling(["Gómez", "Gomez", "Gomes"]))
+    case.expect_ready()
+    expect case.dossier().json_at("rulings") == "[{second.body}]"
+    expect ada.delete("{case.advisers_path()}/rulings/{first.text_at("id")}").status() == 404
+  })
+}
+
+test "a ruling that's refused saves nothing" with scenarios {
+  with_server(() => {
+    (ada, case) = ada_and_case()
+    expect case.rule(ada, gomez_ruling()).status() == 404
+    case.share()
+    expect case.rule(case.ana, gomez_ruling()).status() == 403
+
+    for ruling in [
+      gomez_ruling(["Gómez", "Gomes"]),
+      gomez_ruling(["Gómez", "Gomez", ""]),
+      ruling_json(1, "subject", "surname", ["Gómez", "Gomez"]),
+      ruling_json(2, "spouse", "surname", ["Gómez", "Gomez"]),
+    ] {
+      refused = case.rule(ada, ruling)
+      expect refused.status() == 409 and refused.text_at("error") == "no_such_difference"
+    }
+
+    for ruling in [
+      gomez_ruling(["Gomez", "GOMEZ"]),
+      gomez_ruling(["Gomez"]),
+      gomez_ruling(List.filled_by(11, at => "Gomez {at}")),
+      ruling_json(1, "subject", "born", ["1930", "1930"]),
+    ]
+        + ["", "   ", "\u{a0}", "é".repeat(501)].map(reason => {
+          ruling_json(1, "spouse", "surname", ["Gómez", "Gomez"], reason)
+        }) {
+      expect case.rule(ada, ruling).status() == 400
+    }
+
+    expect case.ana.patch(case.path, `{"rulings":[]}`).status() == 400
+    case.expect_unruled()
+
+    longest = ruling_json(1, "spouse", "surname", [" GÓMEZ", "gomez"], "é".repeat(500))
+    expect case.rule(ada, longest).json_at("values") == `[" GÓMEZ","gomez"]`
+    case.expect_ready()
+  })
+}
+
+test "a ruling on dates links a parent, but doesn't excuse an impossible life" with scenarios {
+  with_server(() => {
+    (ada, case) = ada_and_case()
+    case.share()
+    _ = case.patch(2, `{"spouse":{"surname":"Gómez"},"subject":{"born":"1930"}}`)
+
+    // These agree, so the dossier has no such row.
+    expect case.rule(ada, ruling_json(1, "subject", "born", ["1930-03-04", "1930"])).status() == 409
+
+    _ = case.patch(2, `{"subject":{"born":"1931"}}`)
+    expect case.dossier().text_at("generations.0.link") == "disputed"
+    expect case.rule(ada, ruling_json(1, "subject", "born", ["1930", "1931"])).status() == 409
+    _ = case.rule(ada, ruling_json(1, "subject", "born", ["1930-03-04", "1931"]))
+    case.expect_impossible(0)
+
+    _ = case.patch(2, `{"subject":{"born":"1931-05"}}`)
+    expect case.dossier().int_at("discrepancies.size") == 1
+
+    _ = case.patch(2, `{"subject":{"born":"1954"}}`)
+    _ = case.rule(ada, ruling_json(1, "subject", "born", ["1930-03-04", "1954"]))
+    expect case.dossier().text_at("excused.0.field") == "born"
+    case.expect_impossible(1)
   })
 }

@@ -1,6 +1,8 @@
 // An adviser's ruling, which excuses some values in one row of one case's dossier.
+import error
 import time
 import unicode
+import ./differences { Difference }
 import ./names
 import ./readings { Field, Reading, Topic }
 
@@ -44,6 +46,36 @@ pub fn mark(all: [Reading], rulings: Rulings) -> List<Reading> {
     is_ruled_on: keys.get(reading.topic) is some(ruled)
       and ruled.has(key_of(reading.topic.field, reading.written)),
   })
+}
+
+// `rows` is the dossier's discrepancies and excused differences.
+pub fn check_values(topic: Topic, values: Values, rows: [Difference]) {
+  spec field = topic.field
+  claim succeeds
+    == ((every j in 0..values.size {
+      every i in 0..j { not is_same_value(field, values[i], values[j]) }
+    })
+      and every value in values {
+        any row in rows {
+          row.topic == topic
+            and any reading in row.readings { is_same_value(field, value, reading.written) }
+        }
+      })
+
+  keys = keys_of(topic.field, values)
+  for at, key in keys {
+    error.check(not keys[..at].has(key), "A value is repeated.", code: "repeated_value")
+  }
+
+  written = rows
+    .filter(row => row.topic == topic)
+    .flat_map(row => row.readings.map(reading => key_of(topic.field, reading.written)))
+  if not keys.all(key => written.has(key)) {
+    fail error.conflict(
+      "That row of the dossier doesn't have these values.",
+      code: "no_such_difference",
+    )
+  }
 }
 
 fn keys_of(field: Field, values: [Text]) -> List<Text> { values.map(value => key_of(field, value)) }
