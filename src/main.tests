@@ -1111,3 +1111,163 @@ test "a ruling on dates links a parent, but doesn't excuse an impossible life" w
     case.expect_impossible(1)
   })
 }
+
+fn Case.set_line(self, line: Str) {
+  expect @ana.patch(@path, "\{\"line\": {line}}").status() == 200
+}
+
+test "a ruling outlasts sharing, a restart and an edit, but not a change of relation"
+    with scenarios {
+  with_server(() => {
+    (ada, case, made) = ada_and_ruling()
+    case.share(false)
+    kill()
+    start([])
+    expect ada.delete("{case.advisers_path()}/rulings/{made.text_at("id")}").status() == 404
+    case.expect_ready()
+
+    line = short_line.replace(`"emigrant"`, `"born": "1930-03-04", "emigrant"`)
+    case.set_line(line)
+    case.expect_ready()
+
+    case.set_line(line.replace("father", "mother"))
+    case.set_line(line)
+    case.expect_unruled()
+  })
+}
+
+test "a case that moves to another rulebook is unshared, and loses its rulings" with scenarios {
+  with_server(() => {
+    (ada, case, _) = ada_and_ruling()
+    (adas, bea) = (case.ana.get(case.path).text_at("rulebook"), sign_up("bea"))
+    beas = enter_strict_rules(bea)
+    for rulebook in [beas, adas] {
+      moved = case.ana.patch(
+        case.path,
+        json.object().put("shared", true).put("rulebook", rulebook).finish(),
+      )
+      expect moved.json_at("shared") == "false"
+      case.expect_unruled()
+      case.expect_hidden_from(ada)
+      Case { ..case, rulebook: "/rulebooks/{beas}" }.expect_hidden_from(bea)
+    }
+  })
+}
+
+test "rulings on other marriages outlast their adviser, whose name gives a newcomer nothing"
+    with scenarios {
+  with_server(() => {
+    (ada, case) = ada_and_case()
+    case.share()
+    _ = case.patch(2, `{"spouse":{"surname":"Gómez"}}`)
+    for (spouse, married) in [
+      (`"Eva", "surname": "Paz"`, "1952"),
+      (`"Ida", "surname": "Sol"`, "1980"),
+    ] {
+      other = his_marriage(married)
+        .replace(`"Eva"`, spouse)
+        .replace(`"spouse"`, `"other_marriage": true, "spouse"`)
+      _ = transcribe(case.ana, case.path, other)
+    }
+
+    expect case.dossier().int_at("discrepancies.size") == 3
+    for (field, a, b) in [
+      ("married", "1952", "1980"),
+      ("given", "Eva", "Ida"),
+      ("surname", "Paz", "Sol"),
+    ] {
+      expect case.rule(ada, ruling_json(1, "other_spouse", field, [a, b])).status() == 201
+    }
+
+    case.expect_ready()
+    expect ada.delete("/me").status() == 204
+    wait(day)
+    case.expect_ready()
+    case.expect_forbidden_to(sign_up("ada"))
+  })
+}
+
+test "rulings are listed in the order of the rows, even when no paper has their values"
+    with scenarios {
+  with_server(() => {
+    (ada, case) = ada_and_case()
+    case.share()
+    _ = case.patch(
+      0,
+      `{"subject":{"given":"Anna"},"mother":{"given":"Rose"},"father":{"surname":"Rosi"}}`,
+    )
+    made = [
+      ruling_json(0, "subject", "given", ["Ana", "Anna"]),
+      gomez_ruling(),
+      ruling_json(1, "subject", "surname", ["Rossi", "Rosi"]),
+      ruling_json(1, "spouse", "given", ["Rosa", "Rose"]),
+    ].map(ruling => case.rule(ada, ruling).body)
+    in_order = "[{made[2]},{made[3]},{made[1]},{made[0]}]"
+    expect case.dossier().json_at("rulings") == in_order
+
+    // Once the rulebook is enough, that row shows no reason.
+    _ = ada.patch(case.rulebook, `{"surnames":[["Rossi","Rosi"]]}`)
+    expect not case.dossier().json_at("excused.0").contains("reason")
+    expect case.dossier().json_at("excused.1").contains("reason")
+
+    expect case.ana.delete("{case.path}/certificates/{case.ids[0]}").status() == 204
+    expect case.dossier().json_at("excused") == "[]"
+      and case.dossier().json_at("rulings") == in_order
+  })
+}
+
+test "a ruling names no parent, files no paper and reopens no translation" with scenarios {
+  with_server(() => {
+    (ada, case) = ada_and_case()
+    case.share()
+    papers = "{case.path}/certificates"
+    _ = case.patch(0, `{"language":"es","father":{"given":"Pepe","surname":null}}`)
+    expect translate(case.ana, "{papers}/{case.ids[0]}", 2).status() == 200
+    before = case.ana.get(papers).body
+
+    expect case.rule(ada, ruling_json(1, "subject", "given", ["Pepe", "Giuseppe"])).status() == 201
+    expect case.ana.get(papers).body == before
+    expect case.dossier().text_at("generations.0.link") == "not_named"
+    expect case.ana.post(papers, his_death("1980").replace("Giuseppe", "Pepe")).text_at("error")
+      == "whose_paper"
+  })
+}
+
+test "a ruling that races with the applicant's changes undoes none of them" with scenarios {
+  with_server(() => {
+    (ada, case) = ada_and_case()
+    case.share()
+    is_moved = each(false, true)
+    leave = if is_moved {
+      "\{\"rulebook\":\"{enter_strict_rules(ada)}\"}"
+    } else {
+      `{"shared":false}`
+    }
+
+    statuses = simulate(only: [], () => tasks.map_index(3, i => match i {
+      0 => case.rule(ada, gomez_ruling()).status()
+      1 => case.patch(0, `{"reference":"Book 12"}`).status()
+      else => case.ana.patch(case.path, leave).status()
+    }))
+
+    expect statuses == [201, 200, 200] or statuses == [404, 200, 200]
+    expect case.ana.get(case.path).json_at("shared") == "false"
+    expect case.ana.get("{case.path}/certificates").contains("Book 12")
+    if statuses[0] == 201 and not is_moved { case.expect_ready() } else { case.expect_unruled() }
+  })
+}
+
+test "whatever fails, an acknowledged ruling is kept, and a retry doesn't replace it"
+    with scenarios {
+  with_server(() => {
+    (ada, case) = ada_and_case()
+    case.share()
+    retrying = ada.with_header("idempotency-key", "key")
+    reply = simulate(() => case.rule(retrying, gomez_ruling()))
+    if reply.end is :status(201) { expect case.dossier().json_at("rulings") == "[{reply.body}]" }
+
+    retry = case.rule(retrying, gomez_ruling())
+    expect case.dossier().json_at("rulings") == "[{retry.body}]"
+    if reply.end is :status(201) { expect retry.body == reply.body }
+  })
+}
