@@ -32,7 +32,12 @@ data Person {
   emigrant: Bool,
 }
 
-data Details is Json { rulebook: Text, appointment: Text = "2999-12-31", line: List<Person> }
+data Details is Json {
+  rulebook: Text,
+  appointment: Text = "2999-12-31",
+  line: List<Person>,
+  shared: Bool = true,
+}
 
 // Everyone dies before their birth, so that the most dates clash.
 data Mention { given: Text, surname: Text, born: Text = "1990", died: Text = "1900" }
@@ -48,10 +53,18 @@ data Transcript is Json {
   married: Text = "1950",
 }
 
-data Row { field: Text }
+data Row { generation: Int, role: Text, field: Text }
 data Reading { value: Text }
 data Life { readings: List<Reading> }
-data Dossier is Json { discrepancies: List<Row>, excused: List<Row>, impossible: List<Life> }
+
+data Dossier is Json {
+  discrepancies: List<Row>,
+  excused: List<Row>,
+  impossible: List<Life>,
+  rulings: List<Row>,
+}
+
+data Ruling is Json { generation: Int, role: Text, field: Text, values: List<Text>, reason: Text }
 data Step { action: Text }
 data Steps is Json { steps: List<Step> }
 
@@ -150,11 +163,25 @@ fn main() {
     panic("the steps are wrong")
   }
 
+  check_rulings(api, "/rulebooks/{rulebook}/cases/{id}", dossier.excused)
+
   // On Windows, :term is a kill.
   stopped = exec.stop(server, :term, 10s)
   if stopped is not :exited(0) and Process.system() is not :windows {
     panic("the server didn't stop cleanly")
   }
+}
+
+// Ana is her own adviser, and gives each row the largest ruling.
+fn check_rulings(api: web.Client, case: Url, rows: [Row]) {
+  (values, reason) = (List.filled_by(10, number => name(number)), "é".repeat(500))
+  for row in rows {
+    Row { generation, role, field } = row
+    ruling = Ruling { generation, role, field, values: copy values, reason: copy reason }
+    _ = api.post_json<Saved>("{case}/rulings", json.encode(ruling))
+  }
+
+  if api.get_json<Dossier>("{case}/dossier").rulings != rows { panic("the rulings are wrong") }
 }
 
 fn expect_refusal(api: web.Client, path: Url, why: Str) {
