@@ -63,10 +63,8 @@ pub fn save_application(edit state: State, viewer: Viewer, id: Str, take applica
   )
 
   proved require adds_no_ruling(own_in(viewer, state.applications.row(viewer.key(id))), application)
-  claim identical(
-    papers_in(viewer, state.applications.row(viewer.key(id))),
-    (old application).certificates,
-  )
+  claim own_in(viewer, state.applications.row(viewer.key(id))) is some(saved)
+    and identical(saved, old application)
 
   state.applications.put(viewer.key(id), Private(viewer.applicant(), application))
 }
@@ -105,11 +103,22 @@ pub fn change_rulings(
   id: Str,
   change: fn(edit Rulings) fails error.Error,
 ) {
+  claim every key: (Text, Text) {
+    (was, now) = ((old state).applications.row(key), state.applications.row(key))
+    identical(was, now)
+      or (is_advisers_change(old state, viewer, was, now)
+        and identical(papers_in(viewer, was), papers_in(viewer, now)))
+  }
+
   (key, stored) = find_shared(state, viewer, rulebook, id)
   case = error.found(read_case(state, viewer, stored))
   var rulings = copy case.rulings
   change(edit rulings)
-  state.applications.put(key, Private(stored.owner, Application { ..case, rulings }))
+  spec ruled = Application { ..case, rulings }
+  changed = Private(stored.owner, Application { ..case, rulings })
+  prove read_case(state, viewer, changed) is some(now) and identical(now, ruled)
+  prove is_advisers_change(state, viewer, stored, changed)
+  state.applications.put(key, changed)
 }
 
 // The case is shared with the viewer, and all but its rulings is as it was.
@@ -132,6 +141,10 @@ fn find_shared(
   rulebook: Str,
   id: Str,
 ) -> ((Text, Text), Private<Application>) {
+  claim if succeeds {
+    state.applications.row(result.0) is some(stored) and identical(stored, result.1)
+  }
+
   check_adviser(state, viewer, rulebook)
   error.found(state.applications.find(it => it.shared, (rulebook, id)))
 }
@@ -143,6 +156,8 @@ pub fn map_cases<T: Owned>(
   rulebook: Str,
   f: fn(Str, Application) -> T,
 ) -> List<T> {
+  claim if succeeds { advises(state, viewer, rulebook) }
+
   check_adviser(state, viewer, rulebook)
   var found = List<T>()
   for row in state.applications.all_by(it => it.shared).under(rulebook) {

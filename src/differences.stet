@@ -35,6 +35,17 @@ pub spec fn has_clash(row: Difference, excuses: Excuses) -> Bool {
   }
 }
 
+// It's excused, though the rulebook alone would leave two of its readings at odds.
+spec fn rests_on_ruling(row: Difference, excuses: Excuses) -> Bool {
+  opaque
+  row.is_excused and any a in row.readings {
+    any b in row.readings {
+      not readings.are_alike(a.value, b.value)
+        and not readings.is_excused(a.value, b.value, excuses)
+    }
+  }
+}
+
 // The oldest generation comes first, as in the dossier.
 pub fn find(all: [Reading], excuses: Excuses) -> List<Difference> {
   // Whatever clashes is listed, together and unexcused.
@@ -64,6 +75,7 @@ pub fn find(all: [Reading], excuses: Excuses) -> List<Difference> {
   }
 
   claim every row in result { row.is_excused or has_clash(row, excuses) }
+  claim every row in result { row.takes_ruling == rests_on_ruling(row, excuses) }
 
   var topics = List<Topic>()
   for at, reading in all {
@@ -94,6 +106,8 @@ fn difference_in(topic: Topic, all: [Reading], excuses: Excuses) -> Difference? 
       any b in all { a.topic == topic and clash(a, b, excuses) }
     }
   }
+
+  claim if result is some(row) { row.takes_ruling == rests_on_ruling(row, excuses) }
 
   readings = all.filter(reading => reading.topic == topic)
   match worst_verdict(readings, excuses) {

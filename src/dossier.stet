@@ -107,6 +107,10 @@ pub fn assemble(application: Application, rules: Rulebook, today: time.Date) -> 
   found = differences.find(all, rules.excuses())
   prove every row in found { differences.is_faithful(row, application) }
   impossible = lives.find(application, all)
+  prove if impossible.first() is some(row) {
+    row.generation < line.size and not lives.is_possible(application, row.generation)
+  }
+
   prove impossible.is_empty()
     == every generation in 0..line.size { lives.is_possible(application, generation) }
   appointment = upcoming(application.details.appointment, today)

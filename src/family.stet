@@ -41,6 +41,11 @@ pub fn Person.full_name(self) -> Text { "{@given} {@surname}" }
 
 // Whether an edit of the line drops the person at this generation, or gives them another relation.
 pub fn is_lost(before: Line, after: Line, generation: Int) -> Bool {
+  spec has_changed = 0 <= generation < before.size
+    and (generation >= after.size or after[generation].relation != before[generation].relation)
+  claim if has_changed { result }
+  claim if after.size >= before.size { result == has_changed }
+
   was = before.get(generation) else return false
   now = after.get(generation) else return true
 

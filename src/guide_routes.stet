@@ -127,6 +127,20 @@ pub fn dossier_reply(application: Application, rules: Rulebook, today: time.Date
     }
   }
 
+  // Whatever the rulings say, a difference that the rulebook doesn't excuse holds the dossier back,
+  // unless the ruling on its own row has both values.
+  claim if result.ready {
+    every a in readings.all_readings(application) {
+      every b in readings.all_readings(application) {
+        a.topic != b.topic
+          or readings.are_alike(a.value, b.value)
+          or readings.is_excused(a.value, b.value, rules.excuses())
+          or (ruling.is_ruled_on(a, application.rulings)
+            and ruling.is_ruled_on(b, application.rulings))
+      }
+    }
+  }
+
   // No row blames a paper, or the line, for what it doesn't say.
   claim every row in result.discrepancies { is_fair(row, application) }
   claim every row in result.excused { is_fair(row, application) }

@@ -109,10 +109,50 @@ pub fn all_readings(application: Application) -> List<Reading> {
     reading.is_ruled_on == ruling.is_ruled_on(reading, application.rulings)
   }
 
+  written = written_readings(application)
+  marked = ruling.mark(written, application.rulings)
+  proof marking_keeps_readings(written, marked, application)
+  marked
+}
+
+fn written_readings(application: Application) -> List<Reading> {
+  claim every paper in application.certificates {
+    has_paper(result, paper, application.details.line)
+  }
+
+  claim every generation, person in application.details.line {
+    has_person(result, generation, person)
+  }
+
+  claim every reading in result { is_faithful(reading, application) }
+  claim has_deaths(result, application)
+
   line = application.details.line
-  found =
-    application.certificates.flat_map(paper => readings_on(paper, line)) + entered_readings(line)
-  ruling.mark(found, application.rulings)
+  application.certificates.flat_map(paper => readings_on(paper, line)) + entered_readings(line)
+}
+
+// A ruling's marks change nothing of what's written.
+proof fn marking_keeps_readings(written: [Reading], marked: [Reading], application: Application) {
+  require marked.size == written.size,
+    every at, reading in written {
+      marked[at] == Reading { ..reading, is_ruled_on: marked[at].is_ruled_on }
+    }
+
+  claim every paper: Text?, who: Who, mention: Mention? {
+    if has_mention(written, paper, who, mention) { has_mention(marked, paper, who, mention) }
+  }
+
+  claim every paper in application.certificates {
+    if has_paper(written, paper, application.details.line) {
+      has_paper(marked, paper, application.details.line)
+    }
+  }
+
+  claim every at, reading in marked {
+    if is_faithful(written[at], application) { is_faithful(reading, application) }
+  }
+
+  claim if has_deaths(written, application) { has_deaths(marked, application) }
 }
 
 fn entered_readings(line: Line) -> List<Reading> {
