@@ -1,6 +1,6 @@
 # Papers Along the Family Line
 
-An HTTP service that guides a citizenship application by descent. An adviser enters a rulebook. An applicant enters their family line and transcribes certificates. The service links each certificate to a person, lists the names and dates that disagree, says what to do next, and produces the ordered dossier. It doesn't judge whether anyone is legally eligible.
+An HTTP service that guides a citizenship application by descent. An adviser enters a rulebook. An applicant enters their family line and transcribes certificates. The service links each certificate to a person, lists the names and dates that disagree, says what to do next, and produces the ordered dossier. The applicant may share their case with the adviser, who can then excuse a difference in it. It doesn't judge whether anyone is legally eligible.
 
 ## Running it
 
@@ -62,13 +62,17 @@ Bodies are JSON, and a PATCH has only the fields that change. A refusal has an `
 | `GET`, `POST /rulebooks` | List your rulebooks, or enter one |
 | `GET`, `PATCH`, `DELETE /rulebooks/:id` | Any member with the id may read it. Only its adviser may change it |
 | `GET`, `POST /applications` | List your applications, or start one |
-| `GET`, `PATCH`, `DELETE /applications/:id` | Its `rulebook`, `appointment` and `line` |
+| `GET`, `PATCH`, `DELETE /applications/:id` | Its `rulebook`, `appointment` and `line`, and whether it's `shared` with the rulebook's adviser |
 | `GET /applications/:id/steps` | What's left to do, in order |
-| `GET /applications/:id/dossier` | `ready`, the papers from the emigrant down, `discrepancies`, the differences that are `excused`, and the lives that are `impossible` |
+| `GET /applications/:id/dossier` | `ready`, the papers from the emigrant down, `discrepancies`, the differences that are `excused`, the lives that are `impossible`, and the adviser's `rulings` |
 | `GET`, `POST /applications/:id/certificates` | List the papers, or transcribe one. If the reply is `whose_paper`, add `?generation=N`, where the applicant is 0 |
 | `PATCH`, `DELETE …/certificates/:paper_id` | Correct a paper or enter a fresh copy, or remove it |
 | `PUT …/certificates/:paper_id/translation` | Record a translation of the paper's current `version` |
 | `PUT …/certificates/:paper_id/person` | Move it to another `generation` |
+| `GET /rulebooks/:id/cases` | The adviser's list of shared `cases`, each with its `id`, `applicant` and any `appointment`. The earliest appointment comes first and none last, then by `id` |
+| `GET /rulebooks/:id/cases/:application`, and its `/certificates`, `/dossier` and `/steps` | The same replies as the applicant's own four |
+| `POST …/cases/:application/rulings` | Rule on a row of the dossier, in place of any ruling that it has |
+| `DELETE …/cases/:application/rulings/:ruling_id` | Withdraw a ruling |
 
 A fresh or corrected copy may also be transcribed as a new paper, and a step then asks to remove the old one. A reply that shows a new or changed paper also has the `next` step, if there is one. Below, `?` marks a field that may be left out.
 
@@ -78,7 +82,22 @@ A fresh or corrected copy may also be transcribed as a new paper, and a step the
 - **A certificate** has a `kind`, a `language`, the day this copy was `issued`, a `reference?`, a `subject`, a `father?`, a `mother?`, a `spouse?`, the date they `married?` and `other_marriage?`. Its subject is the person in the line, even on a marriage record. Each person on it has `given`, `surname?`, `born?` and `died?`. Dates of birth, marriage and death may be just a year or a month. A `marriage` record needs its `spouse` and `married`, and a `death` record its subject's `died`, or it gets 400 with `blank_record`. A paper with anyone's birth, marriage or death wholly after the day it was `issued` gets 400 with `after_issue`.
 - **A step** has an `action` (`request`, `correct`, `renew`, `translate`, `remove`, `check_dates`, `fix_line`, `extend_line`, `book_appointment`), a `text`, its `reasons`, whether it's `doubtful` and the `days` that it usually takes. With an appointment, a step on a paper has `start_by` and `late`, and a renewal may have `wait_until`.
 
-All of one person's other marriages are compared as one. So papers that name a second and a third spouse make a discrepancy, which lasts until one of them is removed.
+All of one person's other marriages are compared as one. So papers that name a second and a third spouse make a discrepancy, which lasts until one of them is removed, or the adviser rules on each row that they differ in.
+
+## Sharing and rulings
+
+An application is its applicant's alone until they set `shared`. While it's true, the adviser of its rulebook can read it under `/rulebooks/:id/cases`, and can change nothing of it but her rulings. Any other member gets 403 with `not_its_adviser` there, and she gets 404 for a case that's unshared or follows another rulebook.
+
+Had the consulate been known to pass Rosi in the example, Ana could have shared her case, and Ada would have sent this:
+
+    api /rulebooks/$rulebook/cases/${app##*/}/rulings --json '{"generation": 1, "role": "subject",
+      "field": "surname", "values": ["Rossi", "Rosi"], "reason": "The consulate passes this spelling."}'
+
+A ruling names its row by `generation`, `role` and `field`. It has 2 to 10 `values` and a `reason` of 1 to 500 characters that isn't blank, and the service adds an `id` and today's `date`. Two names are the same value if they differ only in capitals, spacing or an apostrophe's curl, and dates have to be written the same. A value that's repeated gets 400 with `repeated_value`, and one that isn't among the row's readings in `discrepancies` or `excused` gets 409 with `no_such_difference`.
+
+In that row, two readings are then excused if both are among the values. Every other pair is judged by the rulebook alone. Once no unexcused pair is left, the row is in `excused`, with the ruling's `reason` if it took the ruling. The dossier lists all its `rulings` in the order of its rows, even those whose values no paper has any more.
+
+A ruling stands after the sharing stops or the adviser leaves. Moving to another rulebook removes them all and unshares the case. Dropping a person from the line, or changing their `relation`, removes those of that generation and all older ones.
 
 ## Impossible lives
 
@@ -96,10 +115,17 @@ The proofs are about the values that a reply is made from. Reading and writing J
 
 **Differences.** It's proved that:
 - Every name, and every date of birth, marriage or death, on a paper or in the line is compared with the others about the same person. If two differ and aren't excused, they're in one row of the dossier's discrepancies, and it isn't ready.
-- A name is excused exactly when the adviser's groups for that kind of name cover it, and a date when the tolerance covers the most that the two could differ by.
+- The rulebook excuses a name exactly when its groups for that kind of name cover it, and a date when the tolerance covers the most that the two could differ by. Any other pair is excused exactly when both are among the values of that case's ruling on that row.
 - Each value in a row is what the paper with that id, or the line, says about that person, in its own words.
 
 Ignoring capitals, spacing and the curl of an apostrophe, working out which days a written date stands for, how people and papers are worded, and that an excused difference is shown at all are only tested.
+
+**Rulings.** It's proved that:
+- The check on a new ruling passes exactly when no value is repeated and each is among that row's readings.
+- A change to an application's details removes every ruling and unshares it if the rulebook is another. It removes those of a generation that's cut from the line or gets another relation, and all older ones. If the rulebook and the relations stay, and the line gets no shorter, it keeps them all.
+- What's proved below about links, impossible lives, translations and whose paper it is holds whatever the rulings say.
+
+Only tested are that the route makes that check and saves what was sent, withdrawing, which rulings a shorter line keeps, that no other change removes one, and the `rulings` and each row's `reason` as they're shown.
 
 **Blank papers and future dates.** It's proved that no route files or corrects a paper so that it's a marriage or death record without those details, or has a date wholly after its issue, and that this check refuses nothing else. The refusal's status and message are only tested.
 
@@ -127,12 +153,13 @@ Only tested are which other steps are doubtful, that each impossible row has a s
 **Whose paper it is.** It's proved that the choice is the one person who fits on two of the three clues, or the only one of those who has the paper's date of birth, and otherwise nobody. Nobody fits whose date of birth in the line is over five years off, or who has none there and has birth records that all are. It's never someone else when the paper has a person's names and date of birth just as they were entered. It's proved of the route that it never files a paper, unasked, under someone whose birth records rule them out. That it otherwise files the paper as chosen, and whether two names are alike enough to be a clue, are only tested.
 
 **Access.** It's proved that:
-- A stored application is only opened for its applicant.
-- No route changes an application for anyone but its applicant, or a rulebook for anyone but its adviser.
+- A stored application is only opened for its applicant, or for the adviser of its rulebook while it's shared.
+- No route changes an application for anyone but its applicant, except that this adviser may change its rulings while it's shared. No route changes a rulebook for anyone but its adviser.
+- No route adds or alters a ruling for anyone but that adviser, or keeps one when the case moves to another rulebook.
 - Another member's application makes no difference to the reply or the refusal from the four GET routes under `/applications/:id`.
 
-That the list of applications and the writes give nothing away is only tested. An adviser can tell that someone follows their rulebook, since it then can't be deleted.
+That the list of applications, the routes under `/cases` and the writes give nothing else away is only tested, as are the list of cases and that the adviser's replies equal the applicant's. An adviser can tell that someone follows their rulebook, since it then can't be deleted.
 
 **Checked on every write,** and not proved: an application's rulebook exists, and the quotas.
 
-**Also only tested:** writes that race, and that saved papers and corrections survive crashes and disk faults. test/run.stet runs the largest application through the built server, where a request takes up to about 0.13 s. By hand, with every name in the costliest Unicode that was found, one took 0.3 s.
+**Also only tested:** writes that race, and that saved papers, corrections and rulings survive crashes and disk faults. test/run.stet runs the largest application through the built server, where a request takes up to about 0.13 s. By hand, with every name in the costliest Unicode that was found, one took 0.3 s.
