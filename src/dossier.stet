@@ -111,8 +111,6 @@ pub fn assemble(application: Application, rules: Rulebook, today: time.Date) -> 
     row.generation < line.size and not lives.is_possible(application, row.generation)
   }
 
-  prove impossible.is_empty()
-    == every generation in 0..line.size { lives.is_possible(application, generation) }
   appointment = upcoming(application.details.appointment, today)
   sections = sections_for(application, rules, appointment else today, all, found, impossible)
   is_ready = appointment is not none

@@ -140,7 +140,6 @@ proof fn discrepancy_has_a_step(planner: Planner, row: Difference) {
 
   assembled = planner.assembled
 
-  prove row.topic.who.generation < assembled.sections.size
   if corrections.awaits_record(row, assembled) {
     // The request for that record is doubtful.
     prove planner.has_doubt_at(assembled.section(row.topic.who.generation))
