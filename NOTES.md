@@ -1,7 +1,7 @@
 # Notes
 
 ## Open questions
-- Who was dropped, when a PATCH shortens the line? People have no ids, so it's taken to be the oldest, unless an older person's names and date of birth have moved down into someone else's place, just as they were entered. Then that generation's rulings go too. Someone who moves down and is edited in the same PATCH looks like a renaming, which keeps them.
+None.
 
 ## Rules that must always hold
 1. A difference in names or dates is always listed, unless my adviser's rulebook or her ruling excuses it. A ruling excuses only the values that she ruled on, in that one row of my case.

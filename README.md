@@ -99,6 +99,8 @@ In that row, two readings are then excused if both are among the values. Every o
 
 A ruling stands after the sharing stops or the adviser leaves. Moving to another rulebook removes them all and unshares the case. Dropping a person from the line, or changing their `relation`, removes those of that generation and all older ones.
 
+People have no ids, so when a PATCH shortens the line, it's the oldest who is taken to be dropped, unless an older person's names and date of birth have moved down into someone else's place, just as they were entered. Then that generation's rulings go too. Someone who moves down and is edited in the same PATCH looks like a renaming, which keeps the rulings on the person whose place they took.
+
 ## Impossible lives
 
 Each person in the line is checked by every date that the papers give for them and for their child's birth. The line's own dates don't count. It's impossible that they:
