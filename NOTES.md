@@ -5,7 +5,7 @@ None.
 
 ## Rules that must always hold
 1. A difference in names or dates is always listed, unless my adviser's rulebook or her ruling excuses it. A ruling excuses only the values that she ruled on, in that one row of my case.
-2. Once I correct a certificate, its old translation no longer counts.
+2. Once I correct a certificate, its old translation no longer counts, not even on a copy in my sibling's application.
 3. My dossier is never called ready unless every generation, from me to the emigrant, is linked.
 4. My dossier is never called ready unless every required paper is there, and every paper is translated and valid on the appointment day.
 5. Until it's ready I'm always told what to do next, with doubtful and slow links first.
@@ -14,6 +14,8 @@ None.
 8. My dossier is never ready while the papers give someone in my line an impossible life, as README.md lists them.
 9. A paper is never filed, unasked, under someone whose birth records rule them out.
 10. Only the adviser of the rulebook that I follow can make a ruling, and only while I share.
+11. My sibling's application starts with every one of my ancestors' papers, word for word, and none of my own.
+12. Starting it changes nothing in mine, and a later change to one never shows in the other.
 
 ## Other rules
 Advisers
@@ -32,6 +34,13 @@ Sharing and rulings
 - A ruling on the oldest person's `father` or `mother` is kept when the line grows, but doesn't follow that parent to their new row.
 - A retry under the same `idempotency-key` gets its first reply even after the case is unshared, and saves nothing.
 
+A sibling's application
+- It starts unshared and with no rulings, whatever mine has. A difference that my adviser ruled on is a discrepancy in his until she rules on it there.
+- A translation that was made before its paper's last correction comes too, but still doesn't count. Its `version` is 0.
+- A paper is mine or an ancestor's by the generation that it's filed under, whomever it names.
+- The refusals come in this order: 404 for the application, 400 for the person, and 409 for too many applications. A body over the size limit gets 413 before any of them, as on every route.
+- Nothing compares him with me, so he may have my name, and sending him twice without an `idempotency-key` starts two applications.
+
 Names and dates
 - Capitals and spacing aren't differences. An accent, a missing second name and another order are. So is ß for ss, even in capitals, since WEISS may be Weiß or Weiss.
 - ’, ‘ and ʼ are the same as ' wherever names are compared or matched, the adviser's groups included, and a name is still shown as it was typed. A missing apostrophe is a difference, as is any other look-alike, such as a soft hyphen or a ligature.
@@ -45,7 +54,7 @@ Papers
 - A certificate goes to the one person who fits on two of given name, surname and date of birth, and whose birth isn't over five years (1,825 days) off. That goes by the line as it was entered. Where that has no date of birth, someone with birth records on file doesn't fit a paper whose subject's birth is over 1,825 days from that on every one of them, but those records are no clue. Names fit if they share a word, an equivalent or a word's first three letters. Only a date of birth decides between several. Otherwise it's refused until the applicant says whose it is.
 - A paper stays with its generation when it's corrected or the line is edited. A person who has papers can't be dropped from the line.
 - A birth record needs its date of birth, and every paper its subject's surname.
-- A paper that was saved blank, or with a date after its issue, counts as any other, and can be translated, moved or removed. A PATCH of it is refused unless it mends that.
+- A paper that was saved blank, or with a date after its issue, counts as any other, and can be translated, moved, removed or copied to a sibling's application. A PATCH of it is refused unless it mends that.
 - A paper or a translation can't be dated in the future, nor a translation before its paper. Today is the day in UTC.
 - A PATCH that changes nothing doesn't reopen a translation. Any other does, including a fresh copy's date.
 - A new translation replaces the last, and counts only while the rulebook accepts its language. Translations don't expire by themselves.
