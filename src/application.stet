@@ -3,7 +3,7 @@ import error
 import json { Json }
 import ./certificate { Certificate }
 import ./dates { Day }
-import ./family { Generation, Line }
+import ./family { Applicant, Generation, Line }
 import ./readings { Topic }
 import ./ruling { Rulings }
 
@@ -83,6 +83,18 @@ pub fn Application.add(edit self, take paper: Certificate) {
   }
 
   @certificates.push(paper)
+}
+
+// A new application on the same ancestors. The appointment, the sharing and the rulings belong to
+// one case, so they stay behind.
+pub fn Application.for_sibling(self, sibling: Applicant, new_id: fn() -> Text) -> Application {
+  line = [sibling] + @details.line[1..]
+  var started = Application { details: Details { rulebook: @details.rulebook, line } }
+  for paper in @certificates {
+    if paper.generation > 0 { started.add(paper.copy_as(new_id())) }
+  }
+
+  started
 }
 
 pub fn Application.paper(self, id: Str) -> read Certificate {

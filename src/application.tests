@@ -1,5 +1,8 @@
 import ./family { Person }
-import ./samples { new_application, rule_on, topic }
+import ./samples {
+  ana_birth, carlos_birth, file, for_luis, full_application, giuseppe_marriage, new_application,
+  rewrite, rule_on, topic, translate,
+}
 
 // Each generation starts with a ruling. Returns those that still have theirs after this edit.
 fn ruled_after(make_edit: fn(edit Details)) -> List<Int> {
@@ -46,4 +49,51 @@ test "other edits keep the rulings" {
   expect ruled_after(details => {
     details.line = details.line[..2] + [details.line[1], details.line[2]]
   }) == [0, 1, 2]
+}
+
+test "a sibling takes the applicant's place, with no appointment, sharing or rulings" {
+  var hers = full_application()
+  hers.details.shared = true
+  rule_on(edit hers, topic(2, :spouse, :given), ["María", "Maria"])
+  his = for_luis(hers)
+  expect his.details.line.map(person => person.given) == ["Luis", "Carlos", "Giuseppe"]
+  expect his.details.line[1..] == hers.details.line[1..]
+  expect his.details.rulebook == "italy" and his.details.appointment is none
+  expect not his.details.shared and his.rulings.is_empty()
+}
+
+test "a sibling gets the ancestors' papers in their order, by where they're filed" {
+  var hers = new_application()
+  file(edit hers, "marriage", 2, giuseppe_marriage)
+  file(edit hers, "misfiled", 0, carlos_birth)
+  file(edit hers, "carlos", 1, carlos_birth)
+  file(edit hers, "ana", 0, ana_birth)
+
+  // This is blank, as a paper from before that was refused may be.
+  file(edit hers, "blank", 2, carlos_birth.replace(`"birth"`, `"death"`))
+  expect for_luis(hers).certificates.map(paper => (paper.id, paper.generation, paper.transcript))
+    == [
+      ("copy 1", 2, hers.paper("marriage").transcript),
+      ("copy 2", 1, hers.paper("carlos").transcript),
+      ("copy 3", 2, hers.paper("blank").transcript),
+    ]
+}
+
+test "a copy starts at version 1, and its translation counts only if the original's does" {
+  var hers = new_application()
+  file(edit hers, "carlos", 1, carlos_birth)
+  corrections = [("José", "Pepe"), ("Pepe", "Giuseppe")][..each(0..=2)]
+  translated_version = each(0..=corrections.size + 1)  // With 0, it never is.
+  if translated_version == 1 { translate(edit hers, "carlos") }
+  for at, (from, to) in corrections {
+    rewrite(edit hers, "carlos", from, to)
+    if translated_version == at + 2 { translate(edit hers, "carlos") }
+  }
+
+  his = for_luis(hers)
+  (original, copied) = (hers.paper("carlos"), his.paper("copy 1"))
+  expect copied.version == 1 and copied.transcript == original.transcript
+  expect copied.translation_status(["it"]) == original.translation_status(["it"])
+  expect copied.translation.map(made => (made.language, made.translator, made.date))
+    == original.translation.map(made => (made.language, made.translator, made.date))
 }

@@ -134,6 +134,14 @@ pub fn Certificate.new(
   Certificate { id, generation, transcript }
 }
 
+// The same paper, for another application. It starts again at version 1, so a translation of an
+// earlier version gets 0, and is still reopened.
+pub fn Certificate.copy_as(self, id: Str) -> Certificate {
+  version = if @is_translated() { 1 } else { 0 }
+  translation = @translation.map(made => Translation { ..made, version })
+  Certificate { id, generation: @generation, transcript: @transcript, translation }
+}
+
 pub fn Certificate.is_translated(self) -> Bool { @translation?.version == @version }
 
 // Nothing says which record a paper is a copy of, so its person and its kind stand for that.

@@ -1,4 +1,5 @@
 // The family line, as the applicant knows it.
+import json { Json }
 import ./dates { WrittenDate }
 import ./names { Name }
 import ./rulebook { Place }
@@ -29,6 +30,13 @@ pub type Line = List<Person>
     "must start with the applicant, and go on with fathers or mothers",
     every i in 0..it.size { not it[i].emigrant or (i > 0 and i == it.size - 1) },
     "can have the emigrant only as its last ancestor"
+
+// Someone who can start a line.
+pub type Applicant = Person
+  where it.relation is :applicant, "must be the applicant",
+    not it.emigrant, "can't be the emigrant"
+
+pub Applicant is Json
 
 pub fn Person.place(self) -> Place {
   claim (result is :applicant) == (@relation is :applicant)

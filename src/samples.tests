@@ -4,7 +4,7 @@ import time
 import ./application { Application, Details }
 import ./certificate { Certificate, Transcript, Translation }
 import ./dates { Day }
-import ./family { Generation }
+import ./family { Applicant, Generation }
 import ./readings { Field, Role, Topic, Who }
 import ./rulebook { Rulebook }
 import ./ruling { Ruling, Values }
@@ -136,4 +136,18 @@ pub fn full_application() -> Application {
   file(edit application, "electoral", 2, giuseppe_no_naturalization)
   for id in ["ana", "carlos", "marriage", "electoral"] { translate(edit application, id) }
   application
+}
+
+pub const luis_json = """
+  \{"relation": "applicant", "given": "Luis", "surname": "Rossi", "born": "1968-09-12",
+    "married": false, "dead": false}
+  """
+
+// Starts her brother's application, whose papers are "copy 1", "copy 2" and so on.
+pub fn for_luis(application: Application) -> Application {
+  var copies = 0
+  application.for_sibling(json.decode<Applicant>(luis_json), () => {
+    copies += 1
+    "copy {copies}"
+  })
 }
