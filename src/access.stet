@@ -60,13 +60,28 @@ pub fn save_application(edit state: State, viewer: Viewer, id: Str, take applica
   proved require reopens_translations(
     papers_in(viewer, state.applications.row(viewer.key(id))),
     application.certificates,
-  )
+  ) or starts_with_copies(state, viewer, viewer.key(id), application.certificates)
 
   proved require adds_no_ruling(own_in(viewer, state.applications.row(viewer.key(id))), application)
   claim own_in(viewer, state.applications.row(viewer.key(id))) is some(saved)
     and identical(saved, old application)
 
   state.applications.put(viewer.key(id), Private(viewer.applicant(), application))
+}
+
+// There's no application under this key yet, and the papers are all copied from one of the
+// viewer's own.
+pub fn starts_with_copies(
+  state: State,
+  viewer: Viewer,
+  key: (Text, Text),
+  papers: [Certificate],
+) -> Bool {
+  not state.applications.has(key)
+    and state.applications.keys_in(:under(viewer.applicant())).any(source => {
+      originals = papers_in(viewer, state.applications.get(source))
+      papers.all(paper => originals.any(original => paper.is_copy_of(original)))
+    })
 }
 
 spec fn advises(state: State, viewer: Viewer, rulebook: Str) -> Bool {

@@ -143,7 +143,8 @@ pub fn adds_no_ruling(before: Application?, after: Application) -> Bool {
   })
 }
 
-// This is the rule on each save: a paper that's new or has changed is untranslated.
+// This is the rule on each save but a sibling's first: a paper that's new or has changed is
+// untranslated.
 pub fn reopens_translations(before: [Certificate], after: [Certificate]) -> Bool {
   after.all(paper => {
     before.any(was => may_become(was, paper))

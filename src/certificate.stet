@@ -142,6 +142,11 @@ pub fn Certificate.copy_as(self, id: Str) -> Certificate {
   Certificate { id, generation: @generation, transcript: @transcript, translation }
 }
 
+// It has the other's words, and its translation counts only if the other's does.
+pub fn Certificate.is_copy_of(self, original: Certificate) -> Bool {
+  @transcript == original.transcript and (original.is_translated() or not @is_translated())
+}
+
 pub fn Certificate.is_translated(self) -> Bool { @translation?.version == @version }
 
 // Nothing says which record a paper is a copy of, so its person and its kind stand for that.

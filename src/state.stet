@@ -113,8 +113,10 @@ pub State is saved_state.Stored {
 
     tx.guard_rule("an application's rulebook exists", has_rulebook and keeps_rulebook)
 
-    reopens = applications.all_changes(before.applications, (_, old_row, new_row) => {
-      reopens_translations(access.papers_in(viewer, old_row), access.papers_in(viewer, new_row))
+    reopens = applications.all_changes(before.applications, (key, old_row, new_row) => {
+      papers = access.papers_in(viewer, new_row)
+      reopens_translations(access.papers_in(viewer, old_row), papers)
+        or access.starts_with_copies(before, viewer, key, papers)
     })
 
     kept_reopens = tx.keeps_rule("a correction reopens the translation", reopens)

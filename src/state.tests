@@ -2,7 +2,7 @@
 // would notice if a rule were weakened or removed.
 import ./certificate { Certificate }
 import ./samples {
-  full_application, italian_rules, new_application, rewrite, rule_on, topic, translate,
+  for_luis, full_application, italian_rules, new_application, rewrite, rule_on, topic, translate,
 }
 
 // Ann has the rulebook "ann 0", and Cy has an application that follows her "ann used".
@@ -82,6 +82,36 @@ test "a new paper is untranslated" {
   expect is_translated != may_edit_papers(papers => {
     papers.add(Certificate("copy", 0, papers.paper("ana").transcript))
     if is_translated { translate(edit papers, "copy") }
+  })
+}
+
+// Returns whether the rules let `user_id` save, under this id, an edited copy of Cy's full
+// application. The translation of Carlos's birth record, whose copy is "copy 1", is reopened.
+fn may_save_copy(user_id: Str, id: Str, make_edit: fn(edit Application)) -> Bool {
+  var before = sample_state(), application = full_application()
+  application.details.rulebook = "ann used"
+  rewrite(edit application, "carlos", "José", "Giuseppe")
+  before.applications.put(("cy", "full"), Private("cy", application))
+
+  var after = copy before, tx = saved_state.fake_tx(user_id, Moment.epoch())
+  var started = for_luis(application)
+  make_edit(edit started)
+  after.applications.put((user_id, id), Private(user_id, started))
+  saved_state.run_rules(before, after, edit tx)
+  tx.broken_rule is none
+}
+
+test "only a new application starts with translations, and only with its applicant's own" {
+  expect may_save_copy("cy", "new", _ => {})
+  expect not may_save_copy("bo", "new", _ => {})
+  expect not may_save_copy("cy", each("0", "full"), _ => {})
+}
+
+test "a copy's translation doesn't count for other words, or come to count again" {
+  expect not may_save_copy("cy", "new", papers => translate(edit papers, "copy 1"))
+  expect not may_save_copy("cy", "new", papers => {
+    rewrite(edit papers, "copy 2", "Bianchi", "Blanco")
+    translate(edit papers, "copy 2")
   })
 }
 
