@@ -63,6 +63,7 @@ Bodies are JSON, and a PATCH has only the fields that change. A refusal has an `
 | `GET`, `PATCH`, `DELETE /rulebooks/:id` | Any member with the id may read it. Only its adviser may change it |
 | `GET`, `POST /applications` | List your applications, or start one |
 | `GET`, `PATCH`, `DELETE /applications/:id` | Its `rulebook`, `appointment` and `line`, and whether it's `shared` with the rulebook's adviser |
+| `POST /applications/:id/sibling` | Start another application of yours on the same ancestors, for the person in the body |
 | `GET /applications/:id/steps` | What's left to do, in order |
 | `GET /applications/:id/dossier` | `ready`, the papers from the emigrant down, `discrepancies`, the differences that are `excused`, the lives that are `impossible`, and the adviser's `rulings` |
 | `GET`, `POST /applications/:id/certificates` | List the papers, or transcribe one. If the reply is `whose_paper`, add `?generation=N`, where the applicant is 0 |
@@ -83,6 +84,17 @@ A fresh or corrected copy may also be transcribed as a new paper, and a step the
 - **A step** has an `action` (`request`, `correct`, `renew`, `translate`, `remove`, `check_dates`, `fix_line`, `extend_line`, `book_appointment`), a `text`, its `reasons`, whether it's `doubtful` and the `days` that it usually takes. With an appointment, a step on a paper has `start_by` and `late`, and a renewal may have `wait_until`.
 
 All of one person's other marriages are compared as one. So papers that name a second and a third spouse make a discrepancy, which lasts until one of them is removed, or the adviser rules on each row that they differ in.
+
+## A brother's or sister's application
+
+The body of `POST /applications/:id/sibling` is the new applicant, written as the first person of a line is. The reply is the new application, with 201. Ana would start her brother's like this:
+
+    api $app/sibling --json '{"relation": "applicant", "given": "Luis", "surname": "Rossi",
+      "married": false, "dead": false}'
+
+It has her rulebook, and her line with him in her place. Every paper but those of generation 0 is copied, in order, with a new `id` and at `version` 1. Translations are copied too, and one that a correction had reopened is still `reopened`. It has no appointment and no rulings, and isn't shared. From then on, a change to one application never shows in the other.
+
+An application that doesn't exist or isn't yours gets 404, whatever the body. A person who couldn't start a line gets 400, and a 21st application gets 409.
 
 ## Sharing and rulings
 

@@ -6,7 +6,7 @@ import server/verbs { Verbs }
 import ./access { Viewer }
 import ./application { Application, Details }
 import ./dates { Day }
-import ./family { Person }
+import ./family { Applicant, Person }
 import ./state { database, State }
 
 pub fn add_routes(edit router: http.Router<Text>) {
@@ -15,6 +15,7 @@ pub fn add_routes(edit router: http.Router<Text>) {
   router.read("GET /applications/:id", show)
   router.write("PATCH /applications/:id", amend)
   router.write("DELETE /applications/:id", delete)
+  router.write("POST /applications/:id/sibling", create_sibling)
 }
 
 pub data Summary is Json { id: Text, applicant: Text, appointment: Day? }
@@ -56,6 +57,23 @@ fn create(caller: SignedIn<Text>, request: Request, details: Details) -> Respons
     id = tx.new_id()
     access.save_application(edit state, access.writer_for(tx), id, Application { details })
     Created(reply(id, details)).respond()
+  })
+}
+
+// The body is read late, so that someone else's application gets 404 whatever is sent.
+fn create_sibling(
+  caller: SignedIn<Text>,
+  request: Request,
+  id: Str,
+  sibling: http.Later<Applicant>,
+) -> Response {
+  database.write(request, caller, (state, tx) => {
+    viewer = access.writer_for(tx)
+    source = access.find_application(state, viewer, id)
+    started = source.for_sibling(sibling.read(), () => tx.new_id())
+    new_id = tx.new_id()
+    access.save_application(edit state, viewer, new_id, started)
+    Created(reply(new_id, started.details)).respond()
   })
 }
 

@@ -33,8 +33,7 @@ pub type Line = List<Person>
 
 // Someone who can start a line.
 pub type Applicant = Person
-  where it.relation is :applicant, "must be the applicant",
-    not it.emigrant, "can't be the emigrant"
+  where it.relation is :applicant, "must be the applicant", not it.emigrant, "can't be the emigrant"
 
 pub Applicant is Json
 

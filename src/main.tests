@@ -8,7 +8,7 @@ import server/two_worlds
 import ./readings { Field, Role }
 import ./samples {
   ana_birth, carlos_birth, details_json, giuseppe_birth, giuseppe_marriage,
-  giuseppe_no_naturalization, rulebook_json,
+  giuseppe_no_naturalization, luis_json, rulebook_json,
 }
 
 fn with_server(scenario: fn()) { scenarios.run(main, scenario) }
@@ -1269,5 +1269,154 @@ test "whatever fails, an acknowledged ruling is kept, and a retry doesn't replac
     retry = case.rule(retrying, gomez_ruling())
     expect case.dossier().json_at("rulings") == "[{retry.body}]"
     if reply.end is :status(201) { expect retry.body == reply.body }
+  })
+}
+
+fn birth_naming_both(given: Str, born: Str) -> Text {
+  her_birth
+    .replace("Ana", given)
+    .replace("1965-06-01", born)
+    .replace(`"father"`, `"mother": {"given": "Rosa", "surname": "Gómez"}, "father"`)
+}
+
+// Giuseppe is married here. Ana's birth record is paper 0, his is 1, and his marriage record is 2.
+// That one is in Spanish, and isn't translated yet.
+fn open_untranslated_case() -> Case {
+  (ana, rulebook) = (sign_up("ana"), enter_strict_rules(sign_up("ada")))
+  line = short_line.replace(`"Rossi", "married": false`, `"Rossi", "married": true`)
+  details = "\{\"rulebook\": \"{rulebook}\", \"appointment\": \"2027-07-01\", \"line\": {line}}"
+  path = "/applications/{ana.post("/applications", details).text_at("id")}"
+  transcripts = [
+    birth_naming_both("Ana", "1965-06-01"),
+    his_birth(),
+    his_marriage("1960-05-05")
+      .replace(`"Eva"`, `"Rosa", "surname": "Gómez"`)
+      .replace(`"it"`, `"es"`),
+  ]
+
+  ids = transcripts.map(transcript => ana.post("{path}/certificates", transcript).text_at("id"))
+  Case { ana, rulebook: "/rulebooks/{rulebook}", path, ids }
+}
+
+fn open_ready_case() -> Case {
+  case = open_untranslated_case()
+  case.translate(2, version: 1)
+  case.expect_ready()
+  case
+}
+
+fn Case.translate(self, paper: Size, version: Int) {
+  expect translate(@ana, "{@path}/certificates/{@ids[paper]}", version, "2026-12-01").status()
+    == 200
+}
+
+fn Case.papers(self) -> Reply { @ana.get("{@path}/certificates") }
+
+fn Case.views(self) -> List<Text> { case_views.map(view => @ana.get("{@path}{view}").body) }
+
+fn Case.application_count(self) -> Int { @ana.get("/applications").int_at("applications.size") }
+
+// Returns the application that this reply started.
+fn Case.started_by(self, reply: Reply) -> Case {
+  expect reply.status() == 201
+  path = "/applications/{reply.text_at("id")}"
+  papers = @ana.get("{path}/certificates")
+  ids = List.filled_by(Size(papers.int_at("certificates.size")), at => {
+    papers.text_at("certificates.{at}.id")
+  })
+
+  Case { ..self, path, ids }
+}
+
+fn Case.send_luis(self) -> Reply { @ana.post("{@path}/sibling", luis_json) }
+
+fn Case.start_luis(self) -> Case { @started_by(@send_luis()) }
+
+test "a brother's application starts with the ancestors' papers, and hers is as it was"
+    with scenarios {
+  with_server(() => {
+    hers = open_ready_case()
+    before = hers.views()
+    made = hers.send_luis()
+    his = hers.started_by(made)
+    details = hers.ana.get(hers.path)
+    expect his.path != hers.path and made.body == his.ana.get(his.path).body
+    expect made.text_at("rulebook") == details.text_at("rulebook")
+    expect not made.body.contains("appointment")
+    expect made.int_at("line.size") == 2 and made.json_at("line.1") == details.json_at("line.1")
+    expect made.text_at("line.0.given") == "Luis" and made.text_at("line.0.born") == "1968-09-12"
+
+    listed = hers.ana.get("/applications")
+    expect listed.int_at("applications.size") == 2
+    expect listed.contains(hers.id()) and listed.contains(his.id())
+
+    (originals, copies) = (hers.papers(), his.papers())
+    expect his.ids.size == 2 and Set.of(hers.ids + his.ids).size == 5
+    for at, status in ["not_needed", "done"] {
+      paper = "certificates.{at}"
+      expect copies.int_at("{paper}.generation") == 1 and copies.int_at("{paper}.version") == 1
+      expect copies.json_at("{paper}.transcript")
+        == originals.json_at("certificates.{at + 1}.transcript")
+      expect copies.text_at("{paper}.translation_status") == status
+    }
+
+    expect copies.json_at("certificates.1.translation")
+      == `{"version":1,"language":"it","translator":"T. Ferro","date":"2026-12-01"}`
+    expect hers.views() == before
+  })
+}
+
+test "a brother needs only his own birth record and an appointment" with scenarios {
+  with_server(() => {
+    his = open_ready_case().start_luis()
+    expect his.dossier().text_at("generations.0.link") == "child_birth_missing"
+    expect his.dossier().text_at("generations.1.link") == "birth_missing"
+    expect his.actions() == ["request", "book_appointment"]
+    expect his.ana.get("{his.path}/steps").text_at("steps.0.text")
+      == "Request the birth record of Luis Rossi."
+
+    filed = his.ana.post("{his.path}/certificates", birth_naming_both("Luis", "1968-09-12"))
+    expect filed.int_at("generation") == 0
+    _ = his.ana.patch(his.path, `{"appointment":"2027-07-01"}`)
+    his.expect_ready()
+  })
+}
+
+test "a sibling who is refused adds no application" with scenarios {
+  with_server(() => {
+    (hers, bea) = (open_ready_case(), sign_up("bea"))
+    path = "{hers.path}/sibling"
+    missing = hers.ana.post("/applications/made-up/sibling", luis_json)
+    expect missing.status() == 404
+    for body in [luis_json, "\{}", "\{", ""] {
+      for refused in [
+        bea.post(path, body),
+        bea.post(path, body, :text),
+        hers.ana.post("/applications/made-up/sibling", body),
+      ] {
+        expect refused.status() == 404 and refused.body == missing.body
+      }
+    }
+
+    for (from, to, why) in [
+      (`"applicant"`, `"father"`, "must be the applicant"),
+      (`"dead"`, `"emigrant": true, "dead"`, "can't be the emigrant"),
+      (`"surname": "Rossi", `, "", "surname"),
+      (`"dead"`, `"shared": true, "dead"`, "shared"),
+    ] {
+      refused = hers.ana.post(path, luis_json.replace(from, to))
+      expect refused.status() == 400 and refused.contains(why)
+    }
+
+    expect hers.application_count() == 1
+      and bea.get("/applications").json_at("applications") == "[]"
+
+    for _ in 1..20 { expect hers.send_luis().status() == 201 }
+    details = details_json(hers.rulebook.trim_prefix("/rulebooks/"))
+    too_many = hers.send_luis()
+    expect too_many.status() == 409
+      and too_many.body == hers.ana.post("/applications", details).body
+    expect hers.ana.post(path, "\{}").status() == 400
+    expect hers.application_count() == 20
   })
 }
