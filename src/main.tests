@@ -1420,3 +1420,138 @@ test "a sibling who is refused adds no application" with scenarios {
     expect hers.application_count() == 20
   })
 }
+
+test "a translation of a later version counts for the copy, and a missing one is still missing"
+    with scenarios {
+  with_server(() => {
+    hers = open_untranslated_case()
+    for reference in ["Book 12", "Book 13"] {
+      _ = hers.patch(2, json.object().put("reference", reference).finish())
+    }
+
+    early = hers.start_luis()
+    hers.translate(2, version: 3)
+    expect early.papers().text_at("certificates.1.translation_status") == "missing"
+    expect early.actions().count(action => action == "translate") == 1
+
+    late = hers.start_luis()
+    expect late.papers().int_at("certificates.1.version") == 1
+    expect late.papers().text_at("certificates.1.translation_status") == "done"
+    expect late.actions() == ["request", "book_appointment"]
+  })
+}
+
+// Her translation is of version 1, which is also the copy's.
+test "a translation that a correction reopened doesn't count for the copy either" with scenarios {
+  with_server(() => {
+    hers = open_ready_case()
+    _ = hers.patch(2, `{"reference":"Book 12"}`)
+    his = hers.start_luis()
+    _ = transcribe(his.ana, his.path, birth_naming_both("Luis", "1968-09-12"))
+    _ = his.ana.patch(his.path, `{"appointment":"2027-07-01"}`)
+    kill()
+    start([])
+    expect his.papers().text_at("certificates.1.translation_status") == "reopened"
+    expect his.papers().json_at("certificates.1.translation")
+      == `{"version":0,"language":"it","translator":"T. Ferro","date":"2026-12-01"}`
+    expect his.dossier().json_at("ready") == "false" and his.actions() == ["translate"]
+    expect his.start_luis().papers().text_at("certificates.1.translation_status") == "reopened"
+
+    his.translate(1, version: 1)
+    his.expect_ready()
+    expect hers.actions() == ["translate"]
+  })
+}
+
+test "a change to one sibling's application never shows in the other's" with scenarios {
+  with_server(() => {
+    hers = open_ready_case()
+    (before, his) = (hers.views(), hers.start_luis())
+    expect his.patch(0, `{"subject":{"surname":"Rosi"}}`).int_at("version") == 2
+    expect his.dossier().int_at("discrepancies.size") == 1
+    expect Case { ..his, ids: hers.ids }.patch(1, `{"reference":"Book 12"}`).status() == 404
+    hers.expect_ready()
+    expect hers.views() == before
+
+    kept = his.views()
+    expect hers.patch(2, `{"reference":"Book 12"}`).status() == 200
+    hers.set_line(short_line.replace("Giuseppe", "José"))
+    expect his.views() == kept
+
+    expect hers.ana.delete(hers.path).status() == 204
+    kill()
+    start([])
+    expect his.views() == kept and his.papers().int_at("certificates.size") == 2
+    expect his.papers().text_at("certificates.1.translation_status") == "done"
+  })
+}
+
+test "a sibling's case isn't shared or ruled on just because hers is" with scenarios {
+  with_server(() => {
+    (ada, hers, _) = ada_and_ruling()
+    before = hers.views()
+    expect ada.post("{hers.path}/sibling", luis_json).status() == 404
+
+    his = hers.start_luis()
+    expect his.ana.get(his.path).json_at("shared") == "false"
+    expect ada.get("{hers.rulebook}/cases").int_at("cases.size") == 1
+    expect ada.get(his.advisers_path()).status() == 404
+    _ = transcribe(his.ana, his.path, birth_naming_both("Luis", "1968-09-12"))
+    expect his.dossier().json_at("rulings") == "[]"
+    expect his.dossier().int_at("discrepancies.size") == 1
+
+    his.share()
+    expect his.rule(ada, gomez_ruling()).status() == 201
+    expect his.dossier().int_at("discrepancies.size") == 0
+    expect hers.views() == before
+  })
+}
+
+test "a line of one starts a sibling with no papers, and a retry starts no other" with scenarios {
+  with_server(() => {
+    alone = "[{luis_json.replace("Luis", "Ana").replace("1968-09-12", "1965-06-01")}]"
+    hers = open_case([her_birth], alone)
+    retrying = Case { ..hers, ana: hers.ana.with_header("idempotency-key", "key") }
+    (first, second) = (retrying.send_luis(), retrying.send_luis())
+    expect second.status() == 201 and second.body == first.body
+    expect hers.application_count() == 2
+    expect first.int_at("line.size") == 1 and first.text_at("line.0.given") == "Luis"
+    expect hers.started_by(first).ids.is_empty()
+  })
+}
+
+test "siblings who race with a correction and for the last place get one whole copy"
+    with scenarios {
+  with_server(() => {
+    hers = open_ready_case()
+    for _ in 1..19 { _ = hers.send_luis() }
+    replies = simulate(only: [], () => tasks.map_index(3, i => match i {
+      0 => hers.patch(2, `{"reference":"Book 12"}`)
+      else => hers.send_luis()
+    }))
+
+    statuses = replies.map(reply => reply.status())
+    expect statuses == [200, 201, 409] or statuses == [200, 409, 201]
+    expect hers.application_count() == 20
+
+    copies = hers.started_by(replies[if statuses[1] == 201 { 1 } else { 2 }]).papers()
+    expect copies.text_at("certificates.1.translation_status")
+      == if copies.contains("Book 12") { "reopened" } else { "done" }
+  })
+}
+
+test "whatever fails, an acknowledged sibling is kept whole, and a retry starts no other"
+    with scenarios {
+  with_server(() => {
+    hers = open_ready_case()
+    before = hers.views()
+    retrying = Case { ..hers, ana: hers.ana.with_header("idempotency-key", "key") }
+    reply = simulate(() => retrying.send_luis())
+    if reply.end is :status(201) { expect hers.started_by(reply).ids.size == 2 }
+
+    retry = retrying.send_luis()
+    if reply.end is :status(201) { expect retry.body == reply.body }
+    expect hers.started_by(retry).papers().text_at("certificates.1.translation_status") == "done"
+    expect hers.application_count() == 2 and hers.views() == before
+  })
+}
