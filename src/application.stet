@@ -91,7 +91,10 @@ pub fn Application.for_sibling(self, sibling: Applicant, new_id: fn() -> Text) -
   line = [sibling] + @details.line[1..]
   var started = Application { details: Details { rulebook: @details.rulebook, line } }
   for paper in @certificates {
-    if paper.generation > 0 { started.add(paper.copy_as(new_id())) }
+    if paper.generation == 0 { continue }
+
+    // allow(slow-guard): it checks that the id is new, among at most 100 papers.
+    started.add(paper.copy_as(new_id()))
   }
 
   started

@@ -23,7 +23,7 @@ data Rulebook is Json {
   surnames: List<List<Text>>,
 }
 
-data Person {
+data Person is Json {
   relation: Text,
   given: Text,
   surname: Text,
@@ -68,7 +68,18 @@ data Ruling is Json { generation: Int, role: Text, field: Text, values: List<Tex
 data Step { action: Text }
 data Steps is Json { steps: List<Step> }
 
+data Translation is Json {
+  version: Int = 1,
+  language: Text = "it",
+  translator: Text = "T. Ferro",
+  date: Text = "2020-01-01",
+}
+
+data Paper { id: Text, transcript: Transcript, translation_status: Text }
+data Papers is Json { certificates: List<Paper> }
+
 const max_papers = 100
+const max_applications = 20
 
 fn word(group: Int, member: Int) -> Text { "name{group.zero_pad(3)}-{member}" }
 
@@ -164,6 +175,7 @@ fn main() {
   }
 
   check_rulings(api, "/rulebooks/{rulebook}/cases/{id}", dossier.excused)
+  check_siblings(api, id)
 
   // On Windows, :term is a kill.
   stopped = exec.stop(server, :term, 10s)
@@ -182,6 +194,30 @@ fn check_rulings(api: web.Client, case: Url, rows: [Row]) {
   }
 
   if api.get_json<Dossier>("{case}/dossier").rulings != rows { panic("the rulings are wrong") }
+}
+
+// Fills the account with siblings, each started from the one before. The last paper is translated,
+// so that the store's rule has to look for the originals.
+fn check_siblings(api: web.Client, first: Str) {
+  papers = api.get_json<Papers>("/applications/{first}/certificates").certificates
+  _ = api.request(
+    "/applications/{first}/certificates/{papers[max_papers - 1].id}/translation",
+    web.Request { method: "PUT", body: :json(json.encode(Translation {})) },
+  )
+
+  var id: Text = first, slowest = 0s
+  for _ in 1..max_applications {
+    began = Clock.monotonic()
+    id = api.post_json<Saved>("/applications/{id}/sibling", json.encode(longest_line()[0])).id
+    slowest = max(slowest, Clock.monotonic() - began)
+  }
+
+  Console.print("The slowest sibling took {slowest}.")
+  copies = api.get_json<Papers>("/applications/{id}/certificates").certificates
+  if copies.map(paper => paper.transcript) != papers.map(paper => paper.transcript)
+      or copies.find_where(paper => paper.translation_status == "done") != max_papers - 1 {
+    panic("the copies are wrong")
+  }
 }
 
 fn expect_refusal(api: web.Client, path: Url, why: Str) {
