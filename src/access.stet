@@ -60,11 +60,14 @@ pub fn save_application(edit state: State, viewer: Viewer, id: Str, take applica
   proved require reopens_translations(
     papers_in(viewer, state.applications.row(viewer.key(id))),
     application.certificates,
-  ) or starts_with_copies(state, viewer, viewer.key(id), application.certificates)
+  )
+    or (state.applications.row(viewer.key(id)) is none
+      and are_own_copies(state, viewer, application.certificates))
 
   proved require adds_no_ruling(own_in(viewer, state.applications.row(viewer.key(id))), application)
   claim own_in(viewer, state.applications.row(viewer.key(id))) is some(saved)
     and identical(saved, old application)
+  claim state.applications.differs_only_at((old state).applications, viewer.key(id))
 
   state.applications.put(viewer.key(id), Private(viewer.applicant(), application))
 }
@@ -77,11 +80,23 @@ pub fn starts_with_copies(
   key: (Text, Text),
   papers: [Certificate],
 ) -> Bool {
+  claim result == (state.applications.row(key) is none and are_own_copies(state, viewer, papers))
+
   not state.applications.has(key)
     and state.applications.keys_in(:under(viewer.applicant())).any(source => {
       originals = papers_in(viewer, state.applications.get(source))
       papers.all(paper => originals.any(original => paper.is_copy_of(original)))
     })
+}
+
+spec fn are_own_copies(state: State, viewer: Viewer, papers: [Certificate]) -> Bool {
+  any source: (Text, Text) {
+    source.0 == viewer.reader.owner
+      and state.applications.row(source) is some(stored)
+      and every paper in papers {
+        any original in papers_in(viewer, stored) { paper.is_copy_of(original) }
+      }
+  }
 }
 
 spec fn advises(state: State, viewer: Viewer, rulebook: Str) -> Bool {

@@ -88,9 +88,30 @@ pub fn Application.add(edit self, take paper: Certificate) {
 // A new application on the same ancestors. The appointment, the sharing and the rulings belong to
 // one case, so they stay behind.
 pub fn Application.for_sibling(self, sibling: Applicant, new_id: fn() -> Text) -> Application {
+  claim if @certificates.size <= 100 { succeeds }
+  claim if succeeds {
+    result.details.rulebook == @details.rulebook
+      and result.details.line == [sibling] + @details.line[1..]
+      and result.details.appointment is none
+      and not result.details.shared
+      and result.rulings.is_empty()
+  }
+
+  claim if succeeds { are_ancestors_papers(result.certificates, @certificates) }
+
+  // He gets none of my own papers, and no translation that doesn't count for me.
+  claim if succeeds {
+    every his in result.certificates {
+      his.generation != 0
+        and any mine in @certificates { mine.generation != 0 and his.is_copy_of(mine) }
+    }
+  }
+
   line = [sibling] + @details.line[1..]
   var started = Application { details: Details { rulebook: @details.rulebook, line } }
-  for paper in @certificates {
+  for at, paper in @certificates {
+    invariant are_ancestors_papers(started.certificates, @certificates[..at])
+
     if paper.generation == 0 { continue }
 
     // allow(slow-guard): it checks that the id is new, among at most 100 papers.
@@ -98,6 +119,21 @@ pub fn Application.for_sibling(self, sibling: Applicant, new_id: fn() -> Text) -
   }
 
   started
+}
+
+// They're all the papers but the applicant's, in order and word for word, with their translations.
+pub spec fn are_ancestors_papers(copies: [Certificate], papers: [Certificate]) -> Bool {
+  originals = papers.filter(paper => paper.generation != 0)
+  copies.size == originals.size and every at, original in originals {
+    copied = copies[at]
+    copied.generation == original.generation
+      and copied.transcript == original.transcript
+      and copied.version == 1
+      and copied.translation?.language == original.translation?.language
+      and copied.translation?.translator == original.translation?.translator
+      and copied.translation?.date == original.translation?.date
+      and (copied.translation?.version == 1) == (original.translation?.version == original.version)
+  }
 }
 
 pub fn Application.paper(self, id: Str) -> read Certificate {

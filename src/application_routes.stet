@@ -2,9 +2,10 @@
 import error
 import json { Json }
 import server/http { Created, Reply, Request, Response, SignedIn }
+import server/saved_state { Tx }
 import server/verbs { Verbs }
 import ./access { Viewer }
-import ./application { Application, Details }
+import ./application { Application, are_ancestors_papers, Details }
 import ./dates { Day }
 import ./family { Applicant, Person }
 import ./state { database, State }
@@ -68,13 +69,42 @@ fn create_sibling(
   sibling: http.Later<Applicant>,
 ) -> Response {
   database.write(request, caller, (state, tx) => {
-    viewer = access.writer_for(tx)
-    source = access.find_application(state, viewer, id)
-    started = source.for_sibling(sibling.read(), () => tx.new_id())
-    new_id = tx.new_id()
-    access.save_application(edit state, viewer, new_id, started)
-    Created(reply(new_id, started.details)).respond()
+    Created(start_sibling(edit state, edit tx, id, sibling)).respond()
   })
+}
+
+fn start_sibling(
+  edit state: State,
+  edit tx: Tx,
+  id: Str,
+  sibling: http.Later<Applicant>,
+) -> ApplicationReply {
+  spec me = access.writer_for(old tx)
+  claim if succeeds {
+    are_ancestors_papers(
+      access.papers_in(me, state.applications.row(me.key(result.id))),
+      access.papers_in(me, (old state).applications.row(me.key(id))),
+    )
+  }
+
+  // Every application that there was is as it was.
+  claim every key: (Text, Text) {
+    was = (old state).applications.row(key)
+    if was is not none { identical(state.applications.row(key), was) }
+  }
+
+  viewer = access.writer_for(tx)
+  source = access.find_application(state, viewer, id)
+  started = source.for_sibling(sibling.read(), () => {
+    invariant tx.user_id == (old tx).user_id
+
+    tx.new_id()
+  })
+
+  new_id = tx.new_id()
+  if state.applications.has(viewer.key(new_id)) { panic("a new id is unused") }
+  access.save_application(edit state, viewer, new_id, started)
+  reply(new_id, started.details)
 }
 
 fn show(caller: SignedIn<Text>, request: Request, id: Str) -> ApplicationReply {

@@ -1,4 +1,4 @@
-// Proves that no GET of an application gives away anything of someone else's, even that it exists.
+// Proves that no GET of an application gives away anything of another, even that it exists.
 // Nothing calls this code.
 import error
 import time
@@ -34,8 +34,8 @@ fn outcome_of(state: State, viewer: Viewer, get: Get, id: Str, today: time.Date)
   }
 }
 
-// Adding, changing or deleting another member's application makes no difference to a reply or a
-// refusal.
+// Adding, changing or deleting any other application, whether another member's or a sibling's,
+// makes no difference to a reply or a refusal.
 pub fn others_change_no_reply(
   edit state: State,
   viewer: Viewer,
@@ -47,7 +47,7 @@ pub fn others_change_no_reply(
 ) -> ProofOnly<Bool> fails nothing {
   claim result
 
-  if other_key.0 == viewer.applicant() { return proof_only(true) }
+  if other_key == viewer.key(id) { return proof_only(true) }
   before = outcome_of(state, viewer, get, id, today)
   if other is some(row) {
     state.applications.put(other_key, row)
