@@ -1,6 +1,6 @@
 # Papers Along the Family Line
 
-An HTTP service that guides a citizenship application by descent. An adviser enters a rulebook. An applicant enters their family line and transcribes certificates. The service links each certificate to a person, lists the names and dates that disagree, says what to do next, and produces the ordered dossier. The applicant may share their case with the adviser, who can then excuse a difference in it. It doesn't judge whether anyone is legally eligible.
+An HTTP service that guides a citizenship application by descent. An adviser enters a rulebook. An applicant enters their family line and transcribes certificates. The service links each certificate to a person, lists the names and dates that disagree, says what to do next, and produces the ordered dossier. The applicant may share their case with the adviser, who can then excuse a difference in it. A brother's or sister's application can be started from one's own. It doesn't judge whether anyone is legally eligible.
 
 ## Running it
 
@@ -141,9 +141,18 @@ Ignoring capitals, spacing and the curl of an apostrophe, working out which days
 
 Only tested are that the route makes that check and saves what was sent, withdrawing, which rulings a shorter line keeps, that no other change removes one, and the `rulings` and each row's `reason` as they're shown.
 
-**Blank papers and future dates.** It's proved that no route files or corrects a paper so that it's a marriage or death record without those details, or has a date wholly after its issue, and that this check refuses nothing else. The refusal's status and message are only tested.
+**Blank papers and future dates.** It's proved that no route files or corrects a paper so that it's a marriage or death record without those details, or has a date wholly after its issue, and that this check refuses nothing else. A sibling's copies aren't checked again, so one that was saved before this rule is copied as it is. The refusal's status and message are only tested.
 
-**Translations.** It's proved that any change to a certificate's transcript leaves it untranslated, and that only a translation of its current version is taken. It's proved of every route that a paper which it saves as new or changed is untranslated, and that a changed one has a later version. That no two papers share an id is checked whenever one is added.
+**Translations.** It's proved that any change to a certificate's transcript leaves it untranslated, and that only a translation of its current version is taken. It's proved of every route that a paper which it saves as new or changed is untranslated, and that a changed one has a later version. The one exception is a new application's copies: each has the words of a paper in another of that member's, and is translated only if that one is. That no two papers of an application share an id is checked whenever one is added.
+
+**A sibling's application.** It's proved that:
+- It's saved with all of your papers but those of generation 0 and no others, in order, word for word, under the same generations and at version 1.
+- Each has its original's translation, with the same language, translator and date, and that's of the current version exactly when the original's is.
+- It's made with your rulebook and your line with him in your place, and with no appointment, sharing or rulings.
+- Starting it leaves every stored application as it was. That its id is unused is checked on every call.
+- Saving an application changes no other, and no change to one makes a difference to the four GET routes of another.
+
+Only tested are that the papers' ids are new, that the details are saved and shown as they were made, the refusals and their order, retries, and that each later write goes to the application in its path.
 
 **The dossier.** It's proved to be ready exactly when all of these hold:
 - The line ends at the emigrant, everyone in it has a birth record, each child's names the parent in full, and the parent was born first by every copy.
@@ -170,10 +179,10 @@ Only tested are which other steps are doubtful, that each impossible row has a s
 - A stored application is only opened for its applicant, or for the adviser of its rulebook while it's shared.
 - No route changes an application for anyone but its applicant, except that this adviser may change its rulings while it's shared. No route changes a rulebook for anyone but its adviser.
 - No route adds or alters a ruling for anyone but that adviser, or keeps one when the case moves to another rulebook.
-- Another member's application makes no difference to the reply or the refusal from the four GET routes under `/applications/:id`.
+- Any other application, such as another member's, makes no difference to the reply or the refusal from the four GET routes under `/applications/:id`.
 
 That the list of applications, the routes under `/cases` and the writes give nothing else away is only tested, as are the list of cases and that the adviser's replies equal the applicant's. An adviser can tell that someone follows their rulebook, since it then can't be deleted.
 
 **Checked on every write,** and not proved: an application's rulebook exists, and the quotas.
 
-**Also only tested:** writes that race, and that saved papers, corrections and rulings survive crashes and disk faults. test/run.stet runs the largest application through the built server, where a request takes up to about 0.13 s. By hand, with every name in the costliest Unicode that was found, one took 0.3 s.
+**Also only tested:** writes that race, and that saved papers, corrections, rulings and siblings' applications survive crashes and disk faults. test/run.stet runs the largest application through the built server, where a request takes up to about 0.16 s, and starting a sibling's about 0.03 s. By hand, with every name in the costliest Unicode that was found, one took 0.3 s.
