@@ -1540,6 +1540,23 @@ test "siblings who race with a correction and for the last place get one whole c
   })
 }
 
+test "a sibling who races with her withdrawal gets every paper, or no application" with scenarios {
+  with_server(() => {
+    hers = open_ready_case()
+    replies = simulate(only: [], () => tasks.map_index(2, i => match i {
+      0 => hers.ana.delete(hers.path)
+      else => hers.send_luis()
+    }))
+
+    expect replies[0].status() == 204
+    if replies[1].status() == 404 {
+      expect hers.application_count() == 0
+    } else {
+      expect hers.started_by(replies[1]).ids.size == 2 and hers.application_count() == 1
+    }
+  })
+}
+
 test "whatever fails, an acknowledged sibling is kept whole, and a retry starts no other"
     with scenarios {
   with_server(() => {
