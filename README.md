@@ -125,7 +125,7 @@ A year or a month is impossible only if every day in it is, and the adviser's to
 
 ## What's proved, and what's tested
 
-The proofs are about the values that a reply is made from. Reading and writing JSON, the sign-in, the store's own code, and the line in each handler that passes the caller and today's date are only tested.
+The proofs are about the values that a reply is made from. Reading and writing JSON, the sign-in, the store's own code, and that each route hands on the right caller, rulebook and today's date are only tested.
 
 **Differences.** It's proved that:
 - Every name, and every date of birth, marriage or death, on a paper or in the line is compared with the others about the same person. If two differ and aren't excused, they're in one row of the dossier's discrepancies, and it isn't ready.
@@ -135,19 +135,21 @@ The proofs are about the values that a reply is made from. Reading and writing J
 Ignoring capitals, spacing and the curl of an apostrophe, working out which days a written date stands for, how people and papers are worded, and that an excused difference is shown at all are only tested.
 
 **Rulings.** It's proved that:
-- The check on a new ruling passes exactly when no value is repeated and each is among that row's readings.
-- A change to an application's details removes every ruling and unshares it if the rulebook is another. It removes those of a generation that's cut from the line or gets another relation, and all older ones. If the rulebook and the relations stay, and the line gets no shorter, it keeps them all.
+- The check on a new ruling passes exactly when no value is repeated and each is written in that row of the dossier.
+- Moving an application to another rulebook unshares it and removes every ruling.
+- Cutting a generation off the end of the line, or changing its relation, removes its rulings and those of all older ones.
+- Any other change to the details keeps every ruling, if the line gets no shorter. A ruling stays with its generation's number, even if someone else is put in that place.
 - What's proved below about links, impossible lives, translations and whose paper it is holds whatever the rulings say.
 
-Only tested are that the route makes that check and saves what was sent, withdrawing, which rulings a shorter line keeps, that no other change removes one, and the `rulings` and each row's `reason` as they're shown.
+Only tested are that dropping someone from the middle of the line removes their rulings, and that a shorter line keeps the rest. So are that the routes apply these rules and save what was sent, withdrawing a ruling, that no other change removes one, and the `rulings` and each row's `reason` as they're shown.
 
-**Blank papers and future dates.** It's proved that no route files or corrects a paper so that it's a marriage or death record without those details, or has a date wholly after its issue, and that this check refuses nothing else. A sibling's copies aren't checked again, so one that was saved before this rule is copied as it is. The refusal's status and message are only tested.
+**Blank papers and future dates.** It's proved of every new or corrected paper that a marriage record has its spouse and date, a death record has its date of death, and no date is wholly after the day of issue. It's also proved that this check refuses nothing else. A sibling's copies aren't checked again, so a paper that was saved before this rule is copied as it is. Refusing a paper or a translation that's dated after today is only tested, as are each refusal's status and message.
 
-**Translations.** It's proved that any change to a certificate's transcript leaves it untranslated, and that only a translation of its current version is taken. It's proved of every route that a paper which it saves as new or changed is untranslated, and that a changed one has a later version. The one exception is a new application's copies: each has the words of a paper in another of that member's, and is translated only if that one is. That no two papers of an application share an id is checked whenever one is added.
+**Translations.** It's proved that any change to a certificate's transcript leaves it untranslated, and that only a translation of its current version is taken. Whichever route saves it, a new or corrected paper is proved to be untranslated, and a corrected one to have a later version. The one exception is a paper that's copied to a sibling's application, which is translated only if its original is. That no two papers of an application share an id is checked whenever one is added.
 
 **A sibling's application.** It's proved that:
 - It's saved with all of your papers but those of generation 0 and no others, in order, word for word, under the same generations and at version 1.
-- Each has its original's translation, with the same language, translator and date, and that's of the current version exactly when the original's is.
+- Each has its original's translation, with the same language, translator and date, and it's up to date exactly when the original's is.
 - It's made with your rulebook and your line with him in your place, and with no appointment, sharing or rulings.
 - Starting it leaves every stored application as it was. That its id is unused is checked on every call.
 - Saving an application changes no other, and no change to one makes a difference to the four GET routes of another.
@@ -156,24 +158,30 @@ Only tested are that the papers' ids are new, that the details are saved and sho
 
 **The dossier.** It's proved to be ready exactly when all of these hold:
 - The line ends at the emigrant, everyone in it has a birth record, each child's names the parent in full, and the parent was born first by every copy.
-- The appointment hasn't passed, and every paper is accepted, valid on that day and translated if need be.
+- There's an appointment that hasn't passed, and every paper is accepted, valid on that day and translated if need be.
 - No required record is missing. That includes one for a marriage or a death that only a paper shows, and another marriage's record doesn't count.
 - There's no discrepancy, and the papers give nobody in the line an impossible life.
 
-It's also proved to run from the oldest generation down, with each of a person's papers once, and with the records that they lack. The order of one person's papers, and `valid_until`, are only tested.
+It's also proved to run from the oldest generation down, with each of a person's papers once, and with the records that they lack. Only tested are the order of one person's papers, `valid_until`, and why a paper holds the dossier back: whether it's `not_accepted`, `out_of_date` or `untranslated`. The steps rely on that status.
 
 **Impossible lives.** It's proved that there's a row for a person and a rule exactly when the transcripts break that rule, and that each value in it is what the paper with that id says. That a row has just the dates that clash, that it isn't repeated, the order, the wording and the `disputed` link that's shown are only tested.
 
 **Steps.** It's proved that:
-- There's a step exactly when the dossier isn't ready, and a record is requested exactly when it's missing, with the adviser's waiting time.
-- Steps that can start now come first, doubtful ones before the rest, and then the slowest. While there's a discrepancy, an impossible life, a broken link or an unfinished line, the first step is a doubtful one.
+- There's a step exactly when the dossier isn't ready, and a record is requested exactly when it's missing, with the adviser's days for getting and translating it.
+- Steps that can start now come first, doubtful ones before the rest, and then the slowest. While there's a discrepancy, an impossible life, a broken link (`not_named` or `born_too_late`) or an unfinished line, the first step is a doubtful one.
 - A person's dates are to be checked exactly when they have an impossible life, in a doubtful step of 0 days.
-- A paper is only to be corrected if it's a birth record in a broken link, or it disagrees with one that stands at least as high. The deciding record stands highest, and the line as it was entered lowest.
-- A paper is only to be removed if the rulebook doesn't accept it, or it's out of date or wrong and that person has a later one of its kind that needs no correction.
+- A paper is only to be corrected if it's a birth record in a broken link, or it disagrees with a paper that's trusted at least as much. The deciding record is trusted most: a person's own birth or death record, or for a spouse the marriage record. The line as it was entered is trusted least.
+- A paper is only to be removed if it's `not_accepted`, or if it's `out_of_date` or needs correcting and that person has a later one of its kind that needs no correction.
 
 Only tested are which other steps are doubtful, that each impossible row has a step of its own, which of two equal papers gives way, that a replaced copy is removed and nothing on it is lost, waiting for the deciding record, the other steps' days, all their dates and texts, the `next` step in a reply, and that following the steps ends in a ready dossier.
 
-**Whose paper it is.** It's proved that the choice is the one person who fits on two of the three clues, or the only one of those who has the paper's date of birth, and otherwise nobody. Nobody fits whose date of birth in the line is over five years off, or who has none there and has birth records that all are. It's never someone else when the paper has a person's names and date of birth just as they were entered. It's proved of the route that it never files a paper, unasked, under someone whose birth records rule them out. That it otherwise files the paper as chosen, and whether two names are alike enough to be a clue, are only tested.
+**Whose paper it is.** It's proved that:
+- The choice is the one person who fits on two of given name, surname and date of birth. If several fit, it's the only one of them who has the paper's date of birth, and otherwise nobody.
+- Nobody fits whose date of birth in the line is over five years from the paper's.
+- Where the line has no date of birth for someone, a paper is never filed under them, unasked, if it's over five years from every birth record that they have on file. Where the line has one, their records aren't consulted.
+- A paper with someone's names and date of birth, just as they were entered, is never chosen for anyone else.
+
+That the route files the paper as chosen, and whether two names are alike enough to fit, are only tested.
 
 **Access.** It's proved that:
 - A stored application is only opened for its applicant, or for the adviser of its rulebook while it's shared.
