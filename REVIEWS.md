@@ -40,3 +40,45 @@ Each was seen, and each follows the rules as they're written.
 4. **A wrong date in the line overrides the birth record.** The line has Giuseppe born in 1900, and his birth record on file has 1930. A namesake's birth record of 1900 is filed under him unasked, though rule 9 reads as if it couldn't be. The dates do show as a discrepancy.
 5. **The other parent's life isn't checked.** The line goes through the father. Ana's birth record of 1965 has her mother born in 1960 and dead in 1961, and the dossier is ready.
 6. **A translation in a language that isn't accepted replaces a good one.** The PUT gets 200, the status goes from `done` to `missing`, and the earlier translator and date are gone.
+
+## 2027-01-07, second review, at 55a3091
+
+The code is as it was, so the bugs and gaps above are still open. Tried on the built server, where that review didn't look:
+- 1,500 random applications against a model of what's only tested: each paper's status, `valid_until` and order, the steps' days and dates, and the rows and `reason` under rulings. All agreed, and the adviser's dossier and steps equalled the applicant's.
+- Data written by the release at 96b582d, with a blank record and a death in 2965, then opened, shared, ruled on and copied to a sibling. Nothing was lost, and the old release refuses the upgraded data.
+- A write that has no room (507, and every acknowledged paper is there after a restart), data behind a link, and a retry of a 337 KB reply across a restart.
+- Leaving while starting applications, and deleting a rulebook while someone starts to follow it.
+- Nulls and repeated keys in a PATCH, the longest periods with the furthest appointments, and the rulebook sizes that NOTES.md promises.
+- Two copies of one record in a broken link, a wrong deciding record, and capitals in other alphabets.
+
+Two bugs were found. Neither loses data, or calls a dossier ready. Unless it says otherwise, each case below has Ana Rossi, born 1965-06-01, and her father Giuseppe Rossi, born 1930-03-04, the emigrant, whose Italian birth record is on file. The rulebook accepts Italian, has no groups, and takes 90 days for a correction and 10 for a translation.
+
+### Bug 1: a birth record that has to be corrected is sent to the translator
+
+Input:
+1. Ana's birth record, in Spanish and issued 2026-12-01, gives her father as just Giuseppe. The link is `not_named`, and the one step is to have it corrected, which is right.
+2. She posts a fresh copy as a new paper, issued 2027-01-07. It too has just Giuseppe.
+
+Right answer: a step to correct the record, and none to translate either copy. NOTES.md has a paper corrected before it's translated, and removed only for a later one "which needs no correction". The later copy has the very fault that the step gives as its reason.
+
+What it did: two steps, to `remove` the old copy and to `translate` the new one. No step is a `correct`, so the plan shows 10 days of work where there are 100. She does both, and is only then told to have the new copy corrected, which reopens the translation that she has just paid for. If the two copies are posted in the other order, it's the old one that is sent to the translator.
+
+### Bug 2: a Turkish name in capitals is a discrepancy
+
+Input: the family is Çelik, and the father is Ali. His birth record has Çelik, and Ana's gives her father's surname in capitals, as ÇELİK.
+
+Right answer: no difference, and a ready dossier. NOTES.md says "Capitals and spacing aren't differences", and its one exception is ß. İ is the capital of i in Turkish.
+
+What it did: a discrepancy, a `disputed` link, and a 90-day step to have her record corrected: "It gives the surname of Ali Çelik as ÇELİK, but the birth record of Ali Çelik has Çelik." It's the same for İBRAHİM and İbrahim, and for YILMAZ and Yılmaz, though there the owner may prefer a listing, since I is also the capital of i.
+
+### Gaps for the owner to decide
+
+Each was seen, and each follows the rules as they're written.
+1. **True records are to be corrected to an impossible date.** Giuseppe's birth record is mistyped as 1960. The first step is 90 days to correct his marriage record, of 1960-05-05, from 1930 to 1960. The birth record gets no `correct` step, and the `check_dates` that points to it comes last. With 1980, the steps say that it "may be a namesake's", and still ask for the other records to be corrected to it.
+2. **A copy that's to be removed still gets the parent's record blamed.** Ana's old copy has her born in 1865, and her corrected one in 1965. She's rightly told to remove the old copy, but that's the last step. The first is to have Giuseppe's true birth record corrected, as a possible namesake's.
+3. **A renewal can be asked for without end.** Ana's expired copy gives her mother's year of birth, and the registry's fresh copies don't. Each time she posts one as a new paper, the only step is again "Request a fresh copy", with a date of issue that she has already met. Nothing says why the new one won't do, or that removing the old one is a way out.
+4. **A paper is to be removed though it's needed, or is the only evidence.** Until Giuseppe is marked as the emigrant, she's told to remove his `no_naturalization` record, which the rulebook requires of the emigrant and which takes 300 days to get. A `burial` record that isn't accepted makes his death record required, and once she removes it as told, the dossier is ready without one.
+5. **A second marriage that isn't marked is taken for a slip.** With records of Giuseppe's marriages to Rosa in 1960 and to Elena in 1975, and no `other_marriage`, the first is to be corrected to 1975 and the second to Rosa. No step mentions `other_marriage`.
+6. **A translator's name may be blank.** With `"translator": " "`, the translation is `done`.
+
+The earlier review's gap 3 also holds for a corrected copy. When it adds the father's missing surname, no step removes the old copy, which is sent to the translator, or stays in a ready dossier.
