@@ -1572,3 +1572,92 @@ test "whatever fails, an acknowledged sibling is kept whole, and a retry starts 
     expect hers.application_count() == 2 and hers.views() == before
   })
 }
+
+// The scenes below have this rulebook, and a line that they make from these people.
+const plain_rules = """
+  \{"title": "Plain", "languages": ["it"], "papers": [
+    \{"kind": "birth", "of": ["applicant", "between", "emigrant"], "wait_days": 20,
+      "correction_days": 90, "translation_days": 10},
+    \{"kind": "marriage", "of": ["applicant", "between", "emigrant"], "required": "if_married",
+      "wait_days": 30, "correction_days": 90, "translation_days": 10}]}
+  """
+
+data Kin { given: Text, surname: Text = "Rossi", born: Text, relation: Text = "father" }
+
+const ana_rossi = Kin { given: "Ana", born: "1965-06-01", relation: "applicant" }
+const giuseppe = Kin { given: "Giuseppe", born: "1930-03-04" }
+const pietro = Kin { given: "Pietro", born: "1900-01-02" }
+const carlo = Kin { given: "Carlo", born: "1870-07-08" }
+
+// The oldest is the emigrant.
+fn line_of(people: [Kin]) -> Text {
+  entries = List.filled_by(people.size, at => {
+    Kin { given, surname, born, relation } = people[at]
+    json.object()
+      .put("relation", relation)
+      .put("given", given)
+      .put("surname", surname)
+      .put("born", born)
+      .put("married", false)
+      .put("dead", false)
+      .put("emigrant", at == people.size - 1)
+      .finish()
+  })
+
+  "[{entries.join(",")}]"
+}
+
+fn Kin.birth(self) -> Text {
+  his_birth(@born).replace("Giuseppe", @given).replace("Rossi", @surname)
+}
+
+fn in_spanish(transcript: Str) -> Text { transcript.replace(`"it"`, `"es"`) }
+
+fn open_plain_case(people: [Kin], transcripts: [Text]) -> Case {
+  ana = sign_up("ana")
+  rulebook = ana.post("/rulebooks", plain_rules).text_at("id")
+  details =
+    "\{\"rulebook\": \"{rulebook}\", \"appointment\": \"2027-07-01\", \"line\": {line_of(people)}}"
+  path = "/applications/{ana.post("/applications", details).text_at("id")}"
+  ids = transcripts.map(transcript => ana.post("{path}/certificates", transcript).text_at("id"))
+  Case { ana, rulebook: "/rulebooks/{rulebook}", path, ids }
+}
+
+fn Case.expect_line_refused(self, people: [Kin]) {
+  before = @views()
+  refused = @ana.patch(@path, "\{\"appointment\": \"2027-09-15\", \"line\": {line_of(people)}}")
+  expect refused.status() == 409 and refused.text_at("error") == "person_has_papers"
+  expect @views() == before
+}
+
+test "someone who has papers can be renamed, but not dropped from the middle of the line"
+    with scenarios {
+  with_server(() => {
+    case = open_plain_case([ana_rossi, giuseppe, pietro], [her_birth, his_birth()])
+    case.expect_line_refused([ana_rossi, pietro])
+
+    case.set_line(line_of([ana_rossi, Kin { ..giuseppe, given: "José" }]))
+    expect case.papers().text_at("certificates.1.person") == "José Rossi"
+  })
+}
+
+test "those who move down the line keep their papers and translations" with scenarios {
+  with_server(() => {
+    case = open_plain_case(
+      [ana_rossi, giuseppe, pietro, carlo],
+      [in_spanish(pietro.birth()), carlo.birth()],
+    )
+    _ = case.patch(0, `{"reference":"Book 12"}`)
+    case.translate(0, version: 2)
+    case.expect_line_refused([ana_rossi, giuseppe, pietro])
+
+    before = case.papers().body
+    case.set_line(line_of([ana_rossi, pietro, carlo]))
+    kill()
+    start([])
+    expect case.papers().text_at("certificates.0.translation_status") == "done"
+    expect case.papers().body == before
+      .replace(`"generation":2`, `"generation":1`)
+      .replace(`"generation":3`, `"generation":2`)
+  })
+}
