@@ -46,6 +46,17 @@ pub fn Application.set_details(edit self, take details: Details) {
     }
   }
 
+  // No paper is lost, changed or handed to another person.
+  claim if fails { identical(self, old self) }
+  claim if succeeds {
+    @certificates.size == (old @certificates).size and every at, was in old @certificates {
+      now = @certificates[at]
+      (now.id, now.transcript, now.version, now.translation)
+          == (was.id, was.transcript, was.version, was.translation)
+        and family.may_be_same(old @details.line, was.generation, @details.line, now.generation)
+    }
+  }
+
   if @certificates.any(paper => paper.generation >= details.line.size) {
     fail error.conflict(
       "Move or remove a person's papers before you remove them.",

@@ -1,3 +1,4 @@
+import json
 import ./family { Person }
 import ./samples {
   ana_birth, carlos_birth, file, for_luis, full_application, giuseppe_marriage, new_application,
@@ -96,4 +97,60 @@ test "a copy starts at version 1, and its translation counts only if the origina
   expect copied.translation_status(["it"]) == original.translation_status(["it"])
   expect copied.translation.map(made => (made.language, made.translator, made.date))
     == original.translation.map(made => (made.language, made.translator, made.date))
+}
+
+// Each letter is a given name, and those with the same letter are entered alike.
+fn line_of(letters: Str) -> family.Line {
+  List.filled_by(letters.size, at => Person {
+    relation: if at == 0 { :applicant } else { :father },
+    given: letters[at..at + 1],
+    surname: "Rossi",
+    married: false,
+    dead: false,
+  })
+}
+
+const any_paper = json.decode<certificate.Transcript>(carlos_birth)
+
+// Says where an edit of the line takes a paper of this person's, or "-" if it's refused.
+fn paper_after(before: Str, after: Str, generation: Generation) -> Text {
+  var application = Application { details: Details { rulebook: "italy", line: line_of(before) } }
+  application.add(Certificate("paper", generation, any_paper))
+  details = Details { ..application.details, line: line_of(after) }
+  application.set_details(details) catch error.Error { status: 409, .. } { return "-" }
+  "{application.paper("paper").generation}"
+}
+
+fn papers_after(before: Str, after: Str) -> Text {
+  List.filled_by(before.size, generation => paper_after(before, after, generation)).join("")
+}
+
+// Each way to keep some of these people, but not all or none, as the generations that are kept.
+fn ways_to_keep(size: Size) -> List<List<Int>> {
+  var ways: List<List<Int>> = [[]]
+  for generation in 0..size { ways.append(ways.map(kept => kept + [generation])) }
+  ways.filter(kept => 0 < kept.size < size)
+}
+
+fn kept_from(letters: Str, kept: [Int]) -> Text { kept.map(at => letters[at..at + 1]).join("") }
+
+test "whoever is dropped, a paper follows its person, or the edit is refused" {
+  var before = "A"
+  for _ in 0..each(1..=4) { before.add(each("A", "G", "P", "C")) }
+
+  ways = ways_to_keep(before.size)
+  for kept in ways {
+    after = kept_from(before, kept)
+
+    // The oldest are dropped, if that gives this line. If not, it may be any way that does.
+    possible = ways
+      .filter(way => kept_from(before, way) == after)
+      .filter(way => not before.starts_with(after) or way.last() == after.size - 1)
+    places = List.filled_by(before.size, generation => {
+      place = possible[0].find(generation) else return "-"
+      if possible.all(way => way.find(generation) == place) { "{place}" } else { "-" }
+    })
+
+    expect papers_after(before, after) == places.join("")
+  }
 }

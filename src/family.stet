@@ -63,6 +63,16 @@ pub fn is_lost(before: Line, after: Line, generation: Int) -> Bool {
   now.relation != was.relation or has_moved_down
 }
 
+// Whether the person who was at `from` can be the one who is at `to` after an edit. Only a shorter
+// line moves anyone, and it's no renaming if an older person has come to that place.
+pub spec fn may_be_same(before: [Person], from: Int, after: [Person], to: Int) -> Bool {
+  if after.size >= before.size { return to == from }
+  (before.get(from), after.get(to)) is (some(was), some(now))
+    and (now.is_entered_as(was) or every older in from + 1..before.size {
+      not now.is_entered_as(before[older])
+    })
+}
+
 fn Person.is_entered_as(self, other: Person) -> Bool {
   @given == other.given and @surname == other.surname and @born == other.born
 }
