@@ -16,6 +16,7 @@ None.
 10. Only the adviser of the rulebook that I follow can make a ruling, and only while I share.
 11. My sibling's application starts with every one of my ancestors' papers, word for word, and none of my own.
 12. Starting it changes nothing in mine, and a later change to one never shows in the other.
+13. Dropping someone from my line, as README.md tells who that is, never loses a paper or hands it to another person.
 
 ## Other rules
 Advisers
@@ -52,7 +53,8 @@ Names and dates
 
 Papers
 - A certificate goes to the one person who fits on two of given name, surname and date of birth, and whose birth isn't over five years (1,825 days) off. That goes by the line as it was entered. Where that has no date of birth, someone with birth records on file doesn't fit a paper whose subject's birth is over 1,825 days from that on every one of them, but those records are no clue. Names fit if they share a word, an equivalent or a word's first three letters. Only a date of birth decides between several. Otherwise it's refused until the applicant says whose it is.
-- A paper stays with its generation when it's corrected or the line is edited. A person who has papers can't be dropped from the line.
+- A paper stays with its generation when it's corrected, and when the line is edited without getting shorter, even if someone else is put in that place.
+- Once someone has moved down in a shorter line, a new name after theirs is a renaming of the next older person. Someone who is put out of order, or entered more often than before, counts as dropped.
 - A birth record needs its date of birth, and every paper its subject's surname.
 - A paper that was saved blank, or with a date after its issue, counts as any other, and can be translated, moved, removed or copied to a sibling's application. A PATCH of it is refused unless it mends that.
 - A paper or a translation can't be dated in the future, nor a translation before its paper. Today is the day in UTC.

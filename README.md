@@ -111,7 +111,13 @@ In that row, two readings are then excused if both are among the values. Every o
 
 A ruling stands after the sharing stops or the adviser leaves. Moving to another rulebook removes them all and unshares the case. Dropping a person from the line, or changing their `relation`, removes those of that generation and all older ones.
 
-People have no ids, so when a PATCH shortens the line, it's the oldest who is taken to be dropped, unless an older person's names and date of birth have moved down into someone else's place, just as they were entered. Then that generation's rulings go too. Someone who moves down and is edited in the same PATCH looks like a renaming, which keeps the rulings on the person whose place they took.
+## Dropping someone from the line
+
+People have no ids, so when a PATCH shortens the line, it's the oldest who is taken to be dropped, unless an older person's names and date of birth have moved down into someone else's place, just as they were entered. Then it's those whom they passed, and that generation's rulings go too. Someone who moves down and is edited in the same PATCH looks like a renaming, which keeps the papers and rulings on the person whose place they took.
+
+If anyone who is dropped has papers, the PATCH gets 409 with `person_has_papers`, and nothing is saved. Otherwise, whoever moved down keeps their papers, with the same ids, versions and translations.
+
+Two people with the same names and date of birth, or the same names and no date, can't be told apart. So if anyone moves down, and a place in the new line could be either one's, the PATCH gets that 409 too while either has papers. Give one of them a date of birth first, in a PATCH of its own.
 
 ## Impossible lives
 

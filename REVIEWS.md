@@ -21,16 +21,6 @@ Right answer: a step to remove the old copy, and one to check her name in the li
 
 What it did: two `correct` steps of 90 days each, and no other. One is for the old copy, whose correction she has just obtained. The other is to undo that correction on the new copy: "It gives the surname of Ana Rosi as Rossi, but the birth record of Ana Rosi has Rosi." Only if she changes the line, unasked, is she told to remove the old copy. NOTES.md's "a paper that nothing else agrees with gives way" allows the second step, if the line counts as agreeing, but here the result contradicts README.md.
 
-### Bug 2: a person who has papers can be dropped from the middle of the line
-
-Input: the line is Ana, her father Giuseppe Rossi (1930-03-04), and his father Pietro Rossi (1900-01-02), the emigrant. Ana's and Giuseppe's birth records are on file, and Pietro has no papers. She PATCHes the `line` to Ana and Pietro, each just as entered.
-
-Right answer: 409 with `person_has_papers`. NOTES.md says "A person who has papers can't be dropped from the line". By README.md's rule on who was dropped it's Giuseppe, since Pietro moved down unchanged, so this isn't the limit that the owner accepted.
-
-What it did: 200. Giuseppe's birth record is now listed with `"person": "Pietro Rossi"`. Pietro's birth record is no longer missing or requested, and a step tells her to check Pietro's name and date against Giuseppe's.
-
-The reverse is wrong too. If Pietro has a paper and Giuseppe has none, the same PATCH gets 409, "Move or remove a person's papers before you remove them", though the person dropped has none.
-
 ### Gaps for the owner to decide
 
 Each was seen, and each follows the rules as they're written.

@@ -57,12 +57,15 @@ pub fn Application.set_details(edit self, take details: Details) {
     }
   }
 
-  if @certificates.any(paper => paper.generation >= details.line.size) {
+  places = family.new_places(@details.line, details.line)
+  if not @certificates.all(paper => places.has(paper.generation)) {
     fail error.conflict(
       "Move or remove a person's papers before you remove them.",
       code: "person_has_papers",
     )
   }
+
+  for edit paper in @certificates { paper.move_to(places[paper.generation]) }
 
   if details.rulebook != @details.rulebook {
     details.shared = false

@@ -154,3 +154,23 @@ test "whoever is dropped, a paper follows its person, or the edit is refused" {
     expect papers_after(before, after) == places.join("")
   }
 }
+
+test "someone who is edited while the line gets shorter is renamed, and keeps their papers" {
+  expect papers_after("AGP", "AX") == "01-"
+  expect papers_after("AGPC", "AXC") == "01-2"
+  expect papers_after("AGPC", "APX") == "0-12"
+  expect papers_after("AGPCL", "APX") == "0-12-"
+  expect papers_after("AGPGC", "AGXC") == "012-3"
+}
+
+test "no paper goes to a newcomer, or to someone who is out of order or entered twice" {
+  expect papers_after("AGPC", "ACX") == "0--1"
+  expect papers_after("AGPC", "APG") == "0-1-"
+  expect papers_after("AGPC", "APP") == "0---"
+  expect papers_after("AGPPC", "APX") == "0----"
+  expect papers_after("AGPPC", "APCX") == "0---2"
+}
+
+test "papers stay at their generations unless the line gets shorter" {
+  expect papers_after("AGP", each("APG", "APC", "AXGP", "AGPC")) == "012"
+}
