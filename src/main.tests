@@ -10,6 +10,7 @@ import ./samples {
   ana_birth, carlos_birth, details_json, giuseppe_birth, giuseppe_marriage,
   giuseppe_no_naturalization, luis_json, rulebook_json,
 }
+import ./steps { Step }
 
 fn with_server(scenario: fn()) { scenarios.run(main, scenario) }
 
@@ -1659,5 +1660,29 @@ test "those who move down the line keep their papers and translations" with scen
     expect case.papers().body == before
       .replace(`"generation":2`, `"generation":1`)
       .replace(`"generation":3`, `"generation":2`)
+  })
+}
+
+// Each step as its action, its days, and its paper's position in `ids` or else its generation.
+fn Case.outline(self) -> List<Text> {
+  json.decode<List<Step>>(@ana.get("{@path}/steps").json_at("steps")).map(step => {
+    about = if step.certificate is some(id) {
+      "paper {@ids.find(id) else panic("it's one of hers")}"
+    } else {
+      "generation {step.generation else panic("it's about someone")}"
+    }
+
+    "{step.action} {about}: {step.days}"
+  })
+}
+
+test "while no copy names the father in full, each is to be corrected and none translated"
+    with scenarios {
+  with_server(() => {
+    old_copy = in_spanish(her_birth).replace(`"Giuseppe", "surname": "Rossi"`, `"Giuseppe"`)
+    var copies: List<Text> = [old_copy, old_copy.replace("2026-11-02", "2027-01-07")]
+    if each(false, true) { copies.reverse() }
+    case = open_plain_case([ana_rossi, giuseppe], copies + [his_birth()])
+    expect case.outline() == ["correct paper 0: 100", "correct paper 1: 100"]
   })
 }
