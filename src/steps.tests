@@ -256,3 +256,31 @@ fn missing_from(application: Application) -> List<List<PaperRule>> {
   dossier.assemble(application, italian_rules(), date("2027-03-01")).sections
     .map(section => section.missing)
 }
+
+// The link shows only one fault, so her father's own record may be sound, missing or too late.
+test "each copy is to be corrected, and nothing else, just while none names the parent in full" {
+  var application = full_application()
+  application.remove("ana")
+  match each("sound", "missing", "too late") {
+    "missing" => application.remove("carlos")
+    "too late" => rewrite(edit application, "carlos", "1945", "2001")
+    else => {}
+  }
+
+  (copies, full) = (each(1..=3), `"father": {"given": "Carlos", "surname": "Rossi"}`)
+  var is_named = false
+  for at in 0..copies {
+    father = each(full, `"father": {"given": "Carlos"}`, `"reference": "Extract"`)
+    issued = each("2020-02-01", "2027-02-01")
+    file(edit application, "{at}", 0, ana_birth.replace(full, father).replace("2027-02-01", issued))
+    is_named = is_named or father == full
+  }
+
+  hers = plan_of(application).filter(step => step.generation == 0)
+  if is_named {
+    expect hers.all(step => step.action is not :correct)
+  } else {
+    expect hers.map(step => "{step.action} {step.certificate else ""}")
+      == List.filled_by(copies, at => "correct {at}")
+  }
+}
