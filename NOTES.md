@@ -77,6 +77,7 @@ Steps
 - A person's own `birth` or `death` record, or for a spouse the `marriage` record, is the one that others are corrected to. After it come the older generations' papers, and last the line. While that record is required and missing, the papers that disagree are neither corrected nor translated. No record is waited for about the spouse of an `other_marriage`.
 - Between equals, a paper that nothing else agrees with gives way. After that, an earlier copy gives way to a later one.
 - A step is doubtful if it mends or settles a discrepancy or a broken link, checks an impossible life, asks for the birth record of someone who is disputed, or leads further back along an unfinished line.
+- While no copy of a birth record names the parent in full, every copy is to be corrected, even if the link is shown as `born_too_late`.
 - A paper has one step at a time: remove, correct, renew or translate, in that order. Checking dates is a step on the person, and holds up none of those.
 - A paper is to be removed, and not corrected or renewed, if the same person has a later one of that kind which needs no correction, and gives every name and date that it does. The service can't tell two records of one kind from two copies of one record, so the step leaves that to the applicant.
 - A missing record is asked for at once, even if it will need renewing, so that its differences show early. A renewal goes last until a new copy would last to the appointment, or it has to start.

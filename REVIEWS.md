@@ -43,16 +43,6 @@ The code is as it was, so the bugs and gaps above are still open. Tried on the b
 
 Two bugs were found. Neither loses data, or calls a dossier ready. Unless it says otherwise, each case below has Ana Rossi, born 1965-06-01, and her father Giuseppe Rossi, born 1930-03-04, the emigrant, whose Italian birth record is on file. The rulebook accepts Italian, has no groups, and takes 90 days for a correction and 10 for a translation.
 
-### Bug 1: a birth record that has to be corrected is sent to the translator
-
-Input:
-1. Ana's birth record, in Spanish and issued 2026-12-01, gives her father as just Giuseppe. The link is `not_named`, and the one step is to have it corrected, which is right.
-2. She posts a fresh copy as a new paper, issued 2027-01-07. It too has just Giuseppe.
-
-Right answer: a step to correct the record, and none to translate either copy. NOTES.md has a paper corrected before it's translated, and removed only for a later one "which needs no correction". The later copy has the very fault that the step gives as its reason.
-
-What it did: two steps, to `remove` the old copy and to `translate` the new one. No step is a `correct`, so the plan shows 10 days of work where there are 100. She does both, and is only then told to have the new copy corrected, which reopens the translation that she has just paid for. If the two copies are posted in the other order, it's the old one that is sent to the translator.
-
 ### Bug 2: a Turkish name in capitals is a discrepancy
 
 Input: the family is Çelik, and the father is Ali. His birth record has Çelik, and Ana's gives her father's surname in capitals, as ÇELİK.

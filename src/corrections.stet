@@ -222,16 +222,22 @@ fn for_link(section: Section, application: Application) -> List<Correction> {
 
   if section.link is not :not_named | :born_too_late { return [] }
   child_births = links.births_of(application, section.generation - 1)
-  if section.link is :not_named {
-    reason = "It has to give the {section.person.relation}'s given name and surname."
-    return [Correction { target: :paper(child_births[0].id), reason }]
+  relation = application.details.line[section.generation].relation
+  var found = List<Correction>()
+
+  // A link shows only one fault, so this may lie behind `born_too_late` too.
+  if not child_births.any(each => links.names_parent(each, relation)) {
+    reason = "It has to give the {relation}'s given name and surname."
+    found = child_births.map(each => Correction { target: :paper(each.id), reason })
   }
 
+  if section.link is :not_named { return found }
   child = wording.name_at(application, section.generation - 1)
   reason = "It has them born no earlier than their child, {child}. It may be a namesake's."
-  links.births_of(application, section.generation)
-    .filter(parent => child_births.any(each => not links.is_older(parent, each)))
-    .map(parent => Correction { target: :paper(parent.id), reason })
+  found
+    + links.births_of(application, section.generation)
+      .filter(parent => child_births.any(each => not links.is_older(parent, each)))
+      .map(parent => Correction { target: :paper(parent.id), reason })
 }
 
 pub spec fn is_broken(section: Section, application: Application) -> Bool {
@@ -244,7 +250,8 @@ pub spec fn mends_link(target: Target, section: Section, application: Applicatio
   opaque
   target is :paper(id) and any paper in application.certificates {
     paper.id == id
-      and ((section.link is :not_named and links.is_birth_of(paper, section.generation - 1))
+      and ((links.is_unnamed(application, section.generation)
+          and links.is_birth_of(paper, section.generation - 1))
         or (section.link is :born_too_late and links.is_birth_of(paper, section.generation)))
   }
 }

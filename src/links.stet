@@ -47,11 +47,7 @@ pub spec fn is_borne_out(link: Link, application: Application, generation: Gener
     :linked | :disputed => true
     :birth_missing => not has_birth(application, generation)
     :child_birth_missing => generation > 0 and not has_birth(application, generation - 1)
-    :not_named => has_birth(application, generation - 1)
-      and application.details.line.get(generation) is some(parent)
-      and every child in papers {
-        not (is_birth_of(child, generation - 1) and is_named_on(child, parent.relation))
-      }
+    :not_named => has_birth(application, generation - 1) and is_unnamed(application, generation)
     :born_too_late => any parent in papers {
       any child in papers {
         is_birth_of(parent, generation)
@@ -64,6 +60,14 @@ pub spec fn is_borne_out(link: Link, application: Application, generation: Gener
 
 pub spec fn has_birth(application: Application, generation: Int) -> Bool {
   any paper in application.certificates { is_birth_of(paper, generation) }
+}
+
+// No copy of their child's birth record names this parent in full.
+pub spec fn is_unnamed(application: Application, generation: Generation) -> Bool {
+  application.details.line.get(generation) is some(parent)
+    and every child in application.certificates {
+      not (is_birth_of(child, generation - 1) and is_named_on(child, parent.relation))
+    }
 }
 
 spec fn is_named_on(child: Certificate, parent: Relation) -> Bool {
