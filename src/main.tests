@@ -1686,3 +1686,35 @@ test "while no copy names the father in full, each is to be corrected and none t
     expect case.outline() == ["correct paper 0: 100", "correct paper 1: 100"]
   })
 }
+
+// The family has one surname, but her birth record gives her father another.
+fn open_misnamed_case(family: Str, on_hers: Str) -> Case {
+  (ana, father) = (Kin { ..ana_rossi, surname: family }, Kin { ..giuseppe, surname: family })
+  hers = her_birth.replace(`"Rossi"}`, "\"{on_hers}\"}").replace("Rossi", family)
+  open_plain_case([ana, father], [hers, father.birth()])
+}
+
+test "İ is a capital of i" with scenarios {
+  with_server(() => {
+    (family, on_hers) = each(("Çelik", "ÇELİK"), ("Inan", "İnan"))
+    case = open_misnamed_case(family, on_hers)
+    case.expect_ready()
+    expect case.dossier().json_at("discrepancies") == "[]"
+      and case.dossier().json_at("excused") == "[]"
+    expect case.papers().text_at("certificates.0.transcript.father.surname") == on_hers
+
+    case.share()
+    refused = case.rule(case.ana, ruling_json(1, "subject", "surname", [family, on_hers]))
+    expect refused.status() == 400 and refused.text_at("error") == "repeated_value"
+  })
+}
+
+test "a missing cedilla is still a difference, and the dotless ı is a letter of its own"
+    with scenarios {
+  with_server(() => {
+    (family, on_hers) = each(("Çelik", "CELİK"), ("Yılmaz", "YILMAZ"), ("Yılmaz", "Yilmaz"))
+    case = open_misnamed_case(family, on_hers)
+    expect case.dossier().int_at("discrepancies.size") == 1
+    expect case.outline() == ["correct paper 0: 90"]
+  })
+}
