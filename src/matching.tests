@@ -125,3 +125,13 @@ test "names are matched whichever apostrophes they have, by their start or by a 
   subject = Mention { given: "Carlos", surname: "Ángel" }
   expect whose(subject, application_with(line), rules.excuses()) == 1
 }
+
+test "names are matched whichever capital of i they have, by their start or by a group" {
+  (entered, typed) = (each("i", "I", "İ"), each("i", "I", "İ"))
+  line = [Person { ..ancestor("Carlos"), surname: "{entered}nan" }]
+  expect whose_in(line, "Carlos", "{typed}nal") == 1
+
+  rules = Rulebook { ..italian_rules(), surnames: [["{typed}nan", "Ynan"]] }
+  subject = Mention { given: "Carlos", surname: "Ynan" }
+  expect whose(subject, application_with(line), rules.excuses()) == 1
+}

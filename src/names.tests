@@ -100,3 +100,23 @@ test "every capital is the same as its small letter, however its accents are typ
     spelling("{letter}") != spelling(unicode.nfd(unicode.lower("{letter}")))
   }) == []
 }
+
+// `lower_char` gives each capital one small letter, where `lower` may give it several characters.
+test "every capital is the same as the one small letter that Unicode gives it, with any accent" {
+  accent = each("", "\u{301}", "\u{302}")
+  expect cased_letters().filter(letter => {
+    small = spelling("{unicode.lower_char(letter)}{accent}")
+    spelling("{letter}{accent}") != small or spelling(unicode.nfd("{letter}{accent}")) != small
+  }) == []
+}
+
+test "no letter but its two capitals is the same as i, and none is the same as ı" {
+  expect characters().filter(letter => spelling("{letter}") == spelling("i")) == ['I', 'i', 'İ']
+  expect characters().filter(letter => spelling("{letter}") == spelling("ı")) == ['ı']
+}
+
+test "a group covers a name whichever capital of i each has" {
+  (grouped, typed) = (each("i", "I", "İ"), each("i", "I", "İ"))
+  equivalents = Equivalents([["{grouped}brahim", "Abraham"]])
+  expect equivalents.compare(spelling("{typed}brahim"), spelling("Abraham")) == :excused
+}

@@ -109,3 +109,13 @@ test "a ruling doesn't excuse a parent who was born too late" {
   expect dossier_of(application).section(2).link == :born_too_late
   expect not dossier_of(application).is_ready
 }
+
+// Such a ruling can't be made, but one may have been saved.
+test "a ruling whose values are the same name does no harm" {
+  var application = full_application()
+  rewrite(edit application, "ana", `"Rossi"}`, `"ROSSİ"}`)
+  translate(edit application, "ana")
+  rule_on(edit application, topic(1, :subject, :surname), ["Rossi", "ROSSİ"])
+  expect dossier_of(application).is_ready
+  expect dossier_of(application).differences.all(row => not row.takes_ruling)
+}
