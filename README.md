@@ -85,6 +85,8 @@ A fresh or corrected copy may also be transcribed as a new paper, and a step the
 
 All of one person's other marriages are compared as one. So papers that name a second and a third spouse make a discrepancy, which lasts until one of them is removed, or the adviser rules on each row that they differ in.
 
+Capitals aren't differences, and both I and İ are capitals of i. The dotless ı is a letter of its own, so YILMAZ against Yılmaz is listed, unless a group or a ruling excuses it.
+
 ## A brother's or sister's application
 
 The body of `POST /applications/:id/sibling` is the new applicant, written as the first person of a line is. The reply is the new application, with 201. Ana would start her brother's like this:

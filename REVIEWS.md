@@ -43,14 +43,6 @@ The code is as it was, so the bugs and gaps above are still open. Tried on the b
 
 Two bugs were found. Neither loses data, or calls a dossier ready. Unless it says otherwise, each case below has Ana Rossi, born 1965-06-01, and her father Giuseppe Rossi, born 1930-03-04, the emigrant, whose Italian birth record is on file. The rulebook accepts Italian, has no groups, and takes 90 days for a correction and 10 for a translation.
 
-### Bug 2: a Turkish name in capitals is a discrepancy
-
-Input: the family is Çelik, and the father is Ali. His birth record has Çelik, and Ana's gives her father's surname in capitals, as ÇELİK.
-
-Right answer: no difference, and a ready dossier. NOTES.md says "Capitals and spacing aren't differences", and its one exception is ß. İ is the capital of i in Turkish.
-
-What it did: a discrepancy, a `disputed` link, and a 90-day step to have her record corrected: "It gives the surname of Ali Çelik as ÇELİK, but the birth record of Ali Çelik has Çelik." It's the same for İBRAHİM and İbrahim, and for YILMAZ and Yılmaz, though there the owner may prefer a listing, since I is also the capital of i.
-
 ### Gaps for the owner to decide
 
 Each was seen, and each follows the rules as they're written.

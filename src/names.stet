@@ -16,10 +16,17 @@ pub data Spelling { whole: Text, words: List<Text> }
 
 pub fn spelling(name: Str) -> Spelling {
   straight = name.replace("’", "'").replace("‘", "'").replace("ʼ", "'")
-
-  // `unicode.name_key` won't do, since it takes ß for ss.
-  words = unicode.words(straight).map(word => unicode.fold_simple(unicode.nfc(unicode.lower(word))))
+  words = unicode.words(straight).map(word => without_capitals(word))
   Spelling { whole: words.join(" "), words }
+}
+
+// `unicode.name_key` won't do, since it takes ß for ss.
+fn without_capitals(word: Str) -> Text {
+  var small = unicode.nfc(unicode.lower(word))
+
+  // İ is lowered to an i and a second dot.
+  if small.contains("i\u{307}") { small = unicode.nfc(small.replace("i\u{307}", "i")) }
+  unicode.fold_simple(small)
 }
 
 // An adviser's groups, indexed by name. Two groups that share a name aren't merged.
