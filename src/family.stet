@@ -77,8 +77,8 @@ pub fn new_places(before: Line, after: Line) -> Map<Generation, Generation> {
     return places
   }
 
-  // Each is the next who was entered so. Anyone new is a renaming of whoever comes next, and is only
-  // as clear as the person before them.
+  // Each is the next who was entered so. Anyone new is a renaming of whoever comes next, and is
+  // only as clear as the person before them.
   var next = 0, is_clear = true
   for at, now in after {
     if now.find_in(before[next..]) is some(dropped) {
@@ -115,9 +115,8 @@ fn may_start_at(line: Line, start: Size, people: [Person]) -> Bool {
 pub spec fn may_be_same(before: [Person], from: Int, after: [Person], to: Int) -> Bool {
   if after.size >= before.size { return to == from }
   (before.get(from), after.get(to)) is (some(was), some(now))
-    and (now.is_entered_as(was) or every older in from + 1..before.size {
-      not now.is_entered_as(before[older])
-    })
+    and (now.is_entered_as(was)
+      or every older in from + 1..before.size { not now.is_entered_as(before[older]) })
 }
 
 fn Person.is_entered_as(self, other: Person) -> Bool {
