@@ -1718,3 +1718,26 @@ test "a missing cedilla is still a difference, and the dotless ı is a letter of
     expect case.outline() == ["correct paper 0: 90"]
   })
 }
+
+test "nothing is corrected to an impossible date, or translated while that's checked"
+    with scenarios {
+  with_server(() => {
+    marriage =
+      in_spanish(his_marriage("1960-05-05")).replace(`"Rossi"`, `"Rossi", "born": "1930-03-04"`)
+    case = open_plain_case([ana_rossi, giuseppe], [her_birth, his_birth(), marriage])
+    check = "check_dates generation 1: 0"
+    _ = case.patch(1, his_birth("1960-03-04"))
+    expect case.dossier().int_at("discrepancies.size") == 1
+    expect case.dossier().int_at("impossible.size") == 1
+    expect case.outline() == [check]
+
+    _ = case.patch(1, his_birth("1980-03-04"))
+    expect case.outline() == ["correct paper 1: 90", check, check]
+    _ = case.patch(1, his_birth("1931-03-04"))
+    expect case.outline() == ["correct paper 2: 100", "fix_line generation 1: 0"]
+    _ = case.patch(1, his_birth("1930-03-04"))
+    expect case.outline() == ["translate paper 2: 10"]
+    _ = case.patch(2, `{"subject":{"born":"1960-03-04"}}`)
+    expect case.outline() == ["correct paper 2: 100", check]
+  })
+}
