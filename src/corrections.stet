@@ -5,6 +5,7 @@ import ./differences { Difference }
 import ./dossier { Dossier, Section }
 import ./family { Generation }
 import ./links
+import ./lives { Impossibility }
 import ./readings { Reading, Topic }
 import ./rulebook { birth, death, Excuses, marriage, PaperRule }
 import ./wording
@@ -265,7 +266,8 @@ pub spec fn can_settle(row: Difference, assembled: Dossier, excuses: Excuses) ->
   }
 }
 
-// The target is overruled by another side of the discrepancy, and neither is about to be removed.
+// The target is overruled by another side of the discrepancy, which isn't an impossible date, and
+// neither is about to be removed.
 pub spec fn mends_row(
   target: Target,
   row: Difference,
@@ -276,8 +278,17 @@ pub spec fn mends_row(
   opaque
   not row.is_excused and not awaits_record(row, assembled) and any worse in row.readings {
     is_source(target, worse) and stays(worse, assembled) and any better in row.readings {
-      stays(better, assembled) and overrules(better, worse, application, excuses)
+      stays(better, assembled)
+        and overrules(better, worse, application, excuses)
+        and not is_impossible(better, assembled.impossible)
     }
+  }
+}
+
+// A row of the dossier's impossible lives has that date for that event, on whichever paper.
+spec fn is_impossible(reading: Reading, impossible: [Impossibility]) -> Bool {
+  any row in impossible {
+    any other in row.readings { other.topic == reading.topic and other.written == reading.written }
   }
 }
 

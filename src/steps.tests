@@ -284,3 +284,41 @@ test "each copy is to be corrected, and nothing else, just while none names the 
       == List.filled_by(copies, at => "correct {at}")
   }
 }
+
+// Each paper that can give one of Giuseppe's dates has a true one, a slip or one that can't be.
+test "whichever dates are wrong, no step asks for one that the dossier calls impossible" {
+  var application = new_application()
+  application.details.line[2].born = dates.WrittenDate.read(each("1910", "1940"))
+  born = ["1910-03-04", "1911-03-04", "1940-03-04"]
+  died = ["1990-01-01", "1939-01-01"]
+  father = "\"José\", \"born\": \"{each(born)}\", \"died\": \"{each(died)}\""
+  file(edit application, "carlos", 1, samples.carlos_birth.replace(`"José"`, father))
+  file(edit application, "birth", 2, samples.giuseppe_birth.replace("1910-03-04", each(born)))
+  file(edit application, "marriage", 2, samples.giuseppe_marriage.replace("1910", each(born)))
+  death = samples.giuseppe_no_naturalization.replace("no_naturalization", "death")
+  file(
+    edit application,
+    "death",
+    2,
+    death.replace(`"born": "1910-03-04"`, "\"died\": \"{each(died)}\""),
+  )
+
+  assembled = dossier.assemble(application, italian_rules(), date("2027-03-01"))
+  impossible = assembled.impossible.flat_map(row => row.readings.map(reading => reading.written))
+  steps = plan_of(application)
+  for reason in steps.flat_map(step => step.reasons) {
+    expect not impossible.any(written => reason.ends_with(" has {written}."))
+  }
+
+  // A paper whose date isn't the deciding record's is corrected if that's possible, or else waits.
+  for (id, field) in [("birth", readings.Field.born), ("death", :died)] {
+    said = readings.all_readings(application)
+      .filter(reading => reading.topic == samples.topic(2, :subject, field))
+    decided = (said.first_where(reading => reading.paper == id) else panic("it's on file")).written
+    for reading in said.filter(each => each.paper is not none and each.written != decided) {
+      step = steps.first_where(each => each.certificate == reading.paper)
+      expect step?.action != :translate
+      expect impossible.has(decided) or step?.action == :correct
+    }
+  }
+}
