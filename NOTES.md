@@ -17,6 +17,7 @@ None.
 11. My sibling's application starts with every one of my ancestors' papers, word for word, and none of my own.
 12. Starting it changes nothing in mine, and a later change to one never shows in the other.
 13. Dropping someone from my line, as README.md tells who that is, never loses a paper or hands it to another person.
+14. I'm never told to correct a paper to a date that my dossier calls impossible.
 
 ## Other rules
 Advisers
@@ -75,10 +76,11 @@ The dossier
 Steps
 - Of the steps that can start now, the doubtful come first, and then the slowest.
 - A person's own `birth` or `death` record, or for a spouse the `marriage` record, is the one that others are corrected to. After it come the older generations' papers, and last the line. While that record is required and missing, the papers that disagree are neither corrected nor translated. No record is waited for about the spouse of an `other_marriage`.
+- While the date that would prevail is impossible, the papers that differ from it aren't corrected to one another either. Both sides of an impossible life count, so a child's true date of birth decides nothing until the parent's is mended.
 - Between equals, a paper that nothing else agrees with gives way. After that, an earlier copy gives way to a later one.
 - A step is doubtful if it mends or settles a discrepancy or a broken link, checks an impossible life, asks for the birth record of someone who is disputed, or leads further back along an unfinished line.
 - While no copy of a birth record names the parent in full, every copy is to be corrected, even if the link is shown as `born_too_late`.
-- A paper has one step at a time: remove, correct, renew or translate, in that order. Checking dates is a step on the person, and holds up none of those.
+- A paper has one step at a time: remove, correct, renew or translate, in that order. Checking dates is a step on the person, and holds up none of those unless the dates would decide a discrepancy.
 - A paper is to be removed, and not corrected or renewed, if the same person has a later one of that kind which needs no correction, and gives every name and date that it does. The service can't tell two records of one kind from two copies of one record, so the step leaves that to the applicant.
 - A missing record is asked for at once, even if it will need renewing, so that its differences show early. A renewal goes last until a new copy would last to the appointment, or it has to start.
 

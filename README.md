@@ -131,6 +131,8 @@ Each person in the line is checked by every date that the papers give for them a
 
 A year or a month is impossible only if every day in it is, and the adviser's tolerance excuses nothing here. `impossible` has a row for each person and rule that's broken, oldest generation first, with the `generation`, the `person`, a `text` and the `readings` that clash. Their link is `disputed`, unless it's already `not_named` or `born_too_late`. Each row gets a `check_dates` step and asks for no correction, since either paper may be at fault.
 
+Nothing is to be corrected to a date that's among those `readings`, and no `fix_line` rests on one. A discrepancy that such a date would decide is still listed, and its papers aren't translated meanwhile. An impossible date is still to be corrected to a possible one that overrules it, and so is a parent's record that's `born_too_late`.
+
 ## What's proved, and what's tested
 
 The proofs are about the values that a reply is made from. Reading and writing JSON, the sign-in, the store's own code, and that each route hands on the right caller, rulebook and today's date are only tested.

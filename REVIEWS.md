@@ -46,11 +46,10 @@ Two bugs were found. Neither loses data, or calls a dossier ready. Unless it say
 ### Gaps for the owner to decide
 
 Each was seen, and each follows the rules as they're written.
-1. **True records are to be corrected to an impossible date.** Giuseppe's birth record is mistyped as 1960. The first step is 90 days to correct his marriage record, of 1960-05-05, from 1930 to 1960. The birth record gets no `correct` step, and the `check_dates` that points to it comes last. With 1980, the steps say that it "may be a namesake's", and still ask for the other records to be corrected to it.
-2. **A copy that's to be removed still gets the parent's record blamed.** Ana's old copy has her born in 1865, and her corrected one in 1965. She's rightly told to remove the old copy, but that's the last step. The first is to have Giuseppe's true birth record corrected, as a possible namesake's.
-3. **A renewal can be asked for without end.** Ana's expired copy gives her mother's year of birth, and the registry's fresh copies don't. Each time she posts one as a new paper, the only step is again "Request a fresh copy", with a date of issue that she has already met. Nothing says why the new one won't do, or that removing the old one is a way out.
-4. **A paper is to be removed though it's needed, or is the only evidence.** Until Giuseppe is marked as the emigrant, she's told to remove his `no_naturalization` record, which the rulebook requires of the emigrant and which takes 300 days to get. A `burial` record that isn't accepted makes his death record required, and once she removes it as told, the dossier is ready without one.
-5. **A second marriage that isn't marked is taken for a slip.** With records of Giuseppe's marriages to Rosa in 1960 and to Elena in 1975, and no `other_marriage`, the first is to be corrected to 1975 and the second to Rosa. No step mentions `other_marriage`.
-6. **A translator's name may be blank.** With `"translator": " "`, the translation is `done`.
+1. **A copy that's to be removed still gets the parent's record blamed.** Ana's old copy has her born in 1865, and her corrected one in 1965. She's rightly told to remove the old copy, but that's the last step. The first is to have Giuseppe's true birth record corrected, as a possible namesake's.
+2. **A renewal can be asked for without end.** Ana's expired copy gives her mother's year of birth, and the registry's fresh copies don't. Each time she posts one as a new paper, the only step is again "Request a fresh copy", with a date of issue that she has already met. Nothing says why the new one won't do, or that removing the old one is a way out.
+3. **A paper is to be removed though it's needed, or is the only evidence.** Until Giuseppe is marked as the emigrant, she's told to remove his `no_naturalization` record, which the rulebook requires of the emigrant and which takes 300 days to get. A `burial` record that isn't accepted makes his death record required, and once she removes it as told, the dossier is ready without one.
+4. **A second marriage that isn't marked is taken for a slip.** With records of Giuseppe's marriages to Rosa in 1960 and to Elena in 1975, and no `other_marriage`, the first is to be corrected to 1975 and the second to Rosa. No step mentions `other_marriage`.
+5. **A translator's name may be blank.** With `"translator": " "`, the translation is `done`.
 
 The earlier review's gap 3 also holds for a corrected copy. When it adds the father's missing surname, no step removes the old copy, which is sent to the translator, or stays in a ready dossier.

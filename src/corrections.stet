@@ -10,8 +10,9 @@ import ./readings { Reading, Topic }
 import ./rulebook { birth, death, Excuses, marriage, PaperRule }
 import ./wording
 
-// What has to change: a certificate, by its id, or a person as the applicant entered them.
-pub type Target = paper(Text) | line(Generation)
+// What has to change: a certificate, by its id, or a person as the applicant entered them. It's
+// `undecided` if the side that would prevail has an impossible date, which is to be checked first.
+pub type Target = paper(Text) | line(Generation) | undecided(Topic)
 
 pub data Correction { target: Target, reason: Text }
 
@@ -127,15 +128,16 @@ fn for_row(
 
   if row.is_excused or awaits_record(row, assembled) { return [] }
   kept = row.readings.filter(reading => not (reading.paper is some(id) and unaccepted.has(id)))
-  for_readings(kept, application, excuses)
+  for_readings(kept, assembled.impossible, application, excuses)
 }
 
 // Goes from the most trusted reading down, and keeps each that agrees with all those kept so far.
-fn for_readings(all: [Reading], application: Application, excuses: Excuses) -> List<Correction> {
+fn for_readings(all: [Reading], impossible: [Impossibility], application: Application, excuses: Excuses) -> List<Correction> {
   claim every fix in result {
     any worse in all {
-      is_source(fix.target, worse)
-        and any better in all { overrules(better, worse, application, excuses) }
+      any better in all {
+        overrules(better, worse, application, excuses) and is_blamed(fix.target, worse, better, impossible)
+      }
     }
   }
 
@@ -157,8 +159,9 @@ fn for_readings(all: [Reading], application: Application, excuses: Excuses) -> L
 
     invariant every fix in found {
       any worse in all {
-        is_source(fix.target, worse)
-          and any other in all { overrules(other, worse, application, excuses) }
+        any other in all {
+          overrules(other, worse, application, excuses) and is_blamed(fix.target, worse, other, impossible)
+        }
       }
     }
 
@@ -171,7 +174,13 @@ fn for_readings(all: [Reading], application: Application, excuses: Excuses) -> L
 
     Topic { who, field } = reading.topic
     found.push(Correction {
-      target: if reading.paper is some(id) { :paper(id) } else { :line(who.generation) },
+      target: if lives.is_listed(better, impossible) {
+        :undecided(reading.topic)
+      } else if reading.paper is some(id) {
+        :paper(id)
+      } else {
+        :line(who.generation)
+      },
       reason: "It gives the {wording.field(field)} of {wording.who(application, who)} as {reading.written}, but {wording.source(application, better)} has {better.written}.",
     })
   }
@@ -266,8 +275,7 @@ pub spec fn can_settle(row: Difference, assembled: Dossier, excuses: Excuses) ->
   }
 }
 
-// The target is overruled by another side of the discrepancy, which isn't an impossible date, and
-// neither is about to be removed.
+// One side of the discrepancy is overruled by another, and neither is about to be removed.
 pub spec fn mends_row(
   target: Target,
   row: Difference,
@@ -277,11 +285,20 @@ pub spec fn mends_row(
 ) -> Bool {
   opaque
   not row.is_excused and not awaits_record(row, assembled) and any worse in row.readings {
-    is_source(target, worse) and stays(worse, assembled) and any better in row.readings {
+    stays(worse, assembled) and any better in row.readings {
       stays(better, assembled)
         and overrules(better, worse, application, excuses)
-        and not is_impossible(better, assembled.impossible)
+        and is_blamed(target, worse, better, assembled.impossible)
     }
+  }
+}
+
+// Nothing is changed to an impossible date.
+spec fn is_blamed(target: Target, worse: Reading, better: Reading, impossible: [Impossibility]) -> Bool {
+  if is_impossible(better, impossible) {
+    target == :undecided(worse.topic)
+  } else {
+    is_source(target, worse)
   }
 }
 
@@ -296,6 +313,7 @@ pub spec fn is_source(target: Target, reading: Reading) -> Bool {
   match target {
     :paper(id) => reading.paper == id
     :line(generation) => reading.paper is none and reading.topic.who.generation == generation
+    :undecided(_) => false
   }
 }
 

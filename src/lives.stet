@@ -36,6 +36,13 @@ pub fn find(application: Application, all: [Reading]) -> List<Impossibility> {
   List.filled_by(oldest + 1, at => find_for(application, oldest - at, all)).flat_map(rows => rows)
 }
 
+// Whether one of these rows has that date for that event, on whichever paper.
+pub fn is_listed(reading: Reading, rows: [Impossibility]) -> Bool {
+  rows.any(row => {
+    row.readings.any(other => other.topic == reading.topic and other.written == reading.written)
+  })
+}
+
 fn find_for(
   application: Application,
   generation: Generation,

@@ -384,7 +384,9 @@ fn Planner.reasons_to_change(self, target: corrections.Target) -> List<Text> {
 
 fn Planner.may_need_correction(self, id: Str) -> Bool {
   @assembled.differences.any(row => {
-    corrections.awaits_record(row, @assembled) and row.readings.any(reading => reading.paper == id)
+    row.readings.any(reading => reading.paper == id)
+      and (corrections.awaits_record(row, @assembled)
+        or @fixes.any(fix => fix.target == :undecided(row.topic)))
   })
 }
 
