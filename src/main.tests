@@ -1741,3 +1741,41 @@ test "nothing is corrected to an impossible date, or translated while that's che
     expect case.outline() == ["correct paper 2: 100", check]
   })
 }
+
+const ana_rosi = Kin { ..ana_rossi, surname: "Rosi" }
+
+fn reissued(transcript: Str) -> Text { transcript.replace("2026-11-02", "2027-01-07") }
+
+test "a copy that mends her father's name isn't to be corrected back for her own" with scenarios {
+  with_server(() => {
+    copies: List<Text> = [her_birth.replace("Rossi", "Rosi"), reissued(her_birth)]
+    case = open_plain_case([ana_rosi, giuseppe], copies + [his_birth()])
+    expect case.outline() == ["fix_line generation 0: 0", "remove paper 0: 0"]
+
+    expect case.ana.delete("{case.path}/certificates/{case.ids[0]}").status() == 204
+    case.set_line(line_of([ana_rossi, giuseppe]))
+    case.expect_ready()
+  })
+}
+
+test "a fresh copy that mends nothing is to be corrected, if it alone differs" with scenarios {
+  with_server(() => {
+    fresh = reissued(her_birth).replace(`"Rossi", "born"`, `"Rosi", "born"`)
+    case = open_plain_case([ana_rossi, giuseppe], [her_birth, fresh, his_birth()])
+    expect case.outline() == ["correct paper 1: 90"]
+  })
+}
+
+test "her daughter's record is held to the copy that mends hers" with scenarios {
+  with_server(() => {
+    eva = Kin { ..ana_rosi, given: "Eva", born: "1990-02-03" }
+    evas =
+      eva.birth().replace(`"subject"`, `"mother": {"given": "Ana", "surname": "Rosi"}, "subject"`)
+    case = open_plain_case(
+      [eva, Kin { ..ana_rosi, relation: "mother" }, giuseppe],
+      [evas, her_birth.replace("Rossi", "Rosi"), reissued(her_birth), his_birth()],
+    )
+    expect case.outline()
+      == ["correct paper 0: 90", "fix_line generation 1: 0", "remove paper 1: 0"]
+  })
+}
