@@ -322,3 +322,106 @@ test "whichever dates are wrong, no step asks for one that the dossier calls imp
     }
   }
 }
+
+// What may be wrong with the old copy of Carlos's birth record.
+type Flaw = father_misspelled | father_unnamed | mother_outvoted | born_too_late | too_young
+
+fn with_flaw(edit application: Application, flaw: Flaw) -> Text {
+  right = samples.carlos_birth
+  match flaw {
+    :father_misspelled => right.replace("José", "Josué")
+    :father_unnamed => right.replace(`"José", "surname": "Rossi"`, `"José"`)
+    :born_too_late => right.replace("1945-09-20", "1985-09-20")
+    :too_young => right.replace("1945-09-20", "1970-09-20")
+    :mother_outvoted => {
+      // Only his own papers give her year of birth, and two of them agree.
+      mother = `"Blanco", "born": "1915"`
+      for kind in ["marriage", "death"] {
+        file(edit application, kind, 1, right.replace("birth", kind).replace(`"Blanco"`, mother))
+      }
+
+      right.replace(`"Blanco"`, `"Blanco", "born": "1916"`)
+    }
+  }
+}
+
+// The old copy also has him as Carlo, and so may the line, his daughter's record and an extract.
+test "whichever fault a later copy mends, and whatever agrees with the old one, it prevails" {
+  var application = full_application()
+  application.remove("carlos")
+  flawed = with_flaw(edit application, each(Flaw.all))
+  file(edit application, "old", 1, flawed.replace("Carlos", "Carlo").replace("2027-02", "2027-01"))
+  mended = samples.carlos_birth.replace(`"Blanco"`, `"Blanco", "born": "1915"`)
+  file(edit application, "new", 1, mended)
+
+  var expected: List<Text> = ["remove old"]
+  if each(false, true) {
+    application.details.line[1].given = "Carlo"
+    expected.push("fix_line ")
+  }
+
+  if each(false, true) {
+    rewrite(edit application, "ana", "Carlos", "Carlo")
+    expected.push("correct ana")
+  }
+
+  if each(false, true) {
+    extract =
+      json.decode<Transcript>(mended.replace("Carlos", "Carlo").replace("2027-02", "2026-12"))
+    application.add(Certificate("extract", 1, Transcript { ..extract, father: none, mother: none }))
+    expected.push("remove extract")
+  }
+
+  if each(false, true) { application.certificates.reverse() }
+  expect plan_of(application)
+      .filter(step => step.action is :correct | :remove | :fix_line)
+      .map(step => "{step.action} {step.certificate else ""}")
+      .sorted()
+    == expected.sorted()
+}
+
+// Each of these copies has Carlo, against the line, his daughter's record and the old copy.
+test "a copy doesn't prevail if it mends nothing, says less or is no later" {
+  var application = full_application()
+  right = samples.carlos_birth
+  flawed = right.replace("José", "Josué")
+  (earlier, later, issued) = each(
+    (right, right, "2027-03"),
+    (flawed, flawed, "2027-03"),
+    (flawed, right.replace("José", "Pepe"), "2027-03"),
+    (flawed, right.replace(`"María", "surname": "Blanco"`, `"María"`), "2027-03"),
+    (flawed, right, "2027-02"),
+    (flawed, right, "2027-01"),
+  )
+
+  application.remove("carlos")
+  file(edit application, "old", 1, earlier)
+  file(edit application, "new", 1, later.replace("Carlos", "Carlo").replace("2027-02", issued))
+  if each(false, true) { application.certificates.reverse() }
+  steps = plan_of(application)
+  expect steps.first_where(step => step.certificate == "new")?.action == :correct
+  expect not steps.any(step => step.action is :fix_line or step.certificate == "ana")
+}
+
+// The paper's own words are put right, and the registry changes its subject's given name too.
+test "whatever else is wrong, a copy that's corrected as asked isn't to be corrected back" (
+  mishaps: List<Mishap>,
+) {
+  var application = after(mishaps)
+  if not application.certificates.any(paper => paper.id == "giuseppe") { return }
+  for paper in copy application.certificates {
+    if paper.id == "carlos" { application.remove(paper.id) }
+  }
+
+  file(edit application, "carlos", 1, samples.carlos_birth.replace("José", "Josué"))
+  asked = plan_of(application).first_where(step => step.certificate == "carlos")?.reasons else []
+  if not asked.any(reason => reason.contains("as Josué") and reason.ends_with("has Giuseppe.")) {
+    return
+  }
+
+  corrected = samples.carlos_birth.replace("Carlos", "Carlo").replace("2027-02", "2027-03")
+  file(edit application, "corrected", 1, corrected)
+  reasons =
+    plan_of(application).first_where(step => step.certificate == "corrected")?.reasons else []
+  expect not reasons.any(reason => reason.contains("as Carlo,"))
+}
