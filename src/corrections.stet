@@ -2,12 +2,13 @@
 import ./application { Application }
 import ./certificate { Certificate }
 import ./differences { Difference }
+import ./disputes { differ, Dispute, is_impossible, Side, standing }
 import ./dossier { Dossier, Section }
 import ./family { Generation }
 import ./links
 import ./lives { Impossibility }
 import ./readings { Reading, Topic }
-import ./rulebook { birth, death, Excuses, marriage, PaperRule }
+import ./rulebook { Excuses, PaperRule }
 import ./wording
 
 // What has to change: a certificate, by its id, or a person as the applicant entered them. It's
@@ -15,15 +16,6 @@ import ./wording
 pub type Target = paper(Text) | line(Generation) | undecided(Topic)
 
 pub data Correction { target: Target, reason: Text }
-
-// The kind of record, among that generation's papers, that the others should agree with.
-fn deciding_kind(topic: Topic) -> Str {
-  match topic.who.role {
-    :subject => if topic.field is :died { death } else { birth }
-    :spouse | :other_spouse => marriage
-    :father | :mother => birth
-  }
-}
 
 // Whether this missing record would decide a difference about its generation. A required marriage
 // record is the line's, and says nothing of another spouse.
@@ -33,7 +25,7 @@ pub fn would_decide(rule: PaperRule, topic: Topic) -> Bool {
     if result and dossier.meets(paper, rule) { readings.can_name(paper, topic.who.role) }
   }
 
-  rule.kind == deciding_kind(topic) and topic.who.role is not :other_spouse
+  rule.kind == disputes.deciding_kind(topic) and topic.who.role is not :other_spouse
 }
 
 // A correction is slow, so none is asked for while the record that would decide is still to come.
@@ -87,18 +79,8 @@ fn for_rows(assembled: Dossier, application: Application, excuses: Excuses) -> L
   }
 
   unaccepted = unaccepted_in(assembled)
-  var found = List<Correction>()
-  for at, row in assembled.differences {
-    invariant every done in assembled.differences[..at] {
-      if can_settle(done, assembled, excuses) {
-        any fix in found { mends_row(fix.target, done, assembled, application, excuses) }
-      }
-    }
-
-    found.append(for_row(row, assembled, unaccepted, application, excuses))
-  }
-
-  found
+  open = assembled.differences.map(row => dispute_in(row, assembled, unaccepted, application, excuses))
+  open.flat_map(dispute => for_dispute(dispute, application))
 }
 
 // These are to be removed, so they neither need a correction nor call for one.
@@ -115,101 +97,52 @@ fn unaccepted_in(assembled: Dossier) -> Set<Text> {
   ids
 }
 
-fn for_row(
+fn dispute_in(
   row: Difference,
   assembled: Dossier,
   unaccepted: Set<Text>,
   application: Application,
   excuses: Excuses,
-) -> List<Correction> {
+) -> Dispute {
   proved require every id: Text { unaccepted.has(id) == is_unaccepted(id, assembled) }
-  claim every fix in result { mends_row(fix.target, row, assembled, application, excuses) }
-  claim if can_settle(row, assembled, excuses) { not result.is_empty() }
+  claim is_dispute_in(result, row, assembled, application, excuses)
 
-  if row.is_excused or awaits_record(row, assembled) { return [] }
+  if row.is_excused or awaits_record(row, assembled) { return Dispute { sides: [] } }
   kept = row.readings.filter(reading => not (reading.paper is some(id) and unaccepted.has(id)))
-  for_readings(kept, assembled.impossible, application, excuses)
+  Dispute(kept, assembled.impossible, application, excuses)
 }
 
-// Goes from the most trusted reading down, and keeps each that agrees with all those kept so far.
-fn for_readings(all: [Reading], impossible: [Impossibility], application: Application, excuses: Excuses) -> List<Correction> {
-  claim every fix in result {
-    any worse in all {
-      any better in all {
-        overrules(better, worse, application, excuses) and is_blamed(fix.target, worse, better, impossible)
-      }
-    }
-  }
-
-  claim if result.is_empty() {
-    every a in all {
-      every b in all { not differ(a, b, excuses) }
-    }
-  }
-
-  var trusted = List<Reading>(), found = List<Correction>()
-  alone = alone_in(all, excuses)
-  ranked = all.sorted_by(each => distrust(each, alone, application))
-  for at, reading in ranked {
-    invariant every each in trusted { ranked[..at].has(each) }
-    invariant if found.is_empty() { trusted == ranked[..at] }
-    invariant every a in trusted {
-      every b in trusted { not differ(a, b, excuses) }
-    }
-
-    invariant every fix in found {
-      any worse in all {
-        any other in all {
-          overrules(other, worse, application, excuses) and is_blamed(fix.target, worse, other, impossible)
-        }
-      }
-    }
-
-    better = trusted.first_where(
-      each => readings.compare(each, reading, excuses) is :different
-    ) else {
-      trusted.push(reading)
-      continue
-    }
-
-    Topic { who, field } = reading.topic
-    found.push(Correction {
-      target: if lives.is_listed(better, impossible) {
-        :undecided(reading.topic)
-      } else if reading.paper is some(id) {
-        :paper(id)
-      } else {
-        :line(who.generation)
-      },
-      reason: "It gives the {wording.field(field)} of {wording.who(application, who)} as {reading.written}, but {wording.source(application, better)} has {better.written}.",
-    })
-  }
-
-  found
+// It has no sides unless the row is to be settled now.
+spec fn is_dispute_in(
+  dispute: Dispute,
+  row: Difference,
+  assembled: Dossier,
+  application: Application,
+  excuses: Excuses,
+) -> Bool {
+  if row.is_excused or awaits_record(row, assembled) { return dispute.sides.is_empty() }
+  kept = row.readings.filter(reading => stays(reading, assembled))
+  dispute.is_over(kept, assembled.impossible, application, excuses)
 }
 
-// The papers that nothing else agrees with.
-fn alone_in(all: [Reading], excuses: Excuses) -> List<Text> {
-  all.filter_map(own => {
-    has_ally = all.any(other => {
-      other.paper != own.paper and readings.compare(own, other, excuses) is not :different
-    })
-
-    if has_ally { none } else { own.paper }
+fn for_dispute(dispute: Dispute, application: Application) -> List<Correction> {
+  dispute.settle().map(pair => {
+    correction(dispute.sides[pair.worse].reading, dispute.sides[pair.better], application)
   })
 }
 
-// The deciding record comes first, then the other papers from the oldest generation down, and then
-// the applicant's memory. Among equals, a paper that's alone may be mistyped, and an earlier copy
-// may have been corrected since.
-fn distrust(reading: Reading, alone: [Text], application: Application) -> (Int, Int, Bool, Int) {
-  claim result.0 == standing(reading, application)
-
-  paper = application.paper(reading.paper else return (2, 0, false, 0))
-  decides = paper.generation == reading.topic.who.generation
-    and paper.transcript.kind == deciding_kind(reading.topic)
-  later_copies = application.certificates.count(other => other.is_later_copy_of(paper))
-  (if decides { 0 } else { 1 }, -paper.generation, alone.has(paper.id), later_copies)
+fn correction(worse: Reading, better: Side, application: Application) -> Correction {
+  Topic { who, field } = worse.topic
+  Correction {
+    target: if better.is_impossible {
+      :undecided(worse.topic)
+    } else if worse.paper is some(id) {
+      :paper(id)
+    } else {
+      :line(who.generation)
+    },
+    reason: "It gives the {wording.field(field)} of {wording.who(application, who)} as {worse.written}, but {wording.source(application, better.reading)} has {better.reading.written}.",
+  }
 }
 
 fn for_links(assembled: Dossier, application: Application) -> List<Correction> {
@@ -302,13 +235,6 @@ spec fn is_blamed(target: Target, worse: Reading, better: Reading, impossible: [
   }
 }
 
-// A row of the dossier's impossible lives has that date for that event, on whichever paper.
-spec fn is_impossible(reading: Reading, impossible: [Impossibility]) -> Bool {
-  any row in impossible {
-    any other in row.readings { other.topic == reading.topic and other.written == reading.written }
-  }
-}
-
 pub spec fn is_source(target: Target, reading: Reading) -> Bool {
   match target {
     :paper(id) => reading.paper == id
@@ -324,27 +250,6 @@ spec fn overrules(
   excuses: Excuses,
 ) -> Bool {
   differ(better, worse, excuses) and standing(better, application) <= standing(worse, application)
-}
-
-pub spec fn differ(a: Reading, b: Reading, excuses: Excuses) -> Bool {
-  readings.compare(a, b, excuses) is :different
-}
-
-// The deciding record is 0, another paper is 1, and the applicant's memory is 2.
-spec fn standing(reading: Reading, application: Application) -> Int {
-  opaque
-  paper = application.certificates.first_where(each => reading.paper == each.id) else return 2
-  Topic { who, field } = reading.topic
-  kind = paper.transcript.kind
-  decides = if who.role is :spouse | :other_spouse {
-    kind == "marriage"
-  } else if who.role is :subject and field is :died {
-    kind == "death"
-  } else {
-    kind == "birth"
-  }
-
-  if decides and paper.generation == who.generation { 0 } else { 1 }
 }
 
 pub spec fn stays(reading: Reading, assembled: Dossier) -> Bool {

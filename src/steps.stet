@@ -8,6 +8,7 @@ import ./certificate { Certificate }
 import ./corrections { Correction }
 import ./dates
 import ./differences { Difference }
+import ./disputes
 import ./dossier { Dossier, Entry, Section }
 import ./family { Generation, Relation }
 import ./links

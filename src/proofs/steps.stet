@@ -46,7 +46,7 @@ spec fn Planner.is_party(self, id: Str) -> Bool {
   opaque
   any row in @assembled.differences {
     not row.is_excused and any own in row.readings {
-      own.paper == id and any other in row.readings { corrections.differ(own, other, @excuses) }
+      own.paper == id and any other in row.readings { disputes.differ(own, other, @excuses) }
     }
   }
 }
@@ -155,7 +155,7 @@ proof fn discrepancy_has_a_step(planner: Planner, row: Difference) {
   } else {
     prove every a in row.readings {
       every b in row.readings {
-        corrections.differ(a, b, planner.excuses) == corrections.differ(b, a, planner.excuses)
+        disputes.differ(a, b, planner.excuses) == disputes.differ(b, a, planner.excuses)
       }
     }
 

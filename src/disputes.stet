@@ -1,0 +1,134 @@
+// Weighs the sides of one discrepancy against each other.
+import ./application { Application }
+import ./certificate { Certificate }
+import ./lives { Impossibility }
+import ./readings { Reading, Topic }
+import ./rulebook { birth, death, Excuses, marriage }
+
+// A reading, with all that it takes to weigh it.
+pub data Side {
+  reading: Reading,
+  paper: Certificate?,  // It's none for the line.
+  standing: Int,
+  later_copies: Int,
+  is_impossible: Bool,
+  clashes: List<Bool>,  // With each side, in order.
+}
+
+pub data Dispute { sides: List<Side> }
+
+// Two sides, by their positions.
+pub data Overruled { worse: Size, better: Size }
+
+pub fn Dispute.new(
+  all: [Reading],
+  impossible: [Impossibility],
+  application: Application,
+  excuses: Excuses,
+) -> Dispute {
+  claim result.is_over(all, impossible, application, excuses)
+
+  sides = all.map(reading => {
+    paper = reading.paper.map(id => copy application.paper(id))
+    Side {
+      reading,
+      paper,
+      standing: standing_of(reading, application),
+      later_copies: application.certificates
+        .count(other => paper is some(own) and other.is_later_copy_of(own)),
+      is_impossible: lives.is_listed(reading, impossible),
+      clashes: all.map(other => readings.compare(reading, other, excuses) is :different),
+    }
+  })
+
+  Dispute { sides }
+}
+
+// The kind of record, among that generation's papers, that the others should agree with.
+pub fn deciding_kind(topic: Topic) -> Str {
+  match topic.who.role {
+    :subject => if topic.field is :died { death } else { birth }
+    :spouse | :other_spouse => marriage
+    :father | :mother => birth
+  }
+}
+
+fn standing_of(reading: Reading, application: Application) -> Int {
+  claim result == standing(reading, application)
+
+  paper = application.paper(reading.paper else return 2)
+  decides = paper.generation == reading.topic.who.generation
+    and paper.transcript.kind == deciding_kind(reading.topic)
+  if decides { 0 } else { 1 }
+}
+
+// Goes from the most trusted side down, and keeps each that agrees with all those kept so far.
+pub fn Dispute.settle(self) -> List<Overruled> {
+  distrust = @sides.map(side => side.distrust())
+  ranked = List.filled_by(@sides.size, at => at).sorted_by(at => distrust[at])
+  var trusted = List<Size>(), found = List<Overruled>()
+  for worse in ranked {
+    better = trusted.first_where(each => @sides[each].clashes[worse]) else {
+      trusted.push(worse)
+      continue
+    }
+
+    found.push(Overruled { worse, better })
+  }
+
+  found
+}
+
+// The deciding record comes first, then the other papers from the oldest generation down, and then
+// the applicant's memory. Among equals, a paper that's alone may be mistyped, and an earlier copy
+// may have been corrected since.
+fn Side.distrust(self) -> (Int, Int, Bool, Int) {
+  paper = @paper else return (@standing, 0, false, 0)
+  is_alone = @clashes.count(clashes => not clashes) == 1
+  (@standing, -paper.generation, is_alone, @later_copies)
+}
+
+// It has a side for each of these readings, and what it says of them is true.
+pub spec fn Dispute.is_over(
+  self,
+  all: [Reading],
+  impossible: [Impossibility],
+  application: Application,
+  excuses: Excuses,
+) -> Bool {
+  @sides.size == all.size and every at, side in @sides {
+    side.reading == all[at]
+      and side.standing == standing(side.reading, application)
+      and side.is_impossible == is_impossible(side.reading, impossible)
+      and side.clashes.size == all.size
+      and every other in 0..all.size { side.clashes[other] == differ(all[at], all[other], excuses) }
+  }
+}
+
+pub spec fn differ(a: Reading, b: Reading, excuses: Excuses) -> Bool {
+  readings.compare(a, b, excuses) is :different
+}
+
+// The deciding record is 0, another paper is 1, and the applicant's memory is 2.
+pub spec fn standing(reading: Reading, application: Application) -> Int {
+  opaque
+  paper = application.certificates.first_where(each => reading.paper == each.id) else return 2
+  Topic { who, field } = reading.topic
+  kind = paper.transcript.kind
+  decides = if who.role is :spouse | :other_spouse {
+    kind == "marriage"
+  } else if who.role is :subject and field is :died {
+    kind == "death"
+  } else {
+    kind == "birth"
+  }
+
+  if decides and paper.generation == who.generation { 0 } else { 1 }
+}
+
+// A row of the dossier's impossible lives has that date for that event, on whichever paper.
+pub spec fn is_impossible(reading: Reading, impossible: [Impossibility]) -> Bool {
+  any row in impossible {
+    any other in row.readings { other.topic == reading.topic and other.written == reading.written }
+  }
+}
