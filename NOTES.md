@@ -77,7 +77,9 @@ Steps
 - Of the steps that can start now, the doubtful come first, and then the slowest.
 - A person's own `birth` or `death` record, or for a spouse the `marriage` record, is the one that others are corrected to. After it come the older generations' papers, and last the line. While that record is required and missing, the papers that disagree are neither corrected nor translated. No record is waited for about the spouse of an `other_marriage`.
 - While the date that would prevail is impossible, the papers that differ from it aren't corrected to one another either. Both sides of an impossible life count, so a child's true date of birth decides nothing until the parent's is mended.
-- Between equals, a paper that nothing else agrees with gives way. After that, an earlier copy gives way to a later one.
+- Between equals, a copy of a birth record that mends an earlier one prevails. Next, a paper that nothing else agrees with gives way. After that, an earlier copy gives way to a later one.
+- The faults that a copy can mend are a name or a date that's to be corrected, a parent who isn't named in full, a birth that's too late, and a date in an impossible life. A difference that still waits for its deciding record isn't one.
+- The copy that was mended gives way to everything, even the line, and its agreeing with a paper counts for nothing. The one that mends it still gives way to another person's deciding record, and to an older generation's papers.
 - A step is doubtful if it mends or settles a discrepancy or a broken link, checks an impossible life, asks for the birth record of someone who is disputed, or leads further back along an unfinished line.
 - While no copy of a birth record names the parent in full, every copy is to be corrected, even if the link is shown as `born_too_late`.
 - A paper has one step at a time: remove, correct, renew or translate, in that order. Checking dates is a step on the person, and holds up none of those unless the dates would decide a discrepancy.

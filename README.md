@@ -75,7 +75,7 @@ Bodies are JSON, and a PATCH has only the fields that change. A refusal has an `
 | `POST …/cases/:application/rulings` | Rule on a row of the dossier, in place of any ruling that it has |
 | `DELETE …/cases/:application/rulings/:ruling_id` | Withdraw a ruling |
 
-A fresh or corrected copy may also be transcribed as a new paper, and a step then asks to remove the old one. A reply that shows a new or changed paper also has the `next` step, if there is one. Below, `?` marks a field that may be left out.
+A fresh or corrected copy may also be transcribed as a new paper. If the old one has expired or would need correcting, a step then asks to remove it. A reply that shows a new or changed paper also has the `next` step, if there is one. Below, `?` marks a field that may be left out.
 
 - **A rulebook** has a `title`, the `languages` that need no translation, `papers`, groups of equivalent `given_names?` and `surnames?`, `date_tolerance_days?` and `appointment_wait_days?`.
 - **Each of its papers** has a `kind`, whom it's `of` (`applicant`, `between`, `emigrant`), when it's `required?` (`always`, `if_married`, `if_dead`, `optional`), `valid_days?`, `wait_days`, `correction_days` and `translation_days?`. The adviser names the kinds, but everyone needs a `birth`.
@@ -86,6 +86,10 @@ A fresh or corrected copy may also be transcribed as a new paper, and a step the
 All of one person's other marriages are compared as one. So papers that name a second and a third spouse make a discrepancy, which lasts until one of them is removed, or the adviser rules on each row that they differ in.
 
 Capitals aren't differences, and both I and İ are capitals of i. The dotless ı is a letter of its own, so YILMAZ against Yılmaz is listed, unless a group or a ruling excuses it.
+
+## A corrected copy of a birth record
+
+A registry that corrects one name may put others right too. So a later copy of a birth record prevails if it mends a fault that the earlier would have even without it, and gives every name and date that the earlier does. The earlier is then never a reason to correct the later, whatever else agrees with it, and the line and other papers are held to the later one. A fresh copy that mends nothing gets no such preference.
 
 ## A brother's or sister's application
 

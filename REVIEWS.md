@@ -8,19 +8,6 @@ Tried on the built server:
 - Twelve callers racing for the last paper and the last application, a kill and restart, a second server on the same data, a journal cut short (it refuses to start), and a newcomer with a departed adviser's name.
 - The largest application in costly Unicode, 76 rulings padded to 64 KiB each, and 80 large shared cases. No request that was timed took over 0.25 s.
 
-Two bugs were found. Neither loses data, or calls a dossier ready. In both, the rulebook accepts Italian, has no groups, and takes 90 days for a correction.
-
-### Bug 1: a corrected copy is to be corrected back, and the old copy corrected again
-
-Input:
-1. The line is Ana **Rosi**, born 1965-06-01, and her father Giuseppe Rossi, born 1930-03-04, the emigrant. His birth record says the same.
-2. Her birth record, issued 2026-12-08, has Ana Rosi and the father Giuseppe Rosi. The one step is to have it corrected to Rossi, which is right.
-3. The registry corrects it, and so her own surname too. She posts the copy as a new paper, issued 2027-01-07, with Ana Rossi and the father Giuseppe Rossi.
-
-Right answer: a step to remove the old copy, and one to check her name in the line. README.md says that a corrected copy "may also be transcribed as a new paper, and a step then asks to remove the old one", and NOTES.md trusts the line least. If she enters the same correction by PATCH, she does get just `fix_line`.
-
-What it did: two `correct` steps of 90 days each, and no other. One is for the old copy, whose correction she has just obtained. The other is to undo that correction on the new copy: "It gives the surname of Ana Rosi as Rossi, but the birth record of Ana Rosi has Rosi." Only if she changes the line, unasked, is she told to remove the old copy. NOTES.md's "a paper that nothing else agrees with gives way" allows the second step, if the line counts as agreeing, but here the result contradicts README.md.
-
 ### Gaps for the owner to decide
 
 Each was seen, and each follows the rules as they're written.
@@ -33,7 +20,7 @@ Each was seen, and each follows the rules as they're written.
 
 ## 2027-01-07, second review, at 55a3091
 
-The code is as it was, so the bugs and gaps above are still open. Tried on the built server, where that review didn't look:
+The code is as it was, so the gaps above are still open. Tried on the built server, where that review didn't look:
 - 1,500 random applications against a model of what's only tested: each paper's status, `valid_until` and order, the steps' days and dates, and the rows and `reason` under rulings. All agreed, and the adviser's dossier and steps equalled the applicant's.
 - Data written by the release at 96b582d, with a blank record and a death in 2965, then opened, shared, ruled on and copied to a sibling. Nothing was lost, and the old release refuses the upgraded data.
 - A write that has no room (507, and every acknowledged paper is there after a restart), data behind a link, and a retry of a 337 KB reply across a restart.
@@ -41,7 +28,7 @@ The code is as it was, so the bugs and gaps above are still open. Tried on the b
 - Nulls and repeated keys in a PATCH, the longest periods with the furthest appointments, and the rulebook sizes that NOTES.md promises.
 - Two copies of one record in a broken link, a wrong deciding record, and capitals in other alphabets.
 
-Two bugs were found. Neither loses data, or calls a dossier ready. Unless it says otherwise, each case below has Ana Rossi, born 1965-06-01, and her father Giuseppe Rossi, born 1930-03-04, the emigrant, whose Italian birth record is on file. The rulebook accepts Italian, has no groups, and takes 90 days for a correction and 10 for a translation.
+Unless it says otherwise, each case below has Ana Rossi, born 1965-06-01, and her father Giuseppe Rossi, born 1930-03-04, the emigrant, whose Italian birth record is on file. The rulebook accepts Italian, has no groups, and takes 90 days for a correction and 10 for a translation.
 
 ### Gaps for the owner to decide
 

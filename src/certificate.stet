@@ -90,7 +90,7 @@ spec fn may_be_past(date: WrittenDate?, day: Day) -> Bool {
 }
 
 // Whether it gives each name and date that the other does, even if in other words.
-pub fn Transcript.is_as_full_as(self, other: Transcript) -> Bool {
+fn Transcript.is_as_full_as(self, other: Transcript) -> Bool {
   is_as_full(@subject, other.subject)
     and is_as_full(@father, other.father)
     and is_as_full(@mother, other.mother)
@@ -155,6 +155,11 @@ pub fn Certificate.is_later_copy_of(self, other: Certificate) -> Bool {
     and @transcript.kind == other.transcript.kind
     and @transcript.other_marriage == other.transcript.other_marriage
     and @transcript.issued > other.transcript.issued
+}
+
+// A short extract doesn't replace a full copy, which may be all that names a parent.
+pub fn Certificate.can_replace(self, other: Certificate) -> Bool {
+  @is_later_copy_of(other) and @transcript.is_as_full_as(other.transcript)
 }
 
 pub fn Certificate.move_to(edit self, generation: Generation) { @generation = generation }

@@ -2,11 +2,12 @@
 import ./application { Application }
 import ./certificate { Certificate }
 import ./differences { Difference }
-import ./disputes { differ, Dispute, is_impossible, Side, standing }
+import ./disputes { differ, Dispute, is_impossible, Mends, Side, standing }
 import ./dossier { Dossier, Section }
 import ./family { Generation }
 import ./links
 import ./lives { Impossibility }
+import ./mends
 import ./readings { Reading, Topic }
 import ./rulebook { Excuses, PaperRule }
 import ./wording
@@ -79,8 +80,10 @@ fn for_rows(assembled: Dossier, application: Application, excuses: Excuses) -> L
   }
 
   unaccepted = unaccepted_in(assembled)
-  open = assembled.differences.map(row => dispute_in(row, assembled, unaccepted, application, excuses))
-  open.flat_map(dispute => for_dispute(dispute, application))
+  open =
+    assembled.differences.map(row => dispute_in(row, assembled, unaccepted, application, excuses))
+  mended = mends.find(open, assembled.impossible, application)
+  open.flat_map(dispute => for_dispute(dispute, mended, application))
 }
 
 // These are to be removed, so they neither need a correction nor call for one.
@@ -125,8 +128,8 @@ spec fn is_dispute_in(
   dispute.is_over(kept, assembled.impossible, application, excuses)
 }
 
-fn for_dispute(dispute: Dispute, application: Application) -> List<Correction> {
-  dispute.settle().map(pair => {
+fn for_dispute(dispute: Dispute, mended: Mends, application: Application) -> List<Correction> {
+  dispute.settle(mended).map(pair => {
     correction(dispute.sides[pair.worse].reading, dispute.sides[pair.better], application)
   })
 }
@@ -227,7 +230,12 @@ pub spec fn mends_row(
 }
 
 // Nothing is changed to an impossible date.
-spec fn is_blamed(target: Target, worse: Reading, better: Reading, impossible: [Impossibility]) -> Bool {
+spec fn is_blamed(
+  target: Target,
+  worse: Reading,
+  better: Reading,
+  impossible: [Impossibility],
+) -> Bool {
   if is_impossible(better, impossible) {
     target == :undecided(worse.topic)
   } else {

@@ -1,5 +1,7 @@
 import json
-import ./samples { date, file, full_application, giuseppe_birth, italian_rules, rewrite }
+import ./samples {
+  carlos_birth, date, file, full_application, giuseppe_birth, italian_rules, rewrite,
+}
 
 fn corrections_of(application: Application) -> List<Correction> {
   rules = italian_rules()
@@ -96,4 +98,35 @@ test "a paper that's to be removed isn't corrected" {
 test "a broken link is blamed on the birth record that breaks it" {
   expect targets_after("ana", `"father"`, `"mother"`) == [:paper("ana")]
   expect targets_after("carlos", "1945", "2001") == [:paper("carlos")]
+}
+
+// Carlos has these copies of his birth record, a month apart. Each gives his name and his father's.
+fn targets_with_copies(in_line: Text, copies: [(Str, Str)]) -> Set<Target> {
+  var application = full_application()
+  application.details.line[1].given = in_line
+  for id in ["ana", "carlos"] { application.remove(id) }
+  for at, (own, father) in copies {
+    says = carlos_birth.replace("Carlos", own).replace("José", father)
+    file(edit application, "{at}", 1, says.replace("2027-02", "2026-0{at + 1}"))
+  }
+
+  if each(false, true) { application.certificates.reverse() }
+  Set.of(targets(application))
+}
+
+test "two copies that both mend an old one are weighed without it" {
+  expect targets_with_copies("Carlos", [("Carlo", "Josué"), ("Carlos", "José"), ("Carlo", "José")])
+    == Set.of([Target.paper("0"), :paper("2")])
+  expect targets_with_copies("Karl", [("Carlo", "Josué"), ("Carlo", "José"), ("Carlos", "José")])
+    == Set.of([Target.paper("0"), :paper("1"), :line(1)])
+}
+
+test "a fresh copy that still has the fault is held to the one that mends it" {
+  expect targets_with_copies("Carlo", [("Carlo", "Josué"), ("Carlos", "José"), ("Carlo", "Josué")])
+    == Set.of([Target.paper("0"), :paper("2"), :line(1)])
+}
+
+test "one copy may mend several" {
+  expect targets_with_copies("Carlo", [("Carlo", "Josué"), ("Carlo", "Pepe"), ("Carlos", "José")])
+    == Set.of([Target.paper("0"), :paper("1"), :line(1)])
 }

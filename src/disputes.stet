@@ -17,6 +17,9 @@ pub data Side {
 
 pub data Dispute { sides: List<Side> }
 
+// The ids of the birth records that mend an earlier copy, and of those earlier copies.
+pub data Mends { later: Set<Text> = Set(), earlier: Set<Text> = Set() }
+
 // Two sides, by their positions.
 pub data Overruled { worse: Size, better: Size }
 
@@ -34,8 +37,9 @@ pub fn Dispute.new(
       reading,
       paper,
       standing: standing_of(reading, application),
-      later_copies: application.certificates
-        .count(other => paper is some(own) and other.is_later_copy_of(own)),
+      later_copies: application.certificates.count(
+        other => paper is some(own) and other.is_later_copy_of(own)
+      ),
       is_impossible: lives.is_listed(reading, impossible),
       clashes: all.map(other => readings.compare(reading, other, excuses) is :different),
     }
@@ -62,10 +66,13 @@ fn standing_of(reading: Reading, application: Application) -> Int {
   if decides { 0 } else { 1 }
 }
 
-// Goes from the most trusted side down, and keeps each that agrees with all those kept so far.
-pub fn Dispute.settle(self) -> List<Overruled> {
-  distrust = @sides.map(side => side.distrust())
-  ranked = List.filled_by(@sides.size, at => at).sorted_by(at => distrust[at])
+// Goes from the most trusted side down, and keeps each that agrees with all those kept so far. It
+// does so as if the `absent` side's paper weren't on file.
+pub fn Dispute.settle(self, mends: Mends, absent: Size? = none) -> List<Overruled> {
+  present = List.filled_by(@sides.size, at => Size(at)).filter(at => at != absent)
+  witnesses = present.filter(at => not @sides[at].is_among(mends.earlier))
+  distrust = List.filled_by(@sides.size, at => @distrust(at, witnesses, mends, absent))
+  ranked = present.sorted_by(at => distrust[at])
   var trusted = List<Size>(), found = List<Overruled>()
   for worse in ranked {
     better = trusted.first_where(each => @sides[each].clashes[worse]) else {
@@ -79,13 +86,41 @@ pub fn Dispute.settle(self) -> List<Overruled> {
   found
 }
 
-// The deciding record comes first, then the other papers from the oldest generation down, and then
-// the applicant's memory. Among equals, a paper that's alone may be mistyped, and an earlier copy
-// may have been corrected since.
-fn Side.distrust(self) -> (Int, Int, Bool, Int) {
-  paper = @paper else return (@standing, 0, false, 0)
-  is_alone = @clashes.count(clashes => not clashes) == 1
-  (@standing, -paper.generation, is_alone, @later_copies)
+// The deciding record comes first, then the other papers from the oldest generation down, then the
+// applicant's memory, and last a copy that a later one has mended. Among equals, a copy that mends
+// another leads, a paper that's alone may be mistyped, and an earlier copy may have been corrected.
+fn Dispute.distrust(
+  self,
+  at: Size,
+  witnesses: [Size],
+  mends: Mends,
+  absent: Size?,
+) -> (Int, Int, Bool, Bool, Int) {
+  side = @sides[at]
+  paper = side.paper else return (side.standing, 0, false, false, 0)
+  var later_copies = side.later_copies
+  if absent is some(other) and @sides[other].paper is some(gone) and gone.is_later_copy_of(paper) {
+    later_copies -= 1
+  }
+
+  if side.is_among(mends.earlier) { return (3, -paper.generation, false, false, later_copies) }
+  is_alone = witnesses.all(other => other == at or side.clashes[other])
+  (side.standing, -paper.generation, not side.is_among(mends.later), is_alone, later_copies)
+}
+
+fn Side.is_among(self, papers: Set<Text>) -> Bool { @reading.paper is some(id) and papers.has(id) }
+
+// The papers that would have to be corrected here even without this one, and to what it says.
+pub fn Dispute.mended_by(self, id: Str, mends: Mends) -> List<Text> {
+  own = @sides.find_where(side => side.reading.paper == id) else return []
+  @settle(mends, absent: own).filter_map(pair => {
+    better = @sides[pair.better]
+    if better.is_impossible or better.clashes[own] {
+      none
+    } else {
+      @sides[pair.worse].reading.paper
+    }
+  })
 }
 
 // It has a side for each of these readings, and what it says of them is true.
@@ -129,6 +164,8 @@ pub spec fn standing(reading: Reading, application: Application) -> Int {
 // A row of the dossier's impossible lives has that date for that event, on whichever paper.
 pub spec fn is_impossible(reading: Reading, impossible: [Impossibility]) -> Bool {
   any row in impossible {
-    any other in row.readings { other.topic == reading.topic and other.written == reading.written }
+    any other in row.readings {
+      other.topic == reading.topic and other.written == reading.written
+    }
   }
 }

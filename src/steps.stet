@@ -346,12 +346,9 @@ fn Planner.paper_step(self, entry: Entry) -> Step? {
   step_on(paper, :translate, "Have {title} translated{again}.", translation_days)
 }
 
-// A short extract doesn't replace a full copy, which may be all that names a parent.
 fn Planner.is_replaced(self, paper: Certificate) -> Bool {
   @application.certificates.any(later => {
-    later.is_later_copy_of(paper)
-      and later.transcript.is_as_full_as(paper.transcript)
-      and not @fixes.any(fix => fix.target is :paper(id) and id == later.id)
+    later.can_replace(paper) and not @fixes.any(fix => fix.target is :paper(id) and id == later.id)
   })
 }
 

@@ -337,7 +337,8 @@ fn with_flaw(edit application: Application, flaw: Flaw) -> Text {
       // Only his own papers give her year of birth, and two of them agree.
       mother = `"Blanco", "born": "1915"`
       for kind in ["marriage", "death"] {
-        file(edit application, kind, 1, right.replace("birth", kind).replace(`"Blanco"`, mother))
+        says = right.replace("birth", kind).replace(`"Blanco"`, mother)
+        file(edit application, "his {kind}", 1, says)
       }
 
       right.replace(`"Blanco"`, `"Blanco", "born": "1916"`)
