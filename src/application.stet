@@ -47,7 +47,10 @@ pub fn Application.set_details(edit self, take details: Details) {
   }
 
   // No paper is lost, changed or handed to another person.
-  claim if fails { identical(self, old self) }
+  claim if fails {
+    identical(self, old self) and (old details).line.size < @details.line.size
+  }
+
   claim if succeeds {
     @certificates.size == (old @certificates).size and every at, was in old @certificates {
       now = @certificates[at]

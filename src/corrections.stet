@@ -2,7 +2,7 @@
 import ./application { Application }
 import ./certificate { Certificate }
 import ./differences { Difference }
-import ./disputes { differ, Dispute, is_impossible, Mends, Side, standing }
+import ./disputes { differ, Dispute, is_impossible, Mends, Overruled, Side, standing }
 import ./dossier { Dossier, Section }
 import ./family { Generation }
 import ./links
@@ -83,7 +83,20 @@ fn for_rows(assembled: Dossier, application: Application, excuses: Excuses) -> L
   open =
     assembled.differences.map(row => dispute_in(row, assembled, unaccepted, application, excuses))
   mended = mends.find(open, assembled.impossible, application)
-  open.flat_map(dispute => for_dispute(dispute, mended, application))
+  var found = List<Correction>()
+  for at, row in assembled.differences {
+    invariant every done in assembled.differences[..at] {
+      if can_settle(done, assembled, excuses) {
+        any fix in found { mends_row(fix.target, done, assembled, application, excuses) }
+      }
+    }
+
+    fixes = for_dispute(open[at], mended, application)
+    proof settles_row(fixes, open[at], mended, row, assembled, application, excuses)
+    found.append(fixes)
+  }
+
+  found
 }
 
 // These are to be removed, so they neither need a correction nor call for one.
@@ -129,9 +142,68 @@ spec fn is_dispute_in(
 }
 
 fn for_dispute(dispute: Dispute, mended: Mends, application: Application) -> List<Correction> {
+  claim settles(result, dispute, mended)
+
   dispute.settle(mended).map(pair => {
     correction(dispute.sides[pair.worse].reading, dispute.sides[pair.better], application)
   })
+}
+
+// Each fix is for a side that's overruled, and there's one unless all the sides agree.
+spec fn settles(fixes: [Correction], dispute: Dispute, mended: Mends) -> Bool {
+  sides = dispute.sides
+  (every fix in fixes {
+    any pair: Overruled {
+      dispute.bears_out(pair, mended)
+        and if sides[pair.better].is_impossible {
+          fix.target == :undecided(sides[pair.worse].reading.topic)
+        } else {
+          is_source(fix.target, sides[pair.worse].reading)
+        }
+    }
+  })
+    and if fixes.is_empty() {
+      every a in 0..sides.size {
+        every b in 0..sides.size { a == b or not dispute.clash(a, b) or not dispute.clash(b, a) }
+      }
+    }
+}
+
+proof fn settles_row(
+  fixes: [Correction],
+  dispute: Dispute,
+  mended: Mends,
+  row: Difference,
+  assembled: Dossier,
+  application: Application,
+  excuses: Excuses,
+) {
+  require settles(fixes, dispute, mended),
+    is_dispute_in(dispute, row, assembled, application, excuses),
+    every id: Text {
+      if mended.earlier.has(id) { mends.has_later_copy(id, application) }
+    }
+
+  claim every fix in fixes { mends_row(fix.target, row, assembled, application, excuses) }
+  claim if can_settle(row, assembled, excuses) { not fixes.is_empty() }
+
+  // It doesn't matter which way round two sides are compared.
+  kept = row.readings.filter(reading => stays(reading, assembled))
+  prove every a in kept {
+    every b in kept {
+      differ(a, b, excuses) == differ(b, a, excuses) and not differ(a, a, excuses)
+    }
+  }
+
+  if fixes.is_empty() and not row.is_excused and not awaits_record(row, assembled) {
+    prove every a in 0..kept.size {
+      every b in 0..kept.size { dispute.clash(a, b) == differ(kept[a], kept[b], excuses) }
+    }
+
+    prove every a in kept {
+      every b in kept { not differ(a, b, excuses) }
+    }
+  }
 }
 
 fn correction(worse: Reading, better: Side, application: Application) -> Correction {
@@ -194,12 +266,14 @@ pub spec fn is_broken(section: Section, application: Application) -> Bool {
 // It's the child's birth record that doesn't name the parent, or the parent's that comes too late.
 pub spec fn mends_link(target: Target, section: Section, application: Application) -> Bool {
   opaque
-  target is :paper(id) and any paper in application.certificates {
-    paper.id == id
-      and ((links.is_unnamed(application, section.generation)
-          and links.is_birth_of(paper, section.generation - 1))
-        or (section.link is :born_too_late and links.is_birth_of(paper, section.generation)))
-  }
+  section.link is :not_named | :born_too_late
+    and target is :paper(id)
+    and any paper in application.certificates {
+      paper.id == id
+        and ((links.is_unnamed(application, section.generation)
+            and links.is_birth_of(paper, section.generation - 1))
+          or (section.link is :born_too_late and links.is_birth_of(paper, section.generation)))
+    }
 }
 
 pub spec fn can_settle(row: Difference, assembled: Dossier, excuses: Excuses) -> Bool {
@@ -257,7 +331,9 @@ spec fn overrules(
   application: Application,
   excuses: Excuses,
 ) -> Bool {
-  differ(better, worse, excuses) and standing(better, application) <= standing(worse, application)
+  differ(better, worse, excuses)
+    and (standing(better, application) <= standing(worse, application)
+      or (worse.paper is some(id) and mends.has_later_copy(id, application)))
 }
 
 pub spec fn stays(reading: Reading, assembled: Dossier) -> Bool {

@@ -5,11 +5,14 @@ import ./lives { Impossibility }
 import ./readings { Reading, Topic }
 import ./rulebook { birth, death, Excuses, marriage }
 
+// The deciding record is 0, another paper is 1, and the applicant's memory is 2.
+pub type Standing = Int where 0 <= it <= 2
+
 // A reading, with all that it takes to weigh it.
 pub data Side {
   reading: Reading,
   paper: Certificate?,  // It's none for the line.
-  standing: Int,
+  standing: Standing,
   later_copies: Int,
   is_impossible: Bool,
   clashes: List<Bool>,  // With each side, in order.
@@ -57,7 +60,7 @@ pub fn deciding_kind(topic: Topic) -> Str {
   }
 }
 
-fn standing_of(reading: Reading, application: Application) -> Int {
+fn standing_of(reading: Reading, application: Application) -> Standing {
   claim result == standing(reading, application)
 
   paper = application.paper(reading.paper else return 2)
@@ -69,12 +72,27 @@ fn standing_of(reading: Reading, application: Application) -> Int {
 // Goes from the most trusted side down, and keeps each that agrees with all those kept so far. It
 // does so as if the `absent` side's paper weren't on file.
 pub fn Dispute.settle(self, mends: Mends, absent: Size? = none) -> List<Overruled> {
+  claim every pair in result { @bears_out(pair, mends) }
+  claim if result.is_empty() and absent is none {
+    every a in 0..@sides.size {
+      every b in 0..@sides.size { a == b or not @clash(a, b) or not @clash(b, a) }
+    }
+  }
+
   present = List.filled_by(@sides.size, at => Size(at)).filter(at => at != absent)
   witnesses = present.filter(at => not @sides[at].is_among(mends.earlier))
   distrust = List.filled_by(@sides.size, at => @distrust(at, witnesses, mends, absent))
   ranked = present.sorted_by(at => distrust[at])
   var trusted = List<Size>(), found = List<Overruled>()
-  for worse in ranked {
+  for at, worse in ranked {
+    invariant every each in trusted { ranked[..at].has(each) }
+    invariant if found.is_empty() { trusted == ranked[..at] }
+    invariant every a in trusted {
+      every b in trusted { a == b or not @clash(a, b) or not @clash(b, a) }
+    }
+
+    invariant every pair in found { @bears_out(pair, mends) }
+
     better = trusted.first_where(each => @sides[each].clashes[worse]) else {
       trusted.push(worse)
       continue
@@ -123,6 +141,15 @@ pub fn Dispute.mended_by(self, id: Str, mends: Mends) -> List<Text> {
   })
 }
 
+pub spec fn Dispute.clash(self, a: Int, b: Int) -> Bool { @sides.get(a)?.clashes.get(b) == true }
+
+// The two clash, and the worse is trusted no more than the better, unless it has been mended.
+pub spec fn Dispute.bears_out(self, pair: Overruled, mends: Mends) -> Bool {
+  (@sides.get(pair.better), @sides.get(pair.worse)) is (some(better), some(worse))
+    and @clash(pair.better, pair.worse)
+    and (better.standing <= worse.standing or worse.is_among(mends.earlier))
+}
+
 // It has a side for each of these readings, and what it says of them is true.
 pub spec fn Dispute.is_over(
   self,
@@ -144,7 +171,6 @@ pub spec fn differ(a: Reading, b: Reading, excuses: Excuses) -> Bool {
   readings.compare(a, b, excuses) is :different
 }
 
-// The deciding record is 0, another paper is 1, and the applicant's memory is 2.
 pub spec fn standing(reading: Reading, application: Application) -> Int {
   opaque
   paper = application.certificates.first_where(each => reading.paper == each.id) else return 2

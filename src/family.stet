@@ -70,6 +70,9 @@ fn is_displaced(before: Line, after: Line, generation: Size) -> Bool {
 // who are dropped, and anyone whose place is unclear because another was entered alike.
 pub fn new_places(before: Line, after: Line) -> Map<Generation, Generation> {
   claim every from, to in result { to < after.size and may_be_same(before, from, after, to) }
+  claim if after.size >= before.size {
+    every from in 0..before.size { result.has(from) }
+  }
 
   var places = Map<Generation, Generation>()
   if not List.filled_by(after.size, at => is_displaced(before, after, at)).has(true) {

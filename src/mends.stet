@@ -8,6 +8,10 @@ import ./lives { Impossibility }
 import ./rulebook { birth }
 
 pub fn find(open: [Dispute], impossible: [Impossibility], application: Application) -> Mends {
+  claim every id: Text {
+    if result.earlier.has(id) { has_later_copy(id, application) }
+  }
+
   births = application.certificates
     .filter(paper => paper.transcript.kind == birth)
     .sorted_by(paper => paper.transcript.issued)
@@ -31,6 +35,16 @@ pub fn find(open: [Dispute], impossible: [Impossibility], application: Applicati
   }
 
   mends
+}
+
+// It's a birth record, and a later copy gives all that it does.
+pub spec fn has_later_copy(id: Str, application: Application) -> Bool {
+  opaque
+  any earlier in application.certificates {
+    earlier.id == id
+      and earlier.transcript.kind == birth
+      and any later in application.certificates { later.can_replace(earlier) }
+  }
 }
 
 // The papers that have one of this row's dates even without the later copy, where it has a possible

@@ -133,14 +133,17 @@ proof fn broken_link_has_a_step(planner: Planner, section: Section) {
   }
 }
 
-// Either the deciding record is requested, or one side is corrected, or one side is removed.
+// Either impossible dates are checked, or the deciding record is requested, or one side is
+// corrected, or one side is removed.
 proof fn discrepancy_has_a_step(planner: Planner, row: Difference) {
   require planner.is_sound(), planner.assembled.differences.has(row), not row.is_excused
   claim planner.has_doubt()
 
   assembled = planner.assembled
 
-  if corrections.awaits_record(row, assembled) {
+  if assembled.impossible.first() is some(life) {
+    prove planner.has_doubt_at(assembled.section(life.generation))
+  } else if corrections.awaits_record(row, assembled) {
     // The request for that record is doubtful.
     prove planner.has_doubt_at(assembled.section(row.topic.who.generation))
   } else if corrections.can_settle(row, assembled, planner.excuses) {
