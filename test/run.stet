@@ -65,7 +65,7 @@ data Dossier is Json {
 }
 
 data Ruling is Json { generation: Int, role: Text, field: Text, values: List<Text>, reason: Text }
-data Step { action: Text }
+data Step { action: Text, generation: Int }
 data Steps is Json { steps: List<Step> }
 
 data Translation is Json {
@@ -175,6 +175,7 @@ fn main() {
   }
 
   check_rulings(api, "/rulebooks/{rulebook}/cases/{id}", dossier.excused)
+  check_copies(api, rulebook)
   check_siblings(api, id)
 
   // On Windows, :term is a kill.
@@ -194,6 +195,44 @@ fn check_rulings(api: web.Client, case: Url, rows: [Row]) {
   }
 
   if api.get_json<Dossier>("{case}/dossier").rulings != rows { panic("the rulings are wrong") }
+}
+
+// Each paper is a later copy of one record, and differs from the rest in every name, so every row
+// is weighed again without each of them. Then they all move down the line.
+fn check_copies(api: web.Client, rulebook: Str) {
+  line = longest_line()
+  id = api.post_json<Saved>("/applications", json.encode(Details { rulebook, line })).id
+  var slowest = 0s
+  for number in 0..max_papers {
+    differing = "{name(number).cut_last(' ').0} {number}"
+    mention = Mention { given: differing, surname: differing }
+    later = Transcript {
+      issued: "{2000 + number / 10}-01-1{number % 10}",
+      subject: mention,
+      father: mention,
+      mother: mention,
+      spouse: mention,
+    }
+
+    began = Clock.monotonic()
+    _ = api.post_json<Saved>("/applications/{id}/certificates?generation=5", json.encode(later))
+    slowest = max(slowest, Clock.monotonic() - began)
+  }
+
+  Console.print("The slowest copy took {slowest}.")
+  shorter = Details { rulebook, line: line[..1] + line[2..] }
+  _ = api.request("/applications/{id}", web.Request {
+    method: "PATCH",
+    body: :json(json.encode(shorter)),
+  })
+
+  removals =
+    api.get_json<Steps>("/applications/{id}/steps").steps.filter(step => step.action == "remove")
+  if removals.map(step => step.generation) != List.filled(max_papers - 1, 4) {
+    panic("the removals are wrong")
+  }
+
+  _ = api.request("/applications/{id}", web.Request { method: "DELETE" })
 }
 
 // Fills the account with siblings, each started from the one before. The last paper is translated,
