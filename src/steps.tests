@@ -404,25 +404,44 @@ test "a copy doesn't prevail if it mends nothing, says less or is no later" {
   expect not steps.any(step => step.action is :fix_line or step.certificate == "ana")
 }
 
-// The paper's own words are put right, and the registry changes its subject's given name too.
-test "whatever else is wrong, a copy that's corrected as asked isn't to be corrected back" (
-  mishaps: List<Mishap>,
-) {
+// Carlos's record has his father as Josué. If that's to be corrected, the new copy has him as
+// Carlo.
+fn expect_correction_stands(mishaps: [Mishap]) {
   var application = after(mishaps)
-  if not application.certificates.any(paper => paper.id == "giuseppe") { return }
-  for paper in copy application.certificates {
-    if paper.id == "carlos" { application.remove(paper.id) }
-  }
-
+  if application.certificates.any(paper => paper.id == "carlos") { application.remove("carlos") }
+  others = links.births_of(application, 1)
   file(edit application, "carlos", 1, samples.carlos_birth.replace("José", "Josué"))
-  asked = plan_of(application).first_where(step => step.certificate == "carlos")?.reasons else []
+  asked = reasons_for(application, "carlos")
   if not asked.any(reason => reason.contains("as Josué") and reason.ends_with("has Giuseppe.")) {
     return
   }
 
   corrected = samples.carlos_birth.replace("Carlos", "Carlo").replace("2027-02", "2027-03")
   file(edit application, "corrected", 1, corrected)
-  reasons =
-    plan_of(application).first_where(step => step.certificate == "corrected")?.reasons else []
-  expect not reasons.any(reason => reason.contains("as Carlo,"))
+
+  // Only another birth record of his that may itself mend a copy can overrule it.
+  rivals = others.filter(other => others.any(earlier => other.can_replace(earlier)))
+  for reason in reasons_for(application, "corrected").filter(each => each.contains("as Carlo,")) {
+    expect rivals.any(rival => reason.ends_with("has {rival.transcript.subject.given}."))
+  }
+}
+
+fn reasons_for(application: Application, id: Str) -> List<Text> {
+  plan_of(application).first_where(step => step.certificate == id)?.reasons else []
+}
+
+test "whatever else is wrong, a copy that's corrected as asked isn't to be corrected back" (
+  mishaps: List<Mishap>,
+) {
+  expect_correction_stands(mishaps)
+}
+
+test "a misfiled record that mends another is the only rival of a corrected copy" {
+  expect_correction_stands([
+    Mishap.duplicate(3),
+    :misfile(0, 4),
+    :misfile(5, 1),
+    :reword(5, :remarry),
+    :reword(0, :remarry),
+  ])
 }
