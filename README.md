@@ -89,7 +89,7 @@ Capitals aren't differences, and both I and İ are capitals of i. The dotless ı
 
 ## A corrected copy of a birth record
 
-A registry that corrects one name may put others right too. So a later copy of a birth record prevails if it mends a fault that the earlier would have even without it, and gives every name and date that the earlier does. The earlier is then never a reason to correct the later, whatever else agrees with it, and the line and other papers are held to the later one. A fresh copy that mends nothing gets no such preference.
+A registry that corrects one name may put others right too. So a later copy of a birth record prevails if it mends a fault that the earlier would have even without it, and gives every name and date that the earlier does. The earlier is then never a reason to correct the later, whatever else agrees with it, and the line and other papers are held to the later one. A fresh copy that mends nothing gets no such preference, and two copies that each mend one are weighed against each other as equals.
 
 ## A brother's or sister's application
 
@@ -123,7 +123,7 @@ People have no ids, so when a PATCH shortens the line, it's the oldest who is ta
 
 If anyone who is dropped has papers, the PATCH gets 409 with `person_has_papers`, and nothing is saved. Otherwise, whoever moved down keeps their papers, with the same ids, versions and translations.
 
-Two people with the same names and date of birth, or the same names and no date, can't be told apart. So if anyone moves down, and a place in the new line could be either one's, the PATCH gets that 409 too while either has papers. Give one of them a date of birth first, in a PATCH of its own.
+Two people with the same names and date of birth, or the same names and no date, can't be told apart. So if anyone moves down, and a place in the new line could be either one's, the PATCH gets that 409 too while either has papers. Tell them apart first, as by a date of birth, in a PATCH of its own.
 
 ## Impossible lives
 
@@ -157,6 +157,13 @@ Ignoring capitals, spacing and the curl of an apostrophe, working out which days
 
 Only tested are that dropping someone from the middle of the line removes their rulings, and that a shorter line keeps the rest. So are that the routes apply these rules and save what was sent, withdrawing a ruling, that no other change removes one, and the `rulings` and each row's `reason` as they're shown.
 
+**Editing the line.** It's proved that:
+- An edit keeps every paper, in order, with its id, words, version and translation, or else is refused and changes nothing.
+- Unless the line gets shorter, no edit is refused for its papers, and each paper stays at its generation.
+- In a shorter line, a paper's person is entered just as they were, or else not as anyone older was, which is a renaming.
+
+Only tested are that a shorter line is taken when nobody who is dropped has papers, which edits count as renamings, and the refusal where people were entered alike.
+
 **Blank papers and future dates.** It's proved of every new or corrected paper that a marriage record has its spouse and date, a death record has its date of death, and no date is wholly after the day of issue. It's also proved that this check refuses nothing else. A sibling's copies aren't checked again, so a paper that was saved before this rule is copied as it is. Refusing a paper or a translation that's dated after today is only tested, as are each refusal's status and message.
 
 **Translations.** It's proved that any change to a certificate's transcript leaves it untranslated, and that only a translation of its current version is taken. Whichever route saves it, a new or corrected paper is proved to be untranslated, and a corrected one to have a later version. The one exception is a paper that's copied to a sibling's application, which is translated only if its original is. That no two papers of an application share an id is checked whenever one is added.
@@ -184,10 +191,10 @@ It's also proved to run from the oldest generation down, with each of a person's
 - There's a step exactly when the dossier isn't ready, and a record is requested exactly when it's missing, with the adviser's days for getting and translating it.
 - Steps that can start now come first, doubtful ones before the rest, and then the slowest. While there's a discrepancy, an impossible life, a broken link (`not_named` or `born_too_late`) or an unfinished line, the first step is a doubtful one.
 - A person's dates are to be checked exactly when they have an impossible life, in a doubtful step of 0 days.
-- A paper is only to be corrected if it's a birth record in a broken link, or it disagrees with a paper that's trusted at least as much. The deciding record is trusted most: a person's own birth or death record, or for a spouse the marriage record. The line as it was entered is trusted least.
+- A paper is only to be corrected if it's a birth record in a broken link, or it disagrees with a name or a date that isn't listed in `impossible`. That has to be on a paper that's trusted at least as much, unless the first is a birth record with a later copy that gives all it does. The deciding record is trusted most: a person's own birth or death record, or for a spouse the marriage record. The line as it was entered is trusted least.
 - A paper is only to be removed if it's `not_accepted`, or if it's `out_of_date` or needs correcting and that person has a later one of its kind that needs no correction.
 
-Only tested are which other steps are doubtful, that each impossible row has a step of its own, which of two equal papers gives way, that a replaced copy is removed and nothing on it is lost, waiting for the deciding record, the other steps' days, all their dates and texts, the `next` step in a reply, and that following the steps ends in a ready dossier.
+Only tested are which other steps are doubtful, that each impossible row has a step of its own, which of two equal papers gives way, which copy mends another and that it prevails, that every copy is corrected while none names the parent, that a replaced copy is removed and nothing on it is lost, waiting for the deciding record or for impossible dates to be checked, that no step's reasons give an impossible date as the right one, the other steps' days, all their dates and texts, the `next` step in a reply, and that following the steps ends in a ready dossier.
 
 **Whose paper it is.** It's proved that:
 - The choice is the one person who fits on two of given name, surname and date of birth. If several fit, it's the only one of them who has the paper's date of birth, and otherwise nobody.
