@@ -75,7 +75,7 @@ Bodies are JSON, and a PATCH has only the fields that change. A refusal has an `
 | `POST …/cases/:application/rulings` | Rule on a row of the dossier, in place of any ruling that it has |
 | `DELETE …/cases/:application/rulings/:ruling_id` | Withdraw a ruling |
 
-A fresh or corrected copy may also be transcribed as a new paper. If the old one has expired or would need correcting, a step then asks to remove it. A reply that shows a new or changed paper also has the `next` step, if there is one. Below, `?` marks a field that may be left out.
+A fresh or corrected copy may also be transcribed as a new paper. If the old one has expired or is still at fault, a step then asks to remove it. A reply that shows a new or changed paper also has the `next` step, if there is one. Below, `?` marks a field that may be left out.
 
 - **A rulebook** has a `title`, the `languages` that need no translation, `papers`, groups of equivalent `given_names?` and `surnames?`, `date_tolerance_days?` and `appointment_wait_days?`.
 - **Each of its papers** has a `kind`, whom it's `of` (`applicant`, `between`, `emigrant`), when it's `required?` (`always`, `if_married`, `if_dead`, `optional`), `valid_days?`, `wait_days`, `correction_days` and `translation_days?`. The adviser names the kinds, but everyone needs a `birth`.

@@ -13,7 +13,7 @@ Tried on the built server:
 Each was seen, and each follows the rules as they're written.
 1. **A ruling can pass to another person.** Ada excuses Rossi and Rosi for Pietro, at generation 1. Ana then inserts his son Giuseppe at generation 1. The ruling now excuses Giuseppe's surname, with the reason that Ada gave for Pietro, and Pietro's is a discrepancy again. The accepted limit in README.md is only about a line that gets shorter.
 2. **A sibling's dossier can be ready on less than is known.** Only Ana's birth record says that Giuseppe died in 1965, and her line has him alive, so she's asked for his death record. Luis's application doesn't get her paper. With his own birth record, of 1968, and an appointment, it's ready, with no death record and no impossible life.
-3. **A spare copy is sent to the translator.** With an old and a fresh copy of one record in Spanish, both valid and in agreement, there are two `translate` steps and none to remove the old one. README.md's sentence in bug 1 promises that step without conditions.
+3. **A spare copy is sent to the translator.** With an old and a fresh copy of one record in Spanish, both valid and in agreement, there are two `translate` steps and none to remove the old one.
 4. **A wrong date in the line overrides the birth record.** The line has Giuseppe born in 1900, and his birth record on file has 1930. A namesake's birth record of 1900 is filed under him unasked, though rule 9 reads as if it couldn't be. The dates do show as a discrepancy.
 5. **The other parent's life isn't checked.** The line goes through the father. Ana's birth record of 1965 has her mother born in 1960 and dead in 1961, and the dossier is ready.
 6. **A translation in a language that isn't accepted replaces a good one.** The PUT gets 200, the status goes from `done` to `missing`, and the earlier translator and date are gone.
