@@ -1,4 +1,5 @@
 import json
+import ./bodies { Paper }
 import ./family { Person }
 import ./samples {
   ana_birth, carlos_birth, file, for_luis, full_application, giuseppe_marriage, new_application,
@@ -71,7 +72,7 @@ test "a sibling gets the ancestors' papers in their order, by where they're file
   file(edit hers, "ana", 0, ana_birth)
 
   // This is blank, as a paper from before that was refused may be.
-  file(edit hers, "blank", 2, carlos_birth.replace(`"birth"`, `"death"`))
+  file(edit hers, "blank", 2, Paper { ..carlos_birth, kind: "death" })
   expect for_luis(hers).certificates.map(paper => (paper.id, paper.generation, paper.transcript))
     == [
       ("copy 1", 2, hers.paper("marriage").transcript),
@@ -110,7 +111,7 @@ fn line_of(letters: Str) -> family.Line {
   })
 }
 
-const any_paper = json.decode<certificate.Transcript>(carlos_birth)
+const any_paper = json.decode<certificate.Transcript>(carlos_birth.json())
 
 // Says where an edit of the line takes a paper of this person's, or "-" if it's refused.
 fn paper_after(before: Str, after: Str, generation: Generation) -> Text {

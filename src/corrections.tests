@@ -1,4 +1,5 @@
 import json
+import ./bodies { named, Paper }
 import ./samples {
   carlos_birth, date, file, full_application, giuseppe_birth, italian_rules, rewrite,
 }
@@ -50,7 +51,7 @@ test "when two papers agree with the record and not with each other, one is corr
 test "a corrected copy of the deciding record isn't changed back to match the old one" {
   var application = full_application()
   rewrite(edit application, "giuseppe", "Rossi", "Rosso")
-  file(edit application, "corrected", 2, giuseppe_birth.replace("2026-01-15", "2027-03-01"))
+  file(edit application, "corrected", 2, Paper { ..giuseppe_birth, issued: "2027-03-01" })
   expect targets(application) == [:paper("giuseppe")]
 }
 
@@ -58,16 +59,12 @@ test "a corrected copy of the deciding record isn't changed back to match the ol
 test "a copy that contradicts every other paper is blamed alone, whenever it was issued or filed" {
   for right in full_application().certificates {
     for (from, to) in [("Rossi", "Rosso"), ("José", "Josué"), ("Maria", "Rosa"), ("1910", "1911")] {
-      wrong = json.encode(right.transcript).replace(from, to)
-      if wrong == json.encode(right.transcript) { continue }
+      says = json.encode(right.transcript)
+      if not says.contains(from) { continue }
+      wrong = json.decode<Paper>(says.replace(from, to))
       for issued in ["2020-01-01", "{right.transcript.issued}", "2027-03-01"] {
         var application = full_application()
-        file(
-          edit application,
-          "wrong",
-          right.generation,
-          wrong.replace("{right.transcript.issued}", issued),
-        )
+        file(edit application, "wrong", right.generation, Paper { ..wrong, issued })
         expect Set.of(targets(application)) == Set.of([Target.paper("wrong")])
         application.certificates.reverse()
         expect Set.of(targets(application)) == Set.of([Target.paper("wrong")])
@@ -79,19 +76,15 @@ test "a copy that contradicts every other paper is blamed alone, whenever it was
 test "where each copy has another paper on its side, the later copy decides" {
   var application = full_application()
   for id in ["giuseppe", "electoral"] { rewrite(edit application, id, "Rossi", "Rosso") }
-  file(edit application, "corrected", 2, giuseppe_birth.replace("2026-01-15", "2027-03-01"))
+  file(edit application, "corrected", 2, Paper { ..giuseppe_birth, issued: "2027-03-01" })
   if each(false, true) { application.certificates.reverse() }
   expect targets(application) == [:paper("giuseppe"), :paper("electoral")]
 }
 
 test "a paper that's to be removed isn't corrected" {
   var application = full_application()
-  file(
-    edit application,
-    "census",
-    2,
-    giuseppe_birth.replace(`"birth"`, `"census"`).replace("Rossi", "Rosi"),
-  )
+  subject = named("Giuseppe", "Rosi", born: "1910-03-04")
+  file(edit application, "census", 2, Paper { ..giuseppe_birth, kind: "census", subject })
   expect targets(application).is_empty()
 }
 
@@ -106,8 +99,12 @@ fn targets_with_copies(in_line: Text, copies: [(Str, Str)]) -> Set<Target> {
   application.details.line[1].given = in_line
   for id in ["ana", "carlos"] { application.remove(id) }
   for at, (own, father) in copies {
-    says = carlos_birth.replace("Carlos", own).replace("José", father)
-    file(edit application, "{at}", 1, says.replace("2027-02", "2026-0{at + 1}"))
+    file(edit application, "{at}", 1, Paper {
+      ..carlos_birth,
+      issued: "2026-0{at + 1}-01",
+      subject: named(own, "Rossi", born: "1945-09-20"),
+      father: named(father, "Rossi"),
+    })
   }
 
   if each(false, true) { application.certificates.reverse() }

@@ -1,3 +1,4 @@
+import ./bodies { named, Paper }
 import ./samples { file, full_application, giuseppe_marriage, italian_rules, rewrite }
 
 fn rows(application: Application, is_excused: Bool = false) -> List<Text> {
@@ -75,12 +76,8 @@ test "dates of marriage and death are compared, as are the emigrant's parents" {
 
 test "a second marriage isn't compared with the first" {
   var application = full_application()
-  file(
-    edit application,
-    "second",
-    2,
-    giuseppe_marriage.replace("Maria", "Rosa").replace("1940", "1960"),
-  )
+  second = Paper { ..giuseppe_marriage, spouse: named("Rosa", "Bianchi"), married: "1960-05-11" }
+  file(edit application, "second", 2, second)
   expect rows(application).size == 2
   rewrite(edit application, "second", `"other_marriage":false`, `"other_marriage":true`)
   expect rows(application).is_empty()

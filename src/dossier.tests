@@ -1,4 +1,5 @@
 import error
+import ./bodies { Paper }
 import ./samples {
   ana_birth, date, file, full_application, giuseppe_birth, giuseppe_marriage, italian_rules,
   new_application, rewrite, translate,
@@ -83,10 +84,10 @@ test "the line has to reach the emigrant" {
 
 test "papers that aren't required have to be accepted and valid too" {
   var application = full_application()
-  file(edit application, "baptism", 2, giuseppe_birth.replace(`"birth"`, `"baptism"`))
+  file(edit application, "baptism", 2, Paper { ..giuseppe_birth, kind: "baptism" })
   expect faults(application).is_empty()
-  file(edit application, "typo", 0, ana_birth.replace(`"birth"`, `"brith"`))
-  file(edit application, "old copy", 0, ana_birth.replace("2027-02-01", "2020-02-01"))
+  file(edit application, "typo", 0, Paper { ..ana_birth, kind: "brith" })
+  file(edit application, "old copy", 0, Paper { ..ana_birth, issued: "2020-02-01" })
   expect faults(application) == ["old copy out_of_date", "typo not_accepted"]
 }
 
@@ -131,8 +132,13 @@ test "any other record will do, even if it names a second spouse" {
 test "a paper that was saved blank, or with a date after its issue, still opens and counts" {
   var application = full_application()
   application.remove("marriage")
-  (from, to) = each((`, "married": "1940-05-11"`, ""), (`"spouse"`, `"mother"`), ("1940", "2940"))
-  file(edit application, "marriage", 2, giuseppe_marriage.replace(from, to))
+  saved = each(
+    Paper { ..giuseppe_marriage, married: none },
+    Paper { ..giuseppe_marriage, spouse: none, mother: giuseppe_marriage.spouse },
+    Paper { ..giuseppe_marriage, married: "2940-05-11" },
+  )
+
+  file(edit application, "marriage", 2, saved)
   translate(edit application, "marriage")
   expect application.paper("marriage").transcript.check_credible() fails error.Error {
     status: 400,

@@ -1,3 +1,4 @@
+import ./bodies { named, Paper }
 import ./samples { carlos_birth, file, full_application, italian_rules, new_application, rewrite }
 
 fn links(application: Application) -> List<Link> {
@@ -50,6 +51,7 @@ test "the day before is only disputed, but a month that has the child's birthday
 
 test "one copy that has the parent born too late breaks the link, whatever the others say" {
   var application = full_application()
-  file(edit application, "namesake", 1, carlos_birth.replace("1945-09-20", "2001"))
+  namesake = Paper { ..carlos_birth, subject: named("Carlos", "Rossi", born: "2001") }
+  file(edit application, "namesake", 1, namesake)
   expect links(application)[1] == :born_too_late
 }

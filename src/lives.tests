@@ -1,3 +1,4 @@
+import ./bodies { named, Paper }
 import ./dates { WrittenDate }
 import ./samples { ana_birth, file, full_application, giuseppe_marriage, rewrite }
 
@@ -44,10 +45,11 @@ test "the line's own dates don't count, and nor do the lives of those outside it
 
 test "the oldest generation comes first, and a person has one row for each rule" {
   var application = full_application()
-  file(edit application, "census", 0, ana_birth.replace(`"Carlos"`, `"Carlos", "died": "1970"`))
+  census = Paper { ..ana_birth, father: named("Carlos", "Rossi", died: "1970") }
+  file(edit application, "census", 0, census)
   rewrite(edit application, "marriage", `"born":"1910"`, `"died":"1945"`)
   for (id, married) in [("early", "1909"), ("late", "1946")] {
-    file(edit application, id, 2, giuseppe_marriage.replace("1940-05-11", married))
+    file(edit application, id, 2, Paper { ..giuseppe_marriage, married })
   }
 
   expect rows(application) == [

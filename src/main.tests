@@ -5,12 +5,15 @@ import server/access_test { Customer }
 import server/request_search
 import server/scenarios { Reply, TestClient, anonymous, as_user, day, kill, start, wait }
 import server/two_worlds
+import ./bodies { Form, named, Paper }
 import ./readings { Field, Role }
 import ./samples {
-  ana_birth, carlos_birth, details_json, giuseppe_birth, giuseppe_marriage,
-  giuseppe_no_naturalization, luis_json, rulebook_json,
+  ana_birth, carlos_birth, giuseppe_birth, giuseppe_marriage, giuseppe_no_naturalization, luis,
+  rulebook_json, sample_line,
 }
 import ./steps { Step }
+
+fn details_json(rulebook: Str) -> Text { Form { rulebook, line: sample_line }.json() }
 
 fn with_server(scenario: fn()) { scenarios.run(main, scenario) }
 
@@ -90,10 +93,13 @@ fn set_up_customer(name: Str) -> Customer {
   rules = full_rulebook_json(name)
   rulebook = owner.post("/rulebooks", rules).text_at("id")
   _ = owner.patch("/rulebooks/{rulebook}", rules.replace("120", "150"))
-  details = details_json(rulebook)
-    .replace("Ana", name)
-    .replace(`"father", "given": "C`, `"mother", "given": "C`)
-    .replace(`"line"`, `"shared": true, "line"`)
+  line = [
+    bodies.Kin { ..sample_line[0], given: name },
+    bodies.Kin { ..sample_line[1], relation: "mother" },
+    sample_line[2],
+  ]
+
+  details = Form { rulebook, line, shared: true }.json()
   path = "/applications/{owner.post("/applications", details).text_at("id")}"
   _ = owner.patch(path, `{"shared":false}`)
   _ = owner.patch(path, details.replace("07-01", "07-02"))
@@ -102,12 +108,15 @@ fn set_up_customer(name: Str) -> Customer {
     full_transcript_json(name).replace("true", "false"),
   )
   _ = owner.post("{path}/certificates?generation=1", full_transcript_json(name))
-  paper = transcribe(owner, path, carlos_birth.replace("José", name))
+  paper = transcribe(owner, path, carlos_birth.json().replace("José", name))
   _ = translate(owner, paper, 1)
   _ = owner.patch(paper, full_transcript_json(name).replace("Book 12", "Book 13"))
   _ = owner.patch(paper, `{"issued":"2027-02-03","reference":"Book 14"}`)
   _ = owner.put("{paper}/person", `{"generation":0}`)
-  _ = owner.post("{path}/certificates?generation=2", giuseppe_marriage.replace("Maria", name))
+  _ = owner.post(
+    "{path}/certificates?generation=2",
+    giuseppe_marriage.json().replace("Maria", name),
+  )
   _ = owner.get("/rulebooks/{rulebook}/cases")
   case = path.replace("/applications", "/rulebooks/{rulebook}/cases")
   _ = owner.get("{case}/certificates")
@@ -295,10 +304,10 @@ test "a transcribed certificate is linked to its person, or the applicant is ask
     ana = sign_up("ana")
     (_, path) = apply(ana, sign_up("ada"))
     papers = "{path}/certificates"
-    expect ana.post(papers, ana_birth).int_at("generation") == 0
-    expect ana.post(papers, giuseppe_marriage).text_at("person") == "Giuseppe Rossi"
+    expect ana.post(papers, ana_birth.json()).int_at("generation") == 0
+    expect ana.post(papers, giuseppe_marriage.json()).text_at("person") == "Giuseppe Rossi"
 
-    stranger = carlos_birth.replace("Carlos", "Ernesto")
+    stranger = carlos_birth.json().replace("Carlos", "Ernesto")
     expect ana.post(papers, stranger).text_at("error") == "whose_paper"
     expect ana.post("{papers}?generation=3", stranger).text_at("error") == "no_such_generation"
     expect ana.post("{papers}?generation=1", stranger).text_at("person") == "Carlos Rossi"
@@ -316,12 +325,12 @@ test "a transcript that can't be right is refused" with scenarios {
   with_server(() => {
     ana = sign_up("ana")
     (_, path) = apply(ana, sign_up("ada"))
-    for (from, to, why) in [
-      ("2026-01-15", "2027-03-02", "future"),
-      (`, "born": "1910-03-04"`, "", "date of birth"),
-      (`, "surname": "Rossi"`, "", "surname"),
+    for (paper, why) in [
+      (Paper { ..giuseppe_birth, issued: "2027-03-02" }, "future"),
+      (Paper { ..giuseppe_birth, subject: named("Giuseppe", "Rossi") }, "date of birth"),
+      (Paper { ..giuseppe_birth, subject: named("Giuseppe", born: "1910-03-04") }, "surname"),
     ] {
-      refused = ana.post("{path}/certificates", giuseppe_birth.replace(from, to))
+      refused = ana.post("{path}/certificates", paper.json())
       expect refused.status() == 400 and refused.contains(why)
     }
   })
@@ -331,13 +340,13 @@ test "correcting a certificate reopens its translation" with scenarios {
   with_server(() => {
     ana = sign_up("ana")
     (_, path) = apply(ana, sign_up("ada"))
-    paper = transcribe(ana, path, carlos_birth)
+    paper = transcribe(ana, path, carlos_birth.json())
     expect translate(ana, paper, 1, "2027-01-31").text_at("error") == "older_than_paper"
     expect translate(ana, paper, 1, "2027-03-02").text_at("error") == "future_date"
     expect translate(ana, paper, 1).text_at("translation_status") == "done"
 
     // Sending what it already says corrects nothing, and neither does filing it elsewhere.
-    expect ana.patch(paper, carlos_birth).text_at("translation_status") == "done"
+    expect ana.patch(paper, carlos_birth.json()).text_at("translation_status") == "done"
     expect ana.put("{paper}/person", `{"generation":2}`).text_at("translation_status") == "done"
 
     corrected = ana.patch(paper, `{"father":{"given":"Giuseppe"}}`)
@@ -346,7 +355,7 @@ test "correcting a certificate reopens its translation" with scenarios {
     expect translate(ana, paper, 1).text_at("error") == "wrong_version"
 
     // Undoing the correction is a correction too.
-    expect ana.patch(paper, carlos_birth).text_at("translation_status") == "reopened"
+    expect ana.patch(paper, carlos_birth.json()).text_at("translation_status") == "reopened"
     kill()
     start([])
     expect ana.get("{path}/certificates").text_at("certificates.0.translation_status") == "reopened"
@@ -358,7 +367,7 @@ test "a translation that races with a correction never counts for the new text" 
   with_server(() => {
     ana = sign_up("ana")
     (_, path) = apply(ana, sign_up("ada"))
-    paper = transcribe(ana, path, carlos_birth)
+    paper = transcribe(ana, path, carlos_birth.json())
     statuses = simulate(only: [], () => tasks.map_index(3, i => match i {
       0 => translate(ana, paper, 1).status()
       1 => ana.patch(paper, `{"father":{"given":"Giuseppe"}}`).status()
@@ -378,7 +387,7 @@ test "a misfiled certificate can be moved or removed" with scenarios {
   with_server(() => {
     ana = sign_up("ana")
     (_, path) = apply(ana, sign_up("ada"))
-    paper = transcribe(ana, path, giuseppe_birth)
+    paper = transcribe(ana, path, giuseppe_birth.json())
     expect ana.put("{paper}/person", `{"generation":3}`).text_at("error") == "no_such_generation"
     moved = ana.put("{paper}/person", `{"generation":1}`)
     expect moved.text_at("person") == "Carlos Rossi"
@@ -390,7 +399,8 @@ test "a misfiled certificate can be moved or removed" with scenarios {
 }
 
 fn send_copy(client: TestClient, application: Str, i: Int) -> Reply {
-  client.with_header("idempotency-key", "key-{i}").post("{application}/certificates", ana_birth)
+  client.with_header("idempotency-key", "key-{i}")
+    .post("{application}/certificates", ana_birth.json())
 }
 
 // This runs many times, each with a different fault inside `simulate`: a crash, a power loss, a
@@ -418,7 +428,7 @@ test "whatever fails, an acknowledged correction is kept, and reopens the transl
   with_server(() => {
     ana = sign_up("ana")
     (_, path) = apply(ana, ana)
-    paper = transcribe(ana, path, carlos_birth)
+    paper = transcribe(ana, path, carlos_birth.json())
     expect translate(ana, paper, 1).status() == 200
     reply = simulate(() => ana.patch(paper, `{"reference":"Book 12"}`))
 
@@ -443,7 +453,7 @@ test "nobody else can tell that Ana has a paper" with scenarios {
     _ = worlds.secretly(
       owner: ana,
       outsiders: [bo, anonymous()],
-      () => ana.post("{path}/certificates", giuseppe_birth),
+      () => ana.post("{path}/certificates", giuseppe_birth.json()),
     )
 
     ruling = "rulings/{ana.get("{path}/dossier").text_at("rulings.0.id")}"
@@ -467,11 +477,12 @@ test "not even her adviser can tell that Ana has applied" with scenarios {
       .text_at("id")
 
     expect ada.patch("/rulebooks/{rulebook}", `{"languages":["it","es"]}`).status() == 200
-    expect ada.post("/applications/{own}/certificates", carlos_birth).status() == 201
-    expect ada.post("/applications/{hidden}/certificates", carlos_birth).status() == 404
+    expect ada.post("/applications/{own}/certificates", carlos_birth.json()).status() == 201
+    expect ada.post("/applications/{hidden}/certificates", carlos_birth.json()).status() == 404
 
     expect ada.patch("/applications/{own}", `{"shared":true}`).status() == 200
-    expect ada.post("/applications/{own}/certificates?generation=0", ana_birth).status() == 201
+    expect ada.post("/applications/{own}/certificates?generation=0", ana_birth.json()).status()
+      == 201
     ruling = ruling_json(0, "subject", "given", ["Ada", "Ana"])
     cases = "/rulebooks/{rulebook}/cases"
     expect ada.post("{cases}/{hidden}/rulings", ruling).status() == 404
@@ -483,8 +494,13 @@ test "not even her adviser can tell that Ana has applied" with scenarios {
 
 // Transcribes and translates every paper that the sample needs.
 fn gather_papers(client: TestClient, application: Str) {
-  _ = transcribe(client, application, giuseppe_birth)
-  for transcript in [ana_birth, carlos_birth, giuseppe_marriage, giuseppe_no_naturalization] {
+  _ = transcribe(client, application, giuseppe_birth.json())
+  for transcript in [
+    ana_birth.json(),
+    carlos_birth.json(),
+    giuseppe_marriage.json(),
+    giuseppe_no_naturalization.json(),
+  ] {
     expect translate(client, transcribe(client, application, transcript), 1).status() == 200
   }
 }
@@ -520,8 +536,10 @@ test "a row of the table quotes each paper's own words, beside its id" with scen
   with_server(() => {
     ana = sign_up("ana")
     (_, path) = apply(ana, sign_up("ada"))
-    own = ana.post("{path}/certificates", carlos_birth.replace("Carlos", "CARLOS")).text_at("id")
-    childs = ana.post("{path}/certificates", ana_birth.replace("Carlos", "Carlo")).text_at("id")
+    own = ana.post("{path}/certificates", carlos_birth.json().replace("Carlos", "CARLOS"))
+      .text_at("id")
+    childs =
+      ana.post("{path}/certificates", ana_birth.json().replace("Carlos", "Carlo")).text_at("id")
     row = """
       \{"generation":1,"role":"subject","person":"Carlos Rossi","field":"given","readings":[
       \{"value":"CARLOS","source":"the birth record of Carlos Rossi","certificate":"{own}"},
@@ -543,20 +561,20 @@ test "an applicant who does each next step ends with a ready dossier" with scena
     expect first.text_at("steps.0.start_by") == "2027-03-03"
 
     for (transcript, next) in [
-      (giuseppe_birth, "Request the no naturalization record of Giuseppe Rossi."),
-      (giuseppe_no_naturalization, "Request the marriage record of Giuseppe Rossi."),
-      (giuseppe_marriage, "Request the birth record of Carlos Rossi."),
-      (carlos_birth, "Request the birth record of Ana Rossi."),
+      (giuseppe_birth.json(), "Request the no naturalization record of Giuseppe Rossi."),
+      (giuseppe_no_naturalization.json(), "Request the marriage record of Giuseppe Rossi."),
+      (giuseppe_marriage.json(), "Request the birth record of Carlos Rossi."),
+      (carlos_birth.json(), "Request the birth record of Ana Rossi."),
     ] {
       expect ana.post(papers, transcript).text_at("next.text") == next
     }
 
-    var last = ana.post(papers, ana_birth.replace("Carlos", "Carlo"))
+    var last = ana.post(papers, ana_birth.json().replace("Carlos", "Carlo"))
     expect last.text_at("next.action") == "correct"
     expect last.text_at("next.reasons.0")
       == "It gives the given name of Carlos Rossi as Carlo, but the birth record of Carlos Rossi has Carlos."
 
-    last = ana.patch("{papers}/{last.text_at("next.certificate")}", ana_birth)
+    last = ana.patch("{papers}/{last.text_at("next.certificate")}", ana_birth.json())
     for version in [1, 1, 1, 2] {
       expect ana.get("{path}/dossier").json_at("ready") == "false"
       expect last.text_at("next.action") == "translate"
@@ -578,7 +596,8 @@ test "an applicant who transcribes a fresh copy isn't sent for another" with sce
     renewal = ana.get("{path}/steps")
     expect renewal.text_at("steps.0.action") == "renew"
 
-    fresh = transcribe(ana, path, giuseppe_no_naturalization.replace("2027-02-01", "2027-03-01"))
+    fresh =
+      transcribe(ana, path, giuseppe_no_naturalization.json().replace("2027-02-01", "2027-03-01"))
     last = translate(ana, fresh, 1)
     expect last.text_at("next.action") == "remove"
     expect last.text_at("next.certificate") == renewal.text_at("steps.0.certificate")
@@ -1329,7 +1348,7 @@ fn Case.started_by(self, reply: Reply) -> Case {
   Case { ..self, path, ids }
 }
 
-fn Case.send_luis(self) -> Reply { @ana.post("{@path}/sibling", luis_json) }
+fn Case.send_luis(self) -> Reply { @ana.post("{@path}/sibling", luis.json()) }
 
 fn Case.start_luis(self) -> Case { @started_by(@send_luis()) }
 
@@ -1387,9 +1406,9 @@ test "a sibling who is refused adds no application" with scenarios {
   with_server(() => {
     (hers, bea) = (open_ready_case(), sign_up("bea"))
     path = "{hers.path}/sibling"
-    missing = hers.ana.post("/applications/made-up/sibling", luis_json)
+    missing = hers.ana.post("/applications/made-up/sibling", luis.json())
     expect missing.status() == 404
-    for body in [luis_json, "\{}", "\{", ""] {
+    for body in [luis.json(), "\{}", "\{", ""] {
       for refused in [
         bea.post(path, body),
         bea.post(path, body, :text),
@@ -1402,10 +1421,10 @@ test "a sibling who is refused adds no application" with scenarios {
     for (from, to, why) in [
       (`"applicant"`, `"father"`, "must be the applicant"),
       (`"dead"`, `"emigrant": true, "dead"`, "can't be the emigrant"),
-      (`"surname": "Rossi", `, "", "surname"),
+      (`"surname":"Rossi",`, "", "surname"),
       (`"dead"`, `"shared": true, "dead"`, "shared"),
     ] {
-      refused = hers.ana.post(path, luis_json.replace(from, to))
+      refused = hers.ana.post(path, luis.json().replace(from, to))
       expect refused.status() == 400 and refused.contains(why)
     }
 
@@ -1491,7 +1510,7 @@ test "a sibling's case isn't shared or ruled on just because hers is" with scena
   with_server(() => {
     (ada, hers, _) = ada_and_ruling()
     before = hers.views()
-    expect ada.post("{hers.path}/sibling", luis_json).status() == 404
+    expect ada.post("{hers.path}/sibling", luis.json()).status() == 404
 
     his = hers.start_luis()
     expect his.ana.get(his.path).json_at("shared") == "false"
@@ -1510,7 +1529,7 @@ test "a sibling's case isn't shared or ruled on just because hers is" with scena
 
 test "a line of one starts a sibling with no papers, and a retry starts no other" with scenarios {
   with_server(() => {
-    alone = "[{luis_json.replace("Luis", "Ana").replace("1968-09-12", "1965-06-01")}]"
+    alone = "[{luis.json().replace("Luis", "Ana").replace("1968-09-12", "1965-06-01")}]"
     hers = open_case([her_birth], alone)
     retrying = Case { ..hers, ana: hers.ana.with_header("idempotency-key", "key") }
     (first, second) = (retrying.send_luis(), retrying.send_luis())

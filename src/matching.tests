@@ -1,3 +1,4 @@
+import ./bodies { named, Paper }
 import ./rulebook { Rulebook }
 import ./samples { file, giuseppe_birth, italian_rules, new_application }
 
@@ -82,12 +83,8 @@ test "a date of birth that two people share decides nothing" {
 fn with_records(ancestors: [Person], dates: [Str], kind: Str = "birth") -> Application {
   var application = application_with(ancestors)
   for born in dates {
-    file(
-      edit application,
-      born,
-      1,
-      giuseppe_birth.replace("1910-03-04", born).replace("birth", kind),
-    )
+    subject = named("Giuseppe", "Rossi", born)
+    file(edit application, born, 1, Paper { ..giuseppe_birth, kind, subject })
   }
 
   application

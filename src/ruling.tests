@@ -1,4 +1,5 @@
 import ./application { Application }
+import ./bodies { named, Paper }
 import ./dossier { Dossier }
 import ./readings { Role }
 import ./samples {
@@ -95,7 +96,7 @@ test "of two copies, the one that a ruling reconciles with the rest isn't correc
   var application = full_application()
   rewrite(edit application, "marriage", "Maria", "Mara")
   translate(edit application, "marriage")
-  later = giuseppe_marriage.replace("Maria", "Rosa").replace("2026-11-01", "2027-01-01")
+  later = Paper { ..giuseppe_marriage, issued: "2027-01-01", spouse: named("Rosa", "Bianchi") }
   file(edit application, "later", 2, later)
   rule_on(edit application, topic(2, :spouse, :given), ["Mara", "María"])
   expect to_do(application) == ["correct later"]
@@ -103,7 +104,8 @@ test "of two copies, the one that a ruling reconciles with the rest isn't correc
 
 test "a ruling doesn't excuse a parent who was born too late" {
   var application = full_application()
-  file(edit application, "namesake", 2, giuseppe_birth.replace("1910-03-04", "1950"))
+  namesake = Paper { ..giuseppe_birth, subject: named("Giuseppe", "Rossi", born: "1950") }
+  file(edit application, "namesake", 2, namesake)
   rule_on(edit application, topic(2, :subject, :born), ["1910", "1910-03-04", "1950"])
   expect discrepancies(application).is_empty()
   expect dossier_of(application).section(2).link == :born_too_late

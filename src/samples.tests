@@ -2,6 +2,7 @@
 import json
 import time
 import ./application { Application, Details }
+import ./bodies { Form, Kin, named, Paper }
 import ./certificate { Certificate, Transcript, Translation }
 import ./dates { Day }
 import ./family { Applicant, Generation }
@@ -35,61 +36,64 @@ pub const rulebook_json = """
 
 pub fn italian_rules() -> Rulebook { json.decode<Rulebook>(rulebook_json) }
 
-pub const line_json = """
-  [
-    \{"relation": "applicant", "given": "Ana", "surname": "Rossi", "born": "1975-06-01",
-      "married": false, "dead": false},
-    \{"relation": "father", "given": "Carlos", "surname": "Rossi", "married": false, "dead": false},
-    \{"relation": "father", "given": "Giuseppe", "surname": "Rossi", "born": "1910",
-      "married": true, "dead": false, "emigrant": true}
-  ]
-  """
-
-pub fn details_json(rulebook: Str) -> Text {
-  "\{\"rulebook\": \"{rulebook}\", \"appointment\": \"2027-07-01\", \"line\": {line_json}}"
-}
+pub const sample_line: List<Kin> = [
+  Kin { relation: "applicant", given: "Ana", born: "1975-06-01" },
+  Kin { given: "Carlos" },
+  Kin { given: "Giuseppe", born: "1910", married: true, emigrant: true },
+]
 
 // Ana Rossi's application, before she has any papers.
 pub fn new_application(rulebook: Str = "italy") -> Application {
-  Application { details: json.decode<Details>(details_json(rulebook)) }
+  Application { details: json.decode<Details>(Form { rulebook, line: sample_line }.json()) }
 }
 
 // The five papers that her application needs. Giuseppe is José in Argentina.
-pub const ana_birth = """
-  \{"kind": "birth", "language": "es", "issued": "2027-02-01",
-    "subject": \{"given": "Ana", "surname": "Rossi", "born": "1975-06-01"},
-    "father": \{"given": "Carlos", "surname": "Rossi"}}
-  """
+pub const ana_birth = Paper {
+  kind: "birth",
+  language: "es",
+  issued: "2027-02-01",
+  subject: named("Ana", "Rossi", born: "1975-06-01"),
+  father: named("Carlos", "Rossi"),
+}
 
-pub const carlos_birth = """
-  \{"kind": "birth", "language": "es", "issued": "2027-02-01",
-    "subject": \{"given": "Carlos", "surname": "Rossi", "born": "1945-09-20"},
-    "father": \{"given": "José", "surname": "Rossi"},
-    "mother": \{"given": "María", "surname": "Blanco"}}
-  """
+pub const carlos_birth = Paper {
+  kind: "birth",
+  language: "es",
+  issued: "2027-02-01",
+  subject: named("Carlos", "Rossi", born: "1945-09-20"),
+  father: named("José", "Rossi"),
+  mother: named("María", "Blanco"),
+}
 
-pub const giuseppe_birth = """
-  \{"kind": "birth", "language": "it", "issued": "2026-01-15",
-    "subject": \{"given": "Giuseppe", "surname": "Rossi", "born": "1910-03-04"},
-    "father": \{"given": "Luigi"}}
-  """
+pub const giuseppe_birth = Paper {
+  kind: "birth",
+  language: "it",
+  issued: "2026-01-15",
+  subject: named("Giuseppe", "Rossi", born: "1910-03-04"),
+  father: named("Luigi"),
+}
 
-pub const giuseppe_marriage = """
-  \{"kind": "marriage", "language": "es", "issued": "2026-11-01", "married": "1940-05-11",
-    "subject": \{"given": "José", "surname": "Rossi", "born": "1910"},
-    "spouse": \{"given": "Maria", "surname": "Bianchi"}}
-  """
+pub const giuseppe_marriage = Paper {
+  kind: "marriage",
+  language: "es",
+  issued: "2026-11-01",
+  subject: named("José", "Rossi", born: "1910"),
+  spouse: named("Maria", "Bianchi"),
+  married: "1940-05-11",
+}
 
-pub const giuseppe_no_naturalization = """
-  \{"kind": "no_naturalization", "language": "es", "issued": "2027-02-01",
-    "subject": \{"given": "Giuseppe", "surname": "Rossi", "born": "1910-03-04"}}
-  """
+pub const giuseppe_no_naturalization = Paper {
+  kind: "no_naturalization",
+  language: "es",
+  issued: "2027-02-01",
+  subject: named("Giuseppe", "Rossi", born: "1910-03-04"),
+}
 
 pub fn date(text: Str) -> Day { time.Date.parse(text) else panic("that's no date") }
 
 // Adds a paper under this id.
-pub fn file(edit application: Application, id: Str, generation: Generation, transcript: Str) {
-  application.add(Certificate(id, generation, json.decode<Transcript>(transcript)))
+pub fn file(edit application: Application, id: Str, generation: Generation, paper: Paper) {
+  application.add(Certificate(id, generation, json.decode<Transcript>(paper.json())))
 }
 
 // Corrects a paper, by replacing a piece of its JSON.
@@ -138,15 +142,12 @@ pub fn full_application() -> Application {
   application
 }
 
-pub const luis_json = """
-  \{"relation": "applicant", "given": "Luis", "surname": "Rossi", "born": "1968-09-12",
-    "married": false, "dead": false}
-  """
+pub const luis = Kin { relation: "applicant", given: "Luis", born: "1968-09-12" }
 
 // Starts her brother's application, whose papers are "copy 1", "copy 2" and so on.
 pub fn for_luis(application: Application) -> Application {
   var copies = 0
-  application.for_sibling(json.decode<Applicant>(luis_json), () => {
+  application.for_sibling(json.decode<Applicant>(luis.json()), () => {
     copies += 1
     "copy {copies}"
   })

@@ -1,6 +1,8 @@
+import ./bodies { named, Paper }
 import ./certificate { Transcript }
 import ./samples {
-  ana_birth, date, file, full_application, italian_rules, new_application, rewrite,
+  ana_birth, carlos_birth, date, file, full_application, giuseppe_birth, giuseppe_marriage,
+  giuseppe_no_naturalization, italian_rules, new_application, rewrite,
 }
 
 fn plan_of(application: Application, today: Str = "2027-03-01") -> List<Step> {
@@ -55,7 +57,7 @@ test "a difference about a second spouse doesn't wait for the record of the line
 test "removing a paper is doubtful if that settles a difference" {
   var application = full_application()
   application.remove("giuseppe")
-  file(edit application, "census", 0, ana_birth.replace(`"birth"`, `"census"`))
+  file(edit application, "census", 0, Paper { ..ana_birth, kind: "census" })
   expect outline(application) == ["request birth 2: 120", "remove census 0: 0"]
   rewrite(edit application, "census", "Carlos", "Carlo")
   expect outline(application) == ["remove census 0: 0?", "request birth 2: 120"]
@@ -200,10 +202,11 @@ test "transcribing the fresh copy that a step asks for ends the asking" (mishaps
 test "once a corrected copy is transcribed, all that's left is to remove the old one" {
   right = full_application().certificates[each(0..5)]
   rewording = each(Rewording.misspell, :redate)
-  (from, to) = replacement(rewording)
   var application = full_application()
-  wrong = json.encode(right.transcript).replace(from, to).replace(`"issued":"202`, `"issued":"201`)
-  file(edit application, "old", right.generation, wrong)
+  application.add(Certificate("old", right.generation, right.transcript))
+  for (from, to) in [replacement(rewording), replacement(:age)] {
+    rewrite(edit application, "old", from, to)
+  }
 
   // Born a century later, Carlos would be too young a father, and Giuseppe a husband too.
   checks = if rewording is :redate { right.generation } else { 0 }
@@ -217,7 +220,7 @@ test "once a corrected copy is transcribed, all that's left is to remove the old
 test "the step to remove a copy allows that the later one may be of another record" {
   var application = full_application()
   rewrite(edit application, "electoral", "2027-02-01", "2020-02-01")
-  file(edit application, "later", 2, samples.giuseppe_no_naturalization)
+  file(edit application, "later", 2, giuseppe_no_naturalization)
   expect plan_of(application).first_where(step => step.certificate == "electoral")?.text
     == "Remove this copy of the no naturalization record of Giuseppe Rossi, if your later one is of the same record. If not, have it renewed."
 }
@@ -225,13 +228,8 @@ test "the step to remove a copy allows that the later one may be of another reco
 test "a copy isn't given up for a later one that says less, or that's wrong" {
   var application = full_application()
   rewrite(edit application, "ana", "2027-02-01", "2020-02-01")
-  (from, to) = each(
-    (`"father": {"given": "Carlos", "surname": "Rossi"}`, `"reference": "Extract"`),
-    (`"Carlos", "surname": "Rossi"`, `"Carlos"`),
-    ("Carlos", "Carlo"),
-  )
-
-  file(edit application, "later", 0, ana_birth.replace(from, to))
+  father = each(none, named("Carlos"), named("Carlo", "Rossi"))
+  file(edit application, "later", 0, Paper { ..ana_birth, father })
   expect plan_of(application).first_where(step => step.certificate == "ana")?.action == :renew
 }
 
@@ -267,12 +265,12 @@ test "each copy is to be corrected, and nothing else, just while none names the 
     else => {}
   }
 
-  (copies, full) = (each(1..=3), `"father": {"given": "Carlos", "surname": "Rossi"}`)
+  (copies, full) = (each(1..=3), named("Carlos", "Rossi"))
   var is_named = false
   for at in 0..copies {
-    father = each(full, `"father": {"given": "Carlos"}`, `"reference": "Extract"`)
+    father = each(none, named("Carlos"), full)
     issued = each("2020-02-01", "2027-02-01")
-    file(edit application, "{at}", 0, ana_birth.replace(full, father).replace("2027-02-01", issued))
+    file(edit application, "{at}", 0, Paper { ..ana_birth, issued, father })
     is_named = is_named or father == full
   }
 
@@ -291,17 +289,14 @@ test "whichever dates are wrong, no step asks for one that the dossier calls imp
   application.details.line[2].born = dates.WrittenDate.read(each("1910", "1940"))
   born = ["1910-03-04", "1911-03-04", "1940-03-04"]
   died = ["1990-01-01", "1939-01-01"]
-  father = "\"José\", \"born\": \"{each(born)}\", \"died\": \"{each(died)}\""
-  file(edit application, "carlos", 1, samples.carlos_birth.replace(`"José"`, father))
-  file(edit application, "birth", 2, samples.giuseppe_birth.replace("1910-03-04", each(born)))
-  file(edit application, "marriage", 2, samples.giuseppe_marriage.replace("1910", each(born)))
-  death = samples.giuseppe_no_naturalization.replace("no_naturalization", "death")
-  file(
-    edit application,
-    "death",
-    2,
-    death.replace(`"born": "1910-03-04"`, "\"died\": \"{each(died)}\""),
-  )
+  father = named("José", "Rossi", born: each(born), died: each(died))
+  on_birth = named("Giuseppe", "Rossi", born: each(born))
+  on_marriage = named("José", "Rossi", born: each(born))
+  on_death = named("Giuseppe", "Rossi", died: each(died))
+  file(edit application, "carlos", 1, Paper { ..carlos_birth, father })
+  file(edit application, "birth", 2, Paper { ..giuseppe_birth, subject: on_birth })
+  file(edit application, "marriage", 2, Paper { ..giuseppe_marriage, subject: on_marriage })
+  file(edit application, "death", 2, Paper { kind: "death", language: "es", subject: on_death })
 
   assembled = dossier.assemble(application, italian_rules(), date("2027-03-01"))
   impossible = assembled.impossible.flat_map(row => row.readings.map(reading => reading.written))
@@ -326,24 +321,31 @@ test "whichever dates are wrong, no step asks for one that the dossier calls imp
 // What may be wrong with the old copy of Carlos's birth record.
 type Flaw = father_misspelled | father_unnamed | mother_outvoted | born_too_late | too_young
 
-fn with_flaw(edit application: Application, flaw: Flaw) -> Text {
-  right = samples.carlos_birth
+// Only his own papers give his mother's year of birth.
+const true_record = Paper { ..carlos_birth, mother: named("María", "Blanco", born: "1915") }
+
+const with_josue = Paper { ..carlos_birth, father: named("Josué", "Rossi") }
+
+fn with_flaw(edit application: Application, flaw: Flaw) -> Paper {
   match flaw {
-    :father_misspelled => right.replace("José", "Josué")
-    :father_unnamed => right.replace(`"José", "surname": "Rossi"`, `"José"`)
-    :born_too_late => right.replace("1945-09-20", "1985-09-20")
-    :too_young => right.replace("1945-09-20", "1970-09-20")
+    :father_misspelled => with_josue
+    :father_unnamed => Paper { ..carlos_birth, father: named("José") }
+    :born_too_late => Paper { ..carlos_birth, subject: named("Carlos", "Rossi", "1985-09-20") }
+    :too_young => Paper { ..carlos_birth, subject: named("Carlos", "Rossi", "1970-09-20") }
     :mother_outvoted => {
-      // Only his own papers give her year of birth, and two of them agree.
-      mother = `"Blanco", "born": "1915"`
       for kind in ["marriage", "death"] {
-        says = right.replace("birth", kind).replace(`"Blanco"`, mother)
-        file(edit application, "his {kind}", 1, says)
+        file(edit application, "his {kind}", 1, Paper { ..true_record, kind })
       }
 
-      right.replace(`"Blanco"`, `"Blanco", "born": "1916"`)
+      Paper { ..carlos_birth, mother: named("María", "Blanco", born: "1916") }
     }
   }
+}
+
+// A copy that has him as Carlo.
+fn as_carlo(take record: Paper, issued: Str) -> Paper {
+  record.subject.given = "Carlo"
+  Paper { ..record, issued }
 }
 
 // The old copy also has him as Carlo, and so may the line, his daughter's record and an extract.
@@ -351,9 +353,8 @@ test "whichever fault a later copy mends, and whatever agrees with the old one, 
   var application = full_application()
   application.remove("carlos")
   flawed = with_flaw(edit application, each(Flaw.all))
-  file(edit application, "old", 1, flawed.replace("Carlos", "Carlo").replace("2027-02", "2027-01"))
-  mended = samples.carlos_birth.replace(`"Blanco"`, `"Blanco", "born": "1915"`)
-  file(edit application, "new", 1, mended)
+  file(edit application, "old", 1, as_carlo(flawed, issued: "2027-01-01"))
+  file(edit application, "new", 1, true_record)
 
   var expected: List<Text> = ["remove old"]
   if each(false, true) {
@@ -367,9 +368,8 @@ test "whichever fault a later copy mends, and whatever agrees with the old one, 
   }
 
   if each(false, true) {
-    extract =
-      json.decode<Transcript>(mended.replace("Carlos", "Carlo").replace("2027-02", "2026-12"))
-    application.add(Certificate("extract", 1, Transcript { ..extract, father: none, mother: none }))
+    extract = Paper { ..true_record, father: none, mother: none }
+    file(edit application, "extract", 1, as_carlo(extract, issued: "2026-12-01"))
     expected.push("remove extract")
   }
 
@@ -384,20 +384,19 @@ test "whichever fault a later copy mends, and whatever agrees with the old one, 
 // Each of these copies has Carlo, against the line, his daughter's record and the old copy.
 test "a copy doesn't prevail if it mends nothing, says less or is no later" {
   var application = full_application()
-  right = samples.carlos_birth
-  flawed = right.replace("José", "Josué")
+  (right, flawed) = (carlos_birth, with_josue)
   (earlier, later, issued) = each(
-    (right, right, "2027-03"),
-    (flawed, flawed, "2027-03"),
-    (flawed, right.replace("José", "Pepe"), "2027-03"),
-    (flawed, right.replace(`"María", "surname": "Blanco"`, `"María"`), "2027-03"),
-    (flawed, right, "2027-02"),
-    (flawed, right, "2027-01"),
+    (right, right, "2027-03-01"),
+    (flawed, flawed, "2027-03-01"),
+    (flawed, Paper { ..right, father: named("Pepe", "Rossi") }, "2027-03-01"),
+    (flawed, Paper { ..right, mother: named("María") }, "2027-03-01"),
+    (flawed, right, "2027-02-01"),
+    (flawed, right, "2027-01-01"),
   )
 
   application.remove("carlos")
   file(edit application, "old", 1, earlier)
-  file(edit application, "new", 1, later.replace("Carlos", "Carlo").replace("2027-02", issued))
+  file(edit application, "new", 1, as_carlo(later, issued))
   if each(false, true) { application.certificates.reverse() }
   steps = plan_of(application)
   expect steps.first_where(step => step.certificate == "new")?.action == :correct
@@ -410,20 +409,19 @@ fn expect_correction_stands(mishaps: [Mishap]) {
   var application = after(mishaps)
   if application.certificates.any(paper => paper.id == "carlos") { application.remove("carlos") }
   others = links.births_of(application, 1)
-  file(edit application, "carlos", 1, samples.carlos_birth.replace("José", "Josué"))
+  file(edit application, "carlos", 1, with_josue)
   asked = reasons_for(application, "carlos")
   if not asked.any(reason => reason.contains("as Josué") and reason.ends_with("has Giuseppe.")) {
     return
   }
 
-  corrected = samples.carlos_birth.replace("Carlos", "Carlo").replace("2027-02", "2027-03")
-  file(edit application, "corrected", 1, corrected)
+  file(edit application, "corrected", 1, as_carlo(carlos_birth, issued: "2027-03-01"))
 
   // Only another birth record of his that may itself mend a copy can overrule it.
   rivals = others.filter(other => others.any(earlier => other.can_replace(earlier)))
-  for reason in reasons_for(application, "corrected").filter(each => each.contains("as Carlo,")) {
-    expect rivals.any(rival => reason.ends_with("has {rival.transcript.subject.given}."))
-  }
+  expect reasons_for(application, "corrected")
+    .filter(reason => reason.contains("as Carlo,"))
+    .all(reason => rivals.any(rival => reason.ends_with("has {rival.transcript.subject.given}.")))
 }
 
 fn reasons_for(application: Application, id: Str) -> List<Text> {
