@@ -51,3 +51,12 @@ pub data Form is Json {
 }
 
 pub fn Form.json(self) -> Text { json.encode(self) }
+
+pub fn translation_json(version: Int, date: Str) -> Text {
+  json.object()
+    .put("version", version)
+    .put("language", "it")
+    .put("translator", "T. Ferro")
+    .put("date", date)
+    .finish()
+}

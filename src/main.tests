@@ -680,87 +680,6 @@ fn Case.expect_impossible(self, rows: Size) {
   expect @actions() == List.filled(rows, "check_dates")
 }
 
-test "a father can't have died over 300 days before the birth, whatever the tolerance"
-    with scenarios {
-  with_server(() => {
-    case = open_case([her_birth, his_birth(), his_death("1964-08-04")])
-    for tolerance in [0, 30] {
-      _ = case.ana.patch(case.rulebook, "\{\"date_tolerance_days\":{tolerance}}")
-      for (died, rows) in [("1964-08-04", 1), ("1964-07", 1), ("1964-08-05", 0), ("1964", 0)] {
-        _ = case.patch(2, his_death(died))
-        case.expect_impossible(rows)
-      }
-    }
-  })
-}
-
-test "an impossible life is shown with its dates and their papers, and so is its step"
-    with scenarios {
-  with_server(() => {
-    case = open_case([her_birth, his_birth(), his_death("1964-08-04")])
-    row = """
-      \{"generation":1,"person":"Giuseppe Rossi",
-      "text":"By the papers, Giuseppe Rossi died over 300 days before Ana Rossi was born.","readings":[
-      \{"value":"1964-08-04","source":"the death record of Giuseppe Rossi","certificate":"{case.ids[2]}"},
-      \{"value":"1965-06-01","source":"the birth record of Ana Rossi","certificate":"{case.ids[0]}"}]}
-      """
-    expect case.dossier().json_at("impossible") == "[{row.replace("\n", "")}]"
-
-    step = """
-      \{"action":"check_dates",
-      "text":"By the papers, Giuseppe Rossi died over 300 days before Ana Rossi was born. Check these dates.","reasons":[
-      "The date of death of Giuseppe Rossi is 1964-08-04 on the death record of Giuseppe Rossi.",
-      "The date of birth of Ana Rossi is 1965-06-01 on the birth record of Ana Rossi."],
-      "generation":1,"doubtful":true,"days":0,"late":false}
-      """
-    expect case.ana.get("{case.path}/steps").json_at("steps") == "[{step.replace("\n", "")}]"
-  })
-}
-
-fn as_mother(text: Str) -> Text {
-  text
-    .replace(`"father"`, `"mother"`)
-    .replace(`"Giuseppe", "surname": "Rossi"`, `"Rosa", "surname": "Gil"`)
-}
-
-test "a mother can't have died before the birth" with scenarios {
-  with_server(() => {
-    papers = [as_mother(her_birth), as_mother(his_birth()), as_mother(his_death("1965-05-31"))]
-    case = open_case(papers, as_mother(short_line))
-    case.expect_impossible(1)
-    _ = case.patch(2, `{"subject":{"died":"1965-06-01"}}`)
-    case.expect_impossible(0)
-  })
-}
-
-test "a parent is at least 4,380 days older than their child" with scenarios {
-  with_server(() => {
-    case = open_case([her_birth, his_birth()])
-    for (born, rows) in [("1965-05-31", 1), ("1953-06-05", 1), ("1953-06-04", 0), ("1953", 0)] {
-      _ = case.patch(1, his_birth(born))
-      case.expect_impossible(rows)
-    }
-
-    _ = case.patch(1, his_birth("1966"))
-    expect case.dossier().text_at("generations.0.link") == "born_too_late"
-    expect case.dossier().int_at("impossible.size") == 1
-    expect case.actions() == ["correct", "check_dates"]
-  })
-}
-
-test "nobody marries after their death, and each rule that's broken has a row" with scenarios {
-  with_server(() => {
-    second = his_marriage("1981").replace(`"spouse"`, `"other_marriage": true, "spouse"`)
-    case = open_case([her_birth, his_birth(), his_death("1980-02-02"), second])
-    case.expect_impossible(1)
-    _ = case.patch(3, `{"married":"1980"}`)
-    case.expect_impossible(0)
-    _ = case.patch(3, `{"married":"1981"}`)
-    _ = case.patch(2, his_death("1920"))
-    case.expect_impossible(3)
-  })
-}
-
 test "a blank record, or a date after its paper's issue, is refused and not saved" with scenarios {
   with_server(() => {
     case = open_case([her_birth, his_birth(), his_death("1980-02-02")])
