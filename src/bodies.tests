@@ -60,3 +60,19 @@ pub fn translation_json(version: Int, date: Str) -> Text {
     .put("date", date)
     .finish()
 }
+
+pub fn ruling_json(
+  generation: Int,
+  role: Str,
+  field: Str,
+  values: [Text],
+  reason: Str = "The consulate ignores accents.",
+) -> Text {
+  json.object()
+    .put("generation", generation)
+    .put("role", role)
+    .put("field", field)
+    .put("values", copy values)
+    .put("reason", reason)
+    .finish()
+}

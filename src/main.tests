@@ -5,7 +5,7 @@ import server/access_test { Customer }
 import server/request_search
 import server/scenarios { Reply, TestClient, anonymous, as_user, day, kill, start, wait }
 import server/two_worlds
-import ./bodies { Form, named, Paper }
+import ./bodies { Form, named, Paper, ruling_json }
 import ./readings { Field, Role }
 import ./samples {
   ana_birth, carlos_birth, giuseppe_birth, giuseppe_marriage, giuseppe_no_naturalization, luis,
@@ -39,22 +39,6 @@ fn translate(client: TestClient, paper: Str, version: Int, date: Str = "2027-03-
     .put("translator", "T. Ferro")
     .put("date", date)
   client.put("{paper}/translation", body.finish())
-}
-
-fn ruling_json(
-  generation: Int,
-  role: Str,
-  field: Str,
-  values: [Text],
-  reason: Str = "The consulate ignores accents.",
-) -> Text {
-  json.object()
-    .put("generation", generation)
-    .put("role", role)
-    .put("field", field)
-    .put("values", copy values)
-    .put("reason", reason)
-    .finish()
 }
 
 // These two use every optional field, with the customer's name in each text so that a leak shows.
@@ -236,26 +220,6 @@ test "an applicant enters their line, moves the appointment and withdraws" with 
     expect ada.delete(rulebook).text_at("error") == "rulebook_in_use"
     expect ana.delete(path).status() == 204
     expect ada.delete(rulebook).status() == 204
-  })
-}
-
-test "an application is shared only when its applicant says so, and a move unshares it"
-    with scenarios {
-  with_server(() => {
-    (ana, ada) = (sign_up("ana"), sign_up("ada"))
-    (_, path) = apply(ana, ada)
-    expect ana.get(path).json_at("shared") == "false"
-    expect ana.patch(path, `{"shared":true}`).json_at("shared") == "true"
-
-    // Naming the rulebook that it already follows isn't a move.
-    same = details_json(ana.get(path).text_at("rulebook"))
-    expect ana.patch(path, same).json_at("shared") == "true"
-
-    other = details_json(ada.post("/rulebooks", rulebook_json).text_at("id"))
-      .replace(`"line"`, `"shared": true, "line"`)
-    expect ana.patch(path, other).json_at("shared") == "false"
-    expect ana.get(path).json_at("shared") == "false"
-    expect ana.post("/applications", other).json_at("shared") == "true"
   })
 }
 
@@ -669,17 +633,6 @@ fn Case.actions(self) -> List<Text> {
   List.filled_by(Size(shown.int_at("steps.size")), at => shown.text_at("steps.{at}.action"))
 }
 
-// Checks that this many impossible things about her parent are all that holds the dossier back.
-fn Case.expect_impossible(self, rows: Size) {
-  shown = @dossier()
-  expect shown.json_at("ready") == "{rows == 0}"
-  expect shown.text_at("generations.0.link") == if rows == 0 { "linked" } else { "disputed" }
-  expect shown.text_at("generations.1.link") == "linked"
-  expect shown.int_at("discrepancies.size") == 0 and shown.int_at("impossible.size") == rows
-  for at in 0..rows { expect shown.int_at("impossible.{at}.generation") == 1 }
-  expect @actions() == List.filled(rows, "check_dates")
-}
-
 test "a blank record, or a date after its paper's issue, is refused and not saved" with scenarios {
   with_server(() => {
     case = open_case([her_birth, his_birth(), his_death("1980-02-02")])
@@ -836,82 +789,6 @@ fn Case.rule(self, member: TestClient, ruling: Str) -> Reply {
 
 const case_views: List<Text> = ["", "/certificates", "/dossier", "/steps"]
 
-fn Case.expect_hidden_from(self, adviser: TestClient) {
-  expect adviser.get("{@rulebook}/cases").json_at("cases") == "[]"
-  for view in case_views {
-    hidden = adviser.get("{@advisers_path()}{view}")
-    expect hidden.status() == 404
-    expect hidden.body == adviser.get("{@rulebook}/cases/made-up{view}").body
-  }
-
-  expect @rule(adviser, gomez_ruling()).status() == 404
-  expect @rule(adviser, "\{}").status() == 404
-}
-
-fn Case.expect_forbidden_to(self, member: TestClient) {
-  paths =
-    case_views.flat_map(view => ["{@advisers_path()}{view}", "{@rulebook}/cases/made-up{view}"])
-  writes = [@advisers_path(), "{@rulebook}/cases/made-up"].flat_map(path => [
-    member.post("{path}/rulings", gomez_ruling()),
-    member.post("{path}/rulings", "\{}"),
-    member.delete("{path}/rulings/made-up"),
-  ])
-
-  for refused in (paths + ["{@rulebook}/cases"]).map(path => member.get(path)) + writes {
-    expect refused.status() == 403 and refused.text_at("error") == "not_its_adviser"
-  }
-}
-
-test "an adviser sees a case just while it's shared, and nobody else does" with scenarios {
-  with_server(() => {
-    (ada, case) = ada_and_case()
-    case.expect_hidden_from(ada)
-
-    case.share()
-    expect ada.get("{case.rulebook}/cases").json_at("cases")
-      == "[\{\"id\":\"{case.id()}\",\"applicant\":\"Ana Rossi\",\"appointment\":\"2027-07-01\"}]"
-    for view in case_views {
-      shown = ada.get("{case.advisers_path()}{view}")
-      expect shown.status() == 200 and shown.body == case.ana.get("{case.path}{view}").body
-      expect ada.get("{case.path}{view}").status() == 404
-    }
-
-    expect ada.patch(case.path, `{"appointment":"2027-09-15"}`).status() == 404
-    case.expect_forbidden_to(sign_up("bea"))
-    case.expect_forbidden_to(case.ana)
-
-    // It isn't under her other rulebook, or under one that doesn't exist.
-    Case { ..case, rulebook: "/rulebooks/{enter_strict_rules(ada)}" }.expect_hidden_from(ada)
-    expect ada.get("/rulebooks/made-up/cases/{case.id()}").status() == 404
-
-    case.share(false)
-    case.expect_hidden_from(ada)
-  })
-}
-
-test "cases are listed by appointment, with none last, and then by id" with scenarios {
-  with_server(() => {
-    (ada, ana, bea) = (sign_up("ada"), sign_up("ana"), sign_up("bea"))
-    rulebook = enter_strict_rules(ada)
-    details = details_json(rulebook).replace(`"line"`, `"shared": true, "line"`)
-    ids = [
-      (bea, "null"),
-      (ana, "null"),
-      (bea, `"2027-07-01"`),
-      (ana, `"2027-07-01"`),
-      (ana, `"2999-12-31"`),
-      (bea, `"2020-01-01"`),
-    ].map(((client, appointment)) => {
-      client.post("/applications", details.replace(`"2027-07-01"`, appointment)).text_at("id")
-    })
-
-    expect ana.post("/applications", details_json(rulebook)).status() == 201
-    listed = ada.get("/rulebooks/{rulebook}/cases")
-    expect List.filled_by(Size(listed.int_at("cases.size")), at => listed.text_at("cases.{at}.id"))
-      == [ids[5]] + ids[2..4].sorted() + [ids[4]] + ids[..2].sorted()
-  })
-}
-
 // Returns Ada, Ana's shared case, and the reply to Ada's ruling on Gómez and Gomez.
 fn ada_and_ruling() -> (TestClient, Case, Reply) {
   (ada, case) = ada_and_case()
@@ -925,290 +802,8 @@ fn Case.expect_ready(self) {
   expect @dossier().json_at("ready") == "true" and @actions().is_empty()
 }
 
-// There's no ruling, and Ana's birth record is to be corrected.
-fn Case.expect_unruled(self) {
-  shown = @dossier()
-  expect shown.json_at("ready") == "false" and shown.json_at("rulings") == "[]"
-  expect shown.int_at("discrepancies.size") == 1 and shown.json_at("excused") == "[]"
-  expect shown.text_at("discrepancies.0.field") == "surname"
-  @expect_to_correct(@ids[0])
-}
-
-fn Case.expect_to_correct(self, paper_id: Str) {
-  expect @actions() == ["correct"]
-  expect @ana.get("{@path}/steps").text_at("steps.0.certificate") == paper_id
-}
-
-test "a ruling excuses a difference in one case, until it's withdrawn" with scenarios {
-  with_server(() => {
-    (ada, case, made) = ada_and_ruling()
-    case.expect_ready()
-    ruling = """
-      \{"id":"{made.text_at("id")}","generation":1,"role":"spouse","field":"surname",
-      "values":["Gómez","Gomez"],"reason":"The consulate ignores accents.","date":"2027-03-01"}
-      """
-    shown = case.dossier()
-    expect made.body == ruling.replace("\n", "") and shown.json_at("rulings") == "[{made.body}]"
-    expect shown.text_at("excused.0.reason") == "The consulate ignores accents."
-
-    beas = open_gomez_case(sign_up("bea"), case.rulebook.trim_prefix("/rulebooks/"))
-    beas.share()
-    beas.expect_unruled()
-
-    path = "rulings/{made.text_at("id")}"
-    expect ada.delete("{beas.advisers_path()}/{path}").status() == 404
-    expect ada.delete("{case.advisers_path()}/{path}").status() == 204
-    expect ada.delete("{case.advisers_path()}/{path}").status() == 404
-    case.expect_unruled()
-  })
-}
-
-test "a ruling covers any paper with its values, and no third value" with scenarios {
-  with_server(() => {
-    (ada, case, first) = ada_and_ruling()
-    _ = case.patch(0, `{"issued":"2027-03-01"}`)
-    widow = `"spouse": {"given": "Rosa", "surname": "GOMEZ"}, "subject"`
-    papers = "{case.path}/certificates"
-    death = case.ana.post(papers, his_death("1980-02-02").replace(`"subject"`, widow)).text_at("id")
-    case.expect_ready()
-
-    _ = case.ana.patch("{papers}/{death}", `{"spouse":{"surname":"Gomes"}}`)
-    listed = case.dossier()
-    expect listed.int_at("discrepancies.0.readings.size") == 3
-    expect not listed.json_at("discrepancies").contains("reason")
-    case.expect_to_correct(death)
-
-    _ = ada.patch(case.rulebook, `{"surnames":[["Gomez","Gomes"]]}`)
-    expect case.dossier().int_at("discrepancies.size") == 1
-
-    second = case.rule(ada, gomez_ruling(["Gómez", "Gomez", "Gomes"]))
-    case.expect_ready()
-    expect case.dossier().json_at("rulings") == "[{second.body}]"
-    expect ada.delete("{case.advisers_path()}/rulings/{first.text_at("id")}").status() == 404
-  })
-}
-
-test "a ruling that's refused saves nothing" with scenarios {
-  with_server(() => {
-    (ada, case) = ada_and_case()
-    expect case.rule(ada, gomez_ruling()).status() == 404
-    case.share()
-    expect case.rule(case.ana, gomez_ruling()).status() == 403
-
-    for ruling in [
-      gomez_ruling(["Gómez", "Gomes"]),
-      gomez_ruling(["Gómez", "Gomez", ""]),
-      ruling_json(1, "subject", "surname", ["Gómez", "Gomez"]),
-      ruling_json(2, "spouse", "surname", ["Gómez", "Gomez"]),
-    ] {
-      refused = case.rule(ada, ruling)
-      expect refused.status() == 409 and refused.text_at("error") == "no_such_difference"
-    }
-
-    for ruling in [
-      gomez_ruling(["Gomez", "GOMEZ"]),
-      gomez_ruling(["Gomez"]),
-      gomez_ruling(List.filled_by(11, at => "Gomez {at}")),
-      ruling_json(1, "subject", "born", ["1930", "1930"]),
-    ]
-        + ["", "   ", "\u{a0}", "é".repeat(501)].map(reason => {
-          ruling_json(1, "spouse", "surname", ["Gómez", "Gomez"], reason)
-        }) {
-      expect case.rule(ada, ruling).status() == 400
-    }
-
-    expect case.ana.patch(case.path, `{"rulings":[]}`).status() == 400
-    case.expect_unruled()
-
-    longest = ruling_json(1, "spouse", "surname", [" GÓMEZ", "gomez"], "é".repeat(500))
-    expect case.rule(ada, longest).json_at("values") == `[" GÓMEZ","gomez"]`
-    case.expect_ready()
-  })
-}
-
-test "a ruling on dates links a parent, but doesn't excuse an impossible life" with scenarios {
-  with_server(() => {
-    (ada, case) = ada_and_case()
-    case.share()
-    _ = case.patch(2, `{"spouse":{"surname":"Gómez"},"subject":{"born":"1930"}}`)
-
-    // These agree, so the dossier has no such row.
-    expect case.rule(ada, ruling_json(1, "subject", "born", ["1930-03-04", "1930"])).status() == 409
-
-    _ = case.patch(2, `{"subject":{"born":"1931"}}`)
-    expect case.dossier().text_at("generations.0.link") == "disputed"
-    expect case.rule(ada, ruling_json(1, "subject", "born", ["1930", "1931"])).status() == 409
-    _ = case.rule(ada, ruling_json(1, "subject", "born", ["1930-03-04", "1931"]))
-    case.expect_impossible(0)
-
-    _ = case.patch(2, `{"subject":{"born":"1931-05"}}`)
-    expect case.dossier().int_at("discrepancies.size") == 1
-
-    _ = case.patch(2, `{"subject":{"born":"1954"}}`)
-    _ = case.rule(ada, ruling_json(1, "subject", "born", ["1930-03-04", "1954"]))
-    expect case.dossier().text_at("excused.0.field") == "born"
-    case.expect_impossible(1)
-  })
-}
-
 fn Case.set_line(self, line: Str) {
   expect @ana.patch(@path, "\{\"line\": {line}}").status() == 200
-}
-
-test "a ruling outlasts sharing, a restart and an edit, but not a change of relation"
-    with scenarios {
-  with_server(() => {
-    (ada, case, made) = ada_and_ruling()
-    case.share(false)
-    kill()
-    start([])
-    expect ada.delete("{case.advisers_path()}/rulings/{made.text_at("id")}").status() == 404
-    case.expect_ready()
-
-    line = short_line.replace(`"emigrant"`, `"born": "1930-03-04", "emigrant"`)
-    case.set_line(line)
-    case.expect_ready()
-
-    case.set_line(line.replace("father", "mother"))
-    case.set_line(line)
-    case.expect_unruled()
-  })
-}
-
-test "a case that moves to another rulebook is unshared, and loses its rulings" with scenarios {
-  with_server(() => {
-    (ada, case, _) = ada_and_ruling()
-    (adas, bea) = (case.ana.get(case.path).text_at("rulebook"), sign_up("bea"))
-    beas = enter_strict_rules(bea)
-    for rulebook in [beas, adas] {
-      moved = case.ana.patch(
-        case.path,
-        json.object().put("shared", true).put("rulebook", rulebook).finish(),
-      )
-      expect moved.json_at("shared") == "false"
-      case.expect_unruled()
-      case.expect_hidden_from(ada)
-      Case { ..case, rulebook: "/rulebooks/{beas}" }.expect_hidden_from(bea)
-    }
-  })
-}
-
-test "rulings on other marriages outlast their adviser, whose name gives a newcomer nothing"
-    with scenarios {
-  with_server(() => {
-    (ada, case) = ada_and_case()
-    case.share()
-    _ = case.patch(2, `{"spouse":{"surname":"Gómez"}}`)
-    for (spouse, married) in [
-      (`"Eva", "surname": "Paz"`, "1952"),
-      (`"Ida", "surname": "Sol"`, "1980"),
-    ] {
-      other = his_marriage(married)
-        .replace(`"Eva"`, spouse)
-        .replace(`"spouse"`, `"other_marriage": true, "spouse"`)
-      _ = transcribe(case.ana, case.path, other)
-    }
-
-    expect case.dossier().int_at("discrepancies.size") == 3
-    for (field, a, b) in [
-      ("married", "1952", "1980"),
-      ("given", "Eva", "Ida"),
-      ("surname", "Paz", "Sol"),
-    ] {
-      expect case.rule(ada, ruling_json(1, "other_spouse", field, [a, b])).status() == 201
-    }
-
-    case.expect_ready()
-    expect ada.delete("/me").status() == 204
-    wait(day)
-    case.expect_ready()
-    case.expect_forbidden_to(sign_up("ada"))
-  })
-}
-
-test "rulings are listed in the order of the rows, even when no paper has their values"
-    with scenarios {
-  with_server(() => {
-    (ada, case) = ada_and_case()
-    case.share()
-    _ = case.patch(
-      0,
-      `{"subject":{"given":"Anna"},"mother":{"given":"Rose"},"father":{"surname":"Rosi"}}`,
-    )
-    made = [
-      ruling_json(0, "subject", "given", ["Ana", "Anna"]),
-      gomez_ruling(),
-      ruling_json(1, "subject", "surname", ["Rossi", "Rosi"]),
-      ruling_json(1, "spouse", "given", ["Rosa", "Rose"]),
-    ].map(ruling => case.rule(ada, ruling).body)
-    in_order = "[{made[2]},{made[3]},{made[1]},{made[0]}]"
-    expect case.dossier().json_at("rulings") == in_order
-
-    // Once the rulebook is enough, that row shows no reason.
-    _ = ada.patch(case.rulebook, `{"surnames":[["Rossi","Rosi"]]}`)
-    expect not case.dossier().json_at("excused.0").contains("reason")
-    expect case.dossier().json_at("excused.1").contains("reason")
-
-    expect case.ana.delete("{case.path}/certificates/{case.ids[0]}").status() == 204
-    expect case.dossier().json_at("excused") == "[]"
-      and case.dossier().json_at("rulings") == in_order
-  })
-}
-
-test "a ruling names no parent, files no paper and reopens no translation" with scenarios {
-  with_server(() => {
-    (ada, case) = ada_and_case()
-    case.share()
-    papers = "{case.path}/certificates"
-    _ = case.patch(0, `{"language":"es","father":{"given":"Pepe","surname":null}}`)
-    expect translate(case.ana, "{papers}/{case.ids[0]}", 2).status() == 200
-    before = case.ana.get(papers).body
-
-    expect case.rule(ada, ruling_json(1, "subject", "given", ["Pepe", "Giuseppe"])).status() == 201
-    expect case.ana.get(papers).body == before
-    expect case.dossier().text_at("generations.0.link") == "not_named"
-    expect case.ana.post(papers, his_death("1980").replace("Giuseppe", "Pepe")).text_at("error")
-      == "whose_paper"
-  })
-}
-
-test "a ruling that races with the applicant's changes undoes none of them" with scenarios {
-  with_server(() => {
-    (ada, case) = ada_and_case()
-    case.share()
-    is_moved = each(false, true)
-    leave = if is_moved {
-      "\{\"rulebook\":\"{enter_strict_rules(ada)}\"}"
-    } else {
-      `{"shared":false}`
-    }
-
-    statuses = simulate(only: [], () => tasks.map_index(3, i => match i {
-      0 => case.rule(ada, gomez_ruling()).status()
-      1 => case.patch(0, `{"reference":"Book 12"}`).status()
-      else => case.ana.patch(case.path, leave).status()
-    }))
-
-    expect statuses == [201, 200, 200] or statuses == [404, 200, 200]
-    expect case.ana.get(case.path).json_at("shared") == "false"
-    expect case.ana.get("{case.path}/certificates").contains("Book 12")
-    if statuses[0] == 201 and not is_moved { case.expect_ready() } else { case.expect_unruled() }
-  })
-}
-
-test "whatever fails, an acknowledged ruling is kept, and a retry doesn't replace it"
-    with scenarios {
-  with_server(() => {
-    (ada, case) = ada_and_case()
-    case.share()
-    retrying = ada.with_header("idempotency-key", "key")
-    reply = simulate(() => case.rule(retrying, gomez_ruling()))
-    if reply.end is :status(201) { expect case.dossier().json_at("rulings") == "[{reply.body}]" }
-
-    retry = case.rule(retrying, gomez_ruling())
-    expect case.dossier().json_at("rulings") == "[{retry.body}]"
-    if reply.end is :status(201) { expect retry.body == reply.body }
-  })
 }
 
 fn birth_naming_both(given: Str, born: Str) -> Text {

@@ -168,3 +168,10 @@ pub fn Case.remove(self, paper: Size) {
 pub fn Case.change_rules(self, changes: Str) {
   expect @adviser.patch(@rulebook_path(), changes).status() == 200
 }
+
+pub fn Case.rule(self, ruling: Str) -> Reply { @adviser.post("{@advisers_path()}/rulings", ruling) }
+
+// `made` is the reply to a ruling.
+pub fn Case.withdraw(self, made: Reply) -> Reply {
+  @adviser.delete("{@advisers_path()}/rulings/{made.text_at("id")}")
+}

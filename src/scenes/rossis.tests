@@ -1,6 +1,6 @@
 // A plain rulebook, and a family whose line and papers a scene can vary. Unless a scene changes
 // them, the papers are in Italian, never expire and agree with the line.
-import ../bodies { Kin, named, Named, Paper }
+import ../bodies { Kin, named, Named, Paper, ruling_json }
 
 // It has no groups and no tolerance.
 pub const plain_rules = """
@@ -39,4 +39,19 @@ pub fn his_marriage(married: Text?, spouse: Named? = named("Eva")) -> Paper {
 
 pub fn his_death(died: Text?) -> Paper {
   Paper { kind: "death", subject: named("Giuseppe", "Rossi", died: died) }
+}
+
+pub fn birth_naming_both(child: Kin) -> Paper {
+  child.birth(father: named("Giuseppe", "Rossi"), mother: named("Rosa", "Gómez"))
+}
+
+// Ana's birth record has her mother as Gómez, and the marriage record has Gomez.
+pub const gomez_papers: List<Paper> = [
+  birth_naming_both(ana_rossi),
+  his_birth(),
+  his_marriage("1960-05-05", named("Rosa", "Gomez")),
+]
+
+pub fn gomez_ruling(values: [Text] = ["Gómez", "Gomez"]) -> Text {
+  ruling_json(1, "spouse", "surname", values)
 }
