@@ -734,43 +734,6 @@ test "a curled apostrophe is no difference, and a missing one is" with scenarios
   })
 }
 
-// In the scenes below, Ada is the adviser. Her rulebook has no groups and no tolerance.
-const strict_rules = """
-  \{"title": "Strict", "languages": ["it"], "papers": [
-    \{"kind": "birth", "of": ["applicant", "between", "emigrant"], "wait_days": 20,
-      "correction_days": 90},
-    \{"kind": "marriage", "of": ["emigrant"], "required": "if_married", "wait_days": 30,
-      "correction_days": 90},
-    \{"kind": "death", "of": ["emigrant"], "required": "if_dead", "wait_days": 15,
-      "correction_days": 60}]}
-  """
-
-// Ana's birth record has her mother as Rosa Gómez, and the marriage record has Rosa Gomez. They're
-// papers 0 and 2.
-fn open_gomez_case(client: TestClient, rulebook: Str) -> Case {
-  details =
-    "\{\"rulebook\": \"{rulebook}\", \"appointment\": \"2027-07-01\", \"line\": {short_line}}"
-  path = "/applications/{client.post("/applications", details).text_at("id")}"
-  transcripts = [
-    her_birth.replace(`"father"`, `"mother": {"given": "Rosa", "surname": "Gómez"}, "father"`),
-    his_birth(),
-    his_marriage("1960-05-05").replace(`"Eva"`, `"Rosa", "surname": "Gomez"`),
-  ]
-
-  ids = transcripts.map(transcript => client.post("{path}/certificates", transcript).text_at("id"))
-  Case { ana: client, rulebook: "/rulebooks/{rulebook}", path, ids }
-}
-
-fn enter_strict_rules(adviser: TestClient) -> Text {
-  adviser.post("/rulebooks", strict_rules).text_at("id")
-}
-
-// Returns Ada, and Ana's case, which isn't shared yet.
-fn ada_and_case() -> (TestClient, Case) {
-  ada = sign_up("ada")
-  (ada, open_gomez_case(sign_up("ana"), enter_strict_rules(ada)))
-}
-
 fn Case.id(self) -> Text { @path.trim_prefix("/applications/") }
 
 fn Case.advisers_path(self) -> Text { "{@rulebook}/cases/{@id()}" }
@@ -779,24 +742,11 @@ fn Case.share(self, is_shared: Bool = true) {
   expect @ana.patch(@path, "\{\"shared\":{is_shared}}").status() == 200
 }
 
-fn gomez_ruling(values: [Text] = ["Gómez", "Gomez"]) -> Text {
-  ruling_json(1, "spouse", "surname", values)
-}
-
 fn Case.rule(self, member: TestClient, ruling: Str) -> Reply {
   member.post("{@advisers_path()}/rulings", ruling)
 }
 
 const case_views: List<Text> = ["", "/certificates", "/dossier", "/steps"]
-
-// Returns Ada, Ana's shared case, and the reply to Ada's ruling on Gómez and Gomez.
-fn ada_and_ruling() -> (TestClient, Case, Reply) {
-  (ada, case) = ada_and_case()
-  case.share()
-  made = case.rule(ada, gomez_ruling())
-  expect made.status() == 201
-  (ada, case, made)
-}
 
 fn Case.expect_ready(self) {
   expect @dossier().json_at("ready") == "true" and @actions().is_empty()
@@ -804,39 +754,6 @@ fn Case.expect_ready(self) {
 
 fn Case.set_line(self, line: Str) {
   expect @ana.patch(@path, "\{\"line\": {line}}").status() == 200
-}
-
-fn birth_naming_both(given: Str, born: Str) -> Text {
-  her_birth
-    .replace("Ana", given)
-    .replace("1965-06-01", born)
-    .replace(`"father"`, `"mother": {"given": "Rosa", "surname": "Gómez"}, "father"`)
-}
-
-// Giuseppe is married here. Ana's birth record is paper 0, his is 1, and his marriage record is 2.
-// That one is in Spanish, and isn't translated yet.
-fn open_untranslated_case() -> Case {
-  (ana, rulebook) = (sign_up("ana"), enter_strict_rules(sign_up("ada")))
-  line = short_line.replace(`"Rossi", "married": false`, `"Rossi", "married": true`)
-  details = "\{\"rulebook\": \"{rulebook}\", \"appointment\": \"2027-07-01\", \"line\": {line}}"
-  path = "/applications/{ana.post("/applications", details).text_at("id")}"
-  transcripts = [
-    birth_naming_both("Ana", "1965-06-01"),
-    his_birth(),
-    his_marriage("1960-05-05")
-      .replace(`"Eva"`, `"Rosa", "surname": "Gómez"`)
-      .replace(`"it"`, `"es"`),
-  ]
-
-  ids = transcripts.map(transcript => ana.post("{path}/certificates", transcript).text_at("id"))
-  Case { ana, rulebook: "/rulebooks/{rulebook}", path, ids }
-}
-
-fn open_ready_case() -> Case {
-  case = open_untranslated_case()
-  case.translate(2, version: 1)
-  case.expect_ready()
-  case
 }
 
 fn Case.translate(self, paper: Size, version: Int) {
@@ -847,265 +764,6 @@ fn Case.translate(self, paper: Size, version: Int) {
 fn Case.papers(self) -> Reply { @ana.get("{@path}/certificates") }
 
 fn Case.views(self) -> List<Text> { case_views.map(view => @ana.get("{@path}{view}").body) }
-
-fn Case.application_count(self) -> Int { @ana.get("/applications").int_at("applications.size") }
-
-// Returns the application that this reply started.
-fn Case.started_by(self, reply: Reply) -> Case {
-  expect reply.status() == 201
-  path = "/applications/{reply.text_at("id")}"
-  papers = @ana.get("{path}/certificates")
-  ids = List.filled_by(Size(papers.int_at("certificates.size")), at => {
-    papers.text_at("certificates.{at}.id")
-  })
-
-  Case { ..self, path, ids }
-}
-
-fn Case.send_luis(self) -> Reply { @ana.post("{@path}/sibling", luis.json()) }
-
-fn Case.start_luis(self) -> Case { @started_by(@send_luis()) }
-
-test "a brother's application starts with the ancestors' papers, and hers is as it was"
-    with scenarios {
-  with_server(() => {
-    hers = open_ready_case()
-    before = hers.views()
-    made = hers.send_luis()
-    his = hers.started_by(made)
-    details = hers.ana.get(hers.path)
-    expect his.path != hers.path and made.body == his.ana.get(his.path).body
-    expect made.text_at("rulebook") == details.text_at("rulebook")
-    expect not made.body.contains("appointment")
-    expect made.int_at("line.size") == 2 and made.json_at("line.1") == details.json_at("line.1")
-    expect made.text_at("line.0.given") == "Luis" and made.text_at("line.0.born") == "1968-09-12"
-
-    listed = hers.ana.get("/applications")
-    expect listed.int_at("applications.size") == 2
-    expect listed.contains(hers.id()) and listed.contains(his.id())
-
-    (originals, copies) = (hers.papers(), his.papers())
-    expect his.ids.size == 2 and Set.of(hers.ids + his.ids).size == 5
-    for at, status in ["not_needed", "done"] {
-      paper = "certificates.{at}"
-      expect copies.int_at("{paper}.generation") == 1 and copies.int_at("{paper}.version") == 1
-      expect copies.json_at("{paper}.transcript")
-        == originals.json_at("certificates.{at + 1}.transcript")
-      expect copies.text_at("{paper}.translation_status") == status
-    }
-
-    expect copies.json_at("certificates.1.translation")
-      == `{"version":1,"language":"it","translator":"T. Ferro","date":"2026-12-01"}`
-    expect hers.views() == before
-  })
-}
-
-test "a brother needs only his own birth record and an appointment" with scenarios {
-  with_server(() => {
-    his = open_ready_case().start_luis()
-    expect his.dossier().text_at("generations.0.link") == "child_birth_missing"
-    expect his.dossier().text_at("generations.1.link") == "birth_missing"
-    expect his.actions() == ["request", "book_appointment"]
-    expect his.ana.get("{his.path}/steps").text_at("steps.0.text")
-      == "Request the birth record of Luis Rossi."
-
-    filed = his.ana.post("{his.path}/certificates", birth_naming_both("Luis", "1968-09-12"))
-    expect filed.int_at("generation") == 0
-    _ = his.ana.patch(his.path, `{"appointment":"2027-07-01"}`)
-    his.expect_ready()
-  })
-}
-
-test "a sibling who is refused adds no application" with scenarios {
-  with_server(() => {
-    (hers, bea) = (open_ready_case(), sign_up("bea"))
-    path = "{hers.path}/sibling"
-    missing = hers.ana.post("/applications/made-up/sibling", luis.json())
-    expect missing.status() == 404
-    for body in [luis.json(), "\{}", "\{", ""] {
-      for refused in [
-        bea.post(path, body),
-        bea.post(path, body, :text),
-        hers.ana.post("/applications/made-up/sibling", body),
-      ] {
-        expect refused.status() == 404 and refused.body == missing.body
-      }
-    }
-
-    for (from, to, why) in [
-      (`"applicant"`, `"father"`, "must be the applicant"),
-      (`"dead"`, `"emigrant": true, "dead"`, "can't be the emigrant"),
-      (`"surname":"Rossi",`, "", "surname"),
-      (`"dead"`, `"shared": true, "dead"`, "shared"),
-    ] {
-      refused = hers.ana.post(path, luis.json().replace(from, to))
-      expect refused.status() == 400 and refused.contains(why)
-    }
-
-    expect hers.application_count() == 1
-      and bea.get("/applications").json_at("applications") == "[]"
-
-    for _ in 1..20 { expect hers.send_luis().status() == 201 }
-    details = details_json(hers.rulebook.trim_prefix("/rulebooks/"))
-    too_many = hers.send_luis()
-    expect too_many.status() == 409
-      and too_many.body == hers.ana.post("/applications", details).body
-    expect hers.ana.post(path, "\{}").status() == 400
-    expect hers.application_count() == 20
-  })
-}
-
-test "a translation of a later version counts for the copy, and a missing one is still missing"
-    with scenarios {
-  with_server(() => {
-    hers = open_untranslated_case()
-    for reference in ["Book 12", "Book 13"] {
-      _ = hers.patch(2, json.object().put("reference", reference).finish())
-    }
-
-    early = hers.start_luis()
-    hers.translate(2, version: 3)
-    expect early.papers().text_at("certificates.1.translation_status") == "missing"
-    expect early.actions().count(action => action == "translate") == 1
-
-    late = hers.start_luis()
-    expect late.papers().int_at("certificates.1.version") == 1
-    expect late.papers().text_at("certificates.1.translation_status") == "done"
-    expect late.actions() == ["request", "book_appointment"]
-  })
-}
-
-// Her translation is of version 1, which is also the copy's.
-test "a translation that a correction reopened doesn't count for the copy either" with scenarios {
-  with_server(() => {
-    hers = open_ready_case()
-    _ = hers.patch(2, `{"reference":"Book 12"}`)
-    his = hers.start_luis()
-    _ = transcribe(his.ana, his.path, birth_naming_both("Luis", "1968-09-12"))
-    _ = his.ana.patch(his.path, `{"appointment":"2027-07-01"}`)
-    kill()
-    start([])
-    expect his.papers().text_at("certificates.1.translation_status") == "reopened"
-    expect his.papers().json_at("certificates.1.translation")
-      == `{"version":0,"language":"it","translator":"T. Ferro","date":"2026-12-01"}`
-    expect his.dossier().json_at("ready") == "false" and his.actions() == ["translate"]
-    expect his.start_luis().papers().text_at("certificates.1.translation_status") == "reopened"
-
-    his.translate(1, version: 1)
-    his.expect_ready()
-    expect hers.actions() == ["translate"]
-  })
-}
-
-test "a change to one sibling's application never shows in the other's" with scenarios {
-  with_server(() => {
-    hers = open_ready_case()
-    (before, his) = (hers.views(), hers.start_luis())
-    expect his.patch(0, `{"subject":{"surname":"Rosi"}}`).int_at("version") == 2
-    expect his.dossier().int_at("discrepancies.size") == 1
-    expect Case { ..his, ids: hers.ids }.patch(1, `{"reference":"Book 12"}`).status() == 404
-    hers.expect_ready()
-    expect hers.views() == before
-
-    kept = his.views()
-    expect hers.patch(2, `{"reference":"Book 12"}`).status() == 200
-    hers.set_line(short_line.replace("Giuseppe", "José"))
-    expect his.views() == kept
-
-    expect hers.ana.delete(hers.path).status() == 204
-    kill()
-    start([])
-    expect his.views() == kept and his.papers().int_at("certificates.size") == 2
-    expect his.papers().text_at("certificates.1.translation_status") == "done"
-  })
-}
-
-test "a sibling's case isn't shared or ruled on just because hers is" with scenarios {
-  with_server(() => {
-    (ada, hers, _) = ada_and_ruling()
-    before = hers.views()
-    expect ada.post("{hers.path}/sibling", luis.json()).status() == 404
-
-    his = hers.start_luis()
-    expect his.ana.get(his.path).json_at("shared") == "false"
-    expect ada.get("{hers.rulebook}/cases").int_at("cases.size") == 1
-    expect ada.get(his.advisers_path()).status() == 404
-    _ = transcribe(his.ana, his.path, birth_naming_both("Luis", "1968-09-12"))
-    expect his.dossier().json_at("rulings") == "[]"
-    expect his.dossier().int_at("discrepancies.size") == 1
-
-    his.share()
-    expect his.rule(ada, gomez_ruling()).status() == 201
-    expect his.dossier().int_at("discrepancies.size") == 0
-    expect hers.views() == before
-  })
-}
-
-test "a line of one starts a sibling with no papers, and a retry starts no other" with scenarios {
-  with_server(() => {
-    alone = "[{luis.json().replace("Luis", "Ana").replace("1968-09-12", "1965-06-01")}]"
-    hers = open_case([her_birth], alone)
-    retrying = Case { ..hers, ana: hers.ana.with_header("idempotency-key", "key") }
-    (first, second) = (retrying.send_luis(), retrying.send_luis())
-    expect second.status() == 201 and second.body == first.body
-    expect hers.application_count() == 2
-    expect first.int_at("line.size") == 1 and first.text_at("line.0.given") == "Luis"
-    expect hers.started_by(first).ids.is_empty()
-  })
-}
-
-test "siblings who race with a correction and for the last place get one whole copy"
-    with scenarios {
-  with_server(() => {
-    hers = open_ready_case()
-    for _ in 1..19 { _ = hers.send_luis() }
-    replies = simulate(only: [], () => tasks.map_index(3, i => match i {
-      0 => hers.patch(2, `{"reference":"Book 12"}`)
-      else => hers.send_luis()
-    }))
-
-    statuses = replies.map(reply => reply.status())
-    expect statuses == [200, 201, 409] or statuses == [200, 409, 201]
-    expect hers.application_count() == 20
-
-    copies = hers.started_by(replies[if statuses[1] == 201 { 1 } else { 2 }]).papers()
-    expect copies.text_at("certificates.1.translation_status")
-      == if copies.contains("Book 12") { "reopened" } else { "done" }
-  })
-}
-
-test "a sibling who races with her withdrawal gets every paper, or no application" with scenarios {
-  with_server(() => {
-    hers = open_ready_case()
-    replies = simulate(only: [], () => tasks.map_index(2, i => match i {
-      0 => hers.ana.delete(hers.path)
-      else => hers.send_luis()
-    }))
-
-    expect replies[0].status() == 204
-    if replies[1].status() == 404 {
-      expect hers.application_count() == 0
-    } else {
-      expect hers.started_by(replies[1]).ids.size == 2 and hers.application_count() == 1
-    }
-  })
-}
-
-test "whatever fails, an acknowledged sibling is kept whole, and a retry starts no other"
-    with scenarios {
-  with_server(() => {
-    hers = open_ready_case()
-    before = hers.views()
-    retrying = Case { ..hers, ana: hers.ana.with_header("idempotency-key", "key") }
-    reply = simulate(() => retrying.send_luis())
-    if reply.end is :status(201) { expect hers.started_by(reply).ids.size == 2 }
-
-    retry = retrying.send_luis()
-    if reply.end is :status(201) { expect retry.body == reply.body }
-    expect hers.started_by(retry).papers().text_at("certificates.1.translation_status") == "done"
-    expect hers.application_count() == 2 and hers.views() == before
-  })
-}
 
 // The scenes below have this rulebook, and a line that they make from these people.
 const plain_rules = """

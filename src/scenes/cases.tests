@@ -4,6 +4,7 @@ import json
 import server/scenarios { Reply, TestClient, anonymous, as_user }
 import ../bodies { Form, Kin, Paper, translation_json }
 import ../main
+import ../samples { luis }
 import ../steps { Step }
 import ./rossis { plain_rules, short_line }
 
@@ -161,6 +162,17 @@ pub fn Case.move(self, paper: Size, generation: Int) -> Reply {
 
 pub fn Case.remove(self, paper: Size) {
   expect @applicant.delete(@paper_path(paper)).status() == 204
+}
+
+pub fn Case.send_luis(self) -> Reply { @applicant.post("{@path()}/sibling", luis.json()) }
+
+pub fn Case.start_luis(self) -> Case { @started_by(@send_luis()) }
+
+// Returns the sibling's application that this reply started.
+pub fn Case.started_by(self, reply: Reply) -> Case {
+  expect reply.status() == 201
+  started = Case { ..self, id: reply.text_at("id") }
+  Case { ..started, paper_ids: column(started.papers(), "certificates", "id") }
 }
 
 // What the adviser does.
