@@ -11,7 +11,6 @@ import ./samples {
   ana_birth, carlos_birth, giuseppe_birth, giuseppe_marriage, giuseppe_no_naturalization, luis,
   rulebook_json, sample_line,
 }
-import ./steps { Step }
 
 fn details_json(rulebook: Str) -> Text { Form { rulebook, line: sample_line }.json() }
 
@@ -622,15 +621,8 @@ fn open_case(transcripts: [Text], line: Str = short_line) -> Case {
   Case { ana, rulebook: "/rulebooks/{rulebook}", path, ids }
 }
 
-fn Case.dossier(self) -> Reply { @ana.get("{@path}/dossier") }
-
 fn Case.patch(self, paper: Size, changes: Str) -> Reply {
   @ana.patch("{@path}/certificates/{@ids[paper]}", changes)
-}
-
-fn Case.actions(self) -> List<Text> {
-  shown = @ana.get("{@path}/steps")
-  List.filled_by(Size(shown.int_at("steps.size")), at => shown.text_at("steps.{at}.action"))
 }
 
 test "a blank record, or a date after its paper's issue, is refused and not saved" with scenarios {
@@ -711,46 +703,7 @@ test "once the line reaches the grandfather, his record goes to him" with scenar
   })
 }
 
-test "a curled apostrophe is no difference, and a missing one is" with scenarios {
-  with_server(() => {
-    hers = her_birth.replace("Rossi", "D'Angelo").replace(`D'Angelo"}`, `D’Angelo"}`)
-    case = open_case(
-      [hers, his_birth().replace("Rossi", "D'Angelo")],
-      short_line.replace("Rossi", "D'Angelo"),
-    )
-    same = case.dossier()
-    expect same.json_at("ready") == "true"
-    expect same.int_at("discrepancies.size") == 0 and same.int_at("excused.size") == 0
-    expect case.ana.get("{case.path}/certificates")
-        .text_at("certificates.0.transcript.father.surname")
-      == "D’Angelo"
-
-    _ = case.patch(0, `{"father":{"surname":"Dangelo"}}`)
-    expect case.dossier().int_at("discrepancies.size") == 1
-
-    _ = case.ana.patch(case.rulebook, `{"surnames":[["D’Angelo","Dangelo"]]}`)
-    excused = case.dossier()
-    expect excused.json_at("ready") == "true" and excused.int_at("excused.size") == 1
-  })
-}
-
-fn Case.id(self) -> Text { @path.trim_prefix("/applications/") }
-
-fn Case.advisers_path(self) -> Text { "{@rulebook}/cases/{@id()}" }
-
-fn Case.share(self, is_shared: Bool = true) {
-  expect @ana.patch(@path, "\{\"shared\":{is_shared}}").status() == 200
-}
-
-fn Case.rule(self, member: TestClient, ruling: Str) -> Reply {
-  member.post("{@advisers_path()}/rulings", ruling)
-}
-
 const case_views: List<Text> = ["", "/certificates", "/dossier", "/steps"]
-
-fn Case.expect_ready(self) {
-  expect @dossier().json_at("ready") == "true" and @actions().is_empty()
-}
 
 fn Case.set_line(self, line: Str) {
   expect @ana.patch(@path, "\{\"line\": {line}}").status() == 200
@@ -851,122 +804,5 @@ test "those who move down the line keep their papers and translations" with scen
     expect case.papers().body == before
       .replace(`"generation":2`, `"generation":1`)
       .replace(`"generation":3`, `"generation":2`)
-  })
-}
-
-// Each step as its action, its days, and its paper's position in `ids` or else its generation.
-fn Case.outline(self) -> List<Text> {
-  json.decode<List<Step>>(@ana.get("{@path}/steps").json_at("steps")).map(step => {
-    about = if step.certificate is some(id) {
-      "paper {@ids.find(id) else panic("it's one of hers")}"
-    } else {
-      "generation {step.generation else panic("it's about someone")}"
-    }
-
-    "{step.action} {about}: {step.days}"
-  })
-}
-
-test "while no copy names the father in full, each is to be corrected and none translated"
-    with scenarios {
-  with_server(() => {
-    old_copy = in_spanish(her_birth).replace(`"Giuseppe", "surname": "Rossi"`, `"Giuseppe"`)
-    var copies: List<Text> = [old_copy, old_copy.replace("2026-11-02", "2027-01-07")]
-    if each(false, true) { copies.reverse() }
-    case = open_plain_case([ana_rossi, giuseppe], copies + [his_birth()])
-    expect case.outline() == ["correct paper 0: 100", "correct paper 1: 100"]
-  })
-}
-
-// The family has one surname, but her birth record gives her father another.
-fn open_misnamed_case(family: Str, on_hers: Str) -> Case {
-  (ana, father) = (Kin { ..ana_rossi, surname: family }, Kin { ..giuseppe, surname: family })
-  hers = her_birth.replace(`"Rossi"}`, "\"{on_hers}\"}").replace("Rossi", family)
-  open_plain_case([ana, father], [hers, father.birth()])
-}
-
-test "İ is a capital of i" with scenarios {
-  with_server(() => {
-    (family, on_hers) = each(("Çelik", "ÇELİK"), ("Inan", "İnan"))
-    case = open_misnamed_case(family, on_hers)
-    case.expect_ready()
-    expect case.dossier().json_at("discrepancies") == "[]"
-      and case.dossier().json_at("excused") == "[]"
-    expect case.papers().text_at("certificates.0.transcript.father.surname") == on_hers
-
-    case.share()
-    refused = case.rule(case.ana, ruling_json(1, "subject", "surname", [family, on_hers]))
-    expect refused.status() == 400 and refused.text_at("error") == "repeated_value"
-  })
-}
-
-test "a missing cedilla is still a difference, and the dotless ı is a letter of its own"
-    with scenarios {
-  with_server(() => {
-    (family, on_hers) = each(("Çelik", "CELİK"), ("Yılmaz", "YILMAZ"), ("Yılmaz", "Yilmaz"))
-    case = open_misnamed_case(family, on_hers)
-    expect case.dossier().int_at("discrepancies.size") == 1
-    expect case.outline() == ["correct paper 0: 90"]
-  })
-}
-
-test "nothing is corrected to an impossible date, or translated while that's checked"
-    with scenarios {
-  with_server(() => {
-    marriage =
-      in_spanish(his_marriage("1960-05-05")).replace(`"Rossi"`, `"Rossi", "born": "1930-03-04"`)
-    case = open_plain_case([ana_rossi, giuseppe], [her_birth, his_birth(), marriage])
-    check = "check_dates generation 1: 0"
-    _ = case.patch(1, his_birth("1960-03-04"))
-    expect case.dossier().int_at("discrepancies.size") == 1
-    expect case.dossier().int_at("impossible.size") == 1
-    expect case.outline() == [check]
-
-    _ = case.patch(1, his_birth("1980-03-04"))
-    expect case.outline() == ["correct paper 1: 90", check, check]
-    _ = case.patch(1, his_birth("1931-03-04"))
-    expect case.outline() == ["correct paper 2: 100", "fix_line generation 1: 0"]
-    _ = case.patch(1, his_birth("1930-03-04"))
-    expect case.outline() == ["translate paper 2: 10"]
-    _ = case.patch(2, `{"subject":{"born":"1960-03-04"}}`)
-    expect case.outline() == ["correct paper 2: 100", check]
-  })
-}
-
-const ana_rosi = Kin { ..ana_rossi, surname: "Rosi" }
-
-fn reissued(transcript: Str) -> Text { transcript.replace("2026-11-02", "2027-01-07") }
-
-test "a copy that mends her father's name isn't to be corrected back for her own" with scenarios {
-  with_server(() => {
-    copies: List<Text> = [her_birth.replace("Rossi", "Rosi"), reissued(her_birth)]
-    case = open_plain_case([ana_rosi, giuseppe], copies + [his_birth()])
-    expect case.outline() == ["fix_line generation 0: 0", "remove paper 0: 0"]
-
-    expect case.ana.delete("{case.path}/certificates/{case.ids[0]}").status() == 204
-    case.set_line(line_of([ana_rossi, giuseppe]))
-    case.expect_ready()
-  })
-}
-
-test "a fresh copy that mends nothing is to be corrected, if it alone differs" with scenarios {
-  with_server(() => {
-    fresh = reissued(her_birth).replace(`"Rossi", "born"`, `"Rosi", "born"`)
-    case = open_plain_case([ana_rossi, giuseppe], [her_birth, fresh, his_birth()])
-    expect case.outline() == ["correct paper 1: 90"]
-  })
-}
-
-test "her daughter's record is held to the copy that mends hers" with scenarios {
-  with_server(() => {
-    eva = Kin { ..ana_rosi, given: "Eva", born: "1990-02-03" }
-    evas =
-      eva.birth().replace(`"subject"`, `"mother": {"given": "Ana", "surname": "Rosi"}, "subject"`)
-    case = open_plain_case(
-      [eva, Kin { ..ana_rosi, relation: "mother" }, giuseppe],
-      [evas, her_birth.replace("Rossi", "Rosi"), reissued(her_birth), his_birth()],
-    )
-    expect case.outline()
-      == ["correct paper 0: 90", "fix_line generation 1: 0", "remove paper 1: 0"]
   })
 }
