@@ -155,111 +155,12 @@ test "no sequence of requests breaks a rule" (seed: request_search.Seed) with sc
   request_search.run(with_server, seed, set_up_customer)
 }
 
-test "an old session needs the password to delete the account" with scenarios {
-  with_server(() => {
-    ann = sign_up("ann")
-    wait(day)
-    expect ann.delete("/me").status() == 403
-    expect ann.call("DELETE", "/me", `{"password":"ann password"}`).status() == 204
-  })
-}
-
-test "a signed-in member may enter a rulebook, if it makes sense" with scenarios {
-  with_server(() => {
-    ada = sign_up("ada")
-    expect anonymous().post("/rulebooks", rulebook_json).status() == 401
-    expect ada.post("/rulebooks", rulebook_json).text_at("title") == "Italian descent"
-
-    refused = ada.post("/rulebooks", rulebook_json.replace(`"birth"`, `"census"`))
-    expect refused.status() == 400 and refused.contains("birth record")
-  })
-}
-
-test "whoever has a rulebook's id can read it, and only its adviser can change it" with scenarios {
-  with_server(() => {
-    (ada, ana) = (sign_up("ada"), sign_up("ana"))
-    path = "/rulebooks/{ada.post("/rulebooks", rulebook_json).text_at("id")}"
-    expect ada.get("/rulebooks").int_at("rulebooks.size") == 1
-    expect ana.get("/rulebooks").int_at("rulebooks.size") == 0
-
-    expect ana.patch(path, `{"title":"Mine"}`).status() == 403
-    expect ana.delete(path).status() == 403
-    expect ada.patch(path, `{"papers":[]}`).status() == 400
-    expect ada.patch(path, `{"title":"Italy, 2027"}`).status() == 200
-
-    shown = ana.get(path)
-    expect shown.text_at("adviser") == "ada" and shown.text_at("rules.title") == "Italy, 2027"
-    expect shown.int_at("rules.papers.size") == 6
-
-    expect ada.delete(path).status() == 204
-    expect ana.get(path).status() == 404
-  })
-}
-
 // Has the adviser enter the sample rulebook, and returns the paths of that and of the client's
 // application.
 fn apply(client: TestClient, adviser: TestClient) -> (Text, Text) {
   rulebook = adviser.post("/rulebooks", rulebook_json).text_at("id")
   application = client.post("/applications", details_json(rulebook)).text_at("id")
   ("/rulebooks/{rulebook}", "/applications/{application}")
-}
-
-test "an applicant enters their line, moves the appointment and withdraws" with scenarios {
-  with_server(() => {
-    (ana, ada) = (sign_up("ana"), sign_up("ada"))
-    (rulebook, path) = apply(ana, ada)
-    expect ana.get("/applications").text_at("applications.0.applicant") == "Ana Rossi"
-    expect ada.get(path).status() == 404
-
-    expect ana.patch(path, `{"appointment":"2027-09-15"}`).status() == 200
-    expect ana.patch(path, `{"rulebook":"missing"}`).text_at("error") == "no_such_rulebook"
-    expect ana.get(path).text_at("appointment") == "2027-09-15"
-    expect ana.get(path).text_at("line.2.born") == "1910"
-
-    expect ada.delete(rulebook).text_at("error") == "rulebook_in_use"
-    expect ana.delete(path).status() == 204
-    expect ada.delete(rulebook).status() == 204
-  })
-}
-
-test "a line has to run from the applicant toward the emigrant" with scenarios {
-  with_server(() => {
-    ana = sign_up("ana")
-    details = details_json(ana.post("/rulebooks", rulebook_json).text_at("id"))
-    for (from, to, why) in [
-      (`"applicant"`, `"mother"`, "start with the applicant"),
-      (`"father"`, `"applicant"`, "start with the applicant"),
-      (`"Carlos"`, `"Carlos", "emigrant": true`, "last ancestor"),
-      (`"1910"`, `"about 1910"`, "must be a date"),
-      (`"2027-07-01"`, `"9999-12-31"`, "1500 to 2999"),
-    ] {
-      refused = ana.post("/applications", details.replace(from, to))
-      expect refused.status() == 400 and refused.contains(why)
-    }
-  })
-}
-
-test "an application goes on after its adviser leaves" with scenarios {
-  with_server(() => {
-    (ana, ada) = (sign_up("ana"), sign_up("ada"))
-    (rulebook, _) = apply(ana, ada)
-    expect ada.delete("/me").status() == 204
-    wait(day)
-    expect ana.get(rulebook).text_at("rules.title") == "Italian descent"
-    expect not ana.get(rulebook).body.contains(`"adviser"`)
-  })
-}
-
-// Nobody can look for them afterward, but a rulebook can't be deleted while one follows it.
-test "an applicant's applications are deleted with their account" with scenarios {
-  with_server(() => {
-    (ana, ada) = (sign_up("ana"), sign_up("ada"))
-    (rulebook, _) = apply(ana, ada)
-    expect ada.delete(rulebook).status() == 409
-    expect ana.delete("/me").status() == 204
-    wait(day)
-    expect ada.delete(rulebook).status() == 204
-  })
 }
 
 test "a transcribed certificate is linked to its person, or the applicant is asked" with scenarios {
@@ -703,106 +604,4 @@ test "once the line reaches the grandfather, his record goes to him" with scenar
   })
 }
 
-const case_views: List<Text> = ["", "/certificates", "/dossier", "/steps"]
-
-fn Case.set_line(self, line: Str) {
-  expect @ana.patch(@path, "\{\"line\": {line}}").status() == 200
-}
-
-fn Case.translate(self, paper: Size, version: Int) {
-  expect translate(@ana, "{@path}/certificates/{@ids[paper]}", version, "2026-12-01").status()
-    == 200
-}
-
-fn Case.papers(self) -> Reply { @ana.get("{@path}/certificates") }
-
-fn Case.views(self) -> List<Text> { case_views.map(view => @ana.get("{@path}{view}").body) }
-
-// The scenes below have this rulebook, and a line that they make from these people.
-const plain_rules = """
-  \{"title": "Plain", "languages": ["it"], "papers": [
-    \{"kind": "birth", "of": ["applicant", "between", "emigrant"], "wait_days": 20,
-      "correction_days": 90, "translation_days": 10},
-    \{"kind": "marriage", "of": ["applicant", "between", "emigrant"], "required": "if_married",
-      "wait_days": 30, "correction_days": 90, "translation_days": 10}]}
-  """
-
 data Kin { given: Text, surname: Text = "Rossi", born: Text, relation: Text = "father" }
-
-const ana_rossi = Kin { given: "Ana", born: "1965-06-01", relation: "applicant" }
-const giuseppe = Kin { given: "Giuseppe", born: "1930-03-04" }
-const pietro = Kin { given: "Pietro", born: "1900-01-02" }
-const carlo = Kin { given: "Carlo", born: "1870-07-08" }
-
-// The oldest is the emigrant.
-fn line_of(people: [Kin]) -> Text {
-  entries = List.filled_by(people.size, at => {
-    Kin { given, surname, born, relation } = people[at]
-    json.object()
-      .put("relation", relation)
-      .put("given", given)
-      .put("surname", surname)
-      .put("born", born)
-      .put("married", false)
-      .put("dead", false)
-      .put("emigrant", at == people.size - 1)
-      .finish()
-  })
-
-  "[{entries.join(",")}]"
-}
-
-fn Kin.birth(self) -> Text {
-  his_birth(@born).replace("Giuseppe", @given).replace("Rossi", @surname)
-}
-
-fn in_spanish(transcript: Str) -> Text { transcript.replace(`"it"`, `"es"`) }
-
-fn open_plain_case(people: [Kin], transcripts: [Text]) -> Case {
-  ana = sign_up("ana")
-  rulebook = ana.post("/rulebooks", plain_rules).text_at("id")
-  details =
-    "\{\"rulebook\": \"{rulebook}\", \"appointment\": \"2027-07-01\", \"line\": {line_of(people)}}"
-  path = "/applications/{ana.post("/applications", details).text_at("id")}"
-  ids = transcripts.map(transcript => ana.post("{path}/certificates", transcript).text_at("id"))
-  Case { ana, rulebook: "/rulebooks/{rulebook}", path, ids }
-}
-
-fn Case.expect_line_refused(self, people: [Kin]) {
-  before = @views()
-  refused = @ana.patch(@path, "\{\"appointment\": \"2027-09-15\", \"line\": {line_of(people)}}")
-  expect refused.status() == 409 and refused.text_at("error") == "person_has_papers"
-  expect @views() == before
-}
-
-test "someone who has papers can be renamed, but not dropped from the middle of the line"
-    with scenarios {
-  with_server(() => {
-    case = open_plain_case([ana_rossi, giuseppe, pietro], [her_birth, his_birth()])
-    case.expect_line_refused([ana_rossi, pietro])
-
-    case.set_line(line_of([ana_rossi, Kin { ..giuseppe, given: "José" }]))
-    expect case.papers().text_at("certificates.1.person") == "José Rossi"
-  })
-}
-
-test "those who move down the line keep their papers and translations" with scenarios {
-  with_server(() => {
-    case = open_plain_case(
-      [ana_rossi, giuseppe, pietro, carlo],
-      [in_spanish(pietro.birth()), carlo.birth()],
-    )
-    _ = case.patch(0, `{"reference":"Book 12"}`)
-    case.translate(0, version: 2)
-    case.expect_line_refused([ana_rossi, giuseppe, pietro])
-
-    before = case.papers().body
-    case.set_line(line_of([ana_rossi, pietro, carlo]))
-    kill()
-    start([])
-    expect case.papers().text_at("certificates.0.translation_status") == "done"
-    expect case.papers().body == before
-      .replace(`"generation":2`, `"generation":1`)
-      .replace(`"generation":3`, `"generation":2`)
-  })
-}

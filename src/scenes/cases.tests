@@ -4,7 +4,7 @@ import json
 import server/scenarios { Reply, TestClient, anonymous, as_user }
 import ../bodies { Form, Kin, Paper, translation_json }
 import ../main
-import ../samples { luis }
+import ../samples { luis, rulebook_json, sample_line }
 import ../steps { Step }
 import ./rossis { plain_rules, short_line }
 
@@ -46,6 +46,9 @@ pub fn open_case(papers: [Paper], line: [Kin] = short_line, rules: Str = plain_r
   ada = sign_up("ada")
   apply(sign_up("ana"), ada, Form { rulebook: enter_rules(ada, rules), line }, papers)
 }
+
+// The same, with the rulebook and the three generations of samples.tests.
+pub fn open_sample_case(papers: [Paper]) -> Case { open_case(papers, sample_line, rulebook_json) }
 
 // The service has to tell whose each paper is.
 pub fn apply(applicant: TestClient, adviser: TestClient, form: Form, papers: [Paper]) -> Case {
