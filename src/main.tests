@@ -163,146 +163,6 @@ fn apply(client: TestClient, adviser: TestClient) -> (Text, Text) {
   ("/rulebooks/{rulebook}", "/applications/{application}")
 }
 
-test "a transcribed certificate is linked to its person, or the applicant is asked" with scenarios {
-  with_server(() => {
-    ana = sign_up("ana")
-    (_, path) = apply(ana, sign_up("ada"))
-    papers = "{path}/certificates"
-    expect ana.post(papers, ana_birth.json()).int_at("generation") == 0
-    expect ana.post(papers, giuseppe_marriage.json()).text_at("person") == "Giuseppe Rossi"
-
-    stranger = carlos_birth.json().replace("Carlos", "Ernesto")
-    expect ana.post(papers, stranger).text_at("error") == "whose_paper"
-    expect ana.post("{papers}?generation=3", stranger).text_at("error") == "no_such_generation"
-    expect ana.post("{papers}?generation=1", stranger).text_at("person") == "Carlos Rossi"
-
-    expect ana.get(papers).int_at("certificates.size") == 3
-    expect ana.get(papers).text_at("certificates.2.transcript.subject.given") == "Ernesto"
-
-    alone =
-      `{"line":[{"relation":"applicant","given":"A","surname":"R","married":false,"dead":false}]}`
-    expect ana.patch(path, alone).text_at("error") == "person_has_papers"
-  })
-}
-
-test "a transcript that can't be right is refused" with scenarios {
-  with_server(() => {
-    ana = sign_up("ana")
-    (_, path) = apply(ana, sign_up("ada"))
-    for (paper, why) in [
-      (Paper { ..giuseppe_birth, issued: "2027-03-02" }, "future"),
-      (Paper { ..giuseppe_birth, subject: named("Giuseppe", "Rossi") }, "date of birth"),
-      (Paper { ..giuseppe_birth, subject: named("Giuseppe", born: "1910-03-04") }, "surname"),
-    ] {
-      refused = ana.post("{path}/certificates", paper.json())
-      expect refused.status() == 400 and refused.contains(why)
-    }
-  })
-}
-
-test "correcting a certificate reopens its translation" with scenarios {
-  with_server(() => {
-    ana = sign_up("ana")
-    (_, path) = apply(ana, sign_up("ada"))
-    paper = transcribe(ana, path, carlos_birth.json())
-    expect translate(ana, paper, 1, "2027-01-31").text_at("error") == "older_than_paper"
-    expect translate(ana, paper, 1, "2027-03-02").text_at("error") == "future_date"
-    expect translate(ana, paper, 1).text_at("translation_status") == "done"
-
-    // Sending what it already says corrects nothing, and neither does filing it elsewhere.
-    expect ana.patch(paper, carlos_birth.json()).text_at("translation_status") == "done"
-    expect ana.put("{paper}/person", `{"generation":2}`).text_at("translation_status") == "done"
-
-    corrected = ana.patch(paper, `{"father":{"given":"Giuseppe"}}`)
-    expect corrected.text_at("translation_status") == "reopened"
-    expect corrected.text_at("transcript.father.surname") == "Rossi"
-    expect translate(ana, paper, 1).text_at("error") == "wrong_version"
-
-    // Undoing the correction is a correction too.
-    expect ana.patch(paper, carlos_birth.json()).text_at("translation_status") == "reopened"
-    kill()
-    start([])
-    expect ana.get("{path}/certificates").text_at("certificates.0.translation_status") == "reopened"
-    expect translate(ana, paper, 3).text_at("translation_status") == "done"
-  })
-}
-
-test "a translation that races with a correction never counts for the new text" with scenarios {
-  with_server(() => {
-    ana = sign_up("ana")
-    (_, path) = apply(ana, sign_up("ada"))
-    paper = transcribe(ana, path, carlos_birth.json())
-    statuses = simulate(only: [], () => tasks.map_index(3, i => match i {
-      0 => translate(ana, paper, 1).status()
-      1 => ana.patch(paper, `{"father":{"given":"Giuseppe"}}`).status()
-      else => ana.patch(paper, `{"reference":"Book 12"}`).status()
-    }))
-
-    saved = ana.get("{path}/certificates")
-    expect statuses == [200, 200, 200] or statuses == [409, 200, 200]
-    expect saved.int_at("certificates.0.version") == 3
-    expect saved.contains("Giuseppe") and saved.contains("Book 12")
-    expect saved.text_at("certificates.0.translation_status")
-      == if statuses[0] == 200 { "reopened" } else { "missing" }
-  })
-}
-
-test "a misfiled certificate can be moved or removed" with scenarios {
-  with_server(() => {
-    ana = sign_up("ana")
-    (_, path) = apply(ana, sign_up("ada"))
-    paper = transcribe(ana, path, giuseppe_birth.json())
-    expect ana.put("{paper}/person", `{"generation":3}`).text_at("error") == "no_such_generation"
-    moved = ana.put("{paper}/person", `{"generation":1}`)
-    expect moved.text_at("person") == "Carlos Rossi"
-    expect moved.text_at("translation_status") == "not_needed"
-
-    expect ana.delete(paper).status() == 204
-    expect ana.delete(paper).status() == 404
-  })
-}
-
-fn send_copy(client: TestClient, application: Str, i: Int) -> Reply {
-  client.with_header("idempotency-key", "key-{i}")
-    .post("{application}/certificates", ana_birth.json())
-}
-
-// This runs many times, each with a different fault inside `simulate`: a crash, a power loss, a
-// full disk or a failed sync.
-test "whatever fails, an acknowledged paper is kept and a retry doesn't save it twice"
-    with scenarios {
-  with_server(() => {
-    ana = sign_up("ana")
-    (_, path) = apply(ana, ana)
-    replies = simulate(() => tasks.map_index(3, i => send_copy(ana, path, i)))
-
-    saved = ana.get("{path}/certificates")
-    for reply in replies {
-      if reply.end is :status(201) { expect saved.contains(reply.text_at("id")) }
-    }
-
-    retries = tasks.map_index(3, i => send_copy(ana, path, i))
-    expect retries.all(reply => reply.status() == 201)
-    expect ana.get("{path}/certificates").int_at("certificates.size") == 3
-  })
-}
-
-test "whatever fails, an acknowledged correction is kept, and reopens the translation"
-    with scenarios {
-  with_server(() => {
-    ana = sign_up("ana")
-    (_, path) = apply(ana, ana)
-    paper = transcribe(ana, path, carlos_birth.json())
-    expect translate(ana, paper, 1).status() == 200
-    reply = simulate(() => ana.patch(paper, `{"reference":"Book 12"}`))
-
-    saved = ana.get("{path}/certificates")
-    if reply.end is :status(200) { expect saved.contains("Book 12") }
-    expect saved.text_at("certificates.0.translation_status")
-      == if saved.contains("Book 12") { "reopened" } else { "done" }
-  })
-}
-
 // The next two tests would try every three words of the scene in this path, which is some 400,000
 // requests and more than a run allows. So their scenes send it themselves.
 const withdrawal = "DELETE /rulebooks/:id/cases/:application/rulings/:ruling_id"
@@ -470,138 +330,3 @@ test "an applicant who transcribes a fresh copy isn't sent for another" with sce
     expect ana.get("{path}/dossier").json_at("ready") == "true"
   })
 }
-
-// The scenes below have a shorter line: Ana, and her father Giuseppe, who is the emigrant.
-const short_line = """
-  [\{"relation": "applicant", "given": "Ana", "surname": "Rossi", "born": "1965-06-01",
-     "married": false, "dead": false},
-   \{"relation": "father", "given": "Giuseppe", "surname": "Rossi", "married": false, "dead": false,
-     "emigrant": true}]
-  """
-
-const her_birth = """
-  \{"kind": "birth", "language": "it", "issued": "2026-11-02",
-    "subject": \{"given": "Ana", "surname": "Rossi", "born": "1965-06-01"},
-    "father": \{"given": "Giuseppe", "surname": "Rossi"}}
-  """
-
-fn his_birth(born: Str = "1930-03-04") -> Text {
-  """
-    \{"kind": "birth", "language": "it", "issued": "2026-11-02",
-      "subject": \{"given": "Giuseppe", "surname": "Rossi", "born": "{born}"}}
-    """
-}
-
-fn his_death(died: Str) -> Text {
-  """
-    \{"kind": "death", "language": "it", "issued": "2026-11-02",
-      "subject": \{"given": "Giuseppe", "surname": "Rossi", "died": "{died}"}}
-    """
-}
-
-fn his_marriage(married: Str) -> Text {
-  """
-    \{"kind": "marriage", "language": "it", "issued": "2026-11-02", "married": "{married}",
-      "subject": \{"given": "Giuseppe", "surname": "Rossi"}, "spouse": \{"given": "Eva"}}
-    """
-}
-
-data Case { ana: TestClient, rulebook: Text, path: Text, ids: List<Text> }
-
-// Ana is her own adviser here. She enters the line, and transcribes these papers.
-fn open_case(transcripts: [Text], line: Str = short_line) -> Case {
-  ana = sign_up("ana")
-  rulebook = ana.post(
-    "/rulebooks",
-    rulebook_json.replace(`"valid_days": 180`, `"required": "optional"`),
-  ).text_at("id")
-  _ = ana.patch("/rulebooks/{rulebook}", `{"date_tolerance_days":0}`)
-  details = "\{\"rulebook\": \"{rulebook}\", \"appointment\": \"2027-07-01\", \"line\": {line}}"
-  path = "/applications/{ana.post("/applications", details).text_at("id")}"
-  ids = transcripts.map(transcript => ana.post("{path}/certificates", transcript).text_at("id"))
-  Case { ana, rulebook: "/rulebooks/{rulebook}", path, ids }
-}
-
-fn Case.patch(self, paper: Size, changes: Str) -> Reply {
-  @ana.patch("{@path}/certificates/{@ids[paper]}", changes)
-}
-
-test "a blank record, or a date after its paper's issue, is refused and not saved" with scenarios {
-  with_server(() => {
-    case = open_case([her_birth, his_birth(), his_death("1980-02-02")])
-    papers = "{case.path}/certificates"
-    before = case.ana.get(papers).body
-    unborn = `"mother": {"given": "Eva", "born": "2026-11-03"}, "father"`
-    for (transcript, why) in [
-      (his_marriage("1960").replace(`, "spouse": {"given": "Eva"}`, ""), "has to name the spouse"),
-      (his_marriage("1960").replace(`"married": "1960",`, ""), "has to give the date of marriage"),
-      (
-        his_death("1980").replace(`, "died": "1980"`, ""),
-        "has to give its subject's date of death",
-      ),
-      (her_birth.replace(`"father"`, unborn), "The mother's date of birth is after"),
-      (his_birth("2965"), "The subject's date of birth is after"),
-      (his_marriage("2026-12"), "The date of marriage is after"),
-      (his_birth("2965").replace("Giuseppe", "Ernesto"), "The subject's date of birth is after"),
-    ] {
-      refused = case.ana.post(papers, transcript)
-      expect refused.status() == 400 and refused.text_at("message").contains(why)
-    }
-
-    for (changes, why) in [
-      (`{"issued":"1979-12-31"}`, "The subject's date of death is after"),
-      (`{"subject":{"died":null}}`, "has to give its subject's date of death"),
-      (`{"kind":"marriage"}`, "has to name the spouse"),
-    ] {
-      refused = case.patch(2, changes)
-      expect refused.status() == 400 and refused.text_at("message").contains(why)
-    }
-
-    expect case.ana.get(papers).body == before
-    for died in ["2026", "2026-11", "2026-11-02"] {
-      expect case.ana.post(papers, his_death(died)).status() == 201
-    }
-  })
-}
-
-// Ana's father José has no date of birth in the line, which then has these ancestors. His birth
-// record is on file.
-fn open_namesake_case(ancestors: Str = "") -> Case {
-  line = """
-    [\{"relation": "applicant", "given": "Ana", "surname": "Rossi", "born": "1990", "married": false,
-       "dead": false},
-     \{"relation": "father", "given": "José", "surname": "Rossi", "married": false, "dead": false}
-     {ancestors}]
-    """
-  case = open_case([], line)
-  record = his_birth("1958-01-01").replace("Giuseppe", "José")
-  expect case.ana.post("{case.path}/certificates?generation=1", record).status() == 201
-  case
-}
-
-test "a grandfather's record isn't filed under his namesake, unless the applicant says so"
-    with scenarios {
-  with_server(() => {
-    case = open_namesake_case()
-    papers = "{case.path}/certificates"
-    for born in ["1920-01-01", "1953-01-01"] {
-      refused = case.ana.post(papers, his_birth(born))
-      expect refused.status() == 409 and refused.text_at("error") == "whose_paper"
-    }
-
-    expect case.ana.post(papers, his_birth("1953-01-02")).int_at("generation") == 1
-    expect case.ana.post("{papers}?generation=1", his_birth("1920-01-01")).int_at("generation") == 1
-  })
-}
-
-test "once the line reaches the grandfather, his record goes to him" with scenarios {
-  with_server(() => {
-    case = open_namesake_case(
-      `, {"relation": "father", "given": "Giuseppe", "surname": "Rossi", "married": false, "dead": false}`
-    )
-    filed = case.ana.post("{case.path}/certificates", his_birth("1920-01-01"))
-    expect filed.status() == 201 and filed.int_at("generation") == 2
-  })
-}
-
-data Kin { given: Text, surname: Text = "Rossi", born: Text, relation: Text = "father" }

@@ -58,6 +58,15 @@ pub fn apply(applicant: TestClient, adviser: TestClient, form: Form, papers: [Pa
   case
 }
 
+// Each write of the case that this returns has this idempotency key.
+pub fn Case.with_key(self, key: Str) -> Case {
+  Case {
+    ..self,
+    applicant: @applicant.with_header("idempotency-key", key),
+    adviser: @adviser.with_header("idempotency-key", key),
+  }
+}
+
 // Its paths.
 
 pub const view_paths: List<Text> = ["", "/certificates", "/dossier", "/steps"]

@@ -290,7 +290,7 @@ test "a ruling that races with the applicant's changes undoes none of them" {
 test "whatever fails, an acknowledged ruling is kept, and a retry doesn't replace it" {
   with_server(() => {
     case = open_shared_case()
-    retrying = Case { ..case, adviser: case.adviser.with_header("idempotency-key", "key") }
+    retrying = case.with_key("key")
     reply = simulate(() => retrying.rule(gomez_ruling()))
     if reply.end is :status(201) { expect case.dossier().json_at("rulings") == "[{reply.body}]" }
 

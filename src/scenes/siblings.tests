@@ -78,7 +78,7 @@ test "a brother needs only his own birth record and an appointment" {
 test "a line of one starts a sibling with no papers, and a retry starts no other" {
   with_server(() => {
     hers = open_case([her_birth], [ana_rossi])
-    retrying = Case { ..hers, applicant: hers.applicant.with_header("idempotency-key", "key") }
+    retrying = hers.with_key("key")
     (first, second) = (retrying.send_luis(), retrying.send_luis())
     expect second.status() == 201 and second.body == first.body
     expect hers.application_count() == 2
@@ -252,7 +252,7 @@ test "whatever fails, an acknowledged sibling is kept whole, and a retry starts 
   with_server(() => {
     hers = open_ready_case()
     before = hers.views()
-    retrying = Case { ..hers, applicant: hers.applicant.with_header("idempotency-key", "key") }
+    retrying = hers.with_key("key")
     reply = simulate(() => retrying.send_luis())
     if reply.end is :status(201) { expect hers.started_by(reply).paper_ids.size == 2 }
 
