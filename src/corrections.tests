@@ -1,7 +1,7 @@
 import json
 import ./bodies { named, Paper }
 import ./samples {
-  carlos_birth, date, file, full_application, giuseppe_birth, italian_rules, rewrite,
+  carlos_birth, date, file, full_application, giuseppe_birth, italian_rules, rewrite, rewritten,
 }
 
 fn corrections_of(application: Application) -> List<Correction> {
@@ -13,16 +13,10 @@ fn targets(application: Application) -> List<Target> {
   corrections_of(application).map(correction => correction.target)
 }
 
-fn targets_after(id: Str, from: Str, to: Str) -> List<Target> {
-  var application = full_application()
-  rewrite(edit application, id, from, to)
-  targets(application)
-}
-
 test "a person's own birth record decides their name, even against the rest" {
   expect targets(full_application()).is_empty()
-  expect targets_after("ana", "Carlos", "Carlo") == [:paper("ana")]
-  expect targets_after("giuseppe", "Rossi", "Rosso")
+  expect targets(rewritten("ana", "Carlos", "Carlo")) == [:paper("ana")]
+  expect targets(rewritten("giuseppe", "Rossi", "Rosso"))
     == [:paper("marriage"), :paper("electoral"), :paper("carlos"), :line(2)]
 }
 
@@ -89,8 +83,8 @@ test "a paper that's to be removed isn't corrected" {
 }
 
 test "a broken link is blamed on the birth record that breaks it" {
-  expect targets_after("ana", `"father"`, `"mother"`) == [:paper("ana")]
-  expect targets_after("carlos", "1945", "2001") == [:paper("carlos")]
+  expect targets(rewritten("ana", `"father"`, `"mother"`)) == [:paper("ana")]
+  expect targets(rewritten("carlos", "1945", "2001")) == [:paper("carlos")]
 }
 
 // Carlos has these copies of his birth record, a month apart. Each gives his name and his father's.

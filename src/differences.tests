@@ -1,5 +1,5 @@
 import ./bodies { named, Paper }
-import ./samples { file, full_application, giuseppe_marriage, italian_rules, rewrite }
+import ./samples { file, full_application, giuseppe_marriage, italian_rules, rewrite, rewritten }
 
 fn rows(application: Application, is_excused: Bool = false) -> List<Text> {
   found = find(readings.all_readings(application), italian_rules().excuses())
@@ -7,12 +7,6 @@ fn rows(application: Application, is_excused: Bool = false) -> List<Text> {
     Topic { who, field } = row.topic
     "{who.generation} {who.role} {field}: {row.readings.map(reading => reading.written).join(", ")}"
   })
-}
-
-fn rows_after(id: Str, from: Str, to: Str) -> List<Text> {
-  var application = full_application()
-  rewrite(edit application, id, from, to)
-  rows(application)
 }
 
 test "what the adviser excuses is kept apart from the discrepancies" {
@@ -25,15 +19,15 @@ test "what the adviser excuses is kept apart from the discrepancies" {
 }
 
 test "a parent on one paper is compared with the subject of another" {
-  expect rows_after("ana", "Carlos", "Carlo") == ["1 subject given: Carlo, Carlos, Carlos"]
+  expect rows(rewritten("ana", "Carlos", "Carlo")) == ["1 subject given: Carlo, Carlos, Carlos"]
 }
 
 test "a child's other parent is compared with the ancestor's spouse" {
-  expect rows_after("carlos", "María", "Rosa") == ["2 spouse given: Rosa, Maria"]
+  expect rows(rewritten("carlos", "María", "Rosa")) == ["2 spouse given: Rosa, Maria"]
 }
 
 test "the line that was entered is compared too, so a sister's record won't do" {
-  expect rows_after("ana", `"Ana"`, `"Eva"`) == ["0 subject given: Eva, Ana"]
+  expect rows(rewritten("ana", `"Ana"`, `"Eva"`)) == ["0 subject given: Eva, Ana"]
 }
 
 test "a line may go through a mother" {

@@ -1,17 +1,11 @@
 import ./bodies { named, Paper }
-import ./samples { carlos_birth, file, full_application, italian_rules, new_application, rewrite }
+import ./samples { carlos_birth, file, full_application, italian_rules, new_application, rewritten }
 
 fn links(application: Application) -> List<Link> {
   all = readings.all_readings(application)
   (found, impossible) =
     (differences.find(all, italian_rules().excuses()), lives.find(application, all))
   [0, 1, 2].map(generation => link_of(application, generation, found, impossible))
-}
-
-fn links_after(id: Str, from: Str, to: Str) -> List<Link> {
-  var application = full_application()
-  rewrite(edit application, id, from, to)
-  links(application)
 }
 
 test "a link takes the birth records at both of its ends" {
@@ -24,18 +18,18 @@ test "a link takes the birth records at both of its ends" {
 }
 
 test "the child's record has to name the right parent, in full" {
-  expect links_after("ana", `"father"`, `"mother"`) == [:linked, :not_named, :linked]
-  expect links_after("ana", `"Carlos","surname":"Rossi"`, `"Carlos"`)
+  expect links(rewritten("ana", `"father"`, `"mother"`)) == [:linked, :not_named, :linked]
+  expect links(rewritten("ana", `"Carlos","surname":"Rossi"`, `"Carlos"`))
     == [:linked, :not_named, :linked]
 }
 
 test "a difference about a person puts their link in doubt, but one about their spouse doesn't" {
-  expect links_after("carlos", "José", "Josué") == [:linked, :linked, :disputed]
-  expect links_after("carlos", "María", "Rosa") == [:linked, :linked, :linked]
+  expect links(rewritten("carlos", "José", "Josué")) == [:linked, :linked, :disputed]
+  expect links(rewritten("carlos", "María", "Rosa")) == [:linked, :linked, :linked]
 }
 
 test "a parent has to be older than their child" {
-  expect links_after("carlos", "1945-09-20", each("1975-06-01", "1975", "2001"))
+  expect links(rewritten("carlos", "1945-09-20", each("1975-06-01", "1975", "2001")))
     == [:linked, :born_too_late, :linked]
 }
 
@@ -45,7 +39,7 @@ test "the day before is only disputed, but a month that has the child's birthday
     ("1975-05", :disputed),
     ("1975-06", :born_too_late),
   ] {
-    expect links_after("carlos", "1945-09-20", born)[1] == link
+    expect links(rewritten("carlos", "1945-09-20", born))[1] == link
   }
 }
 

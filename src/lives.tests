@@ -1,6 +1,6 @@
 import ./bodies { named, Paper }
 import ./dates { WrittenDate }
-import ./samples { ana_birth, file, full_application, giuseppe_marriage, rewrite }
+import ./samples { ana_birth, file, full_application, giuseppe_marriage, rewrite, rewritten }
 
 fn rows(application: Application) -> List<Text> {
   find(application, readings.all_readings(application)).map(row => {
@@ -9,29 +9,23 @@ fn rows(application: Application) -> List<Text> {
   })
 }
 
-fn rows_after(id: Str, from: Str, to: Str) -> List<Text> {
-  var application = full_application()
-  rewrite(edit application, id, from, to)
-  rows(application)
-}
-
 test "a row has the dates that clash, from the earliest, and no others" {
   expect rows(full_application()).is_empty()
-  expect rows_after("marriage", "1940-05-11", "1910-03-03")
+  expect rows(rewritten("marriage", "1940-05-11", "1910-03-03"))
     == ["2 married_outside_life: 1910-03-03 marriage, 1910-03-04 giuseppe, 1910-03-04 electoral"]
 }
 
 test "a life may begin and end on one day, or in the year or month of its birth" {
   died = each("1975-06-01", "1975-06", "1975")
-  expect rows_after("ana", `"born"`, "\"died\":\"{died}\",\"born\"").is_empty()
-  expect rows_after("ana", `"born"`, `"died":"1975-05-31","born"`)
+  expect rows(rewritten("ana", `"born"`, "\"died\":\"{died}\",\"born\"")).is_empty()
+  expect rows(rewritten("ana", `"born"`, `"died":"1975-05-31","born"`))
     == ["0 died_before_birth: 1975-05-31 ana, 1975-06-01 ana"]
 }
 
 test "a child's paper gives dates for the parent, and a grandchild's for the child" {
-  expect rows_after("carlos", `"José"`, `"José","died":"1943"`)
+  expect rows(rewritten("carlos", `"José"`, `"José","died":"1943"`))
     == ["2 died_before_child: 1943 carlos, 1945-09-20 carlos"]
-  expect rows_after("ana", `"Carlos"`, `"Carlos","born":"1920"`)
+  expect rows(rewritten("ana", `"Carlos"`, `"Carlos","born":"1920"`))
     == ["2 too_young_for_child: 1910 marriage, 1910-03-04 giuseppe, 1910-03-04 electoral, 1920 ana"]
 }
 

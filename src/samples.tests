@@ -96,7 +96,7 @@ pub fn file(edit application: Application, id: Str, generation: Generation, pape
   application.add(Certificate(id, generation, json.decode<Transcript>(paper.json())))
 }
 
-// Corrects a paper, by replacing a piece of its JSON.
+// Corrects a paper, by replacing a piece of its JSON. The test fails if that changes nothing.
 pub fn rewrite(edit application: Application, id: Str, from: Str, to: Str) {
   _ = application.change(id, paper => {
     corrected = json.try_decode<Transcript>(json.encode(paper.transcript).replace(from, to))
@@ -139,6 +139,13 @@ pub fn full_application() -> Application {
   file(edit application, "giuseppe", 2, giuseppe_birth)
   file(edit application, "electoral", 2, giuseppe_no_naturalization)
   for id in ["ana", "carlos", "marriage", "electoral"] { translate(edit application, id) }
+  application
+}
+
+// The full application, with one paper corrected as by `rewrite`.
+pub fn rewritten(id: Str, from: Str, to: Str) -> Application {
+  var application = full_application()
+  rewrite(edit application, id, from, to)
   application
 }
 

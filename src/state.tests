@@ -2,7 +2,8 @@
 // would notice if a rule were weakened or removed.
 import ./certificate { Certificate }
 import ./samples {
-  for_luis, full_application, italian_rules, new_application, rewrite, rule_on, topic, translate,
+  for_luis, full_application, italian_rules, new_application, rewrite, rewritten, rule_on, topic,
+  translate,
 }
 
 // Ann has the rulebook "ann 0", and Cy has an application that follows her "ann used".
@@ -14,13 +15,42 @@ fn sample_state() -> State {
   state
 }
 
-// Returns whether the rules let `user_id` make this edit to the sample.
-fn is_allowed(user_id: Str, make_edit: fn(edit State)) -> Bool {
-  before = sample_state()
+// Returns whether the rules let `user_id` make this edit to this state.
+fn is_allowed_in(before: State, user_id: Str, make_edit: fn(edit State)) -> Bool {
   var after = copy before, tx = saved_state.fake_tx(user_id, Moment.epoch())
   make_edit(edit after)
   saved_state.run_rules(before, after, edit tx)
   tx.broken_rule is none
+}
+
+fn is_allowed(user_id: Str, make_edit: fn(edit State)) -> Bool {
+  is_allowed_in(sample_state(), user_id, make_edit)
+}
+
+// The sample, in which Cy also has this application as "full", and Bo has the rulebook "bo 0".
+fn state_with(application: Application) -> State {
+  var state = sample_state()
+  add_rulebook(edit state, "bo", 0)
+  save(edit state, "cy", "full", application)
+  state
+}
+
+// Returns whether the rules let `user_id` make this edit to this application of Cy's.
+fn may_edit(user_id: Str, take case: Application, make_edit: fn(edit Application)) -> Bool {
+  before = state_with(case)
+  make_edit(edit case)
+  is_allowed_in(before, user_id, state => save(edit state, "cy", "full", case))
+}
+
+// It has every paper. Carlos's birth record is at version 2, so its translation is reopened.
+fn cys_application() -> Application {
+  var application = rewritten("carlos", "José", "Giuseppe")
+  application.details.rulebook = "ann used"
+  application
+}
+
+fn save(edit state: State, owner: Str, id: Str, application: Application) {
+  state.applications.put((owner, id), Private(owner, application))
 }
 
 fn add_rulebook(edit state: State, adviser: Str, number: Int) {
@@ -28,7 +58,7 @@ fn add_rulebook(edit state: State, adviser: Str, number: Int) {
 }
 
 fn add_application(edit state: State, owner: Str, number: Int, rulebook: Str = "ann used") {
-  state.applications.put((owner, "{number}"), Private(owner, new_application(rulebook)))
+  save(edit state, owner, "{number}", new_application(rulebook))
 }
 
 test "only its applicant changes an application" {
@@ -45,18 +75,8 @@ test "an application's rulebook exists" {
   expect not is_allowed("ann", state => state.rulebooks.remove("ann used"))
 }
 
-// Returns whether the rules let Cy make this edit to her full application.
 fn may_edit_papers(make_edit: fn(edit Application)) -> Bool {
-  var before = sample_state(), application = full_application()
-  application.details.rulebook = "ann used"
-  rewrite(edit application, "carlos", "José", "Giuseppe")  // It's now at version 2.
-  before.applications.put(("cy", "0"), Private("cy", application))
-
-  var after = copy before, tx = saved_state.fake_tx("cy", Moment.epoch())
-  make_edit(edit application)
-  after.applications.put(("cy", "0"), Private("cy", application))
-  saved_state.run_rules(before, after, edit tx)
-  tx.broken_rule is none
+  may_edit("cy", cys_application(), make_edit)
 }
 
 test "a correction reopens the translation" {
@@ -85,20 +105,14 @@ test "a new paper is untranslated" {
   })
 }
 
-// Returns whether the rules let `user_id` save, under this id, an edited copy of Cy's full
-// application. The translation of Carlos's birth record, whose copy is "copy 1", is reopened.
+// Returns whether the rules let `user_id` start a sibling's application from Cy's, edit it and save
+// it under this id. Its "copy 1" is Carlos's birth record.
 fn may_save_copy(user_id: Str, id: Str, make_edit: fn(edit Application)) -> Bool {
-  var before = sample_state(), application = full_application()
-  application.details.rulebook = "ann used"
-  rewrite(edit application, "carlos", "José", "Giuseppe")
-  before.applications.put(("cy", "full"), Private("cy", application))
-
-  var after = copy before, tx = saved_state.fake_tx(user_id, Moment.epoch())
-  var started = for_luis(application)
+  var started = for_luis(cys_application())
   make_edit(edit started)
-  after.applications.put((user_id, id), Private(user_id, started))
-  saved_state.run_rules(before, after, edit tx)
-  tx.broken_rule is none
+  is_allowed_in(state_with(cys_application()), user_id, state => {
+    save(edit state, user_id, id, started)
+  })
 }
 
 test "only a new application starts with translations, and only with its applicant's own" {
@@ -115,21 +129,12 @@ test "a copy's translation doesn't count for other words, or come to count again
   })
 }
 
-// Returns whether the rules let `user_id` make this edit to Cy's full application, which has a
-// ruling. Bo is the adviser of "bo 0".
+// The case starts with a ruling.
 fn may_edit_case(user_id: Str, is_shared: Bool, make_edit: fn(edit Application)) -> Bool {
-  var before = sample_state(), application = full_application()
-  add_rulebook(edit before, "bo", 0)
-  application.details.rulebook = "ann used"
-  application.details.shared = is_shared
-  rule_on(edit application, topic(2, :subject, :given), ["José", "Giuseppe"])
-  before.applications.put(("cy", "0"), Private("cy", application))
-
-  var after = copy before, tx = saved_state.fake_tx(user_id, Moment.epoch())
-  make_edit(edit application)
-  after.applications.put(("cy", "0"), Private("cy", application))
-  saved_state.run_rules(before, after, edit tx)
-  tx.broken_rule is none
+  var case = cys_application()
+  case.details.shared = is_shared
+  rule_on(edit case, topic(2, :subject, :given), ["José", "Giuseppe"])
+  may_edit(user_id, case, make_edit)
 }
 
 fn add_ruling(edit case: Application) {
