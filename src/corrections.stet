@@ -53,31 +53,37 @@ pub spec fn are_needed(
   excuses: Excuses,
 ) -> Bool {
   (every fix in fixes {
-    (any section in assembled.sections { mends_link(fix.target, section, application) })
+    (any section in assembled.sections { is_blamed_for_link(fix.target, section, application) })
       or any row in assembled.differences {
-        mends_row(fix.target, row, assembled, application, excuses)
+        is_blamed_in_row(fix.target, row, assembled, application, excuses)
       }
   })
     and (every section in assembled.sections {
       if is_broken(section, application) {
-        any fix in fixes { mends_link(fix.target, section, application) }
+        any fix in fixes { is_blamed_for_link(fix.target, section, application) }
       }
     })
     and every row in assembled.differences {
       if can_settle(row, assembled, excuses) {
-        any fix in fixes { mends_row(fix.target, row, assembled, application, excuses) }
+        any fix in fixes {
+          is_blamed_in_row(fix.target, row, assembled, application, excuses)
+        }
       }
     }
 }
 
 fn for_rows(assembled: Dossier, application: Application, excuses: Excuses) -> List<Correction> {
   claim every fix in result {
-    any row in assembled.differences { mends_row(fix.target, row, assembled, application, excuses) }
+    any row in assembled.differences {
+      is_blamed_in_row(fix.target, row, assembled, application, excuses)
+    }
   }
 
   claim every row in assembled.differences {
     if can_settle(row, assembled, excuses) {
-      any fix in result { mends_row(fix.target, row, assembled, application, excuses) }
+      any fix in result {
+        is_blamed_in_row(fix.target, row, assembled, application, excuses)
+      }
     }
   }
 
@@ -89,7 +95,9 @@ fn for_rows(assembled: Dossier, application: Application, excuses: Excuses) -> L
   for at, row in assembled.differences {
     invariant every done in assembled.differences[..at] {
       if can_settle(done, assembled, excuses) {
-        any fix in found { mends_row(fix.target, done, assembled, application, excuses) }
+        any fix in found {
+          is_blamed_in_row(fix.target, done, assembled, application, excuses)
+        }
       }
     }
 
@@ -155,12 +163,12 @@ fn correction(worse: Reading, better: Side, application: Application) -> Correct
 
 fn for_links(assembled: Dossier, application: Application) -> List<Correction> {
   claim every fix in result {
-    any section in assembled.sections { mends_link(fix.target, section, application) }
+    any section in assembled.sections { is_blamed_for_link(fix.target, section, application) }
   }
 
   claim every section in assembled.sections {
     if is_broken(section, application) {
-      any fix in result { mends_link(fix.target, section, application) }
+      any fix in result { is_blamed_for_link(fix.target, section, application) }
     }
   }
 
@@ -168,7 +176,7 @@ fn for_links(assembled: Dossier, application: Application) -> List<Correction> {
 }
 
 fn for_link(section: Section, application: Application) -> List<Correction> {
-  claim every fix in result { mends_link(fix.target, section, application) }
+  claim every fix in result { is_blamed_for_link(fix.target, section, application) }
   claim if is_broken(section, application) { not result.is_empty() }
 
   if section.link is not :not_named | :born_too_late { return [] }
@@ -197,7 +205,7 @@ pub spec fn is_broken(section: Section, application: Application) -> Bool {
 }
 
 // It's the child's birth record that doesn't name the parent, or the parent's that comes too late.
-pub spec fn mends_link(target: Target, section: Section, application: Application) -> Bool {
+pub spec fn is_blamed_for_link(target: Target, section: Section, application: Application) -> Bool {
   opaque
   section.link is :not_named | :born_too_late
     and target is :paper(id)
@@ -219,7 +227,7 @@ pub spec fn can_settle(row: Difference, assembled: Dossier, excuses: Excuses) ->
 }
 
 // One side of the discrepancy is overruled by another, and neither is about to be removed.
-pub spec fn mends_row(
+pub spec fn is_blamed_in_row(
   target: Target,
   row: Difference,
   assembled: Dossier,
@@ -265,7 +273,7 @@ spec fn overrules(
   excuses: Excuses,
 ) -> Bool {
   differ(better, worse, excuses)
-    and (standing(better, application) <= standing(worse, application)
+    and (Int(standing(better, application)) <= Int(standing(worse, application))
       or (worse.paper is some(id) and mends.has_later_copy(id, application)))
 }
 

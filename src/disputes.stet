@@ -5,8 +5,8 @@ import ./lives { Impossibility }
 import ./readings { Reading, Topic }
 import ./rulebook { birth, death, Excuses, marriage }
 
-// The deciding record is 0, another paper is 1, and the applicant's memory is 2.
-pub type Standing = Int where 0 <= it <= 2
+// What a reading is written on, from the most trusted down.
+pub type Standing = deciding_record | other_paper | line
 
 // A reading, with all that it takes to weigh it.
 pub data Side {
@@ -63,10 +63,10 @@ pub fn deciding_kind(topic: Topic) -> Str {
 fn standing_of(reading: Reading, application: Application) -> Standing {
   claim result == standing(reading, application)
 
-  paper = application.paper(reading.paper else return 2)
+  paper = application.paper(reading.paper else return :line)
   decides = paper.generation == reading.topic.who.generation
     and paper.transcript.kind == deciding_kind(reading.topic)
-  if decides { 0 } else { 1 }
+  if decides { :deciding_record } else { :other_paper }
 }
 
 // Goes from the most trusted side down, and keeps each that agrees with all those kept so far. It
@@ -104,26 +104,35 @@ pub fn Dispute.settle(self, mends: Mends, absent: Size? = none) -> List<Overrule
   found
 }
 
-// The deciding record comes first, then the other papers from the oldest generation down, then the
-// applicant's memory, and last a copy that a later one has mended. Among equals, a copy that mends
-// another leads, a paper that's alone may be mistyped, and an earlier copy may have been corrected.
-fn Dispute.distrust(
-  self,
-  at: Size,
-  witnesses: [Size],
-  mends: Mends,
-  absent: Size?,
-) -> (Int, Int, Bool, Bool, Int) {
+// What counts against a side, weightiest first. Of two that clash, the greater gives way.
+data Distrust {
+  is_mended: Bool = false,  // A later copy has put it right, so even the line is trusted more.
+  standing: Int,            // Its place in `Standing`.
+  youth: Int = 0,           // An older generation's papers come first.
+  mends_nothing: Bool = false,
+  is_alone: Bool = false,  // Nothing agrees with it, so it may be mistyped.
+  later_copies: Int = 0,   // Any of those may have corrected it.
+}
+
+Distrust is Ordered
+
+// `witnesses` are the sides whose agreement counts.
+fn Dispute.distrust(self, at: Size, witnesses: [Size], mends: Mends, absent: Size?) -> Distrust {
   side = @sides[at]
-  paper = side.paper else return (side.standing, 0, false, false, 0)
-  var later_copies = side.later_copies
+  var against = Distrust { standing: Int(side.standing) }
+  paper = side.paper else return against
+  against.youth = -paper.generation
+  against.later_copies = side.later_copies
   if absent is some(other) and @sides[other].paper is some(gone) and gone.is_later_copy_of(paper) {
-    later_copies -= 1
+    against.later_copies -= 1
   }
 
-  if side.is_among(mends.earlier) { return (3, -paper.generation, false, false, later_copies) }
-  is_alone = witnesses.all(other => other == at or side.clashes[other])
-  (side.standing, -paper.generation, not side.is_among(mends.later), is_alone, later_copies)
+  if side.is_among(mends.earlier) { return Distrust { ..against, is_mended: true } }
+  Distrust {
+    ..against,
+    mends_nothing: not side.is_among(mends.later),
+    is_alone: witnesses.all(other => other == at or side.clashes[other]),
+  }
 }
 
 fn Side.is_among(self, papers: Set<Text>) -> Bool { @reading.paper is some(id) and papers.has(id) }
@@ -147,7 +156,7 @@ pub spec fn Dispute.clash(self, a: Int, b: Int) -> Bool { @sides.get(a)?.clashes
 pub spec fn Dispute.bears_out(self, pair: Overruled, mends: Mends) -> Bool {
   (@sides.get(pair.better), @sides.get(pair.worse)) is (some(better), some(worse))
     and @clash(pair.better, pair.worse)
-    and (better.standing <= worse.standing or worse.is_among(mends.earlier))
+    and (Int(better.standing) <= Int(worse.standing) or worse.is_among(mends.earlier))
 }
 
 // It has a side for each of these readings, and what it says of them is true.
@@ -171,9 +180,9 @@ pub spec fn differ(a: Reading, b: Reading, excuses: Excuses) -> Bool {
   readings.compare(a, b, excuses) is :different
 }
 
-pub spec fn standing(reading: Reading, application: Application) -> Int {
+pub spec fn standing(reading: Reading, application: Application) -> Standing {
   opaque
-  paper = application.certificates.first_where(each => reading.paper == each.id) else return 2
+  paper = application.certificates.first_where(each => reading.paper == each.id) else return :line
   Topic { who, field } = reading.topic
   kind = paper.transcript.kind
   decides = if who.role is :spouse | :other_spouse {
@@ -184,7 +193,7 @@ pub spec fn standing(reading: Reading, application: Application) -> Int {
     kind == "birth"
   }
 
-  if decides and paper.generation == who.generation { 0 } else { 1 }
+  if decides and paper.generation == who.generation { :deciding_record } else { :other_paper }
 }
 
 // A row of the dossier's impossible lives has that date for that event, on whichever paper.

@@ -48,7 +48,10 @@ proof fn settles_row(
       if mended.earlier.has(id) { mends.has_later_copy(id, application) }
     }
 
-  claim every fix in fixes { mends_row(fix.target, row, assembled, application, excuses) }
+  claim every fix in fixes {
+    is_blamed_in_row(fix.target, row, assembled, application, excuses)
+  }
+
   claim if can_settle(row, assembled, excuses) { not fixes.is_empty() }
 
   // It doesn't matter which way round two sides are compared.
