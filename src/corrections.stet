@@ -1,24 +1,27 @@
-// Decides which side of each discrepancy should change.
+// Decides what has to be corrected, for a broken link or for a discrepancy. disputes.stet weighs a
+// discrepancy's sides, once mends.stet has found the copies that were corrected already.
 part proofs/corrections
 
 import ./application { Application }
 import ./certificate { Certificate }
 import ./differences { Difference }
-import ./disputes { differ, Dispute, is_impossible, Mends, Overruled, Side, standing }
+import ./disputes { differ, Dispute, is_impossible, Mends, Overruled, standing }
 import ./dossier { Dossier, Section }
 import ./family { Generation }
 import ./links
-import ./lives { Impossibility }
 import ./mends
 import ./readings { Reading, Topic }
 import ./rulebook { Excuses, PaperRule }
 import ./wording
 
-// What has to change: a certificate, by its id, or a person as the applicant entered them. It's
-// `undecided` if the side that would prevail has an impossible date, which is to be checked first.
-pub type Target = paper(Text) | line(Generation) | undecided(Topic)
+// What has to change: a certificate, by its id, or a person as the applicant entered them.
+pub type Target = paper(Text) | line(Generation)
 
 pub data Correction { target: Target, reason: Text }
+
+// A discrepancy is `waiting` if its deciding record is still to come, or if a date that would
+// prevail is impossible, and is to be checked first. Any of its papers may yet need correcting.
+pub data Needed { fixes: List<Correction> = [], waiting: List<Topic> = [] }
 
 // Whether this missing record would decide a difference about its generation. A required marriage
 // record is the line's, and says nothing of another spouse.
@@ -38,72 +41,62 @@ pub fn awaits_record(row: Difference, assembled: Dossier) -> Bool {
       .any(rule => would_decide(rule, row.topic))
 }
 
-pub fn needed(assembled: Dossier, application: Application, excuses: Excuses) -> List<Correction> {
+pub fn needed(assembled: Dossier, application: Application, excuses: Excuses) -> Needed {
   claim are_needed(result, assembled, application, excuses)
 
-  for_links(assembled, application) + for_rows(assembled, application, excuses)
+  Needed { fixes, waiting } = for_rows(assembled, application, excuses)
+  Needed { fixes: for_links(assembled, application) + fixes, waiting }
 }
 
-// Nothing is corrected without cause. Each broken link gets a correction, and so does each
-// discrepancy that can be settled now.
+// Nothing is corrected or waits without cause. Each broken link gets a correction, and each
+// discrepancy is dealt with.
 pub spec fn are_needed(
-  fixes: [Correction],
+  found: Needed,
   assembled: Dossier,
   application: Application,
   excuses: Excuses,
 ) -> Bool {
-  (every fix in fixes {
+  (every fix in found.fixes {
     (any section in assembled.sections { is_blamed_for_link(fix.target, section, application) })
       or any row in assembled.differences {
         is_blamed_in_row(fix.target, row, assembled, application, excuses)
       }
   })
+    and (every topic in found.waiting { may_wait(topic, assembled, application, excuses) })
     and (every section in assembled.sections {
       if is_broken(section, application) {
-        any fix in fixes { is_blamed_for_link(fix.target, section, application) }
+        any fix in found.fixes { is_blamed_for_link(fix.target, section, application) }
       }
     })
     and every row in assembled.differences {
-      if can_settle(row, assembled, excuses) {
-        any fix in fixes {
-          is_blamed_in_row(fix.target, row, assembled, application, excuses)
-        }
-      }
+      deals_with(found, row, assembled, application, excuses)
     }
 }
 
-fn for_rows(assembled: Dossier, application: Application, excuses: Excuses) -> List<Correction> {
-  claim every fix in result {
-    any row in assembled.differences {
-      is_blamed_in_row(fix.target, row, assembled, application, excuses)
-    }
-  }
-
+fn for_rows(assembled: Dossier, application: Application, excuses: Excuses) -> Needed {
+  claim is_for_rows(result, assembled, application, excuses)
   claim every row in assembled.differences {
-    if can_settle(row, assembled, excuses) {
-      any fix in result {
-        is_blamed_in_row(fix.target, row, assembled, application, excuses)
-      }
-    }
+    deals_with(result, row, assembled, application, excuses)
   }
 
-  unaccepted = unaccepted_in(assembled)
   open =
-    assembled.differences.map(row => dispute_in(row, assembled, unaccepted, application, excuses))
-  mended = mends.find(open, assembled.impossible, application)
-  var found = List<Correction>()
-  for at, row in assembled.differences {
-    invariant every done in assembled.differences[..at] {
-      if can_settle(done, assembled, excuses) {
-        any fix in found {
-          is_blamed_in_row(fix.target, done, assembled, application, excuses)
-        }
-      }
-    }
+    assembled.differences.filter(row => not row.is_excused and not awaits_record(row, assembled))
+  unaccepted = unaccepted_in(assembled)
+  weighed = open.map(row => dispute_in(row, assembled, unaccepted, application, excuses))
+  mended = mends.find(weighed, assembled.impossible, application)
+  var found = Needed {}
+  for at, dispute in weighed {
+    invariant is_for_rows(found, assembled, application, excuses)
+    invariant every row in open[..at] { deals_with(found, row, assembled, application, excuses) }
 
-    fixes = for_dispute(open[at], mended, application)
-    proof settles_row(fixes, open[at], mended, row, assembled, application, excuses)
-    found.append(fixes)
+    settled = for_dispute(dispute, mended, application)
+    proof settles_row(settled, dispute, mended, open[at], assembled, application, excuses)
+    found.fixes.append(settled.fixes)
+    found.waiting.append(settled.waiting)
+  }
+
+  for row in assembled.differences {
+    if awaits_record(row, assembled) { found.waiting.push(row.topic) }
   }
 
   found
@@ -123,7 +116,6 @@ fn unaccepted_in(assembled: Dossier) -> Set<Text> {
   ids
 }
 
-// It has no sides unless the row is to be settled now.
 fn dispute_in(
   row: Difference,
   assembled: Dossier,
@@ -134,30 +126,31 @@ fn dispute_in(
   proved require every id: Text { unaccepted.has(id) == is_unaccepted(id, assembled) }
   claim is_dispute_in(result, row, assembled, application, excuses)
 
-  if row.is_excused or awaits_record(row, assembled) { return Dispute { sides: [] } }
   kept = row.readings.filter(reading => not (reading.paper is some(id) and unaccepted.has(id)))
-  Dispute(kept, assembled.impossible, application, excuses)
+  Dispute(row.topic, kept, assembled.impossible, application, excuses)
 }
 
-fn for_dispute(dispute: Dispute, mended: Mends, application: Application) -> List<Correction> {
+fn for_dispute(dispute: Dispute, mended: Mends, application: Application) -> Needed {
   claim settles(result, dispute, mended)
 
-  dispute.settle(mended).map(pair => {
-    correction(dispute.sides[pair.worse].reading, dispute.sides[pair.better], application)
-  })
+  var found = Needed {}
+  for pair in dispute.settle(mended) {
+    (worse, better) = (dispute.sides[pair.worse], dispute.sides[pair.better])
+    if better.is_impossible {
+      found.waiting = [dispute.topic]
+    } else {
+      found.fixes.push(correction(worse.reading, better.reading, application))
+    }
+  }
+
+  found
 }
 
-fn correction(worse: Reading, better: Side, application: Application) -> Correction {
+fn correction(worse: Reading, better: Reading, application: Application) -> Correction {
   Topic { who, field } = worse.topic
   Correction {
-    target: if better.is_impossible {
-      :undecided(worse.topic)
-    } else if worse.paper is some(id) {
-      :paper(id)
-    } else {
-      :line(who.generation)
-    },
-    reason: "It gives the {wording.field(field)} of {wording.who(application, who)} as {worse.written}, but {wording.source(application, better.reading)} has {better.reading.written}.",
+    target: if worse.paper is some(id) { :paper(id) } else { :line(who.generation) },
+    reason: "It gives the {wording.field(field)} of {wording.who(application, who)} as {worse.written}, but {wording.source(application, better)} has {better.written}.",
   }
 }
 
@@ -226,7 +219,36 @@ pub spec fn can_settle(row: Difference, assembled: Dossier, excuses: Excuses) ->
   }
 }
 
-// One side of the discrepancy is overruled by another, and neither is about to be removed.
+// The row waits for its deciding record. Or if it can be settled, one side is to be corrected, or
+// else it waits for an impossible date.
+pub spec fn deals_with(
+  found: Needed,
+  row: Difference,
+  assembled: Dossier,
+  application: Application,
+  excuses: Excuses,
+) -> Bool {
+  if awaits_record(row, assembled) { return found.waiting.has(row.topic) }
+  if can_settle(row, assembled, excuses) {
+    (any fix in found.fixes {
+      is_blamed_in_row(fix.target, row, assembled, application, excuses)
+    }) or (found.waiting.has(row.topic) and awaits_check(row, assembled, application, excuses))
+  }
+}
+
+spec fn may_wait(
+  topic: Topic,
+  assembled: Dossier,
+  application: Application,
+  excuses: Excuses,
+) -> Bool {
+  any row in assembled.differences {
+    row.topic == topic
+      and (awaits_record(row, assembled) or awaits_check(row, assembled, application, excuses))
+  }
+}
+
+// The target's side of the discrepancy is overruled, and not by an impossible date.
 pub spec fn is_blamed_in_row(
   target: Target,
   row: Difference,
@@ -236,25 +258,26 @@ pub spec fn is_blamed_in_row(
 ) -> Bool {
   opaque
   not row.is_excused and not awaits_record(row, assembled) and any worse in row.readings {
-    stays(worse, assembled) and any better in row.readings {
-      stays(better, assembled)
-        and overrules(better, worse, application, excuses)
-        and is_blamed(target, worse, better, assembled.impossible)
+    is_source(target, worse) and any better in row.readings {
+      overrules(better, worse, assembled, application, excuses)
+        and not is_impossible(better, assembled.impossible)
     }
   }
 }
 
-// Nothing is changed to an impossible date.
-spec fn is_blamed(
-  target: Target,
-  worse: Reading,
-  better: Reading,
-  impossible: [Impossibility],
+// An impossible date would overrule another side of the discrepancy.
+pub spec fn awaits_check(
+  row: Difference,
+  assembled: Dossier,
+  application: Application,
+  excuses: Excuses,
 ) -> Bool {
-  if is_impossible(better, impossible) {
-    target == :undecided(worse.topic)
-  } else {
-    is_source(target, worse)
+  opaque
+  not row.is_excused and not awaits_record(row, assembled) and any worse in row.readings {
+    any better in row.readings {
+      overrules(better, worse, assembled, application, excuses)
+        and is_impossible(better, assembled.impossible)
+    }
   }
 }
 
@@ -262,17 +285,21 @@ pub spec fn is_source(target: Target, reading: Reading) -> Bool {
   match target {
     :paper(id) => reading.paper == id
     :line(generation) => reading.paper is none and reading.topic.who.generation == generation
-    :undecided(_) => false
   }
 }
 
+// They differ, neither is about to be removed, and the worse is trusted no more than the better,
+// unless a later copy may have mended it.
 spec fn overrules(
   better: Reading,
   worse: Reading,
+  assembled: Dossier,
   application: Application,
   excuses: Excuses,
 ) -> Bool {
   differ(better, worse, excuses)
+    and stays(better, assembled)
+    and stays(worse, assembled)
     and (Int(standing(better, application)) <= Int(standing(worse, application))
       or (worse.paper is some(id) and mends.has_later_copy(id, application)))
 }

@@ -4,9 +4,14 @@ import ./samples {
   carlos_birth, date, file, full_application, giuseppe_birth, italian_rules, rewrite, rewritten,
 }
 
+// No discrepancy in these tests should wait for an impossible date to be checked.
 fn corrections_of(application: Application) -> List<Correction> {
   rules = italian_rules()
-  needed(dossier.assemble(application, rules, date("2027-03-01")), application, rules.excuses())
+  assembled = dossier.assemble(application, rules, date("2027-03-01"))
+  found = needed(assembled, application, rules.excuses())
+  awaited = assembled.differences.filter(row => awaits_record(row, assembled))
+  expect found.waiting == awaited.map(row => row.topic)
+  found.fixes
 }
 
 fn targets(application: Application) -> List<Target> {

@@ -18,7 +18,8 @@ pub data Side {
   clashes: List<Bool>,  // With each side, in order.
 }
 
-pub data Dispute { sides: List<Side> }
+// A discrepancy that can be weighed now.
+pub data Dispute { topic: Topic, sides: List<Side> }
 
 // The ids of the birth records that mend an earlier copy, and of those earlier copies.
 pub data Mends { later: Set<Text> = Set(), earlier: Set<Text> = Set() }
@@ -27,12 +28,13 @@ pub data Mends { later: Set<Text> = Set(), earlier: Set<Text> = Set() }
 pub data Overruled { worse: Size, better: Size }
 
 pub fn Dispute.new(
+  topic: Topic,
   all: [Reading],
   impossible: [Impossibility],
   application: Application,
   excuses: Excuses,
 ) -> Dispute {
-  claim result.is_over(all, impossible, application, excuses)
+  claim result.topic == topic and result.is_over(all, impossible, application, excuses)
 
   sides = all.map(reading => {
     paper = reading.paper.map(id => copy application.paper(id))
@@ -48,7 +50,7 @@ pub fn Dispute.new(
     }
   })
 
-  Dispute { sides }
+  Dispute { topic, sides }
 }
 
 // The kind of record, among that generation's papers, that the others should agree with.

@@ -7,7 +7,7 @@ import ./links
 import ./lives { Impossibility }
 import ./rulebook { birth }
 
-pub fn find(open: [Dispute], impossible: [Impossibility], application: Application) -> Mends {
+pub fn find(weighed: [Dispute], impossible: [Impossibility], application: Application) -> Mends {
   claim every id: Text {
     if result.earlier.has(id) { has_later_copy(id, application) }
   }
@@ -21,7 +21,7 @@ pub fn find(open: [Dispute], impossible: [Impossibility], application: Applicati
   for later in births {
     if not births.any(earlier => later.can_replace(earlier)) { continue }
     faulty = Set.of(
-      open.flat_map(dispute => dispute.mended_by(later.id, mends))
+      weighed.flat_map(dispute => dispute.mended_by(later.id, mends))
         + impossible.flat_map(row => mended_in_life(later, row))
         + mended_in_links(later, births, application)
     )

@@ -5,7 +5,7 @@ import json { Json }
 import time
 import ./application { Application }
 import ./certificate { Certificate }
-import ./corrections { Correction }
+import ./corrections { Correction, Needed }
 import ./dates
 import ./differences { Difference }
 import ./disputes
@@ -13,7 +13,7 @@ import ./dossier { Dossier, Entry, Section }
 import ./family { Generation, Relation }
 import ./links
 import ./lives { Impossibility }
-import ./readings { Reading }
+import ./readings { Reading, Topic }
 import ./rulebook { birth, Excuses, PaperRule, Rulebook }
 import ./wording
 
@@ -50,6 +50,7 @@ data Planner {
   excuses: Excuses,
   assembled: Dossier,
   fixes: List<Correction>,
+  waiting: List<Topic>,
   today: time.Date,
 }
 
@@ -69,13 +70,18 @@ pub fn plan(application: Application, rules: Rulebook, today: time.Date) -> List
 
   // No record is requested unless it's missing, and no paper is corrected or removed without cause.
   claim every step in result {
-    is_called_for(step, application, now, corrections.needed(now, application, rules.excuses()))
+    is_called_for(
+      step,
+      application,
+      now,
+      corrections.needed(now, application, rules.excuses()).fixes,
+    )
   }
 
   assembled = dossier.assemble(application, rules, today)
   excuses = rules.excuses()
-  fixes = corrections.needed(assembled, application, excuses)
-  planner = Planner { application, rules, excuses, assembled, fixes, today }
+  Needed { fixes, waiting } = corrections.needed(assembled, application, excuses)
+  planner = Planner { application, rules, excuses, assembled, fixes, waiting, today }
   var found = planner.paperwork()
   if planner.assembled.appointment is none {
     found.push(Step {
@@ -382,9 +388,7 @@ fn Planner.reasons_to_change(self, target: corrections.Target) -> List<Text> {
 
 fn Planner.may_need_correction(self, id: Str) -> Bool {
   @assembled.differences.any(row => {
-    row.readings.any(reading => reading.paper == id)
-      and (corrections.awaits_record(row, @assembled)
-        or @fixes.any(fix => fix.target == :undecided(row.topic)))
+    @waiting.has(row.topic) and row.readings.any(reading => reading.paper == id)
   })
 }
 

@@ -8,33 +8,48 @@ spec fn is_dispute_in(
   application: Application,
   excuses: Excuses,
 ) -> Bool {
-  if row.is_excused or awaits_record(row, assembled) { return dispute.sides.is_empty() }
   kept = row.readings.filter(reading => stays(reading, assembled))
-  dispute.is_over(kept, assembled.impossible, application, excuses)
+  dispute.topic == row.topic and dispute.is_over(kept, assembled.impossible, application, excuses)
 }
 
-// Each fix is for a side that's overruled, and there's one unless all the sides agree.
-spec fn settles(fixes: [Correction], dispute: Dispute, mended: Mends) -> Bool {
+// Each fix is for a side that's overruled, and the row waits only if an impossible date overrules
+// one. There's one or the other unless all the sides agree.
+spec fn settles(found: Needed, dispute: Dispute, mended: Mends) -> Bool {
   sides = dispute.sides
-  (every fix in fixes {
+  (every fix in found.fixes {
     any pair: Overruled {
       dispute.bears_out(pair, mended)
-        and if sides[pair.better].is_impossible {
-          fix.target == :undecided(sides[pair.worse].reading.topic)
-        } else {
-          is_source(fix.target, sides[pair.worse].reading)
-        }
+        and not sides[pair.better].is_impossible
+        and is_source(fix.target, sides[pair.worse].reading)
     }
   })
-    and if fixes.is_empty() {
+    and (every topic in found.waiting {
+      topic == dispute.topic and any pair: Overruled {
+        dispute.bears_out(pair, mended) and sides[pair.better].is_impossible
+      }
+    })
+    and if found.fixes.is_empty() and found.waiting.is_empty() {
       every a in 0..sides.size {
         every b in 0..sides.size { a == b or not dispute.clash(a, b) or not dispute.clash(b, a) }
       }
     }
 }
 
+spec fn is_for_rows(
+  found: Needed,
+  assembled: Dossier,
+  application: Application,
+  excuses: Excuses,
+) -> Bool {
+  (every fix in found.fixes {
+    any row in assembled.differences {
+      is_blamed_in_row(fix.target, row, assembled, application, excuses)
+    }
+  }) and every topic in found.waiting { may_wait(topic, assembled, application, excuses) }
+}
+
 proof fn settles_row(
-  fixes: [Correction],
+  found: Needed,
   dispute: Dispute,
   mended: Mends,
   row: Difference,
@@ -42,17 +57,22 @@ proof fn settles_row(
   application: Application,
   excuses: Excuses,
 ) {
-  require settles(fixes, dispute, mended),
+  require not row.is_excused and not awaits_record(row, assembled),
+    settles(found, dispute, mended),
     is_dispute_in(dispute, row, assembled, application, excuses),
     every id: Text {
       if mended.earlier.has(id) { mends.has_later_copy(id, application) }
     }
 
-  claim every fix in fixes {
+  claim every fix in found.fixes {
     is_blamed_in_row(fix.target, row, assembled, application, excuses)
   }
 
-  claim if can_settle(row, assembled, excuses) { not fixes.is_empty() }
+  claim every topic in found.waiting {
+    topic == row.topic and awaits_check(row, assembled, application, excuses)
+  }
+
+  claim deals_with(found, row, assembled, application, excuses)
 
   // It doesn't matter which way round two sides are compared.
   kept = row.readings.filter(reading => stays(reading, assembled))
@@ -62,7 +82,7 @@ proof fn settles_row(
     }
   }
 
-  if fixes.is_empty() and not row.is_excused and not awaits_record(row, assembled) {
+  if found.fixes.is_empty() and found.waiting.is_empty() {
     prove every a in 0..kept.size {
       every b in 0..kept.size { dispute.clash(a, b) == differ(kept[a], kept[b], excuses) }
     }

@@ -52,9 +52,7 @@ spec fn Planner.is_party(self, id: Str) -> Bool {
 }
 
 // Nothing is to be corrected, and no translation waits on a discrepancy.
-spec fn Planner.is_calm(self) -> Bool {
-  @fixes.is_empty() and every row in @assembled.differences { row.is_excused }
-}
+spec fn Planner.is_calm(self) -> Bool { @fixes.is_empty() and @waiting.is_empty() }
 
 spec fn Planner.is_calm_at(self, section: Section) -> Bool {
   opaque
@@ -64,7 +62,12 @@ spec fn Planner.is_calm_at(self, section: Section) -> Bool {
 spec fn Planner.is_sound(self) -> Bool {
   opaque
   @assembled.accounts_for(@application, @excuses)
-    and corrections.are_needed(@fixes, @assembled, @application, @excuses)
+    and corrections.are_needed(
+      Needed { fixes: @fixes, waiting: @waiting },
+      @assembled,
+      @application,
+      @excuses,
+    )
 }
 
 proof fn calm_without_doubt(planner: Planner) {
