@@ -4,6 +4,7 @@ import json { Json }
 import ./certificate { Certificate }
 import ./dates { Day }
 import ./family { Applicant, Generation, Line }
+import ./line_edit { LineEdit }
 import ./readings { Topic }
 import ./ruling { Rulings }
 
@@ -31,13 +32,13 @@ pub fn Application.set_details(edit self, take details: Details) {
     @details.shared == ((old details).shared and (old details).rulebook == old @details.rulebook)
   }
 
-  // A ruling stays as it is, unless the rulebook changes, or its generation or a younger one is
-  // lost.
+  // A ruling stays as it is, unless the rulebook changes, or the line breaks at its generation or
+  // a younger one.
   claim if succeeds {
     every topic: Topic {
       if @details.rulebook == old @details.rulebook
           and every generation in 0..=topic.who.generation {
-            not family.is_lost(old @details.line, @details.line, generation)
+            not line_edit.breaks_at(old @details.line, @details.line, generation)
           } {
         @rulings.get(topic) == (old @rulings).get(topic)
       } else {
@@ -56,11 +57,21 @@ pub fn Application.set_details(edit self, take details: Details) {
       now = @certificates[at]
       (now.id, now.transcript, now.version, now.translation)
           == (was.id, was.transcript, was.version, was.translation)
-        and family.may_be_same(old @details.line, was.generation, @details.line, now.generation)
+        and line_edit.may_be_same(old @details.line, was.generation, @details.line, now.generation)
     }
   }
 
-  places = family.new_places(@details.line, details.line)
+  LineEdit { places, first_break } = LineEdit(@details.line, details.line)
+  @refile_papers(places)
+  if first_break is some(generation) { @drop_rulings_from(generation) }
+
+  has_new_rulebook = details.rulebook != @details.rulebook
+  @details = details
+  if has_new_rulebook { @leave_adviser() }
+}
+
+// Each paper follows its person to their new place.
+fn Application.refile_papers(edit self, places: Map<Generation, Generation>) {
   if not @certificates.all(paper => places.has(paper.generation)) {
     fail error.conflict(
       "Move or remove a person's papers before you remove them.",
@@ -69,20 +80,15 @@ pub fn Application.set_details(edit self, take details: Details) {
   }
 
   for edit paper in @certificates { paper.move_to(places[paper.generation]) }
+}
 
-  if details.rulebook != @details.rulebook {
-    details.shared = false
-    @rulings.clear()
-  }
+fn Application.drop_rulings_from(edit self, generation: Size) {
+  @rulings.retain((topic, _) => topic.who.generation < generation)
+}
 
-  for generation in 0..@details.line.size {
-    if family.is_lost(@details.line, details.line, generation) {
-      @rulings.retain((topic, _) => topic.who.generation < generation)
-      break
-    }
-  }
-
-  @details = details
+fn Application.leave_adviser(edit self) {
+  @details.shared = false
+  @rulings.clear()
 }
 
 pub fn Application.add(edit self, take paper: Certificate) {
