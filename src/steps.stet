@@ -295,7 +295,6 @@ fn Planner.request(self, section: Section, rule: PaperRule) -> Step {
   }
 }
 
-// A paper has one step at a time, so that nobody pays to translate a copy that will be replaced.
 fn Planner.paper_step(self, entry: Entry) -> Step? {
   spec needs_correction = any fix in @fixes { fix.target == :paper(entry.paper.id) }
 
@@ -318,38 +317,69 @@ fn Planner.paper_step(self, entry: Entry) -> Step? {
   claim if @is_calm() and entry.is_sound() { (result is none) == (entry.status is :valid) }
 
   paper = entry.paper
-  title = wording.paper(@application, paper)
-  rule = entry.rule else {
-    text = "Remove {title}, or check its kind. The rulebook doesn't accept it."
-    return Step { ..step_on(paper, :remove, text, 0), doubtful: @disagrees(paper.id) }
-  }
-
-  translation = paper.translation_status(@rules.languages)
-  translation_days = if translation is :not_needed { 0 } else { rule.translation_days }
+  rule = entry.rule else return @remove_unaccepted(paper)
   reasons = @reasons_to_change(:paper(paper.id))
-  if (not reasons.is_empty() or entry.status is :out_of_date) and @is_replaced(paper) {
-    mended = if reasons.is_empty() { "renewed" } else { "corrected" }
-    text = "Remove this copy of {title}, if your later one is of the same record. If not, have it {mended}."
-    return Step { ..step_on(paper, :remove, text, 0), doubtful: not reasons.is_empty(), reasons }
+  match try @chore_for(entry, is_at_fault: not reasons.is_empty()) {
+    :remove_replaced => @remove_replaced(paper, reasons)
+    :correct => @correct(paper, rule, reasons)
+    :renew => @renew(paper, rule)
+    :translate => @translate(paper, rule)
   }
+}
 
-  if not reasons.is_empty() {
-    text = "Check your transcript of {title}, and if it's faithful, have the record corrected."
-    return Step {
-      ..step_on(paper, :correct, text, rule.correction_days + translation_days),
-      reasons,
-      doubtful: true,
-    }
+// What an accepted paper may need.
+type Chore = remove_replaced | correct | renew | translate
+
+// A paper has one step at a time, so that nobody pays to translate a copy that will be replaced.
+fn Planner.chore_for(self, entry: Entry, is_at_fault: Bool) -> Chore? {
+  has_expired = entry.status is :out_of_date
+  if (is_at_fault or has_expired) and @is_replaced(entry.paper) {
+    :remove_replaced
+  } else if is_at_fault {
+    :correct
+  } else if has_expired {
+    :renew
+  } else if entry.status is :untranslated and not @may_need_correction(entry.paper.id) {
+    :translate
+  } else {
+    none
   }
+}
 
-  if entry.status is :out_of_date {
-    text = "Request a fresh copy of {title}."
-    return @put_off(step_on(paper, :renew, text, rule.wait_days + translation_days), rule)
-  }
+fn Planner.remove_unaccepted(self, paper: Certificate) -> Step {
+  text = "Remove {@title(paper)}, or check its kind. The rulebook doesn't accept it."
+  Step { ..step_on(paper, :remove, text, 0), doubtful: @disagrees(paper.id) }
+}
 
-  if entry.status is :valid or @may_need_correction(paper.id) { return none }
-  again = if translation is :reopened { " again, since it has changed" } else { "" }
-  step_on(paper, :translate, "Have {title} translated{again}.", translation_days)
+// With no reasons to correct it, it has only expired.
+fn Planner.remove_replaced(self, paper: Certificate, take reasons: List<Text>) -> Step {
+  remedy = if reasons.is_empty() { "renewed" } else { "corrected" }
+  text = "Remove this copy of {@title(paper)}, if your later one is of the same record. If not, have it {remedy}."
+  Step { ..step_on(paper, :remove, text, 0), doubtful: not reasons.is_empty(), reasons }
+}
+
+fn Planner.correct(self, paper: Certificate, rule: PaperRule, take reasons: List<Text>) -> Step {
+  text =
+    "Check your transcript of {@title(paper)}, and if it's faithful, have the record corrected."
+  days = rule.correction_days + @translation_days(paper, rule)
+  Step { ..step_on(paper, :correct, text, days), reasons, doubtful: true }
+}
+
+fn Planner.renew(self, paper: Certificate, rule: PaperRule) -> Step {
+  days = rule.wait_days + @translation_days(paper, rule)
+  @put_off(step_on(paper, :renew, "Request a fresh copy of {@title(paper)}.", days), rule)
+}
+
+fn Planner.translate(self, paper: Certificate, rule: PaperRule) -> Step {
+  is_reopened = paper.translation_status(@rules.languages) is :reopened
+  again = if is_reopened { " again, since it has changed" } else { "" }
+  step_on(paper, :translate, "Have {@title(paper)} translated{again}.", rule.translation_days)
+}
+
+fn Planner.title(self, paper: Certificate) -> Text { wording.paper(@application, paper) }
+
+fn Planner.translation_days(self, paper: Certificate, rule: PaperRule) -> Int {
+  if paper.translation_status(@rules.languages) is :not_needed { 0 } else { rule.translation_days }
 }
 
 fn Planner.is_replaced(self, paper: Certificate) -> Bool {
