@@ -62,7 +62,7 @@ pub fn save_application(edit state: State, viewer: Viewer, id: Str, take applica
     application.certificates,
   )
     or (state.applications.row(viewer.key(id)) is none
-      and are_own_copies(state, viewer, application.certificates))
+      and are_carried_over(state, viewer, application.certificates))
 
   proved require adds_no_ruling(own_in(viewer, state.applications.row(viewer.key(id))), application)
   claim own_in(viewer, state.applications.row(viewer.key(id))) is some(saved)
@@ -72,29 +72,29 @@ pub fn save_application(edit state: State, viewer: Viewer, id: Str, take applica
   state.applications.put(viewer.key(id), Private(viewer.applicant(), application))
 }
 
-// There's no application under this key yet, and the papers are all copied from one of the
+// There's no application under this key yet, and the papers are all carried over from one of the
 // viewer's own.
-pub fn starts_with_copies(
+pub fn starts_from_own_papers(
   state: State,
   viewer: Viewer,
   key: (Text, Text),
   papers: [Certificate],
 ) -> Bool {
-  claim result == (state.applications.row(key) is none and are_own_copies(state, viewer, papers))
+  claim result == (state.applications.row(key) is none and are_carried_over(state, viewer, papers))
 
   not state.applications.has(key)
     and state.applications.keys_in(:under(viewer.applicant())).any(source => {
       originals = papers_in(viewer, state.applications.get(source))
-      papers.all(paper => originals.any(original => paper.is_copy_of(original)))
+      papers.all(paper => originals.any(original => paper.is_carried_over_from(original)))
     })
 }
 
-spec fn are_own_copies(state: State, viewer: Viewer, papers: [Certificate]) -> Bool {
+spec fn are_carried_over(state: State, viewer: Viewer, papers: [Certificate]) -> Bool {
   any source: (Text, Text) {
     source.0 == viewer.reader.owner
       and state.applications.row(source) is some(stored)
       and every paper in papers {
-        any original in papers_in(viewer, stored) { paper.is_copy_of(original) }
+        any original in papers_in(viewer, stored) { paper.is_carried_over_from(original) }
       }
   }
 }

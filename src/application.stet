@@ -126,7 +126,7 @@ pub fn Application.for_sibling(self, sibling: Applicant, new_id: fn() -> Text) -
   claim if succeeds {
     every his in result.certificates {
       his.generation != 0
-        and any mine in @certificates { mine.generation != 0 and his.is_copy_of(mine) }
+        and any mine in @certificates { mine.generation != 0 and his.is_carried_over_from(mine) }
     }
   }
 
@@ -138,24 +138,24 @@ pub fn Application.for_sibling(self, sibling: Applicant, new_id: fn() -> Text) -
     if paper.generation == 0 { continue }
 
     // allow(slow-guard): it checks that the id is new, among at most 100 papers.
-    started.add(paper.copy_as(new_id()))
+    started.add(paper.carry_over(new_id()))
   }
 
   started
 }
 
 // They're all the papers but the applicant's, in order and word for word, with their translations.
-pub spec fn are_ancestors_papers(copies: [Certificate], papers: [Certificate]) -> Bool {
+pub spec fn are_ancestors_papers(carried: [Certificate], papers: [Certificate]) -> Bool {
   originals = papers.filter(paper => paper.generation != 0)
-  copies.size == originals.size and every at, original in originals {
-    copied = copies[at]
-    copied.generation == original.generation
-      and copied.transcript == original.transcript
-      and copied.version == 1
-      and copied.translation?.language == original.translation?.language
-      and copied.translation?.translator == original.translation?.translator
-      and copied.translation?.date == original.translation?.date
-      and (copied.translation?.version == 1) == (original.translation?.version == original.version)
+  carried.size == originals.size and every at, original in originals {
+    his = carried[at]
+    his.generation == original.generation
+      and his.transcript == original.transcript
+      and his.version == 1
+      and his.translation?.language == original.translation?.language
+      and his.translation?.translator == original.translation?.translator
+      and his.translation?.date == original.translation?.date
+      and (his.translation?.version == 1) == (original.translation?.version == original.version)
   }
 }
 

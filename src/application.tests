@@ -75,13 +75,13 @@ test "a sibling gets the ancestors' papers in their order, by where they're file
   file(edit hers, "blank", 2, Paper { ..carlos_birth, kind: "death" })
   expect for_luis(hers).certificates.map(paper => (paper.id, paper.generation, paper.transcript))
     == [
-      ("copy 1", 2, hers.paper("marriage").transcript),
-      ("copy 2", 1, hers.paper("carlos").transcript),
-      ("copy 3", 2, hers.paper("blank").transcript),
+      ("luis 1", 2, hers.paper("marriage").transcript),
+      ("luis 2", 1, hers.paper("carlos").transcript),
+      ("luis 3", 2, hers.paper("blank").transcript),
     ]
 }
 
-test "a copy starts at version 1, and its translation counts only if the original's does" {
+test "a carried paper starts at version 1, and its translation counts only if the original's does" {
   var hers = new_application()
   file(edit hers, "carlos", 1, carlos_birth)
   corrections = [("José", "Pepe"), ("Pepe", "Giuseppe")][..each(0..=2)]
@@ -93,10 +93,10 @@ test "a copy starts at version 1, and its translation counts only if the origina
   }
 
   his = for_luis(hers)
-  (original, copied) = (hers.paper("carlos"), his.paper("copy 1"))
-  expect copied.version == 1 and copied.transcript == original.transcript
-  expect copied.translation_status(["it"]) == original.translation_status(["it"])
-  expect copied.translation.map(made => (made.language, made.translator, made.date))
+  (original, carried) = (hers.paper("carlos"), his.paper("luis 1"))
+  expect carried.version == 1 and carried.transcript == original.transcript
+  expect carried.translation_status(["it"]) == original.translation_status(["it"])
+  expect carried.translation.map(made => (made.language, made.translator, made.date))
     == original.translation.map(made => (made.language, made.translator, made.date))
 }
 

@@ -134,22 +134,23 @@ pub fn Certificate.new(
   Certificate { id, generation, transcript }
 }
 
-// The same paper, for another application. It starts again at version 1, so a translation of an
+// The same paper, for a sibling's application. It starts again at version 1, so a translation of an
 // earlier version gets 0, and is still reopened.
-pub fn Certificate.copy_as(self, id: Str) -> Certificate {
+pub fn Certificate.carry_over(self, id: Str) -> Certificate {
   version = if @is_translated() { 1 } else { 0 }
   translation = @translation.map(made => Translation { ..made, version })
   Certificate { id, generation: @generation, transcript: @transcript, translation }
 }
 
 // It has the other's words, and its translation counts only if the other's does.
-pub fn Certificate.is_copy_of(self, original: Certificate) -> Bool {
+pub fn Certificate.is_carried_over_from(self, original: Certificate) -> Bool {
   @transcript == original.transcript and (original.is_translated() or not @is_translated())
 }
 
 pub fn Certificate.is_translated(self) -> Bool { @translation?.version == @version }
 
-// Nothing says which record a paper is a copy of, so its person and its kind stand for that.
+// A registry may issue several copies of one record. Nothing says which record a paper is a copy
+// of, so its person and its kind stand for that.
 pub fn Certificate.is_later_copy_of(self, other: Certificate) -> Bool {
   @generation == other.generation
     and @transcript.kind == other.transcript.kind

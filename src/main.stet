@@ -31,7 +31,7 @@ claim never uses private_rows.read_as except [
 ]
 
 // No route files or corrects a paper that's blank or tells of the future. These two are the only
-// ways to give a paper new words, since a sibling's copy has those of a paper that's on file.
+// ways to give a paper new words, since one that's carried over to a sibling keeps its own.
 claim before Certificate.new(_, _, transcript) { transcript.is_credible() }
 claim before Certificate.correct(_, transcript) { transcript.is_credible() }
 

@@ -151,11 +151,11 @@ pub fn rewritten(id: Str, from: Str, to: Str) -> Application {
 
 pub const luis = Kin { relation: "applicant", given: "Luis", born: "1968-09-12" }
 
-// Starts her brother's application, whose papers are "copy 1", "copy 2" and so on.
+// Starts her brother's application, whose papers are "luis 1", "luis 2" and so on.
 pub fn for_luis(application: Application) -> Application {
-  var copies = 0
+  var carried = 0
   application.for_sibling(json.decode<Applicant>(luis.json()), () => {
-    copies += 1
-    "copy {copies}"
+    carried += 1
+    "luis {carried}"
   })
 }

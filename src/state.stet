@@ -116,7 +116,7 @@ pub State is saved_state.Stored {
     reopens = applications.all_changes(before.applications, (key, old_row, new_row) => {
       papers = access.papers_in(viewer, new_row)
       reopens_translations(access.papers_in(viewer, old_row), papers)
-        or access.starts_with_copies(before, viewer, key, papers)
+        or access.starts_from_own_papers(before, viewer, key, papers)
     })
 
     kept_reopens = tx.keeps_rule("a correction reopens the translation", reopens)

@@ -106,8 +106,8 @@ test "a new paper is untranslated" {
 }
 
 // Returns whether the rules let `user_id` start a sibling's application from Cy's, edit it and save
-// it under this id. Its "copy 1" is Carlos's birth record.
-fn may_save_copy(user_id: Str, id: Str, make_edit: fn(edit Application)) -> Bool {
+// it under this id. Its "luis 1" is Carlos's birth record.
+fn may_start_sibling(user_id: Str, id: Str, make_edit: fn(edit Application)) -> Bool {
   var started = for_luis(cys_application())
   make_edit(edit started)
   is_allowed_in(state_with(cys_application()), user_id, state => {
@@ -116,16 +116,16 @@ fn may_save_copy(user_id: Str, id: Str, make_edit: fn(edit Application)) -> Bool
 }
 
 test "only a new application starts with translations, and only with its applicant's own" {
-  expect may_save_copy("cy", "new", _ => {})
-  expect not may_save_copy("bo", "new", _ => {})
-  expect not may_save_copy("cy", each("0", "full"), _ => {})
+  expect may_start_sibling("cy", "new", _ => {})
+  expect not may_start_sibling("bo", "new", _ => {})
+  expect not may_start_sibling("cy", each("0", "full"), _ => {})
 }
 
-test "a copy's translation doesn't count for other words, or come to count again" {
-  expect not may_save_copy("cy", "new", papers => translate(edit papers, "copy 1"))
-  expect not may_save_copy("cy", "new", papers => {
-    rewrite(edit papers, "copy 2", "Bianchi", "Blanco")
-    translate(edit papers, "copy 2")
+test "a carried paper's translation doesn't count for other words, or come to count again" {
+  expect not may_start_sibling("cy", "new", papers => translate(edit papers, "luis 1"))
+  expect not may_start_sibling("cy", "new", papers => {
+    rewrite(edit papers, "luis 2", "Bianchi", "Blanco")
+    translate(edit papers, "luis 2")
   })
 }
 

@@ -252,10 +252,10 @@ fn check_siblings(api: web.Client, first: Str) {
   }
 
   Console.print("The slowest sibling took {slowest}.")
-  copies = api.get_json<Papers>("/applications/{id}/certificates").certificates
-  if copies.map(paper => paper.transcript) != papers.map(paper => paper.transcript)
-      or copies.find_where(paper => paper.translation_status == "done") != max_papers - 1 {
-    panic("the copies are wrong")
+  carried = api.get_json<Papers>("/applications/{id}/certificates").certificates
+  if carried.map(paper => paper.transcript) != papers.map(paper => paper.transcript)
+      or carried.find_where(paper => paper.translation_status == "done") != max_papers - 1 {
+    panic("the carried papers are wrong")
   }
 }
 

@@ -44,17 +44,17 @@ test "a brother's application starts with the ancestors' papers, and hers is as 
     expect listed.int_at("applications.size") == 2
     expect listed.contains(hers.id) and listed.contains(his.id)
 
-    (originals, copies) = (hers.papers(), his.papers())
+    (originals, carried) = (hers.papers(), his.papers())
     expect his.paper_ids.size == 2 and Set.of(hers.paper_ids + his.paper_ids).size == 5
     for at, status in ["not_needed", "done"] {
       paper = "certificates.{at}"
-      expect copies.int_at("{paper}.generation") == 1 and copies.int_at("{paper}.version") == 1
-      expect copies.json_at("{paper}.transcript")
+      expect carried.int_at("{paper}.generation") == 1 and carried.int_at("{paper}.version") == 1
+      expect carried.json_at("{paper}.transcript")
         == originals.json_at("certificates.{at + 1}.transcript")
-      expect copies.text_at("{paper}.translation_status") == status
+      expect carried.text_at("{paper}.translation_status") == status
     }
 
-    expect copies.json_at("certificates.1.translation")
+    expect carried.json_at("certificates.1.translation")
       == `{"version":1,"language":"it","translator":"T. Ferro","date":"2026-12-01"}`
     expect hers.views() == before
   })
@@ -126,7 +126,7 @@ test "a sibling who is refused adds no application" {
   })
 }
 
-test "a translation of a later version counts for the copy, and a missing one is still missing" {
+test "a translation of a later version counts for his paper, and a missing one is still missing" {
   with_server(() => {
     hers = open_untranslated_case()
     for reference in ["Book 12", "Book 13"] {
@@ -145,8 +145,8 @@ test "a translation of a later version counts for the copy, and a missing one is
   })
 }
 
-// Her translation is of version 1, which is also the copy's.
-test "a translation that a correction reopened doesn't count for the copy either" {
+// Her translation is of version 1, which is also that of his paper.
+test "a translation that a correction reopened doesn't count for his paper either" {
   with_server(() => {
     hers = open_ready_case()
     hers.correct(2, `{"reference":"Book 12"}`)
@@ -212,7 +212,7 @@ test "a sibling's case isn't shared or ruled on just because hers is" {
   })
 }
 
-test "siblings who race with a correction and for the last place get one whole copy" {
+test "siblings who race with a correction and for the last place get one whole application" {
   with_server(() => {
     hers = open_ready_case()
     for _ in 1..19 { _ = hers.send_luis() }
@@ -225,9 +225,9 @@ test "siblings who race with a correction and for the last place get one whole c
     expect statuses == [200, 201, 409] or statuses == [200, 409, 201]
     expect hers.application_count() == 20
 
-    copies = hers.started_by(replies[if statuses[1] == 201 { 1 } else { 2 }]).papers()
-    expect copies.text_at("certificates.1.translation_status")
-      == if copies.contains("Book 12") { "reopened" } else { "done" }
+    carried = hers.started_by(replies[if statuses[1] == 201 { 1 } else { 2 }]).papers()
+    expect carried.text_at("certificates.1.translation_status")
+      == if carried.contains("Book 12") { "reopened" } else { "done" }
   })
 }
 
