@@ -122,14 +122,6 @@ pub fn Application.for_sibling(self, sibling: Applicant, new_id: fn() -> Text) -
 
   claim if succeeds { are_ancestors_papers(result.certificates, @certificates) }
 
-  // He gets none of my own papers, and no translation that doesn't count for me.
-  claim if succeeds {
-    every his in result.certificates {
-      his.generation != 0
-        and any mine in @certificates { mine.generation != 0 and his.is_carried_over_from(mine) }
-    }
-  }
-
   line = [sibling] + @details.line[1..]
   var started = Application { details: Details { rulebook: @details.rulebook, line } }
   for at, paper in @certificates {

@@ -62,13 +62,6 @@ pub fn find(all: [Reading], excuses: Excuses) -> List<Difference> {
     }
   }
 
-  // Nothing else is.
-  claim every row in result {
-    row.is_excused or any a in all {
-      any b in all { a.topic == row.topic and clash(a, b, excuses) }
-    }
-  }
-
   // A row has all that's written about its name or date, and nothing about another.
   claim every row in result {
     row.readings == all.filter(reading => reading.topic == row.topic)

@@ -175,13 +175,11 @@ fn readings_on(paper: Certificate, line: Line) -> List<Reading> {
   (generation, says) = (paper.generation, paper.transcript)
   spouse = Who { generation, role: if says.other_marriage { :other_spouse } else { :spouse } }
   (father, mother) = (parent_of(generation, :father, line), parent_of(generation, :mother, line))
-  found = readings_in(says.subject, Who { generation, role: :subject }, paper.id)
+  readings_in(says.subject, Who { generation, role: :subject }, paper.id)
     + readings_in(says.father, father, paper.id)
     + readings_in(says.mother, mother, paper.id)
     + readings_in(says.spouse, spouse, paper.id)
     + date_readings(says.married, Topic { who: spouse, field: :married }, paper.id)
-
-  found
 }
 
 fn parent_of(child: Generation, parent: Relation, line: Line) -> Who {
