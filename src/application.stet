@@ -63,11 +63,11 @@ pub fn Application.set_details(edit self, take details: Details) {
 
   LineEdit { places, first_break } = LineEdit(@details.line, details.line)
   @refile_papers(places)
-  if first_break is some(generation) { @drop_rulings_from(generation) }
 
-  has_new_rulebook = details.rulebook != @details.rulebook
-  @details = details
-  if has_new_rulebook { @leave_adviser() }
+  // The sharing and the rulings were between the applicant and one rulebook's adviser.
+  keeps_rulebook = details.rulebook == @details.rulebook
+  if keeps_rulebook { @drop_rulings_from(first_break) } else { @rulings.clear() }
+  @details = Details { ..details, shared: details.shared and keeps_rulebook }
 }
 
 // Each paper follows its person to their new place.
@@ -82,13 +82,10 @@ fn Application.refile_papers(edit self, places: Map<Generation, Generation>) {
   for edit paper in @certificates { paper.move_to(places[paper.generation]) }
 }
 
-fn Application.drop_rulings_from(edit self, generation: Size) {
-  @rulings.retain((topic, _) => topic.who.generation < generation)
-}
-
-fn Application.leave_adviser(edit self) {
-  @details.shared = false
-  @rulings.clear()
+fn Application.drop_rulings_from(edit self, first: Size?) {
+  if first is some(generation) {
+    @rulings.retain((topic, _) => topic.who.generation < generation)
+  }
 }
 
 pub fn Application.add(edit self, take paper: Certificate) {
