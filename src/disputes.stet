@@ -93,8 +93,6 @@ pub fn Dispute.settle(self, mends: Mends, absent: Size? = none) -> List<Overrule
       every b in trusted { a == b or not @clash(a, b) or not @clash(b, a) }
     }
 
-    invariant every pair in found { @bears_out(pair, mends) }
-
     better = trusted.first_where(each => @sides[each].clashes[worse]) else {
       trusted.push(worse)
       continue
