@@ -26,6 +26,7 @@ pub data Application {
   rulings: Rulings = Map(),
 } where every paper in certificates { paper.generation < details.line.size }
 
+// allow(slow-guard): it checks that each paper is still in the line, among at most 100.
 pub fn Application.set_details(edit self, take details: Details) {
   // It's shared only if the applicant says so, and never with a new adviser in the same change.
   claim if succeeds {
