@@ -18,13 +18,13 @@ None.
 ## Other rules
 Advisers
 - Any member may write a rulebook, and is its adviser. Nobody vets them. Someone who follows their own rulebook may share with themselves, and rule on their own case.
-- Only its adviser may delete a rulebook, and only while no application follows it, so any member with its id can keep it from being deleted. One that's followed when its adviser leaves is kept for good.
+- A rulebook that's followed when its adviser leaves is kept for good.
 
 Sharing and rulings
 - A PATCH that moves an application to another rulebook unshares it, even if it also sets `shared`.
 - Under `/rulebooks/:id/cases`, the refusals come in this order: 404 for no such rulebook, 403 for anyone but its adviser, 404 for a case that isn't shared under it, 400 for a bad ruling, and 409 for values that the row doesn't have.
 - The list of cases goes by the appointment as it was entered, even one that has passed.
-- A ruling excuses two readings of its row if both are among its values, whichever papers they're on. It doesn't chain with a group or the tolerance, and a year among its values doesn't stand for the days in it.
+- A ruling doesn't chain with a group or the tolerance, and a year among its values doesn't stand for the days in it.
 - A ruling never excuses an impossible life, `not_named` or `born_too_late`.
 - A ruling's values are shown as the adviser typed them. One that replaces another has a new `id`.
 - A ruling on the oldest person's `father` or `mother` is kept when the line grows, but doesn't follow that parent to their new row.
@@ -33,41 +33,35 @@ Sharing and rulings
 A sibling's application
 - A translation that a correction had reopened comes with `version` 0.
 - A paper is mine or an ancestor's by the generation that it's filed under, whomever it names.
-- The refusals come in this order: 404 for the application, 400 for the person, and 409 for too many applications.
 - Nothing compares him with me, or with my other siblings, so he may have the same name.
 
 Names and dates
-- Spacing isn't a difference. An accent, a missing second name and another order are. So is ß for ss, even in capitals, since WEISS may be Weiß or Weiss.
+- Both I and İ are capitals of i. An accent, a missing second name and another order are differences. So is ß for ss, even in capitals, since WEISS may be Weiß or Weiss.
 - ’, ‘ and ʼ are the same as ' wherever names are compared or matched, the adviser's groups included, and a name is still shown as it was typed. A missing apostrophe is a difference, as is any other look-alike, such as a soft hyphen or a ligature.
 - Equivalents apply to a whole name or word for word. Two groups that share a name aren't merged.
 - A year or a month agrees with any day inside it. The tolerance has to cover the most that two dates could differ by.
 - A name or a date that a paper leaves out isn't a difference.
-- The line as it was entered is compared with the papers too.
 - An ancestor's spouse is taken to be the other parent of their child in the line, unless the paper says `other_marriage`.
 
 Papers
-- A certificate goes to the one person who fits on two of given name, surname and date of birth, and whose birth isn't over five years (1,825 days) off. That goes by the line as it was entered. Where that has no date of birth, someone with birth records on file doesn't fit a paper whose subject's birth is over 1,825 days from that on every one of them, but those records are no clue. Names fit if they share a word, an equivalent or a word's first three letters. Only a date of birth decides between several. Otherwise it's refused until the applicant says whose it is.
+- A certificate goes to the one person who fits on two of given name, surname and date of birth, and whose birth isn't over five years (1,825 days) off. That goes by the line as it was entered. Where that has no date of birth, someone with birth records on file doesn't fit a paper whose subject's birth is over 1,825 days from that on every one of them, but those records are no clue. Names fit if they share a word, an equivalent or a word's first three letters. Only a date of birth decides between several.
 - A corrected paper stays with its person, whomever it now names.
-- Once someone has moved down in a shorter line, a new name after theirs is a renaming of the next older person. Someone who is put out of order, or entered more often than before, counts as dropped.
 - A birth record needs its date of birth, and every paper its subject's surname.
 - A paper that was saved blank, or with a date after its issue, still counts, but a PATCH of it is refused unless it puts that right.
 - A paper or a translation can't be dated in the future, nor a translation before its paper. Today is the day in UTC.
 - A PATCH that changes nothing doesn't reopen a translation. Any other does, including a fresh copy's date.
-- A new translation replaces the last, and counts only while the rulebook accepts its language. Translations don't expire by themselves.
+- A translation counts only while the rulebook accepts its language. Translations don't expire by themselves.
 
 The dossier
-- Any difference that neither the rulebook nor a ruling excuses holds it back, even one about a spouse.
 - A validity period counts the day of issue: a paper issued on 1 March and valid for 30 days is last valid on 30 March.
-- A link needs both birth records, the parent's given name and surname on the child's, the parent born first, and no discrepancy about the parent or impossible life of theirs. If the parent isn't born first, it's their record that is to be checked.
+- A link is `linked` only with both birth records on file, and a discrepancy about the parent makes it `disputed`. It's `not_named` if no copy of the child's has the parent's given name and surname, and `born_too_late` if the parent isn't born first.
 - An impossible life takes two dates that clash, on any papers on file, even one that the rulebook doesn't accept. A person's rows are in README.md's order, and a row's dates run from the earliest.
 - A marriage or a death that any paper shows makes its record required, whatever the line says. That's a death on the person's own paper or their child's, and a marriage on their own paper that isn't an `other_marriage`.
 - "Married" means to the other parent of the child in the line, so the record of another marriage isn't required. A paper that says `other_marriage` doesn't meet a rule for a `marriage` record, or one that's required `if_married`.
-- A paper that the rulebook doesn't accept, or a spare copy that has expired, holds the dossier back until it's removed or renewed.
-- An appointment that has passed counts as none. With none, papers are judged as of today, and the dossier isn't ready.
+- An appointment that has passed counts as none. With none, papers are judged as of today.
 - A change to a rulebook applies at once to every application that follows it.
 
 Steps
-- Of the steps that can start now, the doubtful come first, and then the slowest.
 - A person's own `birth` or `death` record, or for a spouse the `marriage` record, is the one that others are corrected to. After it come the older generations' papers, and last the line. While that record is required and missing, the papers that disagree are neither corrected nor translated. No record is waited for about the spouse of an `other_marriage`.
 - While the date that would prevail is impossible, the papers that differ from it aren't corrected to one another either. Both sides of an impossible life count, so a child's true date of birth decides nothing until the parent's is corrected.
 - Between equals, a copy of a birth record that mends an earlier one prevails. Next, a paper that nothing else agrees with gives way. After that, an earlier copy gives way to a later one.
@@ -78,7 +72,3 @@ Steps
 - A paper has one step at a time: remove, correct, renew or translate, in that order. Checking dates is a step on the person, and holds up none of those unless the dates would decide a discrepancy.
 - A paper is to be removed, and not corrected or renewed, if the same person has a later one of that kind which needs no correction, and gives every name and date that it does. The service can't tell two records of one kind from two copies of one record, so the step leaves that to the applicant.
 - A missing record is asked for at once, even if it will need renewing, so that its differences show early. A renewal goes last until a new copy would last to the appointment, or it has to start.
-
-Limits
-- A member may have 20 rulebooks and 20 applications. An application has up to 12 generations and 100 papers. A rulebook has up to 50 rules for papers, and 500 groups each of given names and surnames, with up to 10 names in a group. A name has up to 10 words and 100 characters. Dates are in the years 1500 to 2999.
-- A request's body has up to 64 KiB, or 256 KiB for a rulebook. That's enough for the most groups if a name averages 22 bytes, and twice that if the surnames follow in a PATCH.
