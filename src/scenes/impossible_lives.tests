@@ -1,7 +1,7 @@
 // Dates that can't all be true of one life.
 import server/scenarios
 import ../bodies { Kin, named, Paper }
-import ./cases { Case, open_case, with_server }
+import ./cases { open_case, with_server }
 import ./rossis { ana_rossi, her_birth, his_birth, his_death, his_marriage, line_of, undated_line }
 
 with scenarios
